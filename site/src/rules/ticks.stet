@@ -1,0 +1,48 @@
+// The branch's clock. Time is counted in ticks of a quarter of an hour, as the clock on the wall
+// shows it, so a shift that starts at 9 starts at 9 on both sides of a change to daylight time.
+import time
+
+pub const tick_minutes = 15
+pub const ticks_per_hour = 4
+pub const ticks_per_day = 96
+
+// Days since 1 January 1970, up to the end of the year 9999.
+pub type Day = Int where 0 <= it <= 2_932_896
+
+// Ticks since the start of day 0.
+pub type Tick = Int
+
+// Ticks since midnight. The last one is the midnight that ends the day.
+pub type TimeOfDay = Int where 0 <= it <= ticks_per_day
+
+pub table Weekday | label: Str  | short: Str {
+  monday          | "Monday"    | "Mon"
+  tuesday         | "Tuesday"   | "Tue"
+  wednesday       | "Wednesday" | "Wed"
+  thursday        | "Thursday"  | "Thu"
+  friday          | "Friday"    | "Fri"
+  saturday        | "Saturday"  | "Sat"
+  sunday          | "Sunday"    | "Sun"
+}
+
+pub fn tick_at(day: Int, time_of_day: Int) -> Tick { day * ticks_per_day + time_of_day }
+
+pub fn day_of(tick: Tick) -> Int { tick.floor_div(ticks_per_day) }
+
+pub fn time_of(tick: Tick) -> Int { tick.floor_mod(ticks_per_day) }
+
+// Day 0 was a Thursday.
+pub fn weekday_of(day: Int) -> Weekday { Weekday.all[(day.floor_mod(7) + 3) % 7] }
+
+// The first tick that doesn't start before this minute, so that nothing is booked in the past.
+pub fn tick_from(day: Int, minute: Int) -> Tick { tick_at(day, minute.ceil_div(tick_minutes)) }
+
+test "weekdays agree with the calendar" (day: Day) {
+  expect Int(weekday_of(day)) + 1 == time.Date.from_day_number(day).weekday()
+}
+
+test "a time between two ticks is rounded up" {
+  expect time_of(tick_from(10, 9 * 60)) == 36
+  expect time_of(tick_from(10, 9 * 60 + 1)) == 37
+  expect tick_from(10, 23 * 60 + 50) == tick_at(11, 0)
+}
