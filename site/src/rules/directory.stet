@@ -1,0 +1,153 @@
+// The directory, and who in it is able to take a request. Time is left to other files.
+import ./helpers { Helper, HelperId }
+import ./languages { Language, LanguageId, Level, Mode, Substitute, weaker }
+import ./requests { Request }
+
+pub data Directory {
+  languages: Map<LanguageId, Language> = Map(),
+  helpers: Map<HelperId, Helper> = Map(),
+  substitutes: List<Substitute> = [],
+}
+
+// In a relay, the interpreter talks with the visitor, and the adviser knows the topic.
+pub type Team = alone(HelperId) | relay(interpreter: HelperId, adviser: HelperId)
+
+pub fn Team.interpreter(self) -> HelperId {
+  match self {
+    :alone(id) | :relay(id, _) => id
+  }
+}
+
+pub fn Team.adviser(self) -> HelperId {
+  match self {
+    :alone(id) | :relay(_, id) => id
+  }
+}
+
+pub fn Team.includes(self, id: HelperId) -> Bool { @interpreter() == id or @adviser() == id }
+
+// How two people understand each other, and how well.
+pub data Link { language: LanguageId, mode: Mode, level: Level }
+
+// The links from the visitor to the adviser. Only a relay has a bridge.
+pub data Chain { to_visitor: Link, bridge: Link? }
+
+pub fn Chain.rating(self) -> Level {
+  bridge = @bridge else return @to_visitor.level
+  weaker(@to_visitor.level, bridge.level)
+}
+
+// The best way for a helper to reach the visitor. If a substitute is no better than the visitor's
+// own language, it isn't used.
+pub fn Directory.link_to_visitor(self, person: Helper, language: LanguageId, mode: Mode) -> Link? {
+  claim every level: Level {
+    is_at_least(result, level) == @reaches(person, language, mode, level)
+  }
+
+  claim if result is some(link) {
+    link.mode == mode and person.can(link.language, mode, link.level)
+  }
+
+  for level in [Level.fluent, :good, :basic] {
+    if person.can(language, mode, level) { return Link { language, mode, level } }
+    for it in @substitutes {
+      if it.wanted == language
+          and it.mode == mode
+          and it.at_best.rank >= level.rank
+          and person.can(it.offered, mode, level) {
+        return Link { language: it.offered, mode, level }
+      }
+    }
+  }
+
+  none
+}
+
+// The best language that two helpers have in common. A relay happens face to face, so a language
+// that they only read won't do, and nor will a substitute.
+pub fn link_between(a: Helper, b: Helper) -> Link? {
+  claim every level: Level { is_at_least(result, level) == share_a_language(a, b, level) }
+  claim if result is some(link) {
+    link.mode != :reading
+      and a.can(link.language, link.mode, link.level)
+      and b.can(link.language, link.mode, link.level)
+  }
+
+  link_at(a, b, :fluent) else link_at(a, b, :good) else link_at(a, b, :basic)
+}
+
+fn link_at(a: Helper, b: Helper, level: Level) -> Link? {
+  common = try a.abilities.first_where(it => {
+    it.mode != :reading and it.level.rank >= level.rank and b.can(it.language, it.mode, level)
+  })
+
+  Link { language: common.language, mode: common.mode, level }
+}
+
+pub fn may_hear(person: Helper, request: Request) -> Bool {
+  person.is_approved or not request.is_confidential
+}
+
+// How this team would help, or none if it can't take the request.
+pub fn Directory.chain(self, request: Request, team: Team) -> Chain? {
+  claim (result is not none) == @qualifies(request, team, request.needs)
+
+  // The rating is the highest level at which every link holds.
+  claim if result is some(chain) {
+    every level: Level {
+      (chain.rating().rank >= level.rank) == @qualifies(request, team, level)
+    }
+  }
+
+  interpreter = try @helpers.get(team.interpreter())
+  adviser = try @helpers.get(team.adviser())
+  if not may_hear(interpreter, request) or not may_hear(adviser, request) { return none }
+  if not adviser.topics.has(request.topic) { return none }
+
+  to_visitor = try @link_to_visitor(interpreter, request.language, request.mode)
+  var chain = Chain { to_visitor, bridge: none }
+  if team is :relay(first, second) {
+    if first == second { return none }
+    chain.bridge = try link_between(interpreter, adviser)
+  }
+
+  if chain.rating().rank >= request.needs.rank { chain } else { none }
+}
+
+// The rest of this file says what the code above has to mean. It's used only in claims.
+
+spec fn is_at_least(link: Link?, level: Level) -> Bool {
+  link is some(found) and found.level.rank >= level.rank
+}
+
+pub spec fn Directory.reaches(
+  self,
+  person: Helper,
+  language: LanguageId,
+  mode: Mode,
+  level: Level,
+) -> Bool {
+  person.can(language, mode, level) or any it in @substitutes {
+    it.wanted == language
+      and it.mode == mode
+      and it.at_best.rank >= level.rank
+      and person.can(it.offered, mode, level)
+  }
+}
+
+pub spec fn share_a_language(a: Helper, b: Helper, level: Level) -> Bool {
+  any it in a.abilities {
+    it.mode != :reading and it.level.rank >= level.rank and b.can(it.language, it.mode, level)
+  }
+}
+
+pub spec fn Directory.qualifies(self, request: Request, team: Team, level: Level) -> Bool {
+  interpreter = @helpers.get(team.interpreter()) else return false
+  adviser = @helpers.get(team.adviser()) else return false
+
+  @reaches(interpreter, request.language, request.mode, level)
+    and adviser.topics.has(request.topic)
+    and (not request.is_confidential or (interpreter.is_approved and adviser.is_approved))
+    and (team is :alone(_)
+      or (team.interpreter() != team.adviser() and share_a_language(interpreter, adviser, level)))
+}

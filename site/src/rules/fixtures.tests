@@ -1,0 +1,60 @@
+// Short ways to build the people and requests that the rules' tests use.
+import ./directory { Directory }
+import ./helpers { Helper, HelperId, Shift, Topic }
+import ./languages { Ability, LanguageId, Level }
+import ./requests { Request }
+
+pub const english = LanguageId(1)
+pub const arabic = LanguageId(2)
+pub const tigrinya = LanguageId(3)
+pub const hindi = LanguageId(4)
+pub const urdu = LanguageId(5)
+
+pub const first = HelperId(1)
+pub const second = HelperId(2)
+pub const third = HelperId(3)
+
+// 1 March 2027.
+pub const monday = 20_878
+
+pub fn speaks(language: LanguageId, level: Level = :fluent) -> Ability {
+  Ability { language, mode: :speaking, level }
+}
+
+pub fn reads(language: LanguageId) -> Ability {
+  Ability { language, mode: :reading, level: :fluent }
+}
+
+// An approved helper who works on Mondays, between two whole hours.
+pub fn person(abilities: [Ability], topics: [Topic] = [], from: Int = 9, to: Int = 17) -> Helper {
+  Helper {
+    name: "Someone",
+    role: :staff,
+    is_approved: true,
+    abilities,
+    topics,
+    shifts: [Shift { weekday: :monday, from: from * 4, to: to * 4 }],
+  }
+}
+
+// The helpers are numbered from 1.
+pub fn directory_of(people: [Helper]) -> Directory {
+  var listed = Directory {}
+  for i, one in people { listed.helpers[HelperId(i + 1)] = one }
+  listed
+}
+
+// Half an hour of talk about housing, at any time on Monday.
+pub fn asking_in(language: LanguageId) -> Request {
+  Request {
+    language,
+    mode: :speaking,
+    topic: :housing,
+    needs: :basic,
+    is_confidential: false,
+    length: 2,
+    first_day: monday,
+    not_before: 0,
+    days: 1,
+  }
+}
