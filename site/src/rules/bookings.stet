@@ -1,0 +1,36 @@
+// A visit that has been promised, and what it takes to keep the promise.
+import ./directory { Directory, Team }
+import ./helpers { HelperId }
+import ./requests { Request }
+import ./ticks { Tick }
+
+pub data Booking { request: Request, team: Team, start: Tick }
+
+pub fn Booking.end(self) -> Tick { @start + @request.length }
+
+pub fn Booking.clashes_with(self, other: Booking) -> Bool {
+  @start < other.end()
+    and other.start < @end()
+    and (@team.includes(other.team.interpreter()) or @team.includes(other.team.adviser()))
+}
+
+// Whether the visitor and everyone in the team can be there from start to end.
+pub fn Booking.fits_hours(self, listed: Directory) -> Bool {
+  @request.suits(@start)
+    and @is_worked_by(listed, @team.interpreter())
+    and @is_worked_by(listed, @team.adviser())
+}
+
+fn Booking.is_worked_by(self, listed: Directory, id: HelperId) -> Bool {
+  listed.helpers.get(id) is some(person) and person.is_on_duty_throughout(@start, @end())
+}
+
+// Whether the directory allows this booking, leaving other bookings aside.
+pub fn Booking.is_sound(self, listed: Directory) -> Bool {
+  listed.chain(@request, @team) is not none and @fits_hours(listed)
+}
+
+// Whether this visit is still to be kept, and a revised directory wouldn't allow it.
+pub fn Booking.is_broken_by(self, revised: Directory, now: Tick) -> Bool {
+  @end() > now and not @is_sound(revised)
+}

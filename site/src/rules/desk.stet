@@ -1,0 +1,111 @@
+// All that the branch has on record: the directory, the bookings and the requests that went unmet.
+import ./bookings { Booking }
+import ./directory { Directory }
+import ./requests { Request }
+import ./ticks { Tick }
+
+pub type RequestId = distinct Int
+
+// If the request had a booking that fell through, `lost_start` says when that was for.
+pub data Unmet { request: Request, lost_start: Tick? = none }
+
+fn lost(booking: Booking) -> Unmet {
+  Unmet { request: booking.request, lost_start: booking.start }
+}
+
+// Only this file can change a Desk, and every function here has to keep these claims.
+pub type Desk {
+  pub readonly directory: Directory,
+  pub readonly bookings: Map<RequestId, Booking>,
+  pub readonly unmet: Map<RequestId, Unmet>,
+  last_id: Int,
+}
+  claim every _, booking in @bookings { booking.is_sound(@directory) }
+  claim every i, a in @bookings {
+    every j, b in @bookings { i == j or not a.clashes_with(b) }
+  }
+  // No id is used twice, so a new request never takes the place of another.
+  claim every id, _ in @bookings { Int(id) <= @last_id and not @unmet.has(id) }
+  claim every id, _ in @unmet { Int(id) <= @last_id }
+
+pub fn Desk.new(take directory: Directory) -> Desk {
+  Desk { directory, bookings: Map(), unmet: Map(), last_id: 0 }
+}
+
+pub fn Desk.has_room_for(self, booking: Booking) -> Bool {
+  booking.fits_hours(@directory) and not @bookings.any((_, other) => other.clashes_with(booking))
+}
+
+pub fn Desk.can_book(self, booking: Booking) -> Bool {
+  @directory.chain(booking.request, booking.team) is not none and @has_room_for(booking)
+}
+
+// Returns false if the booking can't be made, as when another tab has just taken the time.
+pub fn Desk.book(edit self, booking: Booking) -> Bool {
+  claim result == old @can_book(booking)
+  claim if result {
+    @bookings.get(RequestId(@last_id)) == booking
+  } else {
+    identical(self, old self)
+  }
+
+  claim every id, other in old @bookings { @bookings.get(id) == other }
+
+  if not @can_book(booking) { return false }
+  @last_id += 1
+  @bookings[RequestId(@last_id)] = booking
+  true
+}
+
+pub fn Desk.cancel(edit self, id: RequestId) { @bookings.retain((other, _) => other != id) }
+
+pub fn Desk.record_unmet(edit self, unmet: Unmet) {
+  @last_id += 1
+  @unmet[RequestId(@last_id)] = unmet
+}
+
+pub fn Desk.dismiss(edit self, id: RequestId) { @unmet.retain((other, _) => other != id) }
+
+pub fn Desk.broken_by(self, revised: Directory, now: Tick) -> List<Booking> {
+  @bookings.values().filter(booking => booking.is_broken_by(revised, now))
+}
+
+// Replaces the directory. A booking that it no longer allows joins the unmet requests, so that
+// someone tells the visitor, unless the visit is already over.
+pub fn Desk.revise(edit self, revised: Directory, now: Tick) {
+  claim identical(@directory, revised)
+  claim every id, booking in old @bookings {
+    if booking.is_sound(revised) {
+      @bookings.get(id) == booking
+    } else if booking.end() > now {
+      @unmet.get(id) == Unmet { request: booking.request, lost_start: booking.start }
+    }
+  }
+
+  claim every id, unmet in old @unmet { @unmet.get(id) == unmet }
+
+  for id, booking in @bookings {
+    invariant every other, _ in @unmet {
+      (old @unmet).has(other) or (@bookings.get(other) is some(it) and not it.is_sound(revised))
+    }
+
+    invariant every other, unmet in old @unmet { @unmet.get(other) == unmet }
+    invariant every other, it in @bookings {
+      _rest.has(other) or not it.is_broken_by(revised, now) or @unmet.get(other) == lost(it)
+    }
+
+    if booking.is_broken_by(revised, now) { @unmet[id] = lost(booking) }
+  }
+
+  @bookings.retain((_, booking) => booking.is_sound(revised))
+  @directory = revised
+}
+
+// A library has no reason to remember who came for help, so old visits are erased.
+pub fn Desk.forget_visits_before(edit self, cutoff: Tick) {
+  claim every id, booking in old @bookings {
+    @bookings.get(id) == if booking.end() > cutoff { some(booking) } else { none }
+  }
+
+  @bookings.retain((_, booking) => booking.end() > cutoff)
+}

@@ -1,0 +1,66 @@
+import ./directory { Team }
+import ./fixtures {
+  arabic, asking_in, directory_of, first, monday, person, second, speaks, tigrinya,
+}
+import ./ticks { tick_at }
+
+// The two of them overlap from noon to 1.
+fn pair_desk() -> Desk {
+  Desk(directory_of([
+    person([speaks(tigrinya), speaks(arabic)], from: 9, to: 13),
+    person([speaks(arabic)], [:housing], from: 12, to: 17),
+  ]))
+}
+
+fn relay_at(time: Int) -> Booking {
+  Booking {
+    request: Request { ..asking_in(tigrinya), is_confidential: true },
+    team: :relay(first, second),
+    start: tick_at(monday, time),
+  }
+}
+
+fn alone_at(time: Int) -> Booking {
+  Booking { request: asking_in(arabic), team: Team.alone(second), start: tick_at(monday, time) }
+}
+
+fn without_approval(desk: Desk) -> Directory {
+  var revised = desk.directory
+  if edit revised.helpers.get(first) is some(one) { one.is_approved = false }
+  revised
+}
+
+test "a relay can be booked only while both helpers are on duty" {
+  expect [47, 48, 49, 50, 51].map(time => pair_desk().can_book(relay_at(time)))
+    == [false, true, true, true, false]
+}
+
+test "a relay takes up both of its helpers, until the moment it ends" {
+  var desk = pair_desk()
+  expect desk.book(relay_at(48))
+  expect not desk.book(alone_at(49))
+  expect desk.book(alone_at(50))
+  desk.cancel(RequestId(1))
+  expect desk.book(alone_at(48))
+}
+
+test "withdrawing an approval sends the confidential booking to the unmet list, and no other" {
+  var desk = pair_desk()
+  expect desk.book(relay_at(48)) and desk.book(alone_at(52))
+  revised = without_approval(desk)
+  expect desk.broken_by(revised, tick_at(monday, 49)) == [relay_at(48)]
+
+  desk.revise(revised, tick_at(monday, 49))
+  expect desk.bookings.values() == [alone_at(52)]
+  expect desk.unmet.values().map(it => it.lost_start) == [some(tick_at(monday, 48))]
+}
+
+test "a visit that's over doesn't become unmet" {
+  var desk = pair_desk()
+  expect desk.book(relay_at(48))
+  revised = without_approval(desk)
+  expect desk.broken_by(revised, tick_at(monday, 50)).is_empty()
+
+  desk.revise(revised, tick_at(monday, 50))
+  expect desk.bookings.is_empty() and desk.unmet.is_empty()
+}

@@ -1,0 +1,57 @@
+// What must never happen to a visitor or a helper, whatever the desk holds. These claims are worded
+// from the records themselves, and don't lean on the functions that do the matching.
+import ./desk { Desk, RequestId }
+import ./helpers { HelperId }
+import ./ticks { Tick, day_of, time_of, weekday_of }
+
+pub proof fn no_unapproved_helper_hears_a_secret(desk: Desk, id: RequestId, who: HelperId) {
+  claim if desk.bookings.get(id) is some(booking)
+      and booking.request.is_confidential
+      and booking.team.includes(who) {
+    desk.directory.helpers.get(who) is some(person) and person.is_approved
+  }
+}
+
+// Someone who only speaks is never given a letter to read, and a related language is never guessed.
+pub proof fn no_visitor_meets_the_wrong_ability(desk: Desk, id: RequestId) {
+  claim if desk.bookings.get(id) is some(booking) {
+    desk.directory.helpers.get(booking.team.interpreter()) is some(person)
+      and any ability in person.abilities {
+        ability.mode == booking.request.mode
+          and ability.level.rank >= booking.request.needs.rank
+          and (ability.language == booking.request.language
+            or any it in desk.directory.substitutes {
+              it.offered == ability.language
+                and it.wanted == booking.request.language
+                and it.mode == ability.mode
+            })
+      }
+  }
+}
+
+pub proof fn nobody_is_booked_while_off(desk: Desk, id: RequestId, who: HelperId, tick: Tick) {
+  claim if desk.bookings.get(id) is some(booking)
+      and booking.team.includes(who)
+      and booking.start <= tick < booking.start + booking.request.length {
+    desk.directory.helpers.get(who) is some(person)
+      and (any shift in person.shifts {
+        shift.weekday == weekday_of(day_of(tick)) and shift.from <= time_of(tick) < shift.to
+      })
+      and (every absence in person.absences {
+        day_of(tick) < absence.first or day_of(tick) > absence.last
+      })
+  }
+}
+
+pub proof fn nobody_is_in_two_places(desk: Desk, who: HelperId, tick: Tick) {
+  claim every i, a in desk.bookings {
+    every j, b in desk.bookings {
+      if a.team.includes(who)
+          and a.start <= tick < a.start + a.request.length
+          and b.team.includes(who)
+          and b.start <= tick < b.start + b.request.length {
+        i == j
+      }
+    }
+  }
+}
