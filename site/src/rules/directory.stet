@@ -26,6 +26,23 @@ pub fn Team.adviser(self) -> HelperId {
 
 pub fn Team.includes(self, id: HelperId) -> Bool { @interpreter() == id or @adviser() == id }
 
+pub fn Directory.solo_teams(self) -> List<Team> {
+  claim every team in result { team is :alone(_) }
+  claim every id, _ in @helpers { result.has(:alone(id)) }
+
+  @helpers.keys().map(id => Team.alone(id))
+}
+
+pub fn Directory.relay_teams(self) -> List<Team> {
+  claim every team in result { team is :relay(_, _) }
+  claim every a, _ in @helpers {
+    every b, _ in @helpers { result.has(:relay(a, b)) }
+  }
+
+  ids = @helpers.keys()
+  ids.flat_map(a => ids.map(b => Team.relay(a, b)))
+}
+
 // How two people understand each other, and how well.
 pub data Link { language: LanguageId, mode: Mode, level: Level }
 

@@ -27,6 +27,4 @@ pub fn Request.opens(self) -> Tick { tick_at(@first_day, @not_before) }
 pub fn Request.closes(self) -> Tick { tick_at(@first_day + @days, 0) }
 
 // Whether the visitor can be there for the whole of a visit that starts at this tick.
-pub fn Request.suits(self, start: Tick) -> Bool {
-  @opens() <= start and start + @length <= @closes()
-}
+pub fn Request.suits(self, start: Tick) -> Bool { @opens() <= start <= @closes() - @length }

@@ -1,0 +1,113 @@
+// Finding who can help, and how soon.
+import ./bookings { Booking }
+import ./desk { Desk }
+import ./directory { Chain, Team }
+import ./requests { Request }
+import ./ticks { Tick }
+
+pub data Offer { booking: Booking, chain: Chain }
+
+// Each helper who can take the request alone, at their earliest time, or if there are none, each
+// pair who can relay. The first offer is the one to recommend.
+pub fn offers(desk: Desk, request: Request) -> List<Offer> {
+  claim every offer in result { is_honest(desk, request, offer) }
+
+  alone = solo_offers(desk, request)
+  if alone.is_empty() { relay_offers(desk, request) } else { alone }
+}
+
+// Take any booking that could be made. The search never misses it, never prefers a relay to it if
+// it's one helper alone, and never recommends a later or a weaker one of the same kind.
+pub proof fn finds_the_best(desk: Desk, rival: Booking) {
+  require desk.can_book(rival)
+
+  spec found = offers(desk, rival.request)
+  claim found.size > 0
+  claim if rival.team is :alone(_) {
+    every offer in found { offer.booking.team is :alone(_) }
+  }
+
+  claim if rival.team is :alone(_) or found[0].booking.team is :relay(_, _) {
+    is_no_worse(desk, found[0], rival)
+  }
+
+  match rival.team {
+    :alone(_) => ranks_first(desk, rival, desk.directory.solo_teams())
+    :relay(_, _) => ranks_first(desk, rival, desk.directory.relay_teams())
+  }
+}
+
+proof fn ranks_first(desk: Desk, rival: Booking, teams: [Team]) {
+  require desk.can_book(rival) and teams.has(rival.team)
+
+  spec found = ranked_offers(desk, rival.request, teams)
+  claim found.size > 0 and is_no_worse(desk, found[0], rival)
+
+  prove desk.can_book(Booking { request: rival.request, team: rival.team, start: rival.start })
+  prove earliest_offer(desk, rival.request, rival.team) is some(own)
+    and own.booking.start <= rival.start
+    and found.has(own)
+}
+
+fn solo_offers(desk: Desk, request: Request) -> List<Offer> {
+  ranked_offers(desk, request, desk.directory.solo_teams())
+}
+
+pub fn relay_offers(desk: Desk, request: Request) -> List<Offer> {
+  ranked_offers(desk, request, desk.directory.relay_teams())
+}
+
+fn ranked_offers(desk: Desk, request: Request, teams: [Team]) -> List<Offer> {
+  claim every offer in result {
+    is_honest(desk, request, offer) and teams.has(offer.booking.team)
+  }
+
+  claim every team in teams {
+    if earliest_offer(desk, request, team) is some(offer) { result.has(offer) }
+  }
+
+  claim every offer in result { ranking(result[0]) <= ranking(offer) }
+
+  teams.filter_map(team => earliest_offer(desk, request, team)).sorted_by(ranking)
+}
+
+// Sooner comes first, then the higher rating, and then the visitor's own language.
+fn ranking(offer: Offer) -> (Tick, Int, Bool) {
+  is_substitute = offer.chain.to_visitor.language != offer.booking.request.language
+  (offer.booking.start, -offer.chain.rating().rank, is_substitute)
+}
+
+fn earliest_offer(desk: Desk, request: Request, team: Team) -> Offer? {
+  claim if result is some(offer) {
+    offer.booking.team == team and is_honest(desk, request, offer)
+  }
+
+  claim every start: Tick {
+    if desk.can_book(Booking { request, team, start }) {
+      result is some(offer) and offer.booking.start <= start
+    }
+  }
+
+  chain = try desk.directory.chain(request, team)
+  var booking = Booking { request, team, start: request.opens() }
+  for start in request.opens()..request.closes() {
+    booking.start = start
+    if desk.has_room_for(booking) { return Offer { booking, chain } }
+  }
+
+  none
+}
+
+// The offer is for this request, can be booked, and shows its team's true chain.
+spec fn is_honest(desk: Desk, request: Request, offer: Offer) -> Bool {
+  offer.booking.request == request
+    and desk.can_book(offer.booking)
+    and desk.directory.chain(request, offer.booking.team) == offer.chain
+}
+
+// The offer is sooner than the rival, or as soon and rated at least as well.
+spec fn is_no_worse(desk: Desk, offer: Offer, rival: Booking) -> Bool {
+  chain = desk.directory.chain(rival.request, rival.team) else return false
+  offer.booking.start < rival.start
+    or (offer.booking.start == rival.start and offer.chain.rating().rank >= chain.rating().rank)
+}
