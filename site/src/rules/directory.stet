@@ -1,4 +1,5 @@
 // The directory, and who in it is able to take a request. Time is left to other files.
+import unicode
 import ./helpers { Helper, HelperId }
 import ./languages { Language, LanguageId, Level, Mode, Substitute, weaker }
 import ./requests { Request }
@@ -7,6 +8,38 @@ pub data Directory {
   languages: Map<LanguageId, Language> = Map(),
   helpers: Map<HelperId, Helper> = Map(),
   substitutes: List<Substitute> = [],
+  last_id: Int = 0,  // Ids aren't reused, so a newcomer never inherits someone's bookings.
+}
+
+pub fn Directory.add_helper(edit self, take person: Helper) -> ignorable HelperId {
+  @last_id += 1
+  @helpers[HelperId(@last_id)] = person
+  HelperId(@last_id)
+}
+
+pub fn Directory.add_language(edit self, take language: Language) -> ignorable LanguageId {
+  @last_id += 1
+  @languages[LanguageId(@last_id)] = language
+  LanguageId(@last_id)
+}
+
+// Capitals and spacing make no difference.
+pub fn Directory.language_named(self, name: Str) -> LanguageId? {
+  key = unicode.name_key(name)
+  for id, language in @languages {
+    if unicode.name_key(language.name) == key { return id }
+  }
+
+  none
+}
+
+// Another tab can remove a language or a helper that's still on this tab's screen.
+pub fn Directory.language_name(self, id: LanguageId) -> Text {
+  @languages.get(id)?.name else "A removed language"
+}
+
+pub fn Directory.helper_name(self, id: HelperId) -> Text {
+  @helpers.get(id)?.name else "A removed helper"
 }
 
 // In a relay, the interpreter talks with the visitor, and the adviser knows the topic.

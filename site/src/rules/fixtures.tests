@@ -40,7 +40,7 @@ pub fn person(abilities: [Ability], topics: [Topic] = [], from: Int = 9, to: Int
 // The helpers are numbered from 1.
 pub fn directory_of(people: [Helper]) -> Directory {
   var listed = Directory {}
-  for i, one in people { listed.helpers[HelperId(i + 1)] = one }
+  for one in people { listed.add_helper(one) }
   listed
 }
 

@@ -1,0 +1,91 @@
+// The sample branch's recent and coming visits, dated from the day that it's opened.
+import ../rules/desk { Desk, Unmet }
+import ../rules/helpers { Topic }
+import ../rules/languages { Mode }
+import ../rules/requests { Request }
+import ../rules/search
+import ../rules/ticks { Day, ticks_per_hour }
+import ./people
+
+data Visit {
+  language: Str,
+  mode: Mode = :speaking,
+  topic: Topic,
+  day: Int,  // Counted from today.
+  hour: Int = 9,
+  is_confidential: Bool = false,
+  note: Str = "",
+}
+
+fn visits() -> List<Visit> {
+  [
+    Visit { language: "Rohingya", topic: :settlement, day: -19, note: "Family of five" },
+    Visit { language: "Tamil", mode: :reading, topic: :forms, day: -17, note: "Pension letter" },
+    Visit { language: "Rohingya", topic: :school, day: -15 },
+    Visit { language: "Tibetan", topic: :jobs, day: -12 },
+    Visit { language: "Chittagonian", topic: :housing, day: -10 },
+    Visit { language: "Tamil", mode: :reading, topic: :housing, day: -9, note: "Lease renewal" },
+    Visit { language: "Tamil", topic: :legal, day: -8, is_confidential: true, note: "Mrs. K." },
+    Visit { language: "Rohingya", topic: :health, day: -3 },
+    Visit { language: "Urdu", mode: :reading, topic: :forms, day: -1, note: "Citizenship form" },
+    Visit {
+      language: "Spanish",
+      topic: :school,
+      day: 0,
+      hour: 10,
+      note: "Ana, school registration",
+    },
+    Visit {
+      language: "Cantonese",
+      topic: :computers,
+      day: 0,
+      hour: 14,
+      note: "Mr. Wong, new tablet",
+    },
+    Visit { language: "Arabic", topic: :forms, day: 0, hour: 12, note: "Health card renewal" },
+    Visit {
+      language: "Somali",
+      topic: :health,
+      day: 0,
+      hour: 15,
+      is_confidential: true,
+      note: "Amina",
+    },
+    Visit { language: "Gujarati", topic: :jobs, day: 0, hour: 15, note: "Résumé review" },
+    Visit { language: "LSQ", mode: :signing, topic: :jobs, day: 1, note: "Marc, job application" },
+  ]
+}
+
+// Each visit goes through the real search, and is booked or goes unmet as it would have.
+pub fn sample_desk(today: Day) -> Desk {
+  var desk = Desk(people.sample_directory())
+  for visit in visits() {
+    request = Request {
+      language: people.id_of(desk.directory, visit.language),
+      mode: visit.mode,
+      topic: visit.topic,
+      needs: :good,
+      is_confidential: visit.is_confidential,
+      length: 4,
+      first_day: today + visit.day,
+      not_before: visit.hour * ticks_per_hour,
+      days: 7,
+      note: visit.note,
+    }
+
+    if search.offers(desk, request).first() is some(offer) {
+      _ = desk.book(offer.booking)
+    } else {
+      desk.record_unmet(Unmet { request })
+    }
+  }
+
+  desk
+}
+
+test "the sample has the same visits booked and unmet, whichever day it's opened on" {
+  for today in 20_878..20_885 {
+    desk = sample_desk(today)
+    expect (desk.directory.helpers.size, desk.bookings.size, desk.unmet.size) == (14, 6, 9)
+  }
+}
