@@ -1,4 +1,5 @@
 // All that the branch has on record: the directory, the bookings and the requests that went unmet.
+import json { Json }
 import ./bookings { Booking }
 import ./directory { Directory }
 import ./requests { Request }
@@ -27,6 +28,9 @@ pub type Desk {
   // No id is used twice, so a new request never takes the place of another.
   claim every id, _ in @bookings { Int(id) <= @last_id and not @unmet.has(id) }
   claim every id, _ in @unmet { Int(id) <= @last_id }
+
+// Reading a Desk tests its claims, so a saved one that breaks a rule is refused.
+pub Desk is Json
 
 pub fn Desk.new(take directory: Directory) -> Desk {
   Desk { directory, bookings: Map(), unmet: Map(), last_id: 0 }

@@ -34,15 +34,21 @@ pub fn time_of(tick: Tick) -> Int { tick.floor_mod(ticks_per_day) }
 // Day 0 was a Thursday.
 pub fn weekday_of(day: Int) -> Weekday { Weekday.all[(day.floor_mod(7) + 3) % 7] }
 
+pub type MinuteOfDay = Int where 0 <= it < 1440
+pub data Now { day: Day, minute: MinuteOfDay }
+
+// The tick that's under way.
+pub fn Now.tick(self) -> Tick { tick_at(@day, @minute / tick_minutes) }
+
 // The first tick that doesn't start before this minute, so that nothing is booked in the past.
-pub fn tick_from(day: Int, minute: Int) -> Tick { tick_at(day, minute.ceil_div(tick_minutes)) }
+pub fn Now.next_tick(self) -> Tick { tick_at(@day, @minute.ceil_div(tick_minutes)) }
 
 test "weekdays agree with the calendar" (day: Day) {
   expect Int(weekday_of(day)) + 1 == time.Date.from_day_number(day).weekday()
 }
 
 test "a time between two ticks is rounded up" {
-  expect time_of(tick_from(10, 9 * 60)) == 36
-  expect time_of(tick_from(10, 9 * 60 + 1)) == 37
-  expect tick_from(10, 23 * 60 + 50) == tick_at(11, 0)
+  expect time_of(Now { day: 10, minute: 9 * 60 }.next_tick()) == 36
+  expect time_of(Now { day: 10, minute: 9 * 60 + 1 }.next_tick()) == 37
+  expect Now { day: 10, minute: 23 * 60 + 50 }.next_tick() == tick_at(11, 0)
 }

@@ -1,0 +1,59 @@
+// A field for choosing a language by typing either of its names.
+import text_search
+import widgets/combobox
+import ../rules/directory { Directory }
+import ../rules/languages { LanguageId }
+import ../state/store
+
+// Those that begin with what was typed come first, so that Enter takes the likeliest.
+fn matching(listed: Directory, typed: Str) -> List<LanguageId> {
+  wanted = text_search.fold(typed.trim())
+  listed.languages.keys()
+    .filter(
+      id => listed.languages.get(id) is some(it)
+        and text_search.contains("{it.name} {it.own_name}", wanted)
+    )
+    .sorted_by(id => {
+      name = text_search.fold(listed.language_name(id))
+      (not name.starts_with(wanted), name)
+    })
+}
+
+// Typing clears the choice until another is made, so the field never shows one language while the
+// page is using another.
+pub view LanguagePicker(
+  chosen: LanguageId?,
+  on.choose: LanguageId?,
+  id: HtmlName,
+  placeholder: Str = "Type a language",
+) {
+  var typed = ""
+  live text = if chosen is some(language) {
+    store.directory.language_name(language)
+  } else {
+    @typed
+  }
+
+  fn pick(language: LanguageId) {
+    @typed = ""
+    on.choose(language)
+  }
+
+  <combobox.Combobox
+    id={id}
+    placeholder={placeholder}
+    text={@text}
+    mode={:auto_highlight}
+    options={matching(store.directory, @typed)}
+    on.input={
+      @typed = value
+      on.choose(none)
+    }
+    on.pick={pick(value)}
+  >
+    view row(language) {
+      <span>{store.directory.language_name(language)}</span>
+      <bdi class="muted">{store.directory.languages.get(language)?.own_name else ""}</bdi>
+    }
+  </combobox.Combobox>
+}

@@ -1,0 +1,19 @@
+// Small marks for modes and levels, which look the same on every screen.
+import icons { Icon }
+import ../rules/languages { Level, Mode }
+
+pub view ModeIcon(mode: Mode) {
+  match mode {
+    :speaking => <Icon name={icons.message_circle}/>
+    :reading => <Icon name={icons.book_open}/>
+    :signing => <Icon name={icons.hand}/>
+  }
+}
+
+// Three bars, like a phone's signal, and the level's name.
+pub view LevelMeter(level: Level) {
+  <span class="level level-{level.name}">
+    <span class="bars" aria-hidden="true"><i></i><i></i><i></i></span>
+    {level.label}
+  </span>
+}

@@ -1,0 +1,43 @@
+// Times and days, in the words that someone at the desk would use.
+import time
+import ../rules/ticks { Tick, day_of, tick_minutes, ticks_per_hour, time_of, weekday_of }
+
+pub fn clock_time(time_of_day: Int) -> Text {
+  (hour, minute) = (time_of_day / ticks_per_hour, time_of_day % ticks_per_hour * tick_minutes)
+  half = if hour % 24 < 12 { "am" } else { "pm" }
+  on_dial = (hour + 11) % 12 + 1
+  if minute == 0 { "{on_dial} {half}" } else { "{on_dial}:{minute.zero_pad(2)} {half}" }
+}
+
+pub fn time_span(start: Tick, end: Tick) -> Text {
+  "{clock_time(time_of(start))} to {clock_time(time_of(end))}"
+}
+
+pub fn date(day: Int) -> Text {
+  on_calendar = time.Date.from_day_number(day)
+  "{weekday_of(day).short}, {time.month_names[on_calendar.month - 1].first_bytes(3)} {on_calendar.day}"
+}
+
+pub fn day(which: Int, today: Int) -> Text {
+  match which - today {
+    0 => "Today"
+    1 => "Tomorrow"
+    else => date(which)
+  }
+}
+
+pub fn moment(tick: Tick, today: Int) -> Text {
+  "{day(day_of(tick), today)} at {clock_time(time_of(tick))}"
+}
+
+pub fn duration(length: Int) -> Text {
+  (hours, minutes) = (length / ticks_per_hour, length % ticks_per_hour * tick_minutes)
+  if hours == 0 { return "{minutes} minutes" }
+  if minutes == 0 { hours.with_noun("hour", "hours") } else { "{hours} h {minutes} min" }
+}
+
+expect [0, 1, 37, 48, 49, 52, 96].map(clock_time)
+  == ["12 am", "12:15 am", "9:15 am", "12 pm", "12:15 pm", "1 pm", "12 am"]
+
+expect [20_878, 20_879, 20_880].map(it => day(it, 20_878)) == ["Today", "Tomorrow", "Wed, Mar 3"]
+expect [1, 4, 6, 8].map(duration) == ["15 minutes", "1 hour", "1 h 30 min", "2 hours"]

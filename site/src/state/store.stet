@@ -1,0 +1,15 @@
+// The desk, which is saved in this browser and shared by its tabs.
+import json { Json }
+import storage
+import ../rules/desk { Desk }
+import ../sample/branch
+import ./clock
+
+pub data Saved { desk: Desk, is_sample: Bool }
+pub Saved is Json
+
+live slot = storage.slot("desk", Saved { desk: branch.sample_desk(clock.today), is_sample: true })
+
+pub live desk = @slot.value.desk
+pub live directory = @desk.directory
+pub live is_sample = @slot.value.is_sample
