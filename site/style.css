@@ -15,11 +15,10 @@
 :root:has(:modal) { overflow: hidden }
 body { background: var(--paper) }
 h1 { font-size: 2rem }
-h2 { font-size: 1.3rem }
 .brand { font-family: var(--font-heading); font-size: 1.15rem }
-.brand svg { color: var(--primary-text) }
 main.flow { max-width: 76rem }
-main.flow > section.card { padding-top: 1.25rem }
+main.flow section > * { margin-block: 0 }
+h2 { font-family: var(--font-heading); font-size: 1.3rem }
 
 .field { display: grid; gap: 0.375rem; align-content: start }
 .field > span:first-child { font-size: 0.875rem; font-weight: 500 }

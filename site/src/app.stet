@@ -1,6 +1,7 @@
 // The frame of the page.
 import icons { Icon }
 import site
+import widgets/tooltips
 import ./find/screen { FindScreen }
 
 const config = site.Config { base: "./" }
@@ -11,5 +12,6 @@ view Page() {
       <a class="brand" href="#find"><Icon name={icons.languages}/>"Interpreter Directory"</a>
     </header>
     <main class="flow"><FindScreen/></main>
+    <tooltips.Tooltips/>
   </div>
 }

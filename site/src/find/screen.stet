@@ -1,7 +1,9 @@
 // The screen where a request is taken and answered.
 import ../parts/modes { LevelMeter }
+import ../parts/timeline { Timeline }
 import ../parts/words
 import ../rules/search { Offer }
+import ../rules/ticks { day_of }
 import ../state/clock
 import ../state/form
 import ../state/store
@@ -41,5 +43,10 @@ view Found(offer: Offer) {
       <p class="rating">"Rated " <LevelMeter level={offer.chain.rating()}/></p>
     </header>
     <ChainDiagram offer={offer}/>
+    <Timeline
+      day={day_of(offer.booking.start)}
+      ids={offer.booking.team.members()}
+      proposed={offer.booking}
+    />
   </section>
 }

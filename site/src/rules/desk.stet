@@ -2,6 +2,7 @@
 import json { Json }
 import ./bookings { Booking }
 import ./directory { Directory }
+import ./helpers { HelperId }
 import ./requests { Request }
 import ./ticks { Tick }
 
@@ -34,6 +35,12 @@ pub Desk is Json
 
 pub fn Desk.new(take directory: Directory) -> Desk {
   Desk { directory, bookings: Map(), unmet: Map(), last_id: 0 }
+}
+
+pub fn Desk.is_free(self, id: HelperId, tick: Tick) -> Bool {
+  @directory.helpers.get(id) is some(person)
+    and person.is_on_duty(tick)
+    and not @bookings.any((_, it) => it.start <= tick < it.end() and it.team.includes(id))
 }
 
 pub fn Desk.has_room_for(self, booking: Booking) -> Bool {

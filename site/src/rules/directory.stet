@@ -57,6 +57,13 @@ pub fn Team.adviser(self) -> HelperId {
   }
 }
 
+pub fn Team.members(self) -> List<HelperId> {
+  match self {
+    :alone(id) => [id]
+    :relay(interpreter, adviser) => [interpreter, adviser]
+  }
+}
+
 pub fn Team.includes(self, id: HelperId) -> Bool { @interpreter() == id or @adviser() == id }
 
 pub fn Directory.solo_teams(self) -> List<Team> {

@@ -1,0 +1,33 @@
+import test_tabs { css, open_tab }
+
+with test_tabs
+
+fn bar(lane: Str, label: Str) -> Text {
+  css(".lane[aria-label='{lane}'] .bar[aria-label='{label}']")
+}
+
+test "a relay's timeline shows each helper's day, and when they're free together" {
+  tab = open_tab("/")
+  for (lane, label) in [
+    ("Selam Tesfay", "On duty, 10 am to 2 pm"),
+    ("Omar Haddad", "On duty, 12 pm to 8 pm"),
+    ("Omar Haddad", "Booked, 12 pm to 1 pm, Arabic"),
+    ("Both free", "Both free, 1 pm to 2 pm"),
+  ] {
+    expect tab.count(bar(lane, label)) == 1
+  }
+
+  expect tab.count(css(".bar[aria-label='This visit, 1 pm to 1:30 pm']")) == 3
+  expect tab.count(css(".bar")) == 7
+}
+
+// The day that's shown runs for the eleven hours from 9 am to 8 pm.
+test "a bar is drawn under its own hours" {
+  tab = open_tab("/")
+  tab.resize(1360, 860)
+  track = tab.bounding_box(css(".lane[aria-label='Selam Tesfay'] .track"))
+  shift = tab.bounding_box(bar("Selam Tesfay", "On duty, 10 am to 2 pm"))
+  expect (shift.x - (track.x + track.width / 11.0)).abs() < 1.0
+  expect (shift.width - track.width * 4.0 / 11.0).abs() < 1.0
+  expect (tab.bounding_box(css(".axis span", text: "10 am")).x - shift.x).abs() < 1.0
+}
