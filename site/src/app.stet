@@ -1,6 +1,7 @@
 // The frame of the page.
 import icons { Icon }
 import site
+import widgets/toasts
 import widgets/tooltips
 import ./find/screen { FindScreen }
 
@@ -12,6 +13,7 @@ view Page() {
       <a class="brand" href="#find"><Icon name={icons.languages}/>"Interpreter Directory"</a>
     </header>
     <main class="flow"><FindScreen/></main>
+    <toasts.ToastList/>
     <tooltips.Tooltips/>
   </div>
 }

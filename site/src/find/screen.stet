@@ -1,52 +1,68 @@
 // The screen where a request is taken and answered.
-import ../parts/modes { LevelMeter }
+import icons { Icon }
 import ../parts/timeline { Timeline }
 import ../parts/words
-import ../rules/search { Offer }
-import ../rules/ticks { day_of }
+import ../rules/bookings { Booking }
+import ../rules/day_plan
 import ../state/clock
 import ../state/form
 import ../state/store
-import ./chain { ChainDiagram }
+import ./found { Found, OtherOffers }
 import ./request_form { RequestForm }
 
 pub view FindScreen() {
-  live offers = form.request.map(request => search.offers(store.desk, request)) else []
-
   <header>
     <hgroup>
       <h1>"Who can help?"</h1>
       <p>"One helper if there is one, or else two who can relay through a language they share."</p>
     </hgroup>
+    <button on.click={next_visitor()}><Icon name={icons.plus}/>"New request"</button>
   </header>
   <div class="finder">
     <RequestForm/>
     <div class="answer">
-      if @offers.first() is some(offer) { <Found offer={offer}/> }
+      if form.offer is some(offer) {
+        <Found offer={offer}/>
+        <OtherOffers shown={offer}/>
+      } else if form.request is none {
+        if form.just_booked is some(booking) and store.desk.bookings.any((_, it) => it == booking) {
+          <Booked booking={booking}/>
+        }
+        <InToday/>
+      }
     </div>
   </div>
 }
 
-view Found(offer: Offer) {
-  <section class="card found">
-    <header>
-      <hgroup role="status">
-        <p class="kind">
-          if offer.chain.bridge is none {
-            "One helper"
-          } else {
-            "A relay, since nobody can help alone"
-          }
-        </p>
-        <h2>{words.moment(offer.booking.start, clock.today)}</h2>
-      </hgroup>
-      <p class="rating">"Rated " <LevelMeter level={offer.chain.rating()}/></p>
-    </header>
-    <ChainDiagram offer={offer}/>
-    <Timeline
-      day={day_of(offer.booking.start)}
-      ids={offer.booking.team.members()}
-      proposed={offer.booking}
-    />
+fn next_visitor() {
+  form.start_over()
+  Window.focus("language")
+}
+
+view Booked(booking: Booking) {
+  <section class="card booked" role="status" tabindex="-1" autofocus>
+    <Icon name={icons.calendar_check}/>
+    <hgroup>
+      <h2>"Booked: {words.moment(booking.start, clock.today)}"</h2>
+      <p>
+        "With {words.team(store.directory, booking.team)}, for {words.duration(booking.request.length)}."
+      </p>
+    </hgroup>
+  </section>
+}
+
+view InToday() {
+  live ids = day_plan.on_duty(store.desk, clock.today)
+
+  <section class="card stack">
+    <hgroup>
+      <h2>"At the branch today"</h2>
+      <p>"Choose the visitor’s language to see who can help, and when."</p>
+    </hgroup>
+    if @ids.is_empty() {
+      <p class="empty">"Nobody is on duty today."</p>
+    } else {
+      <Timeline day={clock.today} ids={@ids}/>
+    }
   </section>
 }

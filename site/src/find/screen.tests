@@ -77,3 +77,52 @@ test "the answer moves on with the clock, in the device's own zone" {
   wait(61s)
   expect when(tab) == ["Today at 1:15 pm"]
 }
+
+test "booking clears the form, says what to tell the visitor, and takes up the time" {
+  tab = open_tab("/")
+  tab.click("Book this time")
+  expect tab.texts(css(".booked hgroup > *"))
+    == ["Booked: Today at 1 pm", "With Selam Tesfay and Omar Haddad, for 30 minutes."]
+  expect tab.value("Visitor’s language") == "" and not tab.is_visible("Book this time")
+
+  tab.reload()
+  expect when(tab) == ["Today at 1:30 pm"]
+}
+
+test "a new request keeps nothing of the last one" {
+  tab = open_tab("/")
+  tab.click("Confidential")
+  tab.type("Visitor’s name or a note", "Mr. A.")
+  tab.click("New request")
+  expect tab.is_focused("Visitor’s language") and not tab.is_checked("Confidential")
+  ask(tab, "Arabic", "Housing")
+  expect tab.value("Visitor’s name or a note") == ""
+}
+
+test "another offer can be chosen and booked, and changing the request goes back to the best" {
+  tab = open_tab("/")
+  ask(tab, "English", "Housing")
+  expect tab.texts(css(".offers strong")) == ["Margaret Okafor", "Omar Haddad", "Piotr Nowak"]
+  expect tab.texts(css(".offers time")) == ["Today at 9 am", "Today at 1 pm", "Wed, Mar 3 at 1 pm"]
+  tab.click(css(".offers button", showing: "Omar Haddad"))
+  expect people(tab) == ["Visitor", "Omar Haddad"]
+  tab.click("Fluent")
+  expect people(tab) == ["Visitor", "Margaret Okafor"]
+
+  tab.click(css(".offers button", showing: "Piotr Nowak"))
+  tab.type("Visitor’s name or a note", "Jan")
+  tab.click("Book this time")
+  expect tab.texts(css(".booked p")) == ["With Piotr Nowak, for 30 minutes."]
+}
+
+test "two tabs can't book the same time, even if one hasn't heard from the other" {
+  tab = open_tab("/")
+  elsewhere = open_tab("/", browser: "other")
+  elsewhere.click("Book this time")
+  tab.store(:local, "desk", elsewhere.stored(:local, "desk"), is_heard: false)
+  expect when(tab) == ["Today at 1 pm"]
+
+  tab.click("Book this time")
+  expect tab.has_text(css(".toast"), "changed in another tab")
+  expect when(tab) == ["Today at 1:30 pm"]
+}

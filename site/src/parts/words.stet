@@ -1,5 +1,6 @@
 // Times and days, in the words that someone at the desk would use.
 import time
+import ../rules/directory { Directory, Team }
 import ../rules/ticks { Tick, day_of, tick_minutes, ticks_per_hour, time_of, weekday_of }
 
 pub fn clock_time(time_of_day: Int) -> Text {
@@ -34,6 +35,10 @@ pub fn duration(length: Int) -> Text {
   (hours, minutes) = (length / ticks_per_hour, length % ticks_per_hour * tick_minutes)
   if hours == 0 { return "{minutes} minutes" }
   if minutes == 0 { hours.with_noun("hour", "hours") } else { "{hours} h {minutes} min" }
+}
+
+pub fn team(listed: Directory, which: Team) -> Text {
+  which.members().map(id => listed.helper_name(id)).join(" and ")
 }
 
 expect [0, 1, 37, 48, 49, 52, 96].map(clock_time)

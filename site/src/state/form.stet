@@ -1,7 +1,11 @@
 // The request that's being taken. It outlasts a visit to another screen, so that the supervisor can
 // correct a helper's record and come back to it.
+import widgets/toasts
+import ../rules/bookings { Booking }
+import ../rules/directory { Team }
 import ../rules/draft { Draft }
 import ../rules/languages { Language, LanguageId }
+import ../rules/search { Offer }
 import ./clock
 import ./store
 
@@ -15,17 +19,52 @@ pub live language: Language? = if @draft.language is some(id) {
 
 pub live request = @draft.request(clock.now)
 
+// The team that the supervisor chose in place of the recommended one.
+var picked: Team? = none
+
+pub live offers = @request.map(request => search.offers(store.desk, request)) else []
+pub live offer: Offer? = @offers.first_where(it => it.booking.team == @picked) else @offers.first()
+
+// The booking that was just made, which stays on the screen for the visitor to note down.
+pub var just_booked: Booking? = none
+
 // The sample opens on a relay, to show what the page is for.
 fn first_draft() -> Draft {
   if not store.is_sample { return Draft {} }
   Draft { language: store.directory.language_named("Tigrinya"), topic: :housing }
 }
 
-pub fn set(take changed: Draft) { @draft = changed }
+pub fn set(take changed: Draft) {
+  @draft = changed
+  @picked = none
+}
+
+pub fn set_note(note: Str) { @draft.note = note }
+
+pub fn pick(team: Team) { @picked = team }
+
+pub fn start_over() {
+  set(Draft {})
+  @just_booked = none
+}
+
+pub fn book(booking: Booking) {
+  if not store.book(booking) {
+    toasts.show(
+      "That time was just changed in another tab. Please check the new answer.",
+      kind: :warning,
+    )
+    return
+  }
+
+  start_over()
+  @just_booked = booking
+}
 
 // A sign language can't be spoken or read, so the mode may have to follow.
 pub fn choose_language(id: LanguageId?) {
-  @draft.language = id
+  set(Draft { ..@draft, language: id })
+  @just_booked = none
   modes = @language?.modes() else return
   if not modes.has(@draft.mode) { @draft.mode = modes[0] }
 }

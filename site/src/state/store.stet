@@ -1,6 +1,7 @@
 // The desk, which is saved in this browser and shared by its tabs.
 import json { Json }
 import storage
+import ../rules/bookings { Booking }
 import ../rules/desk { Desk }
 import ../sample/branch
 import ./clock
@@ -13,3 +14,6 @@ live slot = storage.slot("desk", Saved { desk: branch.sample_desk(clock.today), 
 pub live desk = @slot.value.desk
 pub live directory = @desk.directory
 pub live is_sample = @slot.value.is_sample
+
+// Returns false if another tab has just taken the time, or changed a helper.
+pub fn book(booking: Booking) -> Bool { @slot.change(saved => saved.desk.book(booking)) }
