@@ -4,6 +4,10 @@
 .kind { color: var(--primary-text); font-size: 0.875rem; font-weight: 600 }
 .pill { display: flex; gap: 0.4rem; align-items: center; padding: 0.35rem 0.9rem; border: 1px solid var(--border); border-radius: 2rem }
 
+.suggestion { display: flex; flex-wrap: wrap; gap: 0.5rem 0.75rem; align-items: center; padding: 0.6rem 0.75rem; border: 1px dashed var(--border); border-radius: var(--radius) }
+.suggestion > :global(svg) { color: var(--basic) }
+.suggestion p { flex: 1 1 14rem }
+
 .finish { display: flex; flex-flow: row wrap; gap: 0.75rem; max-width: none; padding-top: 1.25rem; border-top: 1px solid var(--border) }
 .finish input { flex: 100 1 16rem; width: auto; height: 2.5rem }
 .finish button { flex: 1 0 auto; height: 2.5rem; padding-inline: 1.25rem }

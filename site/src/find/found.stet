@@ -3,6 +3,7 @@ import icons { Icon }
 import ../parts/modes { LevelMeter }
 import ../parts/timeline { Timeline }
 import ../parts/words
+import ../rules/gaps
 import ../rules/search { Offer }
 import ../rules/ticks { day_of }
 import ../state/clock
@@ -36,8 +37,26 @@ pub view Found(offer: Offer) {
     </header>
     <ChainDiagram offer={offer}/>
     <Timeline day={day_of(@booking.start)} ids={@booking.team.members()} proposed={@booking}/>
+    if form.offers.first() is some(best) and gaps.sooner_than(store.desk, best) is some(sooner) {
+      <Suggestion offer={sooner} button="Can’t wait">"A relay could be sooner"</Suggestion>
+    }
     <NoteForm on.submit={form.book(@booking)}>"Book this time"</NoteForm>
   </section>
+}
+
+// An offer for a changed request, with a button that makes that change. Its children lead in.
+pub view Suggestion(offer: Offer, button: Str, children: view()) {
+  live booking = offer.booking
+
+  <div class="suggestion">
+    <Icon name={icons.lightbulb}/>
+    <p>
+      children()
+      ": "<strong>{words.moment(@booking.start, clock.today)}</strong>
+      ", with {words.team(store.directory, @booking.team)}."
+    </p>
+    <button on.click={form.follow(offer)}>{button}</button>
+  </div>
 }
 
 // The last step of a request. Its children name the button.

@@ -8,6 +8,7 @@ import ../state/clock
 import ../state/form
 import ../state/store
 import ./found { Found, OtherOffers }
+import ./not_found { NotFound }
 import ./request_form { RequestForm }
 
 pub view FindScreen() {
@@ -24,7 +25,9 @@ pub view FindScreen() {
       if form.offer is some(offer) {
         <Found offer={offer}/>
         <OtherOffers shown={offer}/>
-      } else if form.request is none {
+      } else if form.request is some(request) {
+        <NotFound request={request}/>
+      } else {
         if form.just_booked is some(booking) and store.desk.bookings.any((_, it) => it == booking) {
           <Booked booking={booking}/>
         }

@@ -2,9 +2,11 @@
 // correct a helper's record and come back to it.
 import widgets/toasts
 import ../rules/bookings { Booking }
+import ../rules/desk { Unmet }
 import ../rules/directory { Team }
 import ../rules/draft { Draft }
 import ../rules/languages { Language, LanguageId }
+import ../rules/requests { Request }
 import ../rules/search { Offer }
 import ./clock
 import ./store
@@ -39,6 +41,12 @@ pub fn set(take changed: Draft) {
   @picked = none
 }
 
+// Changes the request in the way that a suggested offer needs.
+pub fn follow(suggested: Offer) {
+  changed = suggested.booking.request
+  set(Draft { ..@draft, days: changed.days, needs: changed.needs })
+}
+
 pub fn set_note(note: Str) { @draft.note = note }
 
 pub fn pick(team: Team) { @picked = team }
@@ -59,6 +67,13 @@ pub fn book(booking: Booking) {
 
   start_over()
   @just_booked = booking
+}
+
+pub fn record_unmet(unmet: Request) {
+  store.record_unmet(Unmet { request: unmet })
+  start_over()
+  toasts.show("Recorded as unmet. It now counts toward the skills to recruit.")
+  Window.focus("language")
 }
 
 // A sign language can't be spoken or read, so the mode may have to follow.

@@ -2,7 +2,7 @@
 import json { Json }
 import storage
 import ../rules/bookings { Booking }
-import ../rules/desk { Desk }
+import ../rules/desk { Desk, Unmet }
 import ../sample/branch
 import ./clock
 
@@ -17,3 +17,5 @@ pub live is_sample = @slot.value.is_sample
 
 // Returns false if another tab has just taken the time, or changed a helper.
 pub fn book(booking: Booking) -> Bool { @slot.change(saved => saved.desk.book(booking)) }
+
+pub fn record_unmet(unmet: Unmet) { @slot.change(saved => saved.desk.record_unmet(unmet)) }

@@ -1,0 +1,39 @@
+// The answer when nobody can help: why not, and what to try.
+import avatar { Avatar }
+import ../parts/reasons
+import ../rules/gaps
+import ../rules/requests { Request }
+import ../state/form
+import ../state/store
+import ./found { NoteForm, Suggestion }
+
+pub view NotFound(request: Request) {
+  live misses = gaps.near_misses(store.directory, request)
+
+  <section class="card not-found">
+    <hgroup role="status">
+      <p class="kind">"No helper, and no relay"</p>
+      <h2>{reasons.gap(store.directory, request, gaps.gap(store.directory, request))}</h2>
+    </hgroup>
+    if not @misses.is_empty() {
+      <ul class="misses" aria-label="Who comes close">
+        for (id, obstacle) in @misses key id {
+          name = store.directory.helper_name(id)
+          <li>
+            <Avatar name={name} aria-hidden="true"/>
+            <p><strong>{name}</strong>" {reasons.obstacle(store.directory, request, obstacle)}"</p>
+          </li>
+        }
+      </ul>
+    }
+    if gaps.by_waiting(store.desk, request) is some(offer) {
+      <Suggestion offer={offer} button="Wait longer">"If the visitor can come later"</Suggestion>
+    }
+    if gaps.at_lower_rating(store.desk, request) is some(offer) {
+      level = offer.booking.request.needs.label
+      <Suggestion offer={offer} button="Accept {level}">"If {level} would do"</Suggestion>
+    }
+    <p class="muted">"Recording the request adds it to the list of skills to recruit."</p>
+    <NoteForm on.submit={form.record_unmet(request)}>"Record as unmet"</NoteForm>
+  </section>
+}

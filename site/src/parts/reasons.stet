@@ -1,0 +1,37 @@
+// Why a request can't be met, in words.
+import ../rules/directory { Directory }
+import ../rules/gaps { Gap, Obstacle }
+import ../rules/requests { Request }
+
+pub fn gap(listed: Directory, request: Request, which: Gap) -> Text {
+  (does, language) = (request.mode.does, listed.language_name(request.language))
+  match which {
+    :language => "Nobody {does} {language}"
+    :topic => "Nobody handles this topic"
+    :common_language => "No shared language to relay through"
+    :level => "Nobody reaches a rating of {request.needs.label}"
+    :approval => "Not enough helpers are approved"
+    :hours => "Nobody is free in time"
+  }
+}
+
+// The end of a sentence that begins with the helper's name.
+pub fn obstacle(listed: Directory, request: Request, which: Obstacle) -> Text {
+  (does, language) = (request.mode.does, listed.language_name(request.language))
+  match which {
+    :other_mode(mode) =>
+      "{mode.does} {language}, but isn’t recorded as able to {request.mode.verb} it."
+    :substitute_in_other_mode(ability, mode) => {
+      "{does} {listed.language_name(ability.language)}, but that stands in for {language} only in {mode.name}."
+    }
+    :too_weak(level) =>
+      "is rated {level.label} for this, and the request needs {request.needs.label}."
+    :not_approved => "isn’t approved for confidential requests."
+    :no_partner => {
+      partner = if request.is_confidential { "an approved helper" } else { "anyone" }
+      "doesn’t handle this topic, and shares no language well enough with {partner} who does."
+    }
+    :no_time(true) => "could help, but isn’t free for long enough on the visitor’s days."
+    :no_time(false) => "could interpret, but isn’t free together with a partner for long enough on the visitor’s days."
+  }
+}
