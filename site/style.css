@@ -35,3 +35,8 @@ h2 { font-family: var(--font-heading); font-size: 1.3rem }
 .bars i:nth-child(2) { height: 0.58em }
 .bars i:nth-child(3) { height: 0.8em }
 .level.level-basic i:nth-child(n + 2), .level.level-good i:nth-child(3) { opacity: 0.22 }
+
+.two-lines { display: grid; justify-items: start; line-height: 1.35 }
+.two-lines small { color: var(--muted-foreground) }
+.toolbar { justify-content: space-between }
+.toolbar > label { width: auto }

@@ -17,3 +17,7 @@ pub view LevelMeter(level: Level) {
     {level.label}
   </span>
 }
+
+pub view LanguageAndMode(language: Str, mode: Mode) {
+  <div class="two-lines"><span>{language}</span><small>{mode.label}</small></div>
+}

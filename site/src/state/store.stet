@@ -2,9 +2,12 @@
 import json { Json }
 import storage
 import ../rules/bookings { Booking }
-import ../rules/desk { Desk, Unmet }
+import ../rules/desk { Desk, RequestId, Unmet }
+import ../rules/ticks { tick_at }
 import ../sample/branch
 import ./clock
+
+pub const days_remembered = 28
 
 pub data Saved { desk: Desk, is_sample: Bool }
 pub Saved is Json
@@ -19,3 +22,14 @@ pub live is_sample = @slot.value.is_sample
 pub fn book(booking: Booking) -> Bool { @slot.change(saved => saved.desk.book(booking)) }
 
 pub fn record_unmet(unmet: Unmet) { @slot.change(saved => saved.desk.record_unmet(unmet)) }
+
+pub fn cancel(id: RequestId) { @slot.change(saved => saved.desk.cancel(id)) }
+
+task forget_old_visits {
+  restart on clock.today
+
+  cutoff = tick_at(clock.today - days_remembered, 0)
+  if @desk.bookings.any((_, booking) => booking.end() <= cutoff) {
+    @slot.change(saved => saved.desk.forget_visits_before(cutoff))
+  }
+}

@@ -1,0 +1,111 @@
+// The table of visits that aren't over yet.
+import fields
+import extra/data_table
+import widgets/dialog
+import ../parts/modes { LanguageAndMode, LevelMeter }
+import ../parts/privacy { Details, DetailsCell, RevealSwitch }
+import ../parts/words
+import ../rules/desk { Desk, RequestId }
+import ../rules/languages { Level, Mode }
+import ../rules/ticks { Tick }
+import ../state/clock
+import ../state/store
+
+data Row {
+  id: Int,
+  start: Tick,
+  length: Int,
+  language: Text,
+  mode: Mode,
+  about: Details,
+  helpers: Text,
+  rating: Level,
+}
+
+Row is fields.Fields
+
+fn rows(desk: Desk, now: Tick, is_revealed: Bool) -> List<Row> {
+  var found = List<Row>()
+  for id, booking in desk.bookings {
+    if booking.end() <= now { continue }
+    request = booking.request
+    chain = desk.directory.chain(request, booking.team) else panic("a desk's bookings are sound")
+    found.push(Row {
+      id: Int(id),
+      start: booking.start,
+      length: request.length,
+      language: desk.directory.language_name(request.language),
+      mode: request.mode,
+      about: privacy.details(request, is_revealed),
+      helpers: words.team(desk.directory, booking.team),
+      rating: chain.rating(),
+    })
+  }
+
+  found
+}
+
+fn cancel(row: Row) {
+  detail = "{words.moment(row.start, clock.today)}, in {row.language}, with {row.helpers}."
+  if await dialog.confirm(
+    "Cancel this visit?",
+    detail: detail,
+    accept: "Cancel the visit",
+    decline: "Keep it",
+    is_destructive: true,
+  ) {
+    store.cancel(RequestId(row.id))
+  }
+}
+
+pub view Visits() {
+  var is_revealed = false
+  live columns = [
+    data_table.column("start", "When", cell_class: "text-column", searchable: false),
+    data_table.column("language", "Language"),
+    data_table.column("about.topic", "About", cell_class: "wrap", also_shows: ["about.note"]),
+    data_table.column("helpers", "With", cell_class: "wrap"),
+    data_table.column("rating", "Rating", searchable: false),
+    data_table.actions_column("Actions", width: 96),
+  ]
+  live table = data_table.table(
+    rows(store.desk, clock.now.tick(), @is_revealed),
+    row => "{row.id}",
+    @columns,
+    default_sort: "start",
+  )
+
+  <section class="card stack visits">
+    <h2>"Visits to come"</h2>
+    <div class="row toolbar">
+      <data_table.Search table={@table} label="Search visits"/>
+      <RevealSwitch is_revealed={edit @is_revealed}/>
+    </div>
+    <data_table.Table
+      table={@table}
+      label="Visits to come"
+      empty="Nothing is booked. Visits that you book under Find help are listed here."
+    >
+      view cell(row, field) {
+        match field {
+          "start" => <div class="two-lines">
+            <strong>{words.moment(row.start, clock.today)}</strong>
+            <small>{words.duration(row.length)}</small>
+          </div>
+          "language" => <LanguageAndMode language={row.language} mode={row.mode}/>
+          "about.topic" => <DetailsCell about={row.about}/>
+          "helpers" => "{row.helpers}"
+          "rating" => <LevelMeter level={row.rating}/>
+          else => <button
+            class="small ghost"
+            aria-label="Cancel {row.language}, {words.moment(row.start, clock.today)}"
+            on.click={await cancel(row)}
+          >
+            "Cancel"
+          </button>
+        }
+      }
+    </data_table.Table>
+    if @table.page_count > 1 { <data_table.Footer table={@table}/> }
+  </section>
+}
