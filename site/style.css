@@ -34,7 +34,7 @@ h2 { font-family: var(--font-heading); font-size: 1.3rem }
 .bars i { width: 0.22em; height: 0.35em; border-radius: 1px; background: currentColor }
 .bars i:nth-child(2) { height: 0.58em }
 .bars i:nth-child(3) { height: 0.8em }
-.level.level-basic i:nth-child(n + 2), .level.level-good i:nth-child(3) { opacity: 0.22 }
+.level-basic > .bars i:nth-child(n + 2), .level-good > .bars i:nth-child(3) { opacity: 0.22 }
 
 .two-lines { display: grid; justify-items: start; line-height: 1.35 }
 .two-lines small { color: var(--muted-foreground) }

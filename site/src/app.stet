@@ -7,6 +7,7 @@ import widgets/dialog
 import widgets/toasts
 import widgets/tooltips
 import ./find/finder { FindScreen }
+import ./people/people { PeopleScreen }
 import ./schedule/schedule { ScheduleScreen }
 
 const config = site.Config { base: "./" }
@@ -14,6 +15,7 @@ const config = site.Config { base: "./" }
 table Screen | label: Str  | icon: icons.Drawing {
   find       | "Find help" | icons.search
   schedule   | "Schedule"  | icons.calendar_days
+  helpers    | "Helpers"   | icons.users
 }
 
 live shown = Screen.from_name(router.fragment()) else :find
@@ -35,6 +37,7 @@ view Page() {
       match @shown {
         :find => <FindScreen/>
         :schedule => <ScheduleScreen/>
+        :helpers => <PeopleScreen/>
       }
     </main>
     <dialog.ConfirmDialog/>

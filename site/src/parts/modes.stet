@@ -10,10 +10,14 @@ pub view ModeIcon(mode: Mode) {
   }
 }
 
-// Three bars, like a phone's signal, and the level's name.
+// Three bars, like a phone's signal. They're lit by the level's class on the element round them.
+pub view Bars() {
+  <span class="bars" aria-hidden="true"><i></i><i></i><i></i></span>
+}
+
 pub view LevelMeter(level: Level) {
   <span class="level level-{level.name}">
-    <span class="bars" aria-hidden="true"><i></i><i></i><i></i></span>
+    <Bars/>
     {level.label}
   </span>
 }

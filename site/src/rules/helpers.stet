@@ -1,6 +1,6 @@
 // A member of staff or a volunteer, with their abilities, topics and hours.
 import ./languages { Ability, LanguageId, Level, Mode, Name }
-import ./ticks { Day, Tick, TimeOfDay, Weekday, day_of, time_of, weekday_of }
+import ./ticks { Day, Tick, TimeOfDay, Weekday, day_of, ticks_per_day, time_of, weekday_of }
 
 pub type HelperId = distinct Int
 
@@ -62,4 +62,16 @@ pub fn Helper.is_on_duty_throughout(self, start: Tick, end: Tick) -> Bool {
   }
 
   true
+}
+
+// Shifts that overlap are counted once.
+pub fn Helper.weekly_ticks(self) -> Int {
+  var total = 0
+  for weekday in Weekday.all {
+    for time in 0..ticks_per_day {
+      if @shifts.any(it => it.weekday == weekday and it.from <= time < it.to) { total += 1 }
+    }
+  }
+
+  total
 }

@@ -40,3 +40,10 @@ test "an absence includes its first and last days" {
   expect [0, 7, 14, 21].map(later => is_on_duty(monday + later, 36, 37))
     == [true, false, false, true]
 }
+
+test "overlapping shifts add nothing to the week" {
+  var person = priya()
+  person.shifts.push(Shift { weekday: :monday, from: 38, to: 42 })
+  person.shifts.push(Shift { weekday: :friday, from: 38, to: 42 })
+  expect person.weekly_ticks() == 15 + 4
+}

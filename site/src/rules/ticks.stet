@@ -34,6 +34,11 @@ pub fn time_of(tick: Tick) -> Int { tick.floor_mod(ticks_per_day) }
 // Day 0 was a Thursday.
 pub fn weekday_of(day: Int) -> Weekday { Weekday.all[(day.floor_mod(7) + 3) % 7] }
 
+// The tick as a Moment whose time in UTC is what the clock on the wall shows.
+pub fn on_the_wall(tick: Tick) -> Moment {
+  time.Date.from_day_number(day_of(tick)).start_of_day() + 1m * (time_of(tick) * tick_minutes)
+}
+
 pub type MinuteOfDay = Int where 0 <= it < 1440
 pub data Now { day: Day, minute: MinuteOfDay }
 

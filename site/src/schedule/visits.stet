@@ -7,13 +7,14 @@ import ../parts/privacy { Details, DetailsCell, RevealSwitch }
 import ../parts/words
 import ../rules/desk { Desk, RequestId }
 import ../rules/languages { Level, Mode }
-import ../rules/ticks { Tick }
+import ../rules/ticks { Tick, on_the_wall }
 import ../state/clock
 import ../state/store
 
 data Row {
   id: Int,
   start: Tick,
+  order: Moment,
   length: Int,
   language: Text,
   mode: Mode,
@@ -33,6 +34,7 @@ fn rows(desk: Desk, now: Tick, is_revealed: Bool) -> List<Row> {
     found.push(Row {
       id: Int(id),
       start: booking.start,
+      order: on_the_wall(booking.start),
       length: request.length,
       language: desk.directory.language_name(request.language),
       mode: request.mode,
@@ -61,7 +63,7 @@ fn cancel(row: Row) {
 pub view Visits() {
   var is_revealed = false
   live columns = [
-    data_table.column("start", "When", cell_class: "text-column", searchable: false),
+    data_table.column("order", "When", searchable: false),
     data_table.column("language", "Language"),
     data_table.column("about.topic", "About", cell_class: "wrap", also_shows: ["about.note"]),
     data_table.column("helpers", "With", cell_class: "wrap"),
@@ -72,7 +74,7 @@ pub view Visits() {
     rows(store.desk, clock.now.tick(), @is_revealed),
     row => "{row.id}",
     @columns,
-    default_sort: "start",
+    default_sort: "order",
   )
 
   <section class="card stack visits">
@@ -88,7 +90,7 @@ pub view Visits() {
     >
       view cell(row, field) {
         match field {
-          "start" => <div class="two-lines">
+          "order" => <div class="two-lines">
             <strong>{words.moment(row.start, clock.today)}</strong>
             <small>{words.duration(row.length)}</small>
           </div>
