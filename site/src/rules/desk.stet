@@ -23,6 +23,7 @@ pub type Desk {
   last_id: Int,
 }
   claim every _, booking in @bookings { booking.is_sound(@directory) }
+  // allow(slow-guard): Old visits are erased, so a branch has only a few weeks of bookings.
   claim every i, a in @bookings {
     every j, b in @bookings { i == j or not a.clashes_with(b) }
   }
