@@ -10,6 +10,7 @@ import ../rules/helpers { Helper, HelperId }
 import ../rules/languages { LanguageId, Level, Mode }
 import ../rules/ticks { Weekday }
 import ../state/store
+import ./editor { HelperEditor, Subject }
 
 // The table sorts and searches by these. Its cells are drawn from the helper's own record.
 data Row is fields.Fields {
@@ -42,11 +43,13 @@ fn rows(listed: Directory) -> List<Row> {
 }
 
 pub view PeopleScreen() {
+  var editing: Subject? = none
   live columns = [
     data_table.column("name", "Name", also_shows: ["role"]),
     data_table.column("languages", "Languages", sortable: false, cell_class: "wrap"),
     data_table.column("topics", "Topics", sortable: false, cell_class: "wrap"),
     data_table.column("weekly_ticks", "Week", searchable: false),
+    data_table.actions_column("Actions", width: 72),
   ]
   live table =
     data_table.table(rows(store.directory), row => "{row.id}", @columns, default_sort: "name")
@@ -56,6 +59,9 @@ pub view PeopleScreen() {
       <h1>"Helpers"</h1>
       <p>"Staff and volunteers, with what each can speak, read and sign."</p>
     </hgroup>
+    <button class="primary" on.click={@editing = :newcomer}>
+      <Icon name={icons.user_plus}/>"Add a helper"
+    </button>
   </header>
   <section class="card stack">
     <div class="row toolbar">
@@ -75,12 +81,22 @@ pub view PeopleScreen() {
           "topics" => <small class="topics">
             if row.topics.is_empty() { "Interprets only" } else { "{row.topics}" }
           </small>
-          else => <Week person={person} length={row.weekly_ticks}/>
+          "weekly_ticks" => <Week person={person} length={row.weekly_ticks}/>
+          else => <button
+            class="small"
+            aria-label="Edit {row.name}"
+            on.click={@editing = :existing(HelperId(row.id), person)}
+          >
+            "Edit"
+          </button>
         }
       }
     </data_table.Table>
     if @table.page_count > 1 { <data_table.Footer table={@table}/> }
   </section>
+  if @editing is some(subject) {
+    <HelperEditor subject={subject} on.close={@editing = none}/>
+  }
 }
 
 view Legend() {

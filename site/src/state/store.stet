@@ -2,6 +2,7 @@
 import json { Json }
 import storage
 import ../rules/bookings { Booking }
+import ../rules/changes { Change }
 import ../rules/desk { Desk, RequestId, Unmet }
 import ../rules/ticks { tick_at }
 import ../sample/branch
@@ -24,6 +25,17 @@ pub fn book(booking: Booking) -> Bool { @slot.change(saved => saved.desk.book(bo
 pub fn record_unmet(unmet: Unmet) { @slot.change(saved => saved.desk.record_unmet(unmet)) }
 
 pub fn cancel(id: RequestId) { @slot.change(saved => saved.desk.cancel(id)) }
+
+// Returns how many bookings the change sent to the unmet requests.
+pub fn revise(change: Change) -> Int {
+  now = clock.now.tick()
+  @slot.change(saved => {
+    revised = changes.applied(saved.desk.directory, change)
+    released = saved.desk.broken_by(revised, now).size
+    saved.desk.revise(revised, now)
+    released
+  })
+}
 
 task forget_old_visits {
   restart on clock.today
