@@ -1,7 +1,7 @@
 // What a visitor needs, and when they can be at the branch.
 import ./helpers { Topic }
 import ./languages { LanguageId, Level, Mode }
-import ./ticks { Day, Tick, TimeOfDay, tick_at }
+import ./ticks { Day, Tick, TimeOfDay, day_of, tick_at, time_of }
 
 // A search looks at most four weeks ahead, which is every weekly shift four times over.
 pub const max_days = 28
@@ -28,3 +28,18 @@ pub fn Request.closes(self) -> Tick { tick_at(@first_day + @days, 0) }
 
 // Whether the visitor can be there for the whole of a visit that starts at this tick.
 pub fn Request.suits(self, start: Tick) -> Bool { @opens() <= start <= @closes() - @length }
+
+// The same request without the time before `now`, or none if too little is left for a visit.
+pub fn Request.remaining(self, now: Tick) -> Request? {
+  claim every start: Tick {
+    (result is some(rest) and rest.suits(start)) == (@suits(start) and start >= now)
+  }
+
+  if now <= @opens() {
+    return if @suits(@opens()) { self } else { none }
+  }
+
+  if not @suits(now) { return none }
+  today = day_of(now)
+  Request { ..self, first_day: today, not_before: time_of(now), days: @first_day + @days - today }
+}
