@@ -8,6 +8,7 @@ import widgets/toasts
 import widgets/tooltips
 import ./find/finder { FindScreen }
 import ./people/people { PeopleScreen }
+import ./recruit/recruit { RecruitScreen }
 import ./schedule/schedule { ScheduleScreen }
 
 const config = site.Config { base: "./" }
@@ -16,6 +17,7 @@ table Screen | label: Str  | icon: icons.Drawing {
   find       | "Find help" | icons.search
   schedule   | "Schedule"  | icons.calendar_days
   helpers    | "Helpers"   | icons.users
+  recruit    | "Recruit"   | icons.sprout
 }
 
 live shown = Screen.from_name(router.fragment()) else :find
@@ -38,6 +40,7 @@ view Page() {
         :find => <FindScreen/>
         :schedule => <ScheduleScreen/>
         :helpers => <PeopleScreen/>
+        :recruit => <RecruitScreen/>
       }
     </main>
     <dialog.ConfirmDialog/>

@@ -22,6 +22,9 @@ pub view FindScreen() {
   <div class="finder">
     <RequestForm/>
     <div class="answer">
+      if form.reopened is not none {
+        <p class="alert">"This is an unmet request. Booking it takes it off that list."</p>
+      }
       if form.offer is some(offer) {
         <Found offer={offer}/>
         <OtherOffers shown={offer}/>

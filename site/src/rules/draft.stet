@@ -19,6 +19,8 @@ pub data Draft {
 }
 
 pub fn Draft.request(self, now: Now) -> Request? {
+  claim if result is some(request) { request.is_confidential == @is_confidential }
+
   // No search ever looks at a time that has passed.
   claim if result is some(request) {
     request.opens() * tick_minutes >= now.day * 1440 + now.minute
@@ -37,4 +39,26 @@ pub fn Draft.request(self, now: Now) -> Request? {
     days: @days,
     note: @note.trim(),
   }
+}
+
+// An earlier request, to search for again. It keeps the days that it has left, and if there are
+// none, it gets a new week.
+pub fn draft_from(earlier: Request, now: Now) -> Draft {
+  claim result.is_confidential == earlier.is_confidential
+
+  var draft = Draft {
+    language: earlier.language,
+    mode: earlier.mode,
+    topic: earlier.topic,
+    needs: earlier.needs,
+    is_confidential: earlier.is_confidential,
+    length: earlier.length,
+    note: earlier.note,
+  }
+
+  if earlier.remaining(now.next_tick()) is some(rest) {
+    (draft.first_day, draft.not_before, draft.days) = (rest.first_day, rest.not_before, rest.days)
+  }
+
+  draft
 }

@@ -2,9 +2,9 @@
 // correct a helper's record and come back to it.
 import widgets/toasts
 import ../rules/bookings { Booking }
-import ../rules/desk { Unmet }
+import ../rules/desk { RequestId, Unmet }
 import ../rules/directory { Team }
-import ../rules/draft { Draft }
+import ../rules/draft { Draft, draft_from }
 import ../rules/languages { Language, LanguageId }
 import ../rules/requests { Request }
 import ../rules/search { Offer }
@@ -30,6 +30,9 @@ pub live offer: Offer? = @offers.first_where(it => it.booking.team == @picked) e
 // The booking that was just made, which stays on the screen for the visitor to note down.
 pub var just_booked: Booking? = none
 
+// The unmet request that's being searched for again, which this one will replace.
+pub var reopened: RequestId? = none
+
 // The sample opens on a relay, to show what the page is for.
 fn first_draft() -> Draft {
   if not store.is_sample { return Draft {} }
@@ -54,10 +57,17 @@ pub fn pick(team: Team) { @picked = team }
 pub fn start_over() {
   set(Draft {})
   @just_booked = none
+  @reopened = none
+}
+
+pub fn reopen(id: RequestId, earlier: Request) {
+  start_over()
+  @draft = draft_from(earlier, clock.now)
+  @reopened = id
 }
 
 pub fn book(booking: Booking) {
-  if not store.book(booking) {
+  if not store.book(booking, @reopened) {
     toasts.show(
       "That time was just changed in another tab. Please check the new answer.",
       kind: :warning,
@@ -70,7 +80,7 @@ pub fn book(booking: Booking) {
 }
 
 pub fn record_unmet(unmet: Request) {
-  store.record_unmet(Unmet { request: unmet })
+  store.record_unmet(Unmet { request: unmet }, replaces: @reopened)
   start_over()
   toasts.show("Recorded as unmet. It now counts toward the skills to recruit.")
   Window.focus("language")
@@ -78,6 +88,8 @@ pub fn record_unmet(unmet: Request) {
 
 // A sign language can't be spoken or read, so the mode may have to follow.
 pub fn choose_language(id: LanguageId?) {
+  // Another language means another visitor, who mustn't take the earlier one's place or note.
+  if @reopened is not none { (@reopened, @draft.note) = (none, "") }
   set(Draft { ..@draft, language: id })
   @just_booked = none
   modes = @language?.modes() else return

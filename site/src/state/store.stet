@@ -19,10 +19,24 @@ pub live desk = @slot.value.desk
 pub live directory = @desk.directory
 pub live is_sample = @slot.value.is_sample
 
-// Returns false if another tab has just taken the time, or changed a helper.
-pub fn book(booking: Booking) -> Bool { @slot.change(saved => saved.desk.book(booking)) }
+// Returns false if another tab has just taken the time, or changed a helper. `replaces` is the
+// unmet request that this one answers, if any.
+pub fn book(booking: Booking, replaces: RequestId?) -> Bool {
+  @slot.change(saved => {
+    is_booked = saved.desk.book(booking)
+    if is_booked and replaces is some(id) { saved.desk.dismiss(id) }
+    is_booked
+  })
+}
 
-pub fn record_unmet(unmet: Unmet) { @slot.change(saved => saved.desk.record_unmet(unmet)) }
+pub fn record_unmet(unmet: Unmet, replaces: RequestId? = none) {
+  @slot.change(saved => {
+    if replaces is some(id) { saved.desk.dismiss(id) }
+    saved.desk.record_unmet(unmet)
+  })
+}
+
+pub fn dismiss(id: RequestId) { @slot.change(saved => saved.desk.dismiss(id)) }
 
 pub fn cancel(id: RequestId) { @slot.change(saved => saved.desk.cancel(id)) }
 

@@ -1,0 +1,95 @@
+import test_tabs { BrowserTab, css, open_tab, role }
+import ../steps { ask, pick_language }
+
+with test_tabs
+
+fn ranking(tab: BrowserTab) -> List<Text> {
+  tab.click("Recruit")
+  counts = tab.texts(css(".needs .count"))
+  titles = tab.texts(css(".needs strong"))
+  List.filled_by(titles.size, i => "{titles[i]}, {counts[i]}")
+}
+
+fn unmet_count(tab: BrowserTab) -> Int { tab.count(css(".standing")) }
+
+// Three visitors spoke Rohingya, for which Chittagonian may stand in, and one spoke Chittagonian.
+test "the sample's nine unmet requests give this ranking" {
+  tab = open_tab("/")
+  expect ranking(tab) == [
+    "Speaking Chittagonian, 4 requests",
+    "Speaking Rohingya, 3 requests",
+    "Reading Tamil, 2 requests",
+    "Speaking Tibetan, 1 request",
+    "Speaking Tamil, 1 request",
+    "Reading Urdu, 1 request",
+  ]
+  expect tab.texts(css(".needs small")).filter(it => it != "")
+    == ["3 as a substitute for another language", "1 confidential, so needs approval"]
+  expect tab.texts(css(".standing"))[..3]
+    == ["Nobody reads Urdu", "Nobody speaks Rohingya", "Not enough helpers are approved"]
+  expect unmet_count(tab) == 9 and not tab.screen().contains("Mrs. K.")
+}
+
+test "the bars are as long as their counts" {
+  tab = open_tab("/#recruit")
+  whole = tab.bounding_boxes(css(".meter"))[0].width
+  expect tab.bounding_boxes(css(".own")).map(it => (it.width * 4.0 / whole).round())
+    == [1.0, 3.0, 2.0, 1.0, 1.0, 1.0]
+  expect (tab.bounding_boxes(css(".borrowed"))[0].width * 4.0 / whole).round() == 3.0
+}
+
+test "a recorded request counts once, however often it's searched for again" {
+  tab = open_tab("/")
+  ask(tab, "Tibetan", "Housing")
+  tab.click("Record as unmet")
+  expect ranking(tab).has("Speaking Tibetan, 2 requests")
+  tab.click("Search again: Tibetan, Today")
+  tab.click("Record as unmet")
+  expect ranking(tab).has("Speaking Tibetan, 2 requests") and unmet_count(tab) == 10
+}
+
+test "once a skill is gained it leaves the list, and its request can be booked" {
+  tab = open_tab("/#helpers")
+  tab.click("Edit Rohan Mehta")
+  pick_language(tab, "Add a language", "Urdu")
+  tab.type("Reading Urdu", "Reading: good")
+  tab.click("Save")
+  expect not ranking(tab).has("Reading Urdu, 1 request")
+  expect tab.texts(css(".standing"))[0] == "Can be booked: Today at 9 am"
+
+  tab.click("Search again: Urdu, Sun, Feb 28")
+  expect tab.value("Visitor’s name or a note") == "Citizenship form"
+  tab.click("Book this time")
+  tab.click("Recruit")
+  expect unmet_count(tab) == 8
+}
+
+test "a reopened request stays confidential, and isn't replaced by the next visitor's" {
+  tab = open_tab("/#recruit")
+  tab.click("Search again: Tamil, Sun, Feb 21")
+  expect tab.is_checked("Confidential") and tab.is_visible("Not enough helpers are approved")
+  ask(tab, "Arabic", "Housing")
+  expect tab.value("Visitor’s name or a note") == ""
+  tab.click("Book this time")
+  tab.click("Recruit")
+  expect unmet_count(tab) == 9
+}
+
+test "a visit that fell through says to tell the visitor, and when it could be instead" {
+  tab = open_tab("/#helpers")
+  tab.click("Edit Lucía Ferreira")
+  tab.click("Add time away")
+  tab.click("Save")
+  tab.click("Change it anyway")
+  tab.click("Recruit")
+  expect tab.texts(css(".lost")) == ["Was booked for Today at 10 am. Tell the visitor."]
+  expect tab.texts(css(".standing"))[0] == "Can be booked: Tomorrow at 12 pm"
+}
+
+test "a removed request stops counting, until that's undone" {
+  tab = open_tab("/#recruit")
+  tab.click("Remove Tamil, Sat, Feb 20")
+  expect ranking(tab).has("Reading Tamil, 1 request")
+  tab.click(role(:button, "Undo"))
+  expect ranking(tab).has("Reading Tamil, 2 requests")
+}
