@@ -7,6 +7,7 @@ import widgets/dialog
 import widgets/toasts
 import widgets/tooltips
 import ./find/finder { FindScreen }
+import ./languages/language_list { LanguagesScreen }
 import ./people/people { PeopleScreen }
 import ./recruit/recruit { RecruitScreen }
 import ./schedule/schedule { ScheduleScreen }
@@ -17,6 +18,7 @@ table Screen | label: Str  | icon: icons.Drawing {
   find       | "Find help" | icons.search
   schedule   | "Schedule"  | icons.calendar_days
   helpers    | "Helpers"   | icons.users
+  languages  | "Languages" | icons.earth
   recruit    | "Recruit"   | icons.sprout
 }
 
@@ -40,6 +42,7 @@ view Page() {
         :find => <FindScreen/>
         :schedule => <ScheduleScreen/>
         :helpers => <PeopleScreen/>
+        :languages => <LanguagesScreen/>
         :recruit => <RecruitScreen/>
       }
     </main>

@@ -1,6 +1,7 @@
 // A field for choosing a language by typing either of its names.
 import text_search
 import widgets/combobox
+import ../languages/language_editor { LanguageEditor }
 import ../rules/directory { Directory }
 import ../rules/languages { LanguageId }
 import ../state/store
@@ -19,6 +20,14 @@ fn matching(listed: Directory, typed: Str) -> List<LanguageId> {
     })
 }
 
+type Choice = known(LanguageId) | unlisted
+
+fn choices(listed: Directory, typed: Str) -> List<Choice> {
+  var found = matching(listed, typed).map(id => Choice.known(id))
+  if not typed.is_blank() and listed.language_named(typed) is none { found.push(:unlisted) }
+  found
+}
+
 // Typing clears the choice until another is made, so the field never shows one language while the
 // page is using another.
 pub view LanguagePicker(
@@ -28,6 +37,7 @@ pub view LanguagePicker(
   placeholder: Str = "Type a language",
 ) {
   var typed = ""
+  var is_adding = false
   live text = if chosen is some(language) {
     store.directory.language_name(language)
   } else {
@@ -44,16 +54,30 @@ pub view LanguagePicker(
     placeholder={placeholder}
     text={@text}
     mode={:auto_highlight}
-    options={matching(store.directory, @typed)}
+    options={choices(store.directory, @typed)}
     on.input={
       @typed = value
       on.choose(none)
     }
-    on.pick={pick(value)}
+    on.pick={if value is :known(language) { pick(language) } else { @is_adding = true }}
   >
-    view row(language) {
-      <span>{store.directory.language_name(language)}</span>
-      <bdi class="muted">{store.directory.languages.get(language)?.own_name else ""}</bdi>
+    view row(choice) {
+      if choice is :known(language) {
+        <span>{store.directory.language_name(language)}</span>
+        <bdi class="muted">{store.directory.languages.get(language)?.own_name else ""}</bdi>
+      } else {
+        "Add “{@typed.trim()}” as a new language…"
+      }
     }
   </combobox.Combobox>
+  if @is_adding {
+    <LanguageEditor
+      id={none}
+      typed={@typed.trim()}
+      on.close={
+        @is_adding = false
+        if value is some(language) { pick(language) }
+      }
+    />
+  }
 }

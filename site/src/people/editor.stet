@@ -34,8 +34,8 @@ pub view HelperEditor(subject: Subject, on.close) {
   live title = if subject is :existing(_, before) { "Edit {before.name}" } else { "Add a helper" }
 
   fn make(change: Change) {
-    is_made = await revisions.make(change) catch _ {
-      @problem = "This record was changed in another tab. Close it and open it again."
+    is_made = await revisions.make(change) catch refusal {
+      @problem = refusal.message
       return
     }
 

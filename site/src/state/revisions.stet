@@ -9,7 +9,7 @@ import ./store
 
 // Asks first if the change would break bookings. Returns false if the answer was no.
 pub fn make(change: Change) -> Bool {
-  broken = store.desk.broken_by(changes.applied(store.directory, change), clock.now.tick())
+  broken = store.desk.broken_by(changes.applied(store.desk, change), clock.now.tick())
   if not broken.is_empty() and not await may_break(broken) { return false }
 
   released = store.revise(change)

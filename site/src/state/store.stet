@@ -44,7 +44,7 @@ pub fn cancel(id: RequestId) { @slot.change(saved => saved.desk.cancel(id)) }
 pub fn revise(change: Change) -> Int {
   now = clock.now.tick()
   @slot.change(saved => {
-    revised = changes.applied(saved.desk.directory, change)
+    revised = changes.applied(saved.desk, change)
     released = saved.desk.broken_by(revised, now).size
     saved.desk.revise(revised, now)
     released
