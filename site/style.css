@@ -20,8 +20,9 @@ main.flow { max-width: 76rem }
 main.flow section > * { margin-block: 0 }
 h2 { font-family: var(--font-heading); font-size: 1.3rem }
 
-.field { display: grid; gap: 0.375rem; align-content: start }
-.field > span:first-child { font-size: 0.875rem; font-weight: 500 }
+.field > :is(label, span):first-child { display: block; margin-bottom: 0.375rem }
+.field > small { display: block; margin-top: 0.375rem }
+.field > input { width: 100% }
 .pairs { display: grid; grid-template-columns: 1fr 1fr; gap: 0.75rem }
 .pairs select { min-width: 0; width: 100% }
 [role="option"]:has(bdi) { display: flex; justify-content: space-between; gap: 1rem }

@@ -6,6 +6,7 @@ import ../rules/directory { Directory }
 import ../rules/languages { LanguageId, Mode }
 import ../state/store
 import ./language_editor { LanguageEditor }
+import ./substitutes { Substitutes }
 
 data Row is fields.Fields {
   id: Int,
@@ -60,6 +61,7 @@ pub view LanguagesScreen() {
       <Icon name={icons.plus}/>"Add a language"
     </button>
   </header>
+  <Substitutes/>
   <section class="card stack languages">
     <h2>"Who has each language"</h2>
     <div class="row toolbar"><data_table.Search table={@table} label="Search languages"/></div>

@@ -3,7 +3,7 @@
 import ./desk { Desk }
 import ./directory { Directory }
 import ./helpers { Helper, HelperId }
-import ./languages { Language, LanguageId }
+import ./languages { Language, LanguageId, Substitute }
 
 pub type Change =
   | add_helper(Helper)
@@ -12,11 +12,15 @@ pub type Change =
   | add_language(Language)
   | replace_language(LanguageId, Language)
   | remove_language(LanguageId)
+  | add_substitute(Substitute)
+  | remove_substitute(Substitute)
 
 pub table Refusal   | message: Str {
   changed_meanwhile | "This record was changed in another tab. Close it and open it again."
   name_taken        | "There’s already a language with this name."
   in_use            | "A helper, a substitute or a request still uses this language."
+  same_language     | "Choose two different languages."
+  wrong_mode        | "A sign language can only be signed, and any other only spoken or read."
 }
 
 // The desk's directory as it would be after the change.
@@ -47,9 +51,23 @@ pub fn applied(desk: Desk, change: Change) -> Directory {
       if is_in_use(desk, id) { fail Refusal.in_use }
       listed.languages.retain((other, _) => other != id)
     }
+    :add_substitute(substitute) => add_substitute(edit listed, substitute)
+    :remove_substitute(substitute) => listed.substitutes.retain(it => it != substitute)
   }
 
   listed
+}
+
+// Recording the same pair again changes its level.
+fn add_substitute(edit listed: Directory, added: Substitute) {
+  if added.offered == added.wanted { fail Refusal.same_language }
+  for id in [added.offered, added.wanted] {
+    language = listed.languages.get(id) else fail Refusal.changed_meanwhile
+    if not language.modes().has(added.mode) { fail Refusal.wrong_mode }
+  }
+
+  listed.substitutes.retain(it => Substitute { ..it, at_best: added.at_best } != added)
+  listed.substitutes.push(added)
 }
 
 pub fn is_in_use(desk: Desk, id: LanguageId) -> Bool {
