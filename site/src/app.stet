@@ -9,6 +9,7 @@ import widgets/tooltips
 import ./find/finder { FindScreen }
 import ./languages/language_list { LanguagesScreen }
 import ./people/people { PeopleScreen }
+import ./records/records { RecordsMenu, RecordsNotice }
 import ./recruit/recruit { RecruitScreen }
 import ./schedule/schedule { ScheduleScreen }
 
@@ -36,8 +37,10 @@ view Page() {
           </a>
         }
       </nav>
+      <div class="row"><RecordsMenu/></div>
     </header>
     <main class="flow">
+      <RecordsNotice/>
       match @shown {
         :find => <FindScreen/>
         :schedule => <ScheduleScreen/>

@@ -1,0 +1,12 @@
+.sample {
+  max-width: none;
+  margin-block: -1rem 1.25rem;
+  padding: 0.45rem 1rem;
+  border-radius: var(--radius);
+  background: color-mix(in srgb, var(--fluent) 10%, transparent);
+  font-size: 0.85rem;
+  text-align: center;
+}
+
+.stack { --gap: 0.5rem }
+.stack :global(button) { width: 100%; justify-content: start }

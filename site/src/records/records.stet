@@ -1,0 +1,111 @@
+// The records as a whole: backing them up, restoring them, and leaving the sample behind.
+import browser
+import icons { Icon }
+import json
+import router
+import time
+import uploads
+import widgets/dialog
+import widgets/menus
+import widgets/toasts
+import ../rules/desk { Desk }
+import ../sample/branch
+import ../sample/catalog
+import ../state/clock
+import ../state/form
+import ../state/store { Saved }
+
+fn download_backup() {
+  name = "interpreter-directory-{time.Date.from_day_number(clock.today)}.json"
+  Files.download(File([json.encode(store.saved)], name))
+}
+
+fn summary(desk: Desk) -> Text {
+  helpers = desk.directory.helpers.size.with_noun("helper", "helpers")
+  bookings = desk.bookings.size.with_noun("booking", "bookings")
+  "{helpers}, {bookings} and {desk.unmet.size.with_noun("unmet request", "unmet requests")}"
+}
+
+// Returns false if the supervisor thought better of it.
+fn replace_with(next: Saved, question: Str) -> Bool {
+  detail = "This erases the {summary(store.desk)} that are here now."
+  if not await dialog.confirm(
+    question,
+    detail: detail,
+    accept: "Erase and continue",
+    is_destructive: true,
+  ) {
+    return false
+  }
+
+  store.replace_all(next)
+  form.start_over()
+  true
+}
+
+action start_empty() {
+  skip if running
+
+  empty = Saved { desk: Desk(catalog.new_directory()), is_sample: false }
+  if await replace_with(empty, "Start an empty directory?") { router.push("#helpers") }
+}
+
+action load_sample() {
+  skip if running
+
+  _ = await replace_with(
+    Saved { desk: branch.sample_desk(clock.today), is_sample: true },
+    "Load the sample branch?",
+  )
+}
+
+action restore(file: File) {
+  skip if running
+
+  backup = json.try_decode<Saved>(await Files.read_text(file) else "") else {
+    toasts.show("That file isn’t a backup from this page, so nothing was changed.", kind: :error)
+    return
+  }
+
+  if await replace_with(backup, "Restore {summary(backup.desk)}?") {
+    toasts.show("The backup was restored.", kind: :success)
+  }
+}
+
+pub view RecordsMenu() {
+  <menus.Popover
+    class="ghost icon"
+    aria-label="Records and backups"
+    popup_label="Records and backups"
+  >
+    view label() { <Icon name={icons.archive}/> }
+    <div class="stack">
+      <p class="muted">
+        "Everything is kept in this browser alone. A backup includes confidential notes, so store it with care."
+      </p>
+      <button on.click={download_backup()}><Icon name={icons.download}/>"Download a backup"</button>
+      <uploads.FileButton
+        accept=".json,application/json"
+        multiple={false}
+        on.files={if value.first() is some(file) { restore(file) }}
+      >
+        <Icon name={icons.upload}/>"Restore a backup"
+      </uploads.FileButton>
+      <button class="ghost" on.click={load_sample()}>"Load the sample branch"</button>
+      <button class="ghost danger" on.click={start_empty()}>"Start an empty directory"</button>
+    </div>
+  </menus.Popover>
+}
+
+pub view RecordsNotice() {
+  if store.is_unreadable {
+    <p class="alert danger" role="alert">
+      "The saved records couldn’t be read, so this is the sample branch. Restore a backup to get yours back."
+    </p>
+  } else if store.is_sample {
+    <p class="sample">
+      "This is a sample branch, and everyone in it is made up. "
+      <button class="link" on.click={start_empty()}>"Start your own directory"</button>
+    </p>
+  }
+}
