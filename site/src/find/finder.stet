@@ -4,6 +4,7 @@ import ../parts/timeline { Timeline }
 import ../parts/words
 import ../rules/bookings { Booking }
 import ../rules/day_plan
+import ../sample/examples { Example }
 import ../state/clock
 import ../state/form
 import ../state/store
@@ -19,6 +20,7 @@ pub view FindScreen() {
     </hgroup>
     <button on.click={next_visitor()}><Icon name={icons.plus}/>"New request"</button>
   </header>
+  if store.is_sample { <Examples/> }
   <div class="finder">
     <RequestForm/>
     <div class="answer">
@@ -43,6 +45,25 @@ pub view FindScreen() {
 fn next_visitor() {
   form.start_over()
   Window.focus("language")
+}
+
+view Examples() {
+  <div class="examples" role="group" aria-label="Examples">
+    <span class="muted">"Try"</span>
+    for example in Example.all {
+      draft = example.draft(store.directory)
+      <button
+        class="small"
+        aria-pressed={form.draft == draft}
+        on.click={
+          form.start_over()
+          form.set(draft)
+        }
+      >
+        {example.label}
+      </button>
+    }
+  </div>
 }
 
 view Booked(booking: Booking) {

@@ -126,3 +126,24 @@ test "two tabs can't book the same time, even if one hasn't heard from the other
   expect tab.has_text(css(".toast"), "changed in another tab")
   expect when(tab) == ["Today at 1:30 pm"]
 }
+
+test "each example shows what its button says" {
+  tab = open_tab("/")
+  tab.click("Two sign languages")
+  expect links(tab) == ["LSQ", "Fluent", "ASL", "Good", "weakest link"]
+  tab.click("Hindi for Urdu")
+  expect links(tab) == ["Hindi", "Good", "stands in for Urdu"]
+  tab.click("A letter in Tamil")
+  expect tab.is_visible("Nobody reads Tamil")
+  tab.click("A confidential matter")
+  expect tab.is_visible("Approved helpers only")
+  expect people(tab) == ["Visitor", "Hodan Warsame", "Margaret Okafor"]
+}
+
+test "a visitor can point to their language in its own script" {
+  tab = open_tab("/")
+  tab.click("Let the visitor point to it")
+  tab.click(css(".tiles button", showing: "العربية"))
+  expect tab.value("Visitor’s language") == "Arabic" and tab.count(css("dialog")) == 0
+  expect people(tab) == ["Visitor", "Omar Haddad"]
+}

@@ -6,7 +6,7 @@
 
 .suggestion { display: flex; flex-wrap: wrap; gap: 0.5rem 0.75rem; align-items: center; padding: 0.6rem 0.75rem; border: 1px dashed var(--border); border-radius: var(--radius) }
 .suggestion > :global(svg) { color: var(--basic) }
-.suggestion p { flex: 1 1 14rem }
+.suggestion p { flex: 1 1 14rem; margin: 0 }
 
 .finish { display: flex; flex-flow: row wrap; gap: 0.75rem; max-width: none; padding-top: 1.25rem; border-top: 1px solid var(--border) }
 .finish input { flex: 100 1 16rem; width: auto; height: 2.5rem }

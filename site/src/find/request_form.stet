@@ -10,6 +10,7 @@ import ../rules/requests { max_days }
 import ../rules/ticks { ticks_per_day }
 import ../state/clock
 import ../state/form
+import ./pointing_card { PointingCard }
 import ../state/store
 
 pub view RequestForm() {
@@ -21,6 +22,7 @@ pub view RequestForm() {
         chosen={form.draft.language}
         on.choose={form.choose_language(value)}
       />
+      <PointingCard on.choose={form.choose_language(value)}/>
     </div>
     <ModeChoice/>
     <label>

@@ -8,6 +8,7 @@ import ../rules/draft { Draft, draft_from }
 import ../rules/languages { Language, LanguageId }
 import ../rules/requests { Request }
 import ../rules/search { Offer }
+import ../sample/examples { Example }
 import ./clock
 import ./store
 
@@ -35,8 +36,7 @@ pub var reopened: RequestId? = none
 
 // The sample opens on a relay, to show what the page is for.
 fn first_draft() -> Draft {
-  if not store.is_sample { return Draft {} }
-  Draft { language: store.directory.language_named("Tigrinya"), topic: :housing }
+  if store.is_sample { Example.relay.draft(store.directory) } else { Draft {} }
 }
 
 pub fn set(take changed: Draft) {
