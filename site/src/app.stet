@@ -8,10 +8,13 @@ import widgets/toasts
 import widgets/tooltips
 import ./find/finder { FindScreen }
 import ./languages/language_list { LanguagesScreen }
+import ./people/editor { OpenEditor }
 import ./people/people { PeopleScreen }
 import ./records/records { RecordsMenu, RecordsNotice }
 import ./recruit/recruit { RecruitScreen }
 import ./schedule/schedule { ScheduleScreen }
+import ./state/clock
+import ./state/store
 
 const config = site.Config { base: "./" }
 
@@ -25,15 +28,35 @@ table Screen | label: Str  | icon: icons.Drawing {
 
 live shown = Screen.from_name(router.fragment()) else :find
 
+// A visit that fell through is flagged until it has been dealt with, or its time has passed.
+live visitors_to_tell =
+  store.desk.unmet.count((_, it) => it.lost_start is some(start) and start >= clock.now.tick())
+
+// No element is named by the fragment, so the browser doesn't scroll by itself.
+task start_at_the_top {
+  restart on @shown
+
+  Window.scroll_to("top")
+}
+
 view Page() {
   <title>"{@shown.label} · Branch Interpreter Directory"</title>
-  <div class="shell">
+  <div class="shell" id="top">
     <header>
       <a class="brand" href="#find"><Icon name={icons.languages}/>"Interpreter Directory"</a>
       <nav>
         for item in Screen.all {
           <a href="#{item.name}" aria-current={if item == @shown { "page" }}>
             <Icon name={item.icon}/>{item.label}
+            if item == :recruit and @visitors_to_tell > 0 {
+              <span
+                class="badge danger to-tell"
+                role="img"
+                aria-label="{@visitors_to_tell} to rebook"
+              >
+                {@visitors_to_tell}
+              </span>
+            }
           </a>
         }
       </nav>
@@ -49,6 +72,7 @@ view Page() {
         :recruit => <RecruitScreen/>
       }
     </main>
+    <OpenEditor/>
     <dialog.ConfirmDialog/>
     <toasts.ToastList/>
     <tooltips.Tooltips/>

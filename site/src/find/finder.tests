@@ -147,3 +147,17 @@ test "a visitor can point to their language in its own script" {
   expect tab.value("Visitor’s language") == "Arabic" and tab.count(css("dialog")) == 0
   expect people(tab) == ["Visitor", "Omar Haddad"]
 }
+
+test "a language that's typed in full counts when the field is left" {
+  tab = open_tab("/")
+  tab.type("Visitor’s language", "arabic")
+  tab.focus("Topic")
+  expect people(tab) == ["Visitor", "Omar Haddad"]
+}
+
+test "half a name doesn't carry over to the next request" {
+  tab = open_tab("/")
+  tab.type("Visitor’s language", "Ta")
+  tab.click("New request")
+  expect tab.value("Visitor’s language") == ""
+}

@@ -19,6 +19,7 @@ pub view RequestForm() {
       <label for="language">"Visitor’s language"</label>
       <LanguagePicker
         id="language"
+        key={form.generation}
         chosen={form.draft.language}
         on.choose={form.choose_language(value)}
       />

@@ -44,6 +44,13 @@ pub view LanguagePicker(
     @typed
   }
 
+  // The language may also be chosen from outside, which ends whatever was being typed.
+  task forget_typing {
+    run while chosen is not none
+
+    @typed = ""
+  }
+
   fn pick(language: LanguageId) {
     @typed = ""
     on.choose(language)
@@ -59,6 +66,7 @@ pub view LanguagePicker(
       @typed = value
       on.choose(none)
     }
+    on.blur={if store.directory.language_named(@typed) is some(language) { pick(language) }}
     on.pick={if value is :known(language) { pick(language) } else { @is_adding = true }}
   >
     view row(choice) {

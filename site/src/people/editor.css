@@ -13,3 +13,7 @@ footer .alert { flex-basis: 100% }
 @media (max-width: 50rem) {
   .halves { grid-template-columns: minmax(0, 1fr) }
 }
+
+@media (max-width: 26rem) {
+  .topics { grid-template-columns: 1fr }
+}

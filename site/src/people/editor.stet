@@ -1,4 +1,5 @@
 // The dialog for adding a helper, or changing one's record.
+import router
 import widgets/dialog
 import ../rules/changes { Change }
 import ../rules/helper_form { HelperForm, Problem }
@@ -9,6 +10,17 @@ import ./editor_parts { AbsenceRows, LanguageRows, ShiftRows }
 
 // An existing helper is held as they were when the dialog opened.
 pub type Subject = newcomer | existing(id: HelperId, before: Helper)
+
+var editing: Subject? = none
+
+pub fn open(subject: Subject) { @editing = subject }
+
+// The page draws this outside any screen, so that Back doesn't lose a half-filled form.
+pub view OpenEditor() {
+  if @editing is some(subject) {
+    <HelperEditor subject={subject} on.close={@editing = none}/>
+  }
+}
 
 fn first_form(subject: Subject) -> HelperForm {
   match subject {
@@ -28,10 +40,17 @@ fn explain(problem: Problem) -> Text {
   }
 }
 
-pub view HelperEditor(subject: Subject, on.close) {
+view HelperEditor(subject: Subject, on.close) {
   var form = first_form(subject)
   var problem: Text? = none
   live title = if subject is :existing(_, before) { "Edit {before.name}" } else { "Add a helper" }
+  live is_changed = @form != first_form(subject)
+
+  task guard_reload {
+    run while @is_changed
+
+    await router.ask_before_leaving("Leave without saving this helper?")
+  }
 
   fn make(change: Change) {
     is_made = await revisions.make(change) catch refusal {
@@ -66,8 +85,7 @@ pub view HelperEditor(subject: Subject, on.close) {
   }
 
   fn leave() {
-    is_untouched = @form == first_form(subject)
-    if is_untouched
+    if not @is_changed
         or await dialog.confirm(
           "Discard your changes?",
           accept: "Discard",

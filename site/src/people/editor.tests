@@ -3,7 +3,7 @@ import ../steps { ask, column, pick_language }
 
 with test_tabs
 
-fn editing(name: Str) -> BrowserTab {
+fn open_editor(name: Str) -> BrowserTab {
   tab = open_tab("/#helpers")
   tab.click(role(:button, "Edit {name}"))
   tab
@@ -55,7 +55,7 @@ test "a half-filled form says what it lacks, one thing at a time" {
 }
 
 test "closing a changed form asks first, and saves nothing" {
-  tab = editing("Joy Santos")
+  tab = open_editor("Joy Santos")
   tab.type("Name", "Somebody Else")
   tab.press("escape")
   tab.click("Keep editing")
@@ -66,7 +66,7 @@ test "closing a changed form asks first, and saves nothing" {
 }
 
 test "withdrawing an approval cancels the confidential visit, once that's agreed to" {
-  tab = editing("Daniel Roy")
+  tab = open_editor("Daniel Roy")
   tab.click("Approved for confidential requests")
   tab.click("Save")
   expect tab.has_text(css("dialog.confirm"), "This would cancel 1 booked visit")
@@ -81,7 +81,7 @@ test "withdrawing an approval cancels the confidential visit, once that's agreed
 }
 
 test "a helper who's away is passed over, and the schedule says so" {
-  tab = editing("Selam Tesfay")
+  tab = open_editor("Selam Tesfay")
   tab.click("Add time away")
   tab.type("Last day away", "2027-03-03")
   tab.click("Save")
@@ -92,7 +92,7 @@ test "a helper who's away is passed over, and the schedule says so" {
 }
 
 test "removing a helper takes them out of the search" {
-  tab = editing("Selam Tesfay")
+  tab = open_editor("Selam Tesfay")
   tab.click("Remove helper")
   tab.click("Remove")
   tab.click("Find help")
@@ -100,11 +100,20 @@ test "removing a helper takes them out of the search" {
 }
 
 test "a form left open can't restore an approval that another tab withdrew" {
-  stale = editing("Selam Tesfay")
-  other = editing("Selam Tesfay")
+  stale = open_editor("Selam Tesfay")
+  other = open_editor("Selam Tesfay")
   other.click("Approved for confidential requests")
   other.click("Save")
 
   stale.click("Add hours on Friday")
   expect problem(stale) == ["This record was changed in another tab. Close it and open it again."]
+}
+
+test "Back doesn't lose a half-filled form" {
+  tab = open_tab("/")
+  tab.click("Helpers")
+  tab.click("Add a helper")
+  tab.type("Name", "Ana")
+  tab.back()
+  expect tab.value("Name") == "Ana"
 }

@@ -5,13 +5,14 @@ select, input { min-width: 0 }
 
 .weekday { display: grid; grid-template-columns: 2.5rem minmax(0, 1fr) auto; align-items: start }
 .weekday span { line-height: 2rem }
-.shifts { display: grid; gap: 0.4rem }
+.shifts { display: grid; grid-template-columns: minmax(0, 1fr); gap: 0.4rem }
 .range { display: flex; gap: 0.4rem; align-items: center }
-.range select, .range input { flex: 1 }
+.range select, .range input { flex: 1; width: 0 }
 .add { justify-self: start }
 
 @media (max-width: 40rem) {
-  .language { grid-template-columns: 1fr 1fr auto }
-  .language strong { grid-column: 1 / -1 }
-  .language .remove { grid-column: 3 }
+  .language { grid-template-columns: 1fr 1fr }
+  .language select { grid-row: 2 }
+  .language .remove { grid-area: 1 / 2; justify-self: end }
+  .range select { padding-inline: 0.4rem; background-image: none }
 }

@@ -14,3 +14,7 @@
 .week { display: flex; gap: 2px }
 .week span { width: 1.2rem; border-radius: 4px; background: var(--paper); color: var(--muted-foreground); font-size: 0.7rem; line-height: 1.3rem; text-align: center }
 .week .works { background: var(--primary); color: var(--primary-foreground) }
+
+@media (max-width: 40rem) {
+  .hours { display: flex; gap: 0.5rem; min-width: 15rem }
+}

@@ -10,7 +10,7 @@ import ../rules/helpers { Helper, HelperId }
 import ../rules/languages { LanguageId, Level, Mode }
 import ../rules/ticks { Weekday }
 import ../state/store
-import ./editor { HelperEditor, Subject }
+import ./editor
 
 // The table sorts and searches by these. Its cells are drawn from the helper's own record.
 data Row is fields.Fields {
@@ -43,7 +43,6 @@ fn rows(listed: Directory) -> List<Row> {
 }
 
 pub view PeopleScreen() {
-  var editing: Subject? = none
   live columns = [
     data_table.column("name", "Name", also_shows: ["role"]),
     data_table.column("languages", "Languages", sortable: false, cell_class: "wrap"),
@@ -59,7 +58,7 @@ pub view PeopleScreen() {
       <h1>"Helpers"</h1>
       <p>"Staff and volunteers, with what each can speak, read and sign."</p>
     </hgroup>
-    <button class="primary" on.click={@editing = :newcomer}>
+    <button class="primary" on.click={editor.open(:newcomer)}>
       <Icon name={icons.user_plus}/>"Add a helper"
     </button>
   </header>
@@ -85,7 +84,7 @@ pub view PeopleScreen() {
           else => <button
             class="small"
             aria-label="Edit {row.name}"
-            on.click={@editing = :existing(HelperId(row.id), person)}
+            on.click={editor.open(:existing(HelperId(row.id), person))}
           >
             "Edit"
           </button>
@@ -94,9 +93,6 @@ pub view PeopleScreen() {
     </data_table.Table>
     if @table.page_count > 1 { <data_table.Footer table={@table}/> }
   </section>
-  if @editing is some(subject) {
-    <HelperEditor subject={subject} on.close={@editing = none}/>
-  }
 }
 
 view Legend() {

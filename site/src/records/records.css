@@ -10,3 +10,7 @@
 
 .stack { --gap: 0.5rem }
 .stack :global(button) { width: 100%; justify-content: start }
+
+@media (max-width: 40rem) {
+  .sample { margin-top: -0.5rem }
+}

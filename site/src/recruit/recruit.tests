@@ -81,7 +81,8 @@ test "a visit that fell through says to tell the visitor, and when it could be i
   tab.click("Add time away")
   tab.click("Save")
   tab.click("Change it anyway")
-  tab.click("Recruit")
+  expect tab.texts(css(".to-tell")) == ["1"]
+  tab.click(css("nav a", showing: "Recruit"))
   expect tab.texts(css(".lost")) == ["Was booked for Today at 10 am. Tell the visitor."]
   expect tab.texts(css(".standing"))[0] == "Can be booked: Tomorrow at 12 pm"
 }

@@ -34,6 +34,9 @@ pub var just_booked: Booking? = none
 // The unmet request that's being searched for again, which this one will replace.
 pub var reopened: RequestId? = none
 
+// This counts the times that the form has been cleared, so that its fields can start over too.
+pub var generation = 0
+
 // The sample opens on a relay, to show what the page is for.
 fn first_draft() -> Draft {
   if store.is_sample { Example.relay.draft(store.directory) } else { Draft {} }
@@ -58,6 +61,7 @@ pub fn start_over() {
   set(Draft {})
   @just_booked = none
   @reopened = none
+  @generation += 1
 }
 
 pub fn reopen(id: RequestId, earlier: Request) {
