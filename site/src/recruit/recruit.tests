@@ -94,3 +94,12 @@ test "a removed request stops counting, until that's undone" {
   tab.click(role(:button, "Undo"))
   expect ranking(tab).has("Reading Tamil, 2 requests")
 }
+
+test "a skill that the branch has, but not on the day, says that hours are what's lacking" {
+  tab = open_tab("/")
+  ask(tab, "Ukrainian", "Settling in Canada")
+  tab.type("Until", "Today")
+  tab.click("Record as unmet")
+  expect ranking(tab).last() == "Speaking Ukrainian, 1 request"
+  expect tab.texts(css(".needs small")).last() == "1 where only more hours were needed"
+}

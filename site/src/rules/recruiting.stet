@@ -84,6 +84,7 @@ pub data Need {
   requests: Size,
   as_substitute: Size,  // How many of them are in another language, which this one stands in for.
   confidential: Size,
+  for_hours: Size,  // How many could have been met if the present helpers had been free.
 }
 
 // Every skill that some request wants, once each, with the most wanted first.
@@ -132,5 +133,6 @@ fn need_for(reviewed: [Review], skill: Skill) -> Need {
       it => it.wants.has(skill) and skill is :language(id, _) and id != it.unmet.request.language
     ),
     confidential: reviewed.count(it => it.wants.has(skill) and it.unmet.request.is_confidential),
+    for_hours: reviewed.count(it => it.wants.has(skill) and it.outlook == :short(:hours)),
   }
 }
