@@ -29,6 +29,24 @@ pub proof fn no_visitor_meets_the_wrong_ability(desk: Desk, id: RequestId) {
   }
 }
 
+// The two helpers of a relay can talk or sign to each other, and one of them knows the topic.
+pub proof fn no_relay_breaks_in_the_middle(desk: Desk, id: RequestId) {
+  claim if desk.bookings.get(id) is some(booking) and booking.team is :relay(first, second) {
+    first != second
+      and desk.directory.helpers.get(first) is some(interpreter)
+      and desk.directory.helpers.get(second) is some(adviser)
+      and adviser.topics.has(booking.request.topic)
+      and any a in interpreter.abilities {
+        any b in adviser.abilities {
+          a.language == b.language
+            and a.mode == b.mode
+            and a.mode != :reading
+            and min(a.level.rank, b.level.rank) >= booking.request.needs.rank
+        }
+      }
+  }
+}
+
 pub proof fn nobody_is_booked_while_off(desk: Desk, id: RequestId, who: HelperId, tick: Tick) {
   claim if desk.bookings.get(id) is some(booking)
       and booking.team.includes(who)
