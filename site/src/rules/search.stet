@@ -43,7 +43,6 @@ proof fn ranks_first(desk: Desk, rival: Booking, teams: [Team]) {
   spec found = ranked_offers(desk, rival.request, teams)
   claim found.size > 0 and is_no_worse(desk, found[0], rival)
 
-  prove desk.can_book(Booking { request: rival.request, team: rival.team, start: rival.start })
   prove earliest_offer(desk, rival.request, rival.team) is some(own)
     and own.booking.start <= rival.start
     and found.has(own)
