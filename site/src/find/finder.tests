@@ -161,3 +161,22 @@ test "half a name doesn't carry over to the next request" {
   tab.click("New request")
   expect tab.value("Visitor’s language") == ""
 }
+
+test "a link is called the weakest only if it's weaker than the other" {
+  tab = open_tab("/")
+  ask(tab, "Amharic", "Housing")
+  expect links(tab) == ["Amharic", "Good", "Arabic", "Good"]
+  ask(tab, "Mandarin", "Housing")
+  expect links(tab) == ["Mandarin", "Good", "weakest link", "English", "Fluent"]
+}
+
+test "each offer in the list has its own weakest link's rating" {
+  tab = open_tab("/")
+  tab.click("Basic")
+  expect tab.texts(css(".offers strong")) == [
+    "Selam Tesfay and Margaret Okafor",
+    "Selam Tesfay and Omar Haddad",
+    "Selam Tesfay and Piotr Nowak",
+  ]
+  expect tab.texts(css(".offers .level")) == ["Basic", "Good", "Basic"]
+}

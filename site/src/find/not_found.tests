@@ -42,7 +42,10 @@ test "waiting longer gives the time that was promised" {
   tab = open_tab("/")
   ask(tab, "Ukrainian", "Settling in Canada")
   tab.type("Until", "Today")
-  expect verdict(tab)[0] == "Nobody is free in time"
+  expect verdict(tab) == [
+    "Nobody is free in time",
+    "Oksana Melnyk could help, but isn’t free for long enough on the visitor’s days.",
+  ]
   expect tab.texts(css(".suggestion p"))
     == ["If the visitor can come later: Wed, Mar 3 at 10 am, with Oksana Melnyk."]
   tab.click("Wait longer")

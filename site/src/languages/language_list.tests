@@ -57,3 +57,10 @@ test "a language that's in use can be renamed but not removed" {
   tab.click("Save language")
   expect row_for(tab, "persian")[1] == "Farah Ahmadi"
 }
+
+test "a language that only an unmet request uses can't be removed" {
+  tab = open_tab("/#languages")
+  _ = row_for(tab, "tibetan")
+  tab.click("Edit Tibetan")
+  expect tab.is_visible("It’s in use, so it can only be renamed.")
+}

@@ -1,4 +1,4 @@
-import test_tabs { css, open_tab }
+import test_tabs { css, open_tab, wait }
 
 with test_tabs
 
@@ -30,4 +30,22 @@ test "a bar is drawn under its own hours" {
   expect (shift.x - (track.x + track.width / 11.0)).abs() < 1.0
   expect (shift.width - track.width * 4.0 / 11.0).abs() < 1.0
   expect (tab.bounding_box(css(".axis span", text: "10 am")).x - shift.x).abs() < 1.0
+}
+
+test "the line for the present follows the clock" {
+  tab = open_tab("/")
+  wait(90m)
+  tab.resize(1360, 860)
+  track = tab.bounding_box(css(".lane[aria-label='Selam Tesfay'] .track"))
+  line = tab.bounding_box(css(".lane[aria-label='Selam Tesfay'] .now"))
+  expect (line.x - (track.x + track.width * 1.5 / 11.0)).abs() < 1.0
+}
+
+test "another day shows its own visits, a relay's on both rows, and no line for the present" {
+  tab = open_tab("/#schedule")
+  tab.click("Next day")
+  expect tab.count(css(".bar.taken")) == 4 and tab.count(css(".track .now")) == 0
+  for lane in ["Chantal Gagnon", "Daniel Roy"] {
+    expect tab.count(bar(lane, "Booked, 1 pm to 2 pm, LSQ")) == 1
+  }
 }

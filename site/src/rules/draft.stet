@@ -44,7 +44,9 @@ pub fn Draft.request(self, now: Now) -> Request? {
 // An earlier request, to search for again. It keeps the days that it has left, and if there are
 // none, it gets a new week.
 pub fn draft_from(earlier: Request, now: Now) -> Draft {
-  claim result.is_confidential == earlier.is_confidential
+  claim result.language == earlier.language and result.mode == earlier.mode
+  claim result.topic == earlier.topic and result.needs == earlier.needs
+  claim result.is_confidential == earlier.is_confidential and result.length == earlier.length
 
   var draft = Draft {
     language: earlier.language,
