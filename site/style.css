@@ -16,6 +16,7 @@
 body { background: var(--paper) }
 h1 { font-size: 2rem }
 .brand { font-family: var(--font-heading); font-size: 1.15rem }
+.to-tell { min-width: 1.2rem; padding-inline: 0.3rem; border-radius: 1rem; background: #c42b1c; color: white; font-weight: 600; text-align: center }
 main.flow { max-width: 76rem }
 main.flow section > * { margin-block: 0 }
 h2 { font-family: var(--font-heading); font-size: 1.3rem }

@@ -49,11 +49,7 @@ view Page() {
           <a href="#{item.name}" aria-current={if item == @shown { "page" }}>
             <Icon name={item.icon}/>{item.label}
             if item == :recruit and @visitors_to_tell > 0 {
-              <span
-                class="badge danger to-tell"
-                role="img"
-                aria-label="{@visitors_to_tell} to rebook"
-              >
+              <span class="badge to-tell" role="img" aria-label="{@visitors_to_tell} to rebook">
                 {@visitors_to_tell}
               </span>
             }
