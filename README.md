@@ -58,5 +58,5 @@ It uses Stet's look, data_table, combobox, dialog, toasts, menus, tooltips, uplo
 - tabs, because the screens are links, so that Back works.
 - MultiSelect, because nine topics are quicker as checkboxes, and each of a helper's languages needs its own levels.
 - range_slider, because a shift is entered as exact times.
-- extra/undo, because going back to a whole earlier desk could erase another tab's bookings. Small removals have an Undo of their own, and large ones ask first.
+- extra/undo, because going back to a whole earlier desk could erase another tab's bookings. Removing a substitute or an unmet request has an Undo of its own.
 - sortable, panes and shortcuts, because nothing is ordered or resized by hand, and there are few commands.
