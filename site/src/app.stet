@@ -16,6 +16,11 @@ import ./schedule/schedule { ScheduleScreen }
 import ./state/clock
 import ./state/store
 
+// No handler on any screen saves over records that can't be read, or replaces the records unasked.
+claim never uses Storage.set except [store.save_change, store.replace_all]
+claim before store.save_change(_) { store.is_readable_now() returned true }
+claim before store.replace_all(_) { dialog.confirm returned true }
+
 const config = site.Config { base: "./" }
 
 table Screen | label: Str  | icon: icons.Drawing {

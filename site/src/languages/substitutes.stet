@@ -3,6 +3,7 @@ import icons { Icon }
 import widgets/toasts
 import ../parts/language_picker { LanguagePicker }
 import ../parts/modes { LevelMeter, ModeIcon }
+import ../parts/refusals
 import ../rules/languages { LanguageId, Level, Mode, Substitute }
 import ../state/revisions
 import ../state/store
@@ -31,11 +32,13 @@ pub view Substitutes() {
 action remove(substitute: Substitute) {
   overlap if running
 
-  is_removed = await revisions.make(:remove_substitute(substitute)) catch _ { false }
+  is_removed = await revisions.make(:remove_substitute(substitute)) catch refusal {
+    return refusals.show(refusal)
+  }
+
   if is_removed and await toasts.show_with_button("Removed the substitute.", "Undo") {
     _ = await revisions.make(:add_substitute(substitute)) catch refusal {
-      toasts.show(refusal.message, kind: :error)
-      return
+      return refusals.show(refusal)
     }
   }
 }

@@ -17,7 +17,10 @@ import ../state/store { Saved }
 
 fn download_backup() {
   name = "interpreter-directory-{time.Date.from_day_number(clock.today)}.json"
-  Files.download(File([json.encode(store.saved)], name))
+
+  // Records that can't be read are given as they are, so that someone can mend them.
+  text = if store.is_readable_now() { json.encode(store.saved) } else { store.saved_text() else "" }
+  Files.download(File([text], name))
 }
 
 fn summary(desk: Desk) -> Text {
@@ -28,7 +31,12 @@ fn summary(desk: Desk) -> Text {
 
 // Returns false if the supervisor thought better of it.
 fn replace_with(next: Saved, question: Str) -> Bool {
-  detail = "This erases the {summary(store.desk)} that are here now."
+  detail = if store.is_readable_now() {
+    "This erases the {summary(store.desk)} that are here now."
+  } else {
+    "This erases the saved records that couldn’t be read. To keep a copy, download a backup first."
+  }
+
   if not await dialog.confirm(
     question,
     detail: detail,
@@ -100,7 +108,7 @@ pub view RecordsMenu() {
 pub view RecordsNotice() {
   if store.is_unreadable {
     <p class="alert danger" role="alert">
-      "The saved records couldn’t be read, so this is the sample branch. Restore a backup to get yours back."
+      "The saved records couldn’t be read, so this is the sample branch, and no change can be saved. Restore a backup to get yours back."
     </p>
   } else if store.is_sample {
     <p class="sample">

@@ -5,11 +5,11 @@ with test_tabs
 
 fn restore_file(tab: BrowserTab, text: Str) {
   tab.add_file("backup.json", "application/json", text.bytes)
-  if not tab.is_visible("Restore a backup") { tab.click("Records and backups") }
+  if not tab.is_visible("Download a backup") { tab.click("Records and backups") }
   tab.type(css("input[type=file]"), "backup.json")
 }
 
-fn sample_backup(tab: BrowserTab) -> Text {
+fn downloaded_backup(tab: BrowserTab) -> Text {
   tab.click("Records and backups")
   tab.click("Download a backup")
   tab.downloads()[0].text()
@@ -45,7 +45,7 @@ test "every screen of an empty directory says what to do" {
 }
 
 test "a backup brings everything back, in another browser" {
-  backup = sample_backup(open_tab("/", browser: "old"))
+  backup = downloaded_backup(open_tab("/", browser: "old"))
   tab = emptied()
   restore_file(tab, backup)
   expect tab.has_text(css("dialog"), "Restore 14 helpers, 6 bookings and 9 unmet requests?")
@@ -55,7 +55,7 @@ test "a backup brings everything back, in another browser" {
 
 test "a file that isn't a backup changes nothing, and nor does one that breaks a rule" {
   tab = open_tab("/")
-  unapproved = sample_backup(tab).replace(`"is_approved":true`, `"is_approved":false`)
+  unapproved = downloaded_backup(tab).replace(`"is_approved":true`, `"is_approved":false`)
   for text in ["name,language", "\{}", unapproved] {
     restore_file(tab, text)
     expect tab.has_text(css(".toasts"), "nothing was changed") and tab.count(css("dialog")) == 0
@@ -69,4 +69,78 @@ test "records that can't be read are owned up to" {
   tab.store(:local, "desk", "\{")
   tab.reload()
   expect tab.has_text(css("main"), "The saved records couldn’t be read")
+}
+
+const damaged = `{"desk":{"directory":`
+
+fn with_damaged_records(address: Str) -> BrowserTab {
+  tab = open_tab(address)
+  tab.store(:local, "desk", damaged)
+  tab.reload()
+  tab
+}
+
+fn expect_refusal(tab: BrowserTab) {
+  expect tab.stored(:local, "desk") == damaged
+  expect tab.screen().contains("Nothing was saved")
+  expect tab.has_text(css("main"), "The saved records couldn’t be read")
+}
+
+test "booking doesn't save the sample over records that can't be read" {
+  tab = with_damaged_records("/")
+  tab.click("Book this time")
+  expect_refusal(tab)
+  expect tab.count(css(".booked")) == 0
+}
+
+test "nor does a tab that hasn't yet heard that they can't be read" {
+  tab = open_tab("/")
+  tab.store(:local, "desk", damaged, is_heard: false)
+  tab.click("Book this time")
+  expect_refusal(tab)
+}
+
+test "nor does any other change" {
+  set_time_limit(120s)
+  tab = with_damaged_records("/")
+  (address, clicks) = each(
+    ("/", ["A letter in Tamil", "Record as unmet"][..]),
+    ("/#schedule", ["Cancel Arabic, Today at 12 pm", "Cancel the visit"][..]),
+    ("/#helpers", ["Edit Joy Santos", "Housing", "Save"][..]),
+    ("/#languages", ["Edit Greek", "Remove language"][..]),
+    ("/#languages", ["Remove Hindi for Urdu, speaking"][..]),
+    ("/#recruit", ["Remove Tamil, Sat, Feb 20"][..]),
+  )
+  tab.visit(address)
+  for target in clicks { tab.click(target) }
+  expect_refusal(tab)
+  expect not tab.screen().contains("Recorded as unmet") and not tab.is_visible("Undo")
+}
+
+test "a backup of records that can't be read has those records, and not the sample" {
+  expect downloaded_backup(with_damaged_records("/")) == damaged
+}
+
+test "records that can't be read are replaced only once that's agreed to" {
+  backup = downloaded_backup(open_tab("/", browser: "old"))
+  tab = with_damaged_records("/")
+  restore_file(tab, backup)
+  expect tab.has_text(css("dialog"), "This erases the saved records that couldn’t be read.")
+  tab.click("Cancel")
+  expect tab.stored(:local, "desk") == damaged
+
+  restore_file(tab, backup)
+  tab.click("Erase and continue")
+  expect tab.stored(:local, "desk") == backup
+  expect not tab.has_text(css("main"), "couldn’t be read")
+  tab.click("A relay through Arabic")
+  tab.click("Book this time")
+  expect tab.count(css(".booked")) == 1
+}
+
+test "a change that couldn't be saved is owned up to" {
+  tab = open_tab("/")
+  tab.set_storage_full(true)
+  tab.click("Book this time")
+  expect tab.screen().contains("Your changes couldn't be saved on this device.")
 }

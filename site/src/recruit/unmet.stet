@@ -7,6 +7,7 @@ import widgets/toasts
 import ../parts/modes { LanguageAndMode }
 import ../parts/privacy { Details, DetailsCell, RevealSwitch }
 import ../parts/reasons
+import ../parts/refusals
 import ../parts/words
 import ../rules/recruiting { Review }
 import ../rules/ticks { on_the_wall }
@@ -54,9 +55,9 @@ fn search_again(review: Review) {
 action dismiss(review: Review) {
   overlap if running
 
-  store.dismiss(review.id)
+  store.dismiss(review.id) catch refusal { return refusals.show(refusal) }
   if await toasts.show_with_button("Removed the request.", "Undo") {
-    store.record_unmet(review.unmet)
+    store.record_unmet(review.unmet) catch refusal { refusals.show(refusal) }
   }
 }
 

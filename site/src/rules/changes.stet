@@ -21,6 +21,7 @@ pub table Refusal   | message: Str {
   in_use            | "A helper, a substitute or a request still uses this language."
   same_language     | "Choose two different languages."
   wrong_mode        | "A sign language can only be signed, and any other only spoken or read."
+  unreadable        | "Nothing was saved, because that would erase the records that couldn’t be read."
 }
 
 // The desk's directory as it would be after the change.

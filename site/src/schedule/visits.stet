@@ -4,6 +4,7 @@ import extra/data_table
 import widgets/dialog
 import ../parts/modes { LanguageAndMode, LevelMeter }
 import ../parts/privacy { Details, DetailsCell, RevealSwitch }
+import ../parts/refusals
 import ../parts/words
 import ../rules/desk { Desk, RequestId }
 import ../rules/languages { Level, Mode }
@@ -56,7 +57,7 @@ fn cancel(row: Row) {
     decline: "Keep it",
     is_destructive: true,
   ) {
-    store.cancel(RequestId(row.id))
+    store.cancel(RequestId(row.id)) catch refusal { refusals.show(refusal) }
   }
 }
 

@@ -1,6 +1,7 @@
 // The request that's being taken. It outlasts a visit to another screen, so that the supervisor can
 // correct a helper's record and come back to it.
 import widgets/toasts
+import ../parts/refusals
 import ../rules/bookings { Booking }
 import ../rules/desk { RequestId, Unmet }
 import ../rules/directory { Team }
@@ -71,7 +72,8 @@ pub fn reopen(id: RequestId, earlier: Request) {
 }
 
 pub fn book(booking: Booking) {
-  if not store.book(booking, @reopened) {
+  is_booked = store.book(booking, @reopened) catch refusal { return refusals.show(refusal) }
+  if not is_booked {
     toasts.show(
       "That time was just changed in another tab. Please check the new answer.",
       kind: :warning,
@@ -84,7 +86,10 @@ pub fn book(booking: Booking) {
 }
 
 pub fn record_unmet(unmet: Request) {
-  store.record_unmet(Unmet { request: unmet }, replaces: @reopened)
+  store.record_unmet(Unmet { request: unmet }, replaces: @reopened) catch refusal {
+    return refusals.show(refusal)
+  }
+
   start_over()
   toasts.show("Recorded as unmet. It now counts toward the skills to recruit.")
   Window.focus("language")

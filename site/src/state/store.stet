@@ -2,18 +2,19 @@
 import json { Json }
 import storage
 import ../rules/bookings { Booking }
-import ../rules/changes { Change }
+import ../rules/changes { Change, Refusal }
 import ../rules/desk { Desk, RequestId, Unmet }
 import ../rules/ticks { tick_at }
 import ../sample/branch
 import ./clock
 
 pub const days_remembered = 28
+const slot_key = "desk"
 
 pub data Saved { desk: Desk, is_sample: Bool }
 pub Saved is Json
 
-live slot = storage.slot("desk", Saved { desk: branch.sample_desk(clock.today), is_sample: true })
+live slot = storage.slot(slot_key, Saved { desk: branch.sample_desk(clock.today), is_sample: true })
 
 pub live saved = @slot.value
 pub live desk = @saved.desk
@@ -21,36 +22,62 @@ pub live directory = @desk.directory
 pub live is_sample = @saved.is_sample
 pub live is_unreadable = @slot.is_unreadable
 
-pub fn replace_all(next: Saved) { @slot.set(next) }
+// The saved text as it is, even if it can't be read.
+pub fn saved_text() -> Text? { Storage.get(:local, slot_key) }
+
+pub fn replace_all(next: Saved) {
+  @slot.set(next)
+
+  // A slot doesn't save what it's already showing, as it is if the sample was only standing in.
+  if not is_readable_now() { _ = Storage.set(:local, slot_key, json.encode(next)) }
+}
+
+// It looks again, since this tab may not have heard of another's save yet.
+pub fn is_readable_now() -> Bool {
+  @slot.read_again()
+  not @slot.is_unreadable
+}
+
+// Every change goes through here. The sample stands in for records that can't be read, so a change
+// would save it over them.
+fn change_desk<R: Owned, E>(make_change: pure fn(edit Desk) -> R fails E) -> R {
+  if not is_readable_now() { fail Refusal.unreadable }
+  save_change(make_change)
+}
+
+// This is apart from the check above so that app.stet can claim that the check comes first.
+fn save_change<R: Owned, E>(make_change: pure fn(edit Desk) -> R fails E) -> R {
+  @slot.change(newest => make_change(edit newest.desk))
+}
 
 // Returns false if another tab has just taken the time, or changed a helper. `replaces` is the
 // unmet request that this one answers, if any.
 pub fn book(booking: Booking, replaces: RequestId?) -> Bool {
-  @slot.change(newest => {
-    is_booked = newest.desk.book(booking)
-    if is_booked and replaces is some(id) { newest.desk.dismiss(id) }
+  change_desk(newest => {
+    is_booked = newest.book(booking)
+    if is_booked and replaces is some(id) { newest.dismiss(id) }
     is_booked
   })
 }
 
 pub fn record_unmet(unmet: Unmet, replaces: RequestId? = none) {
-  @slot.change(newest => {
-    if replaces is some(id) { newest.desk.dismiss(id) }
-    newest.desk.record_unmet(unmet)
+  change_desk(newest => {
+    if replaces is some(id) { newest.dismiss(id) }
+    newest.record_unmet(unmet)
   })
 }
 
-pub fn dismiss(id: RequestId) { @slot.change(newest => newest.desk.dismiss(id)) }
+pub fn dismiss(id: RequestId) { change_desk(newest => newest.dismiss(id)) }
 
-pub fn cancel(id: RequestId) { @slot.change(newest => newest.desk.cancel(id)) }
+pub fn cancel(id: RequestId) { change_desk(newest => newest.cancel(id)) }
 
 // Returns how many bookings the change sent to the unmet requests.
 pub fn revise(change: Change) -> Int {
   now = clock.now.tick()
-  @slot.change(newest => {
-    revised = changes.applied(newest.desk, change)
-    released = newest.desk.broken_by(revised, now).size
-    newest.desk.revise(revised, now)
+  change_desk(newest => {
+    revised = changes.applied(newest, change)
+    released = newest.broken_by(revised, now).size
+    newest.revise(revised, now)
     released
   })
 }
@@ -60,6 +87,7 @@ task forget_old_visits {
 
   cutoff = tick_at(clock.today - days_remembered, 0)
   if @desk.bookings.any((_, booking) => booking.end() <= cutoff) {
-    @slot.change(newest => newest.desk.forget_visits_before(cutoff))
+    // Records that can't be read are left as they are, and the page already says so.
+    change_desk(newest => newest.forget_visits_before(cutoff)) catch _ {}
   }
 }
