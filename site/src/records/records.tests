@@ -144,3 +144,12 @@ test "a change that couldn't be saved is owned up to" {
   tab.click("Book this time")
   expect tab.screen().contains("Your changes couldn't be saved on this device.")
 }
+
+// Chantal Gagnon is number 40, and the last helper is number 53.
+test "a backup is refused if the next helper would take the place of another" {
+  tab = open_tab("/")
+  backup = downloaded_backup(tab)
+  expect backup.contains(`"last_id":53`)
+  restore_file(tab, backup.replace(`"last_id":53`, `"last_id":` + "{each(39, 52)}"))
+  expect tab.has_text(css(".toasts"), "nothing was changed") and tab.count(css("dialog")) == 0
+}

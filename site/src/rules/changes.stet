@@ -32,9 +32,9 @@ pub fn applied(desk: Desk, change: Change) -> Directory {
     :replace_helper(id, before, after) => {
       // Otherwise a form left open in one tab could restore an approval withdrawn in another.
       if listed.helpers.get(id) != before { fail Refusal.changed_meanwhile }
-      listed.helpers[id] = after
+      listed.replace_helper(id, after)
     }
-    :remove_helper(id) => listed.helpers.retain((other, _) => other != id)
+    :remove_helper(id) => listed.remove_helper(id)
     :add_language(language) => {
       if listed.language_named(language.name) is not none { fail Refusal.name_taken }
       listed.add_language(language)
@@ -46,11 +46,11 @@ pub fn applied(desk: Desk, change: Change) -> Directory {
       }
 
       if before.is_signed != language.is_signed and is_in_use(desk, id) { fail Refusal.in_use }
-      listed.languages[id] = language
+      listed.replace_language(id, language)
     }
     :remove_language(id) => {
       if is_in_use(desk, id) { fail Refusal.in_use }
-      listed.languages.retain((other, _) => other != id)
+      listed.remove_language(id)
     }
     :add_substitute(substitute) => add_substitute(edit listed, substitute)
     :remove_substitute(substitute) => listed.substitutes.retain(it => it != substitute)

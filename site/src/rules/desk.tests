@@ -2,6 +2,7 @@ import ./directory { Team }
 import ./fixtures {
   arabic, asking_in, directory_of, first, monday, person, second, speaks, tigrinya,
 }
+import ./helpers { Helper }
 import ./ticks { tick_at }
 
 // The two of them overlap from noon to 1.
@@ -26,7 +27,7 @@ fn alone_at(time: Int) -> Booking {
 
 fn without_approval(desk: Desk) -> Directory {
   var revised = desk.directory
-  if edit revised.helpers.get(first) is some(one) { one.is_approved = false }
+  revised.replace_helper(first, Helper { ..desk.directory.helpers[first], is_approved: false })
   revised
 }
 

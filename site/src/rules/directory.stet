@@ -1,26 +1,60 @@
 // The directory, and who in it is able to take a request. Time is left to other files.
+import json { Json }
 import unicode
 import ./helpers { Helper, HelperId }
 import ./languages { Language, LanguageId, Level, Mode, Substitute, weaker }
 import ./requests { Request }
 
-pub data Directory {
-  languages: Map<LanguageId, Language> = Map(),
-  helpers: Map<HelperId, Helper> = Map(),
-  substitutes: List<Substitute> = [],
-  last_id: Int = 0,  // Ids aren't reused, so a newcomer never inherits someone's bookings.
+// Ids aren't reused, so a newcomer never takes someone's place or inherits their bookings.
+pub type Directory {
+  pub readonly languages: Map<LanguageId, Language> = Map(),
+  pub readonly helpers: Map<HelperId, Helper> = Map(),
+  pub substitutes: List<Substitute> = [],
+  pub readonly last_id: Int = 0,
 }
+  claim every id, _ in @helpers { Int(id) <= @last_id }
+  claim every id, _ in @languages { Int(id) <= @last_id }
+  claim every method { @last_id >= old @last_id }
+
+// Reading a Directory tests its claims, so one whose next id is already taken is refused.
+pub Directory is Json
+
+pub fn Directory.new() -> Directory { Directory {} }
 
 pub fn Directory.add_helper(edit self, take person: Helper) -> ignorable HelperId {
+  claim Int(result) > old @last_id and not (old @helpers).has(result)
+
   @last_id += 1
   @helpers[HelperId(@last_id)] = person
   HelperId(@last_id)
 }
 
+pub fn Directory.replace_helper(edit self, id: HelperId, take person: Helper) {
+  require @helpers.has(id)
+
+  @helpers[id] = person
+}
+
+pub fn Directory.remove_helper(edit self, id: HelperId) {
+  @helpers.retain((other, _) => other != id)
+}
+
 pub fn Directory.add_language(edit self, take language: Language) -> ignorable LanguageId {
+  claim Int(result) > old @last_id and not (old @languages).has(result)
+
   @last_id += 1
   @languages[LanguageId(@last_id)] = language
   LanguageId(@last_id)
+}
+
+pub fn Directory.replace_language(edit self, id: LanguageId, take language: Language) {
+  require @languages.has(id)
+
+  @languages[id] = language
+}
+
+pub fn Directory.remove_language(edit self, id: LanguageId) {
+  @languages.retain((other, _) => other != id)
 }
 
 // Capitals and spacing make no difference.

@@ -67,3 +67,19 @@ test "a confidential relay needs both helpers approved" (is_first: Bool, is_seco
   request = Request { ..asking_in(tigrinya), is_confidential: true }
   expect (listed.chain(request, :relay(first, second)) is not none) == (is_first and is_second)
 }
+
+test "a directory can't be read if its next id belongs to a language or a helper" {
+  var with_language = Directory()
+  with_language.add_language(Language { name: "Tamil" })
+  for listed in [with_language, directory_of([person([])])] {
+    text = json.encode(listed)
+    expect json.try_decode<Directory>(text) == listed
+    expect json.try_decode<Directory>(text.replace(`"last_id":1`, `"last_id":0`)) is none
+  }
+}
+
+test "a newcomer doesn't get the id of someone who has left" {
+  var listed = directory_of([person([])])
+  listed.remove_helper(first)
+  expect listed.add_helper(person([])) == second
+}

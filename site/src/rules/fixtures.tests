@@ -39,7 +39,7 @@ pub fn person(abilities: [Ability], topics: [Topic] = [], from: Int = 9, to: Int
 
 // The helpers are numbered from 1.
 pub fn directory_of(people: [Helper]) -> Directory {
-  var listed = Directory {}
+  var listed = Directory()
   for one in people { listed.add_helper(one) }
   listed
 }

@@ -22,7 +22,7 @@ const signed: List<(Text, Text)> = [
 
 // It has no helpers, and no language stands in for another until the supervisor says so.
 pub fn new_directory() -> Directory {
-  var listed = Directory {}
+  var listed = Directory()
   for (name, own_name) in spoken { listed.add_language(Language { name, own_name }) }
   for (name, own_name) in signed {
     listed.add_language(Language { name, own_name, is_signed: true })
