@@ -68,6 +68,21 @@ test "the answer keeps to the visitor's days, start and length" {
   expect when(tab).is_empty()
 }
 
+// Selam and Omar are free together from 1 to 2 today, and from 3 to 7 on Wednesday.
+test "a visit of each length can be booked" {
+  (length, start) = each(
+    ("15 minutes", "Today at 1 pm"),
+    ("45 minutes", "Today at 1 pm"),
+    ("1 hour", "Today at 1 pm"),
+    ("2 hours", "Wed, Mar 3 at 3 pm"),
+  )
+  tab = open_tab("/")
+  tab.type("Length", length)
+  tab.click("Book this time")
+  expect tab.texts(css(".booked hgroup > *"))
+    == ["Booked: {start}", "With Selam Tesfay and Omar Haddad, for {length}."]
+}
+
 test "the answer moves on with the clock, in the device's own zone" {
   tab = open_blank_tab()
   tab.set_time_zone("America/Toronto")

@@ -1,4 +1,5 @@
 // A visit that has been promised, and what it takes to keep the promise.
+import ./brief
 import ./directory { Directory, Team }
 import ./helpers { HelperId }
 import ./requests { Request }
@@ -27,6 +28,8 @@ fn Booking.is_worked_by(self, listed: Directory, id: HelperId) -> Bool {
 
 // Whether the directory allows this booking, leaving other bookings aside.
 pub fn Booking.is_sound(self, listed: Directory) -> Bool {
+  claim result == brief.is_allowed(listed, self)
+
   listed.chain(@request, @team) is not none and @fits_hours(listed)
 }
 

@@ -1,6 +1,7 @@
 // All that the branch has on record: the directory, the bookings and the requests that went unmet.
 import json { Json }
 import ./bookings { Booking }
+import ./brief
 import ./directory { Directory }
 import ./helpers { HelperId }
 import ./requests { Request }
@@ -45,16 +46,20 @@ pub fn Desk.is_free(self, id: HelperId, tick: Tick) -> Bool {
 }
 
 pub fn Desk.has_room_for(self, booking: Booking) -> Bool {
+  claim result == brief.all_are_free(self, booking)
+
   booking.fits_hours(@directory) and not @bookings.any((_, other) => other.clashes_with(booking))
 }
 
 pub fn Desk.can_book(self, booking: Booking) -> Bool {
+  claim result == brief.is_possible(self, booking)
+
   @directory.chain(booking.request, booking.team) is not none and @has_room_for(booking)
 }
 
 // Returns false if the booking can't be made, as when another tab has just taken the time.
 pub fn Desk.book(edit self, booking: Booking) -> Bool {
-  claim result == old @can_book(booking)
+  claim result == brief.is_possible(old self, booking)
   claim if result {
     @bookings.get(RequestId(@last_id)) == booking
   } else {

@@ -1,6 +1,7 @@
 // The directory, and who in it is able to take a request. Time is left to other files.
 import json { Json }
 import unicode
+import ./brief
 import ./helpers { Helper, HelperId }
 import ./languages { Language, LanguageId, Level, Mode, Substitute, weaker }
 import ./requests { Request }
@@ -132,11 +133,13 @@ pub fn Chain.rating(self) -> Level {
 // own language, it isn't used.
 pub fn Directory.link_to_visitor(self, person: Helper, language: LanguageId, mode: Mode) -> Link? {
   claim every level: Level {
-    is_at_least(result, level) == @reaches(person, language, mode, level)
+    is_at_least(result, level) == brief.reaches(self, person, language, mode, level)
   }
 
   claim if result is some(link) {
-    link.mode == mode and person.can(link.language, mode, link.level)
+    link.mode == mode
+      and @is_true_link(link, person, language)
+      and (link.language == language or not brief.has_ability(person, language, mode, link.level))
   }
 
   for level in [Level.fluent, :good, :basic] {
@@ -157,12 +160,11 @@ pub fn Directory.link_to_visitor(self, person: Helper, language: LanguageId, mod
 // The best language that two helpers have in common. A relay happens face to face, so a language
 // that they only read won't do, and nor will a substitute.
 pub fn link_between(a: Helper, b: Helper) -> Link? {
-  claim every level: Level { is_at_least(result, level) == share_a_language(a, b, level) }
-  claim if result is some(link) {
-    link.mode != :reading
-      and a.can(link.language, link.mode, link.level)
-      and b.can(link.language, link.mode, link.level)
+  claim every level: Level {
+    is_at_least(result, level) == brief.share_a_language(a, b, level)
   }
+
+  claim if result is some(link) { is_true_bridge(link, a, b) }
 
   link_at(a, b, :fluent) else link_at(a, b, :good) else link_at(a, b, :basic)
 }
@@ -181,12 +183,23 @@ pub fn may_hear(person: Helper, request: Request) -> Bool {
 
 // How this team would help, or none if it can't take the request.
 pub fn Directory.chain(self, request: Request, team: Team) -> Chain? {
-  claim (result is not none) == @qualifies(request, team, request.needs)
+  claim (result is not none) == brief.qualifies(self, request, team, request.needs)
 
   // The rating is the highest level at which every link holds.
   claim if result is some(chain) {
     every level: Level {
-      (chain.rating().rank >= level.rank) == @qualifies(request, team, level)
+      brief.meets(chain.rating(), level) == brief.qualifies(self, request, team, level)
+    }
+  }
+
+  // Each link that's shown is one that its helpers have.
+  claim if result is some(chain) {
+    chain.to_visitor.mode == request.mode and match team {
+      :alone(id) =>
+        @is_true_link(chain.to_visitor, @helpers[id], request.language) and chain.bridge is none
+      :relay(a, b) => @is_true_link(chain.to_visitor, @helpers[a], request.language)
+        and chain.bridge is some(bridge)
+        and is_true_bridge(bridge, @helpers[a], @helpers[b])
     }
   }
 
@@ -205,40 +218,19 @@ pub fn Directory.chain(self, request: Request, team: Team) -> Chain? {
   if chain.rating().rank >= request.needs.rank { chain } else { none }
 }
 
-// The rest of this file says what the code above has to mean. It's used only in claims.
-
 spec fn is_at_least(link: Link?, level: Level) -> Bool {
-  link is some(found) and found.level.rank >= level.rank
+  link is some(found) and brief.meets(found.level, level)
 }
 
-pub spec fn Directory.reaches(
-  self,
-  person: Helper,
-  language: LanguageId,
-  mode: Mode,
-  level: Level,
-) -> Bool {
-  person.can(language, mode, level) or any it in @substitutes {
-    it.wanted == language
-      and it.mode == mode
-      and it.at_best.rank >= level.rank
-      and person.can(it.offered, mode, level)
-  }
+// Whether this is a way that the helper really has of reaching a visitor who uses `language`.
+spec fn Directory.is_true_link(self, link: Link, person: Helper, language: LanguageId) -> Bool {
+  brief.has_ability(person, link.language, link.mode, link.level)
+    and (link.language == language
+      or brief.stands_in(self, link.language, language, link.mode, link.level))
 }
 
-pub spec fn share_a_language(a: Helper, b: Helper, level: Level) -> Bool {
-  any it in a.abilities {
-    it.mode != :reading and it.level.rank >= level.rank and b.can(it.language, it.mode, level)
-  }
-}
-
-pub spec fn Directory.qualifies(self, request: Request, team: Team, level: Level) -> Bool {
-  interpreter = @helpers.get(team.interpreter()) else return false
-  adviser = @helpers.get(team.adviser()) else return false
-
-  @reaches(interpreter, request.language, request.mode, level)
-    and adviser.topics.has(request.topic)
-    and (not request.is_confidential or (interpreter.is_approved and adviser.is_approved))
-    and (team is :alone(_)
-      or (team.interpreter() != team.adviser() and share_a_language(interpreter, adviser, level)))
+spec fn is_true_bridge(link: Link, a: Helper, b: Helper) -> Bool {
+  link.mode != :reading
+    and brief.has_ability(a, link.language, link.mode, link.level)
+    and brief.has_ability(b, link.language, link.mode, link.level)
 }

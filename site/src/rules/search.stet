@@ -1,5 +1,6 @@
 // Finding who can help, and how soon.
 import ./bookings { Booking }
+import ./brief
 import ./desk { Desk }
 import ./directory { Chain, Team }
 import ./requests { Request }
@@ -19,7 +20,7 @@ pub fn offers(desk: Desk, request: Request) -> List<Offer> {
 // Take any booking that could be made. The search never misses it, never prefers a relay to it if
 // it's one helper alone, and never recommends a later or a weaker one of the same kind.
 pub proof fn finds_the_best(desk: Desk, rival: Booking) {
-  require desk.can_book(rival)
+  require brief.is_possible(desk, rival)
 
   spec found = offers(desk, rival.request)
   claim found.size > 0
@@ -38,7 +39,7 @@ pub proof fn finds_the_best(desk: Desk, rival: Booking) {
 }
 
 proof fn ranks_first(desk: Desk, rival: Booking, teams: [Team]) {
-  require desk.can_book(rival) and teams.has(rival.team)
+  require brief.is_possible(desk, rival) and teams.has(rival.team)
 
   spec found = ranked_offers(desk, rival.request, teams)
   claim found.size > 0 and is_no_worse(desk, found[0], rival)
@@ -82,7 +83,7 @@ fn earliest_offer(desk: Desk, request: Request, team: Team) -> Offer? {
   }
 
   claim every start: Tick {
-    if desk.can_book(Booking { request, team, start }) {
+    if brief.is_possible(desk, Booking { request, team, start }) {
       result is some(offer) and offer.booking.start <= start
     }
   }
@@ -100,7 +101,7 @@ fn earliest_offer(desk: Desk, request: Request, team: Team) -> Offer? {
 // The offer is for this request, can be booked, and shows its team's true chain.
 spec fn is_honest(desk: Desk, request: Request, offer: Offer) -> Bool {
   offer.booking.request == request
-    and desk.can_book(offer.booking)
+    and brief.is_possible(desk, offer.booking)
     and desk.directory.chain(request, offer.booking.team) == offer.chain
 }
 
@@ -108,5 +109,5 @@ spec fn is_honest(desk: Desk, request: Request, offer: Offer) -> Bool {
 spec fn is_no_worse(desk: Desk, offer: Offer, rival: Booking) -> Bool {
   chain = desk.directory.chain(rival.request, rival.team) else return false
   offer.booking.start < rival.start
-    or (offer.booking.start == rival.start and offer.chain.rating().rank >= chain.rating().rank)
+    or (offer.booking.start == rival.start and brief.meets(offer.chain.rating(), chain.rating()))
 }

@@ -27,12 +27,24 @@ pub table Weekday | label: Str  | short: Str {
 
 pub fn tick_at(day: Int, time_of_day: Int) -> Tick { day * ticks_per_day + time_of_day }
 
-pub fn day_of(tick: Tick) -> Int { tick.floor_div(ticks_per_day) }
+pub fn day_of(tick: Tick) -> Int {
+  claim result * 96 <= tick < (result + 1) * 96
 
-pub fn time_of(tick: Tick) -> Int { tick.floor_mod(ticks_per_day) }
+  tick.floor_div(ticks_per_day)
+}
+
+pub fn time_of(tick: Tick) -> Int {
+  claim day_of(tick) * 96 + result == tick
+
+  tick.floor_mod(ticks_per_day)
+}
 
 // Day 0 was a Thursday.
-pub fn weekday_of(day: Int) -> Weekday { Weekday.all[(day.floor_mod(7) + 3) % 7] }
+pub fn weekday_of(day: Int) -> Weekday {
+  claim Int(result) == (day + Int(Weekday.thursday)).floor_mod(7)
+
+  Weekday.all[(day.floor_mod(7) + 3) % 7]
+}
 
 // The tick as a Moment whose time in UTC is what the clock on the wall shows.
 pub fn on_the_wall(tick: Tick) -> Moment {
