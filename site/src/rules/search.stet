@@ -11,7 +11,10 @@ pub data Offer { booking: Booking, chain: Chain }
 // Each helper who can take the request alone, at their earliest time, or if there are none, each
 // pair who can relay. The first offer is the one to recommend.
 pub fn offers(desk: Desk, request: Request) -> List<Offer> {
+  claim never panics
+  claim terminates
   claim every offer in result { is_honest(desk, request, offer) }
+  claim every i in 1..result.size { result[i - 1].booking.start <= result[i].booking.start }
 
   alone = solo_offers(desk, request)
   if alone.is_empty() { relay_offers(desk, request) } else { alone }
@@ -29,7 +32,7 @@ pub proof fn finds_the_best(desk: Desk, rival: Booking) {
   }
 
   claim if rival.team is :alone(_) or found[0].booking.team is :relay(_, _) {
-    is_no_worse(desk, found[0], rival)
+    is_no_worse(desk, found[0], rival) and is_listed(found, rival)
   }
 
   match rival.team {
@@ -42,7 +45,7 @@ proof fn ranks_first(desk: Desk, rival: Booking, teams: [Team]) {
   require brief.is_possible(desk, rival) and teams.has(rival.team)
 
   spec found = ranked_offers(desk, rival.request, teams)
-  claim found.size > 0 and is_no_worse(desk, found[0], rival)
+  claim found.size > 0 and is_no_worse(desk, found[0], rival) and is_listed(found, rival)
 
   prove earliest_offer(desk, rival.request, rival.team) is some(own)
     and own.booking.start <= rival.start
@@ -67,6 +70,7 @@ fn ranked_offers(desk: Desk, request: Request, teams: [Team]) -> List<Offer> {
   }
 
   claim every offer in result { ranking(result[0]) <= ranking(offer) }
+  claim every i in 1..result.size { result[i - 1].booking.start <= result[i].booking.start }
 
   teams.filter_map(team => earliest_offer(desk, request, team)).sorted_by(ranking)
 }
@@ -110,4 +114,11 @@ spec fn is_no_worse(desk: Desk, offer: Offer, rival: Booking) -> Bool {
   chain = desk.directory.chain(rival.request, rival.team) else return false
   offer.booking.start < rival.start
     or (offer.booking.start == rival.start and brief.meets(offer.chain.rating(), chain.rating()))
+}
+
+// The rival's own team is among the offers, at that time or sooner.
+spec fn is_listed(found: [Offer], rival: Booking) -> Bool {
+  any offer in found {
+    offer.booking.team == rival.team and offer.booking.start <= rival.start
+  }
 }
