@@ -31,6 +31,7 @@ pub type Desk {
   // No id is used twice, so a new request never takes the place of another.
   claim every id, _ in @bookings { Int(id) <= @last_id and not @unmet.has(id) }
   claim every id, _ in @unmet { Int(id) <= @last_id }
+  claim every method { @last_id >= old @last_id }
 
 // Reading a Desk tests its claims, so a saved one that breaks a rule is refused.
 pub Desk is Json
@@ -58,57 +59,105 @@ pub fn Desk.can_book(self, booking: Booking) -> Bool {
 }
 
 // Returns false if the booking can't be made, as when another tab has just taken the time.
-pub fn Desk.book(edit self, booking: Booking) -> Bool {
+// `replaces` is the unmet request that this one answers, if any.
+pub fn Desk.book(edit self, booking: Booking, replaces: RequestId? = none) -> Bool {
   claim result == brief.is_possible(old self, booking)
+  claim result or identical(self, old self)
+  claim identical(@directory, old @directory)
   claim if result {
-    @bookings.get(RequestId(@last_id)) == booking
-  } else {
-    identical(self, old self)
+    @last_id > old @last_id and every id: RequestId {
+      @bookings.get(id) == if Int(id) == @last_id { some(booking) } else { (old @bookings).get(id) }
+    }
   }
 
-  claim every id, other in old @bookings { @bookings.get(id) == other }
+  claim if result {
+    every id: RequestId {
+      @unmet.get(id) == if replaces == id { none } else { (old @unmet).get(id) }
+    }
+  }
 
   if not @can_book(booking) { return false }
+  if replaces is some(id) { @dismiss(id) }
   @last_id += 1
   @bookings[RequestId(@last_id)] = booking
   true
 }
 
-pub fn Desk.cancel(edit self, id: RequestId) { @bookings.retain((other, _) => other != id) }
+pub fn Desk.cancel(edit self, id: RequestId) {
+  claim identical(self, Desk { ..old self, bookings: @bookings })
+  claim every other: RequestId {
+    @bookings.get(other) == if other == id { none } else { (old @bookings).get(other) }
+  }
 
-pub fn Desk.record_unmet(edit self, unmet: Unmet) {
+  @bookings.retain((other, _) => other != id)
+}
+
+// `replaces` is the earlier record of the same request, if it was searched for again.
+pub fn Desk.record_unmet(edit self, unmet: Unmet, replaces: RequestId? = none) {
+  claim identical(@directory, old @directory) and identical(@bookings, old @bookings)
+  claim @last_id > old @last_id and @unmet.get(RequestId(@last_id)) == unmet
+  claim every id: RequestId {
+    Int(id) == @last_id
+      or @unmet.get(id) == if replaces == id { none } else { (old @unmet).get(id) }
+  }
+
+  if replaces is some(id) { @dismiss(id) }
   @last_id += 1
   @unmet[RequestId(@last_id)] = unmet
 }
 
-pub fn Desk.dismiss(edit self, id: RequestId) { @unmet.retain((other, _) => other != id) }
+pub fn Desk.dismiss(edit self, id: RequestId) {
+  claim identical(self, Desk { ..old self, unmet: @unmet })
+  claim every other: RequestId {
+    @unmet.get(other) == if other == id { none } else { (old @unmet).get(other) }
+  }
 
+  @unmet.retain((other, _) => other != id)
+}
+
+// The visits that `revise` would send to the unmet requests.
 pub fn Desk.broken_by(self, revised: Directory, now: Tick) -> List<Booking> {
+  claim result == @bookings.values().filter(booking => falls_through(booking, revised, now))
+
   @bookings.values().filter(booking => booking.is_broken_by(revised, now))
+}
+
+spec fn falls_through(booking: Booking, revised: Directory, now: Tick) -> Bool {
+  booking.start + booking.request.length > now and not brief.is_allowed(revised, booking)
 }
 
 // Replaces the directory. A booking that it no longer allows joins the unmet requests, so that
 // someone tells the visitor, unless the visit is already over.
 pub fn Desk.revise(edit self, revised: Directory, now: Tick) {
   claim identical(@directory, revised)
-  claim every id, booking in old @bookings {
-    if booking.is_sound(revised) {
-      @bookings.get(id) == booking
-    } else if booking.end() > now {
-      @unmet.get(id) == Unmet { request: booking.request, lost_start: booking.start }
-    }
+  claim every id: RequestId {
+    @bookings.get(id)
+      == if (old @bookings).get(id) is some(it) and brief.is_allowed(revised, it) {
+        some(it)
+      } else {
+        none
+      }
   }
 
-  claim every id, unmet in old @unmet { @unmet.get(id) == unmet }
+  claim every id: RequestId {
+    @unmet.get(id)
+      == if (old @bookings).get(id) is some(it) and falls_through(it, revised, now) {
+        some(Unmet { request: it.request, lost_start: it.start })
+      } else {
+        (old @unmet).get(id)
+      }
+  }
 
   for id, booking in @bookings {
-    invariant every other, _ in @unmet {
-      (old @unmet).has(other) or (@bookings.get(other) is some(it) and not it.is_sound(revised))
-    }
-
-    invariant every other, unmet in old @unmet { @unmet.get(other) == unmet }
-    invariant every other, it in @bookings {
-      _rest.has(other) or not it.is_broken_by(revised, now) or @unmet.get(other) == lost(it)
+    invariant every other: RequestId {
+      @unmet.get(other)
+        == if @bookings.get(other) is some(it)
+            and not _rest.has(other)
+            and falls_through(it, revised, now) {
+              some(lost(it))
+            } else {
+              (old @unmet).get(other)
+            }
     }
 
     if booking.is_broken_by(revised, now) { @unmet[id] = lost(booking) }
@@ -120,8 +169,14 @@ pub fn Desk.revise(edit self, revised: Directory, now: Tick) {
 
 // A library has no reason to remember who came for help, so old visits are erased.
 pub fn Desk.forget_visits_before(edit self, cutoff: Tick) {
-  claim every id, booking in old @bookings {
-    @bookings.get(id) == if booking.end() > cutoff { some(booking) } else { none }
+  claim identical(self, Desk { ..old self, bookings: @bookings })
+  claim every id: RequestId {
+    @bookings.get(id)
+      == if (old @bookings).get(id) is some(it) and it.start + it.request.length > cutoff {
+        some(it)
+      } else {
+        none
+      }
   }
 
   @bookings.retain((_, booking) => booking.end() > cutoff)

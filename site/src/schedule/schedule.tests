@@ -65,7 +65,8 @@ test "cancelling a visit asks first, and frees its time" {
   expect column(tab, 4).size == 6
   tab.click("Cancel Arabic, Today at 12 pm")
   tab.click("Cancel the visit")
-  expect column(tab, 4).size == 5
+  expect tab.texts(css("tbody strong"))
+    == ["Today at 10 am", "Today at 2 pm", "Today at 3 pm", "Tomorrow at 1 pm", "Tomorrow at 4 pm"]
   tab.click("Find help")
   expect tab.texts(css(".found h2")) == ["Today at 12 pm"]
 }

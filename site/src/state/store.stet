@@ -50,21 +50,13 @@ fn save_change<R: Owned, E>(make_change: pure fn(edit Desk) -> R fails E) -> R {
   @slot.change(newest => make_change(edit newest.desk))
 }
 
-// Returns false if another tab has just taken the time, or changed a helper. `replaces` is the
-// unmet request that this one answers, if any.
+// Returns false if another tab has just taken the time, or changed a helper.
 pub fn book(booking: Booking, replaces: RequestId?) -> Bool {
-  change_desk(newest => {
-    is_booked = newest.book(booking)
-    if is_booked and replaces is some(id) { newest.dismiss(id) }
-    is_booked
-  })
+  change_desk(newest => newest.book(booking, replaces: replaces))
 }
 
 pub fn record_unmet(unmet: Unmet, replaces: RequestId? = none) {
-  change_desk(newest => {
-    if replaces is some(id) { newest.dismiss(id) }
-    newest.record_unmet(unmet)
-  })
+  change_desk(newest => newest.record_unmet(unmet, replaces: replaces))
 }
 
 pub fn dismiss(id: RequestId) { change_desk(newest => newest.dismiss(id)) }
