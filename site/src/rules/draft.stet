@@ -1,9 +1,10 @@
 // A request as it's being filled in. The clock keeps running meanwhile, so its days are only
 // settled against the time when it's read.
+import ./brief
 import ./helpers { Topic }
 import ./languages { LanguageId, Level, Mode }
 import ./requests { DayCount, Request, VisitTicks }
-import ./ticks { Day, Now, TimeOfDay, tick_at, tick_minutes }
+import ./ticks { Day, Now, Tick, TimeOfDay, tick_at }
 
 pub data Draft {
   language: LanguageId? = none,
@@ -19,11 +20,18 @@ pub data Draft {
 }
 
 pub fn Draft.request(self, now: Now) -> Request? {
-  claim if result is some(request) { request.is_confidential == @is_confidential }
+  claim (result is none) == (@language is none)
+  claim if result is some(request) { @asks_the_same_as(request) and request.note == @note.trim() }
 
-  // No search ever looks at a time that has passed.
+  // The search looks at every time that the visitor gave, except those that have passed.
   claim if result is some(request) {
-    request.opens() * tick_minutes >= now.day * 1440 + now.minute
+    day = max(@first_day, now.day)
+    request.first_day == day and request.days == @days and every start: Tick {
+      brief.visitor_can_come(request, start)
+        == (start * 15 >= now.day * 1440 + now.minute
+          and start >= day * 96 + @not_before
+          and start + @length <= (day + @days) * 96)
+    }
   }
 
   first_day = max(@first_day, now.day)
@@ -44,9 +52,13 @@ pub fn Draft.request(self, now: Now) -> Request? {
 // An earlier request, to search for again. It keeps the days that it has left, and if there are
 // none, it gets a new week.
 pub fn draft_from(earlier: Request, now: Now) -> Draft {
-  claim result.language == earlier.language and result.mode == earlier.mode
-  claim result.topic == earlier.topic and result.needs == earlier.needs
-  claim result.is_confidential == earlier.is_confidential and result.length == earlier.length
+  claim result.asks_the_same_as(earlier) and result.note == earlier.note
+  claim (result.first_day, result.not_before, result.days)
+    == if earlier.remaining(now.next_tick()) is some(rest) {
+      (rest.first_day, rest.not_before, rest.days)
+    } else {
+      (0, 0, 7)
+    }
 
   var draft = Draft {
     language: earlier.language,
@@ -63,4 +75,13 @@ pub fn draft_from(earlier: Request, now: Now) -> Draft {
   }
 
   draft
+}
+
+spec fn Draft.asks_the_same_as(self, request: Request) -> Bool {
+  @language == request.language
+    and @mode == request.mode
+    and @topic == request.topic
+    and @needs == request.needs
+    and @is_confidential == request.is_confidential
+    and @length == request.length
 }

@@ -1,4 +1,5 @@
 // What a visitor needs, and when they can be at the branch.
+import ./brief
 import ./helpers { Topic }
 import ./languages { LanguageId, Level, Mode }
 import ./ticks { Day, Tick, TimeOfDay, day_of, tick_at, time_of }
@@ -32,7 +33,18 @@ pub fn Request.suits(self, start: Tick) -> Bool { @opens() <= start <= @closes()
 // The same request without the time before `now`, or none if too little is left for a visit.
 pub fn Request.remaining(self, now: Tick) -> Request? {
   claim every start: Tick {
-    (result is some(rest) and rest.suits(start)) == (@suits(start) and start >= now)
+    (result is some(rest) and brief.visitor_can_come(rest, start))
+      == (brief.visitor_can_come(self, start) and start >= now)
+  }
+
+  claim if result is some(rest) {
+    brief.visitor_can_come(rest, rest.opens())
+      and rest == Request {
+        ..self,
+        first_day: rest.first_day,
+        not_before: rest.not_before,
+        days: rest.days,
+      }
   }
 
   if now <= @opens() {

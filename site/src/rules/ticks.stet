@@ -55,10 +55,18 @@ pub type MinuteOfDay = Int where 0 <= it < 1440
 pub data Now { day: Day, minute: MinuteOfDay }
 
 // The tick that's under way.
-pub fn Now.tick(self) -> Tick { tick_at(@day, @minute / tick_minutes) }
+pub fn Now.tick(self) -> Tick {
+  claim result * 15 <= @day * 1440 + @minute < (result + 1) * 15
+
+  tick_at(@day, @minute / tick_minutes)
+}
 
 // The first tick that doesn't start before this minute, so that nothing is booked in the past.
-pub fn Now.next_tick(self) -> Tick { tick_at(@day, @minute.ceil_div(tick_minutes)) }
+pub fn Now.next_tick(self) -> Tick {
+  claim (result - 1) * 15 < @day * 1440 + @minute <= result * 15
+
+  tick_at(@day, @minute.ceil_div(tick_minutes))
+}
 
 test "weekdays agree with the calendar" (day: Day) {
   expect Int(weekday_of(day)) + 1 == time.Date.from_day_number(day).weekday()
