@@ -78,6 +78,21 @@ test "a visitor who can't wait for one helper is told of a relay on an earlier d
     == ["A relay, since nobody can help alone", "Sat, Mar 6 at 11 am"]
 }
 
+test "taking up a suggestion leaves the request confidential" {
+  (language, topic, until, button, helpers) = each(
+    ("Ukrainian", "Settling in Canada", "Today", "Wait longer", "Oksana Melnyk"),
+    ("Ukrainian", "Housing", "Sun, Mar 7", "Accept Basic", "Oksana Melnyk, Margaret Okafor"),
+    ("French", "Health services", "Sun, Mar 7", "Can’t wait", "Margaret Okafor, Lucía Ferreira"),
+  )
+  tab = open_tab("/")
+  ask(tab, language, topic)
+  tab.type("Until", until)
+  tab.click("Confidential")
+  tab.click(button)
+  expect tab.is_checked("Confidential") and tab.is_visible("Approved helpers only")
+  expect tab.texts(css(".chain .person strong"))[1..].join(", ") == helpers
+}
+
 test "recording an unmet request says so, and clears the form" {
   tab = open_tab("/")
   ask(tab, "Korean", "Housing")

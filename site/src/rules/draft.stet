@@ -49,6 +49,11 @@ pub fn Draft.request(self, now: Now) -> Request? {
   }
 }
 
+// The draft that asks for a suggested request, which has other days or another rating.
+pub fn Draft.following(self, suggested: Request) -> Draft {
+  Draft { ..self, days: suggested.days, needs: suggested.needs }
+}
+
 // An earlier request, to search for again. It keeps the days that it has left, and if there are
 // none, it gets a new week.
 pub fn draft_from(earlier: Request, now: Now) -> Draft {

@@ -1,11 +1,13 @@
 // Why a request can't be met, and what the visitor could change so that it can.
+import ./bookings { Booking }
+import ./brief
 import ./desk { Desk }
 import ./directory { Directory, Team, may_hear }
 import ./helpers { Helper, HelperId }
 import ./languages { Ability, Level, Mode }
 import ./requests { Request, max_days }
 import ./search { Offer }
-import ./ticks { day_of }
+import ./ticks { Tick, day_of }
 
 // From the furthest from being met to the nearest.
 pub type Gap = language | topic | common_language | level | approval | hours
@@ -87,21 +89,72 @@ fn lookalike(listed: Directory, person: Helper, request: Request) -> Obstacle? {
   none
 }
 
-// Each of the offers below is for a changed request, which is in its booking. None of them ever
-// gives up confidentiality.
+// Each of the offers below is for a changed request, which is in its booking. Only its days or its
+// rating differ, so it never gives up confidentiality.
 
-// The best offer on the first day that has any, if the visitor's days ended there.
+// The best offer if the visitor's days ended as soon as a visit could.
 fn on_soonest_day(desk: Desk, request: Request) -> Offer? {
+  claim if result is some(offer) {
+    days = offer.booking.request.days
+    days <= request.days and is_recommended(desk, Request { ..request, days }, offer)
+  }
+
+  claim every team: Team, start: Tick {
+    if brief.is_possible(desk, Booking { request, team, start }) {
+      result is some(offer) and offer.booking.request.days <= days_until_end(request, start)
+    }
+  }
+
   found = search.offers(desk, request) + search.relay_offers(desk, request)
-  start = try found.map(offer => offer.booking.start).min()
-  search.offers(desk, Request { ..request, days: day_of(start) - request.first_day + 1 }).first()
+  prove every team: Team, start: Tick {
+    if brief.is_possible(desk, Booking { request, team, start }) {
+      any offer in found { offer.booking.start <= start }
+    }
+  } by {
+    rival = Booking { request, team, start }
+    if team is :alone(_) {
+      search.finds_the_best(desk, rival)
+    } else {
+      search.finds_every_relay(desk, rival)
+    }
+  }
+
+  soonest = (try found.min_by(offer => offer.booking.start)).booking
+  shortened = Request { ..request, days: day_of(soonest.end() - 1) - request.first_day + 1 }
+  proof search.finds_the_best(desk, Booking { ..soonest, request: shortened })
+  search.offers(desk, shortened).first()
 }
 
 pub fn by_waiting(desk: Desk, request: Request) -> Offer? {
+  claim if result is some(offer) {
+    is_recommended(desk, Request { ..request, days: offer.booking.request.days }, offer)
+  }
+
+  // If waiting up to four weeks would do, it's suggested, for no more days than it takes.
+  claim every team: Team, start: Tick {
+    if brief.is_possible(desk, Booking { request: Request { ..request, days: 28 }, team, start }) {
+      result is some(offer) and offer.booking.request.days <= days_until_end(request, start)
+    }
+  }
+
   on_soonest_day(desk, Request { ..request, days: max_days })
 }
 
 pub fn at_lower_rating(desk: Desk, request: Request) -> Offer? {
+  claim if result is some(offer) {
+    needs = offer.booking.request.needs
+    not brief.meets(needs, request.needs)
+      and is_recommended(desk, Request { ..request, needs }, offer)
+  }
+
+  // If a lower rating would do, it's suggested, and is no lower than it has to be.
+  claim every needs: Level {
+    if not brief.meets(needs, request.needs)
+        and not search.offers(desk, Request { ..request, needs }).is_empty() {
+      result is some(offer) and brief.meets(offer.booking.request.needs, needs)
+    }
+  }
+
   for needs in [Level.good, :basic] {
     if needs.rank < request.needs.rank
         and search.offers(desk, Request { ..request, needs }).first() is some(offer) {
@@ -114,6 +167,33 @@ pub fn at_lower_rating(desk: Desk, request: Request) -> Offer? {
 
 // A relay on an earlier day than `best`, for a visitor who can't wait for that.
 pub fn sooner_than(desk: Desk, best: Offer) -> Offer? {
+  claim if result is some(offer) {
+    days = offer.booking.request.days
+    days <= best.booking.request.days
+      and is_recommended(desk, Request { ..best.booking.request, days }, offer)
+      and offer.booking.start < best.booking.start
+  }
+
+  claim every team: Team, start: Tick {
+    request = best.booking.request
+    if brief.is_possible(desk, Booking { request, team, start })
+        and start + request.length <= day_of(best.booking.start) * 96 {
+      result is not none
+    }
+  }
+
   offer = try on_soonest_day(desk, best.booking.request)
   if offer.booking.start < best.booking.start { offer } else { none }
+}
+
+// The offer is the one that a search for this request puts first.
+spec fn is_recommended(desk: Desk, request: Request, offer: Offer) -> Bool {
+  offer.booking.request == request
+    and brief.is_possible(desk, offer.booking)
+    and search.offers(desk, request).first() == offer
+}
+
+// How many of the visitor's days it takes to hold a visit that starts at this tick.
+spec fn days_until_end(request: Request, start: Tick) -> Int {
+  (start + request.length).ceil_div(96) - request.first_day
 }

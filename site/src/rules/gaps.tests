@@ -62,3 +62,17 @@ test "a sooner relay is pointed out only when there is one" {
   from_tuesday = Request { ..asking_in(tigrinya), first_day: monday + 1, days: 7 }
   expect sooner_than(desk, search.offers(desk, from_tuesday)[0]) is none
 }
+
+test "waiting is suggested even if the only visit runs past midnight" {
+  night_owl = Helper {
+    ..person([speaks(tigrinya)], [:housing]),
+    shifts: [
+      Shift { weekday: :tuesday, from: 95, to: 96 },
+      Shift { weekday: :wednesday, from: 0, to: 1 },
+    ],
+  }
+
+  offer = by_waiting(Desk(directory_of([night_owl])), asking_in(tigrinya))
+  expect offer.map(it => (it.booking.start, Int(it.booking.request.days)))
+    == (tick_at(monday + 1, 95), 3)
+}

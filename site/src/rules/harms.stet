@@ -1,14 +1,46 @@
 // What must never happen to a visitor or a helper, whatever the desk holds. These claims are worded
 // from the records themselves, and don't lean on the functions that do the matching.
 import ./desk { Desk, RequestId }
+import ./draft { Draft }
+import ./gaps
 import ./helpers { HelperId }
-import ./ticks { Tick, day_of, time_of, weekday_of }
+import ./requests { Request }
+import ./search { Offer }
+import ./ticks { Now, Tick, day_of, time_of, weekday_of }
 
 pub proof fn no_unapproved_helper_hears_a_secret(desk: Desk, id: RequestId, who: HelperId) {
   claim if desk.bookings.get(id) is some(booking)
       and booking.request.is_confidential
       and booking.team.includes(who) {
     desk.directory.helpers.get(who) is some(person) and person.is_approved
+  }
+}
+
+// Whether Wait longer, Accept a lower rating or Can't wait would show this offer.
+spec fn is_suggested(desk: Desk, request: Request, offer: Offer) -> Bool {
+  gaps.by_waiting(desk, request) == offer
+    or gaps.at_lower_rating(desk, request) == offer
+    or (search.offers(desk, request).first() is some(best)
+      and gaps.sooner_than(desk, best) == offer)
+}
+
+pub proof fn no_offer_gives_up_a_secret(desk: Desk, draft: Draft, now: Now, offer: Offer) {
+  claim if draft.is_confidential
+      and draft.request(now) is some(request)
+      and (search.offers(desk, request).has(offer) or is_suggested(desk, request, offer)) {
+    offer.booking.request.is_confidential
+      and draft.following(offer.booking.request).is_confidential
+      and every who in offer.booking.team.members() {
+        desk.directory.helpers.get(who) is some(person) and person.is_approved
+      }
+  }
+}
+
+// A visitor who takes up a suggestion gets the very visit that they were told of.
+pub proof fn no_suggestion_is_an_empty_promise(desk: Desk, draft: Draft, now: Now, offer: Offer) {
+  claim if draft.request(now) is some(request) and is_suggested(desk, request, offer) {
+    draft.following(offer.booking.request).request(now) is some(changed)
+      and search.offers(desk, changed).first() == offer
   }
 }
 

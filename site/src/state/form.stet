@@ -49,10 +49,7 @@ pub fn set(take changed: Draft) {
 }
 
 // Changes the request in the way that a suggested offer needs.
-pub fn follow(suggested: Offer) {
-  changed = suggested.booking.request
-  set(Draft { ..@draft, days: changed.days, needs: changed.needs })
-}
+pub fn follow(suggested: Offer) { set(@draft.following(suggested.booking.request)) }
 
 pub fn set_note(note: Str) { @draft.note = note }
 
