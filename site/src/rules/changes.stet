@@ -3,7 +3,7 @@
 import ./desk { Desk }
 import ./directory { Directory }
 import ./helpers { Helper, HelperId }
-import ./languages { Language, LanguageId, Substitute }
+import ./languages { Language, LanguageId, Mode, Substitute }
 
 pub type Change =
   | add_helper(Helper)
@@ -26,6 +26,9 @@ pub table Refusal   | message: Str {
 
 // The desk's directory as it would be after the change.
 pub fn applied(desk: Desk, change: Change) -> Directory {
+  claim succeeds == is_acceptable(desk, change)
+  claim if succeeds { is_made(change, desk.directory, result) }
+
   var listed = desk.directory
   match change {
     :add_helper(person) => listed.add_helper(person)
@@ -72,8 +75,86 @@ fn add_substitute(edit listed: Directory, added: Substitute) {
 }
 
 pub fn is_in_use(desk: Desk, id: LanguageId) -> Bool {
+  claim result == is_named_anywhere(desk, id)
+
   desk.directory.helpers.any((_, person) => person.abilities.any(it => it.language == id))
     or desk.directory.substitutes.any(it => it.offered == id or it.wanted == id)
     or desk.bookings.any((_, it) => it.request.language == id)
     or desk.unmet.any((_, it) => it.request.language == id)
+}
+
+// The rest of this file says what the code above has to mean. It's used only in claims.
+
+// Whether `now` has this change, and differs from `was` in nothing else.
+spec fn is_made(change: Change, was: Directory, now: Directory) -> Bool {
+  has_same_helpers = identical(now.helpers, was.helpers)
+  has_same_languages = identical(now.languages, was.languages)
+  now.last_id >= was.last_id and match change {
+    :add_helper(person) =>
+      now.last_id > was.last_id and sets_helper(was, now, HelperId(now.last_id), person)
+    :replace_helper(id, _, after) => sets_helper(was, now, id, after)
+    :remove_helper(id) => sets_helper(was, now, id, none)
+    :add_language(language) =>
+      now.last_id > was.last_id and sets_language(was, now, LanguageId(now.last_id), language)
+    :replace_language(id, language) => sets_language(was, now, id, language)
+    :remove_language(id) => sets_language(was, now, id, none)
+    :add_substitute(added) => has_same_helpers and has_same_languages and every it: Substitute {
+      now.substitutes.has(it)
+        == if (it.offered, it.wanted, it.mode) == (added.offered, added.wanted, added.mode) {
+          it.at_best == added.at_best
+        } else {
+          was.substitutes.has(it)
+        }
+    }
+    :remove_substitute(removed) => has_same_helpers
+      and has_same_languages
+      and every it: Substitute {
+        now.substitutes.has(it) == (it != removed and was.substitutes.has(it))
+      }
+  }
+}
+
+spec fn sets_helper(was: Directory, now: Directory, id: HelperId, person: Helper?) -> Bool {
+  identical(now.languages, was.languages)
+    and now.substitutes == was.substitutes
+    and every other: HelperId {
+      now.helpers.get(other) == if other == id { person } else { was.helpers.get(other) }
+    }
+}
+
+spec fn sets_language(was: Directory, now: Directory, id: LanguageId, language: Language?) -> Bool {
+  identical(now.helpers, was.helpers)
+    and now.substitutes == was.substitutes
+    and every other: LanguageId {
+      now.languages.get(other) == if other == id { language } else { was.languages.get(other) }
+    }
+}
+
+spec fn is_acceptable(desk: Desk, change: Change) -> Bool {
+  listed = desk.directory
+  match change {
+    :add_helper(_) | :remove_helper(_) | :remove_substitute(_) => true
+    :replace_helper(id, before, _) => listed.helpers.get(id) == before
+    :add_language(language) => listed.language_named(language.name) is none
+    :replace_language(id, language) => listed.languages.get(id) is some(before)
+      and (listed.language_named(language.name) else id) == id
+      and (before.is_signed == language.is_signed or not is_named_anywhere(desk, id))
+    :remove_language(id) => not is_named_anywhere(desk, id)
+    :add_substitute(added) => added.offered != added.wanted
+      and is_listed_for(listed, added.offered, added.mode)
+      and is_listed_for(listed, added.wanted, added.mode)
+  }
+}
+
+spec fn is_listed_for(listed: Directory, id: LanguageId, mode: Mode) -> Bool {
+  listed.languages.get(id) is some(language) and language.is_signed == (mode == :signing)
+}
+
+spec fn is_named_anywhere(desk: Desk, id: LanguageId) -> Bool {
+  (any _, person in desk.directory.helpers {
+    any it in person.abilities { it.language == id }
+  })
+    or (any it in desk.directory.substitutes { it.offered == id or it.wanted == id })
+    or (any _, it in desk.bookings { it.request.language == id })
+    or (any _, it in desk.unmet { it.request.language == id })
 }
