@@ -109,6 +109,22 @@ test "a form left open can't restore an approval that another tab withdrew" {
   expect problem(stale) == ["This record was changed in another tab. Close it and open it again."]
 }
 
+// An empty directory has fewer ids, so Cebuano's would go to a language that's added later.
+test "a form left open can't give a helper a language that's no longer listed" {
+  stale = open_tab("/#helpers")
+  stale.click("Add a helper")
+  stale.type("Name", "Ana")
+  pick_language(stale, "Add a language", "Cebuano")
+  stale.click("Save language")
+  stale.type("Speaking Cebuano", "Speaking: fluent")
+
+  other = open_tab("/")
+  other.click("Start your own directory")
+  other.click("Erase and continue")
+  expect problem(stale)
+    == ["One of these languages was changed in another tab. Remove it, and add it again."]
+}
+
 test "Back doesn't lose a half-filled form" {
   tab = open_tab("/")
   tab.click("Helpers")

@@ -3,7 +3,7 @@
 import ./desk { Desk }
 import ./directory { Directory }
 import ./helpers { Helper, HelperId }
-import ./languages { Language, LanguageId, Mode, Substitute }
+import ./languages { Ability, Language, LanguageId, Mode, Substitute }
 
 pub type Change =
   | add_helper(Helper)
@@ -17,6 +17,7 @@ pub type Change =
 
 pub table Refusal   | message: Str {
   changed_meanwhile | "This record was changed in another tab. Close it and open it again."
+  language_changed  | "One of these languages was changed in another tab. Remove it, and add it again."
   name_taken        | "There’s already a language with this name."
   in_use            | "A helper, a substitute or a request still uses this language."
   same_language     | "Choose two different languages."
@@ -31,10 +32,14 @@ pub fn applied(desk: Desk, change: Change) -> Directory {
 
   var listed = desk.directory
   match change {
-    :add_helper(person) => listed.add_helper(person)
+    :add_helper(person) => {
+      check_languages(listed, person.abilities)
+      listed.add_helper(person)
+    }
     :replace_helper(id, before, after) => {
       // Otherwise a form left open in one tab could restore an approval withdrawn in another.
       if listed.helpers.get(id) != before { fail Refusal.changed_meanwhile }
+      check_languages(listed, after.abilities.filter(it => not before.abilities.has(it)))
       listed.replace_helper(id, after)
     }
     :remove_helper(id) => listed.remove_helper(id)
@@ -60,6 +65,15 @@ pub fn applied(desk: Desk, change: Change) -> Directory {
   }
 
   listed
+}
+
+// A form can outlast one of its languages. If a backup was restored meanwhile, the next language to
+// be added could get the same id, and the helper would seem to have that one.
+fn check_languages(listed: Directory, added: [Ability]) {
+  for ability in added {
+    language = listed.languages.get(ability.language) else fail Refusal.language_changed
+    if not language.modes().has(ability.mode) { fail Refusal.language_changed }
+  }
 }
 
 // Recording the same pair again changes its level.
@@ -133,8 +147,11 @@ spec fn sets_language(was: Directory, now: Directory, id: LanguageId, language: 
 spec fn is_acceptable(desk: Desk, change: Change) -> Bool {
   listed = desk.directory
   match change {
-    :add_helper(_) | :remove_helper(_) | :remove_substitute(_) => true
-    :replace_helper(id, before, _) => listed.helpers.get(id) == before
+    :remove_helper(_) | :remove_substitute(_) => true
+    :add_helper(person) => every it in person.abilities { is_listed_for(listed, it.language, it.mode) }
+    :replace_helper(id, before, after) => listed.helpers.get(id) == before and every it in after.abilities {
+      before.abilities.has(it) or is_listed_for(listed, it.language, it.mode)
+    }
     :add_language(language) => listed.language_named(language.name) is none
     :replace_language(id, language) => listed.languages.get(id) is some(before)
       and (listed.language_named(language.name) else id) == id
