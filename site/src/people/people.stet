@@ -22,21 +22,12 @@ data Row is fields.Fields {
   weekly_ticks: Int,
 }
 
-fn languages_of(person: Helper) -> List<LanguageId> {
-  var ids = List<LanguageId>()
-  for ability in person.abilities {
-    if not ids.has(ability.language) { ids.push(ability.language) }
-  }
-
-  ids
-}
-
 fn rows(listed: Directory) -> List<Row> {
   listed.helpers.map((id, person) => Row {
     id: Int(id),
     name: person.name,
     role: person.role.label,
-    languages: languages_of(person).map(it => listed.language_name(it)).join(", "),
+    languages: person.languages().map(it => listed.language_name(it)).join(", "),
     topics: person.topics.map(it => it.label).join(", "),
     weekly_ticks: person.weekly_ticks(),
   })
@@ -121,7 +112,7 @@ view NameCell(person: Helper) {
 
 view Abilities(person: Helper) {
   <ul class="abilities">
-    for language in languages_of(person) {
+    for language in person.languages() {
       name = store.directory.language_name(language)
       <li>
         {name}

@@ -148,10 +148,13 @@ spec fn is_acceptable(desk: Desk, change: Change) -> Bool {
   listed = desk.directory
   match change {
     :remove_helper(_) | :remove_substitute(_) => true
-    :add_helper(person) => every it in person.abilities { is_listed_for(listed, it.language, it.mode) }
-    :replace_helper(id, before, after) => listed.helpers.get(id) == before and every it in after.abilities {
-      before.abilities.has(it) or is_listed_for(listed, it.language, it.mode)
+    :add_helper(person) => every it in person.abilities {
+      is_listed_for(listed, it.language, it.mode)
     }
+    :replace_helper(id, before, after) => listed.helpers.get(id) == before
+      and every it in after.abilities {
+        before.abilities.has(it) or is_listed_for(listed, it.language, it.mode)
+      }
     :add_language(language) => listed.language_named(language.name) is none
     :replace_language(id, language) => listed.languages.get(id) is some(before)
       and (listed.language_named(language.name) else id) == id

@@ -42,6 +42,18 @@ pub fn Helper.can(self, language: LanguageId, mode: Mode, level: Level) -> Bool 
   @abilities.any(it => it.language == language and it.mode == mode and it.level.rank >= level.rank)
 }
 
+// Each of them once, in the order that they were recorded.
+pub fn Helper.languages(self) -> List<LanguageId> {
+  claim every it in @abilities { result.has(it.language) }
+
+  var ids = List<LanguageId>()
+  for ability in @abilities {
+    if not ids.has(ability.language) { ids.push(ability.language) }
+  }
+
+  ids
+}
+
 pub fn Helper.is_away(self, day: Int) -> Bool {
   @absences.any(absence => absence.first <= day <= absence.last)
 }
