@@ -13,14 +13,23 @@ import ./ticks { Tick, day_of }
 pub type Gap = language | topic | common_language | level | approval | hours
 
 fn able_teams(listed: Directory, request: Request) -> List<Team> {
-  (listed.solo_teams() + listed.relay_teams()).filter(
-    team => listed.chain(request, team) is not none
-  )
+  claim every team: Team {
+    result.has(team) == brief.qualifies(listed, request, team, request.needs)
+  }
+
+  teams = listed.solo_teams() + listed.relay_teams()
+  prove every team: Team {
+    if brief.qualifies(listed, request, team, request.needs) { teams.has(team) }
+  }
+
+  teams.filter(team => listed.chain(request, team) is not none)
 }
 
 // For a request that has no offers. It puts the conditions back one at a time, and names the first
 // that leaves nobody.
 pub fn gap(listed: Directory, request: Request) -> Gap {
+  claim is_true_gap(listed, request, result)
+
   if not listed.helpers.any(
     (_, it) => listed.link_to_visitor(it, request.language, request.mode) is not none
   ) {
@@ -29,9 +38,38 @@ pub fn gap(listed: Directory, request: Request) -> Gap {
 
   if not listed.helpers.any((_, it) => it.topics.has(request.topic)) { return :topic }
   open = Request { ..request, is_confidential: false }
-  if able_teams(listed, Request { ..open, needs: :basic }).is_empty() { return :common_language }
-  if able_teams(listed, open).is_empty() { return :level }
-  if able_teams(listed, request).is_empty() { :approval } else { :hours }
+  if not is_any_team_able(listed, Request { ..open, needs: :basic }) { return :common_language }
+  if not is_any_team_able(listed, open) { return :level }
+  if is_any_team_able(listed, request) { :hours } else { :approval }
+}
+
+fn is_any_team_able(listed: Directory, request: Request) -> Bool {
+  claim result == has_team(listed, request)
+
+  able_teams(listed, request).first() is not none
+}
+
+// What the page says of each gap is so.
+spec fn is_true_gap(listed: Directory, request: Request, which: Gap) -> Bool {
+  open = Request { ..request, is_confidential: false }
+  has_language = any _, it in listed.helpers {
+    brief.reaches(listed, it, request.language, request.mode, :basic)
+  }
+
+  has_topic = any _, it in listed.helpers { it.topics.has(request.topic) }
+  match which {
+    :language => not has_language
+    :topic => has_language and not has_topic
+    :common_language =>
+      has_language and has_topic and not has_team(listed, Request { ..open, needs: :basic })
+    :level => has_team(listed, Request { ..open, needs: :basic }) and not has_team(listed, open)
+    :approval => has_team(listed, open) and not has_team(listed, request)
+    :hours => has_team(listed, request)
+  }
+}
+
+spec fn has_team(listed: Directory, request: Request) -> Bool {
+  any team: Team { brief.qualifies(listed, request, team, request.needs) }
 }
 
 // What stops someone who seems to have the visitor's language.

@@ -1,9 +1,10 @@
 // From the unmet requests to the skills that would be most useful to recruit.
 import ./bookings { Booking }
+import ./brief
 import ./desk { Desk, RequestId, Unmet }
-import ./directory { Directory, may_hear }
+import ./directory { Directory, Team, may_hear }
 import ./gaps { Gap }
-import ./helpers { Helper, Topic }
+import ./helpers { Helper, HelperId, Topic }
 import ./languages { LanguageId, Mode }
 import ./requests { Request }
 import ./search
@@ -20,6 +21,24 @@ pub type Outlook =
 pub data Review { key id: RequestId, unmet: Unmet, outlook: Outlook, wants: List<Skill> }
 
 pub fn reviews(desk: Desk, now: Tick) -> List<Review> {
+  claim result.size == desk.unmet.size
+  claim every i, review in result {
+    review.id == desk.unmet.keys()[i]
+      and review.unmet == desk.unmet.values()[i]
+      and is_true_outlook(desk, review.unmet.request, now, review.outlook)
+      and every skill: Skill {
+        review.wants.has(skill) == counts_for(desk, review.unmet.request, now, skill)
+      }
+  }
+
+  // A visitor who can't be helped is never left out of the ranking.
+  claim every review in result {
+    request = review.unmet.request
+    review.outlook is not :short(_)
+      or review.wants.has(:language(request.language, request.mode))
+      or review.wants.has(:topic(request.topic))
+  }
+
   desk.unmet.map((id, unmet) => {
     outlook = outlook_of(desk, unmet.request, now)
     wants = if outlook is :short(_) { skills_wanted(desk, unmet.request) } else { [] }
@@ -28,7 +47,14 @@ pub fn reviews(desk: Desk, now: Tick) -> List<Review> {
 }
 
 fn outlook_of(desk: Desk, request: Request, now: Tick) -> Outlook {
+  claim is_true_outlook(desk, request, now, result)
+
   if request.remaining(now) is some(rest) {
+    prove every team: Team, start: Tick {
+      brief.is_possible(desk, Booking { request: rest, team, start })
+        == (start >= now and brief.is_possible(desk, Booking { request, team, start }))
+    }
+
     if search.offers(desk, rest).first() is some(offer) { return :bookable(offer.booking.start) }
   } else if not search.offers(desk, request).is_empty() {
     return :covered
@@ -40,6 +66,8 @@ fn outlook_of(desk: Desk, request: Request, now: Tick) -> Outlook {
 // A request needs an interpreter and an adviser, and wants whichever wasn't to be had on its days.
 // If both were, but they couldn't work together, it wants another interpreter.
 fn skills_wanted(desk: Desk, request: Request) -> List<Skill> {
+  claim every skill: Skill { result.has(skill) == lacks(desk, request, skill) }
+
   has_adviser = is_anyone_free(desk, request, person => person.topics.has(request.topic))
   has_interpreter = is_anyone_free(desk, request, person => {
     desk.directory.link_to_visitor(person, request.language, request.mode) is some(link)
@@ -53,13 +81,19 @@ fn skills_wanted(desk: Desk, request: Request) -> List<Skill> {
 }
 
 fn is_anyone_free(desk: Desk, request: Request, is_suited: fn(Helper) -> Bool) -> Bool {
-  for id, person in desk.directory.helpers {
-    if not may_hear(person, request) or not is_suited(person) { continue }
-    var booking = Booking { request, team: :alone(id), start: request.opens() }
-    for start in request.opens()..request.closes() {
-      booking.start = start
-      if desk.has_room_for(booking) { return true }
-    }
+  desk.directory.helpers.any(
+    (id, person) => is_suited(person) and can_attend(desk, request, id, person)
+  )
+}
+
+fn can_attend(desk: Desk, request: Request, id: HelperId, person: Helper) -> Bool {
+  claim result == is_available(desk, request, id, person)
+
+  if not may_hear(person, request) { return false }
+  var booking = Booking { request, team: :alone(id), start: request.opens() }
+  for start in request.opens()..request.closes() {
+    booking.start = start
+    if desk.has_room_for(booking) { return true }
   }
 
   false
@@ -67,6 +101,8 @@ fn is_anyone_free(desk: Desk, request: Request, is_suited: fn(Helper) -> Bool) -
 
 // The visitor's language, and any that's recorded as standing in for it well enough.
 fn language_skills(listed: Directory, request: Request) -> List<Skill> {
+  claim every skill: Skill { result.has(skill) == would_serve(listed, request, skill) }
+
   var skills: List<Skill> = [:language(request.language, request.mode)]
   for it in listed.substitutes {
     if it.wanted == request.language
@@ -99,6 +135,10 @@ pub fn needs(reviewed: [Review]) -> List<Need> {
     }
   }
 
+  claim every j in 0..result.size {
+    every i in 0..j { result[i].skill != result[j].skill }
+  }
+
   claim every i in 1..result.size { result[i - 1].requests >= result[i].requests }
 
   wanted_skills(reviewed)
@@ -113,6 +153,10 @@ fn wanted_skills(reviewed: [Review]) -> List<Skill> {
 
   claim every review in reviewed {
     every skill in review.wants { result.has(skill) }
+  }
+
+  claim every j in 0..result.size {
+    every i in 0..j { result[i] != result[j] }
   }
 
   var skills = List<Skill>()
@@ -134,5 +178,70 @@ fn need_for(reviewed: [Review], skill: Skill) -> Need {
     ),
     confidential: reviewed.count(it => it.wants.has(skill) and it.unmet.request.is_confidential),
     for_hours: reviewed.count(it => it.wants.has(skill) and it.outlook == :short(:hours)),
+  }
+}
+
+// The rest of this file says what the code above has to mean. It's used only in claims.
+
+// From the desk to the ranking: a skill's count is the number of unmet requests that lack it.
+pub proof fn ranking_counts_the_requests(desk: Desk, now: Tick) {
+  claim every need in needs(reviews(desk, now)) {
+    need.requests == desk.unmet.values().count(it => counts_for(desk, it.request, now, need.skill))
+  }
+}
+
+// Whether an unmet request adds one to this skill's count.
+spec fn counts_for(desk: Desk, request: Request, now: Tick, skill: Skill) -> Bool {
+  is_out_of_reach(desk, request, now) and lacks(desk, request, skill)
+}
+
+spec fn has_time_left(request: Request, now: Tick) -> Bool {
+  any start: Tick { start >= now and brief.visitor_can_come(request, start) }
+}
+
+// Today's helpers can't meet it in the time that's left or, if none is, couldn't have on its days.
+spec fn is_out_of_reach(desk: Desk, request: Request, now: Tick) -> Bool {
+  every team: Team, start: Tick {
+    not brief.is_possible(desk, Booking { request, team, start })
+      or (start < now and has_time_left(request, now))
+  }
+}
+
+spec fn is_true_outlook(desk: Desk, request: Request, now: Tick, outlook: Outlook) -> Bool {
+  (outlook is :short(_)) == is_out_of_reach(desk, request, now) and match outlook {
+    :bookable(start) => start >= now
+      and any team: Team { brief.is_possible(desk, Booking { request, team, start }) }
+    :covered => not has_time_left(request, now)
+    :short(gap) => gap == gaps.gap(desk.directory, request)
+  }
+}
+
+spec fn lacks(desk: Desk, request: Request, skill: Skill) -> Bool {
+  has_adviser = any id, person in desk.directory.helpers {
+    person.topics.has(request.topic) and is_available(desk, request, id, person)
+  }
+
+  has_interpreter = any id, person in desk.directory.helpers {
+    brief.reaches(desk.directory, person, request.language, request.mode, request.needs)
+      and is_available(desk, request, id, person)
+  }
+
+  match skill {
+    :topic(topic) => topic == request.topic and not has_adviser
+    :language(_, _) =>
+      would_serve(desk.directory, request, skill) and (has_adviser or not has_interpreter)
+  }
+}
+
+spec fn would_serve(listed: Directory, request: Request, skill: Skill) -> Bool {
+  skill is :language(language, mode)
+    and mode == request.mode
+    and (language == request.language
+      or brief.stands_in(listed, language, request.language, mode, request.needs))
+}
+
+spec fn is_available(desk: Desk, request: Request, id: HelperId, person: Helper) -> Bool {
+  (person.is_approved or not request.is_confidential) and any start: Tick {
+    brief.all_are_free(desk, Booking { request, team: :alone(id), start })
   }
 }

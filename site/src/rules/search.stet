@@ -15,6 +15,9 @@ pub fn offers(desk: Desk, request: Request) -> List<Offer> {
   claim terminates
   claim every offer in result { is_honest(desk, request, offer) }
   claim every i in 1..result.size { result[i - 1].booking.start <= result[i].booking.start }
+  claim every team: Team, start: Tick {
+    if brief.is_possible(desk, Booking { request, team, start }) { not result.is_empty() }
+  }
 
   alone = solo_offers(desk, request)
   if alone.is_empty() { relay_offers(desk, request) } else { alone }
