@@ -49,6 +49,8 @@ fn rows(desk: Desk, now: Tick, is_revealed: Bool) -> List<Row> {
 }
 
 fn cancel(row: Row) {
+  id = RequestId(row.id)
+  asked_about = store.desk.bookings.get(id)
   detail = "{words.moment(row.start, clock.today)}, in {row.language}, with {row.helpers}."
   if await dialog.confirm(
     "Cancel this visit?",
@@ -57,7 +59,9 @@ fn cancel(row: Row) {
     decline: "Keep it",
     is_destructive: true,
   ) {
-    store.cancel(RequestId(row.id)) catch refusal { refusals.show(refusal) }
+    // If another tab has restored a backup meanwhile, the same id may be some other visit's.
+    if store.desk.bookings.get(id) != asked_about { return }
+    store.cancel(id) catch refusal { refusals.show(refusal) }
   }
 }
 

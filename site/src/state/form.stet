@@ -33,7 +33,15 @@ pub live offer: Offer? = @offers.first_where(it => it.booking.team == @picked) e
 pub var just_booked: Booking? = none
 
 // The unmet request that's being searched for again, which this one will replace.
-pub var reopened: RequestId? = none
+var opened: (RequestId, Request)? = none
+
+// If another tab restores a backup, the same id may be some other visitor's.
+pub live reopened: RequestId? = if @opened is some((id, earlier))
+    and store.desk.unmet.get(id)?.request == earlier {
+  id
+} else {
+  none
+}
 
 // This counts the times that the form has been cleared, so that its fields can start over too.
 pub var generation = 0
@@ -58,14 +66,14 @@ pub fn pick(team: Team) { @picked = team }
 pub fn start_over() {
   set(Draft {})
   @just_booked = none
-  @reopened = none
+  @opened = none
   @generation += 1
 }
 
 pub fn reopen(id: RequestId, earlier: Request) {
   start_over()
   @draft = draft_from(earlier, clock.now)
-  @reopened = id
+  @opened = (id, earlier)
 }
 
 pub fn book(booking: Booking) {
@@ -95,7 +103,7 @@ pub fn record_unmet(unmet: Request) {
 // A sign language can't be spoken or read, so the mode may have to follow.
 pub fn choose_language(id: LanguageId?) {
   // Another language means another visitor, who mustn't take the earlier one's place or note.
-  if @reopened is not none { (@reopened, @draft.note) = (none, "") }
+  if @opened is not none { (@opened, @draft.note) = (none, "") }
   set(Draft { ..@draft, language: id })
   @just_booked = none
   modes = @language?.modes() else return
