@@ -15,9 +15,11 @@ fn read_clock() -> Now {
   }
 }
 
+pub fn catch_up() { @now = read_clock() }
+
 task keep_time {
   loop {
     await sleep(Duration.from_ms(60_000 - Clock.now().ms().floor_mod(60_000)))
-    @now = read_clock()
+    catch_up()
   }
 }

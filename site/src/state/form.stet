@@ -77,6 +77,13 @@ pub fn reopen(id: RequestId, earlier: Request) {
 }
 
 pub fn book(booking: Booking) {
+  // The clock can be hours behind for the first minute after the device wakes.
+  clock.catch_up()
+  if booking.start < clock.now.next_tick() {
+    toasts.show("That time has passed. Please check the new answer.", kind: :warning)
+    return
+  }
+
   is_booked = store.book(booking, @reopened) catch refusal { return refusals.show(refusal) }
   if not is_booked {
     toasts.show(
