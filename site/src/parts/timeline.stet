@@ -14,10 +14,6 @@ table Kind | label: Str {
   proposed | "This visit"
 }
 
-fn span_of(booking: Booking) -> Span {
-  Span { from: time_of(booking.start), to: time_of(booking.start) + booking.request.length }
-}
-
 fn percent(length: Int, whole: Span) -> F64 { F64(length) * 100.0 / F64(whole.to - whole.from) }
 
 // `proposed` is a visit that's being offered, and is drawn on every row.
@@ -40,7 +36,7 @@ pub view Timeline(day: Int, ids: List<HelperId>, proposed: Booking? = none) {
         for visit in day_plan.visits_of(store.desk, id, day) key visit.start {
           <Bar
             kind={:taken}
-            span={span_of(visit)}
+            span={day_plan.visit_span(visit, day)}
             whole={@whole}
             text={store.directory.language_name(visit.request.language)}
           />
@@ -83,7 +79,7 @@ view Lane(label: Str, day: Int, whole: Span, proposed: Booking?, children: view(
     <div class="track">
       children()
       if proposed is some(visit) {
-        <Bar kind={:proposed} span={span_of(visit)} whole={whole}/>
+        <Bar kind={:proposed} span={day_plan.visit_span(visit, day)} whole={whole}/>
       }
       if minutes_in(day, whole) is some(minutes) {
         <i class="now" style.left="{percent(minutes, whole) / F64(tick_minutes)}%"></i>

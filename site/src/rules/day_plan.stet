@@ -26,10 +26,17 @@ pub fn duty_spans(person: Helper, day: Int) -> List<Span> {
   spans_where(day, tick => person.is_on_duty(tick))
 }
 
+// The part of a visit that's on this day, since one can run past midnight.
+pub fn visit_span(booking: Booking, day: Int) -> Span {
+  midnight = tick_at(day, 0)
+  Span { from: max(booking.start - midnight, 0), to: min(booking.end() - midnight, ticks_per_day) }
+}
+
 pub fn visits_of(desk: Desk, id: HelperId, day: Int) -> List<Booking> {
   var visits = List<Booking>()
   for _, booking in desk.bookings {
-    if day_of(booking.start) == day and booking.team.includes(id) { visits.push(booking) }
+    span = visit_span(booking, day)
+    if span.from < span.to and booking.team.includes(id) { visits.push(booking) }
   }
 
   visits.sorted_by(visit => visit.start)
