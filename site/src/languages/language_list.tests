@@ -27,6 +27,14 @@ test "a visitor's unlisted language can be added on the spot, and then recruited
   expect tab.is_visible("Speaking Kinyarwanda")
 }
 
+test "a language that's added as a sign language can only be signed" {
+  tab = open_tab("/")
+  pick_language(tab, "Visitor’s language", "Auslan")
+  tab.click("It’s a sign language")
+  tab.click("Save language")
+  expect tab.is_visible("Nobody signs Auslan") and tab.is_disabled("Speaking")
+}
+
 test "adding a language from a helper's form doesn't send that form" {
   tab = open_tab("/#helpers")
   tab.click("Edit Joy Santos")

@@ -29,6 +29,16 @@ test "a related language is used once it's recorded, and recording it again chan
   expect rating_for(tab, "Italian", "Government forms") == ["Rated Fluent"]
 }
 
+test "a substitute that's recorded for reading isn't used for speaking" {
+  tab = open_tab("/#languages")
+  tab.type("A helper who", "reads")
+  record(tab, "Spanish", "Italian")
+  expect rating_for(tab, "Italian", "Government forms").is_empty()
+  tab.click("Find help")
+  tab.click("Reading")
+  expect tab.texts(css(".rating")) == ["Rated Good"]
+}
+
 test "a removed substitute is no longer used, until that's undone" {
   tab = open_tab("/#languages")
   tab.click("Remove Hindi for Urdu, speaking")

@@ -1,5 +1,7 @@
-import test_tabs { BrowserTab, css, open_tab, role }
-import ../steps { ask, column, pick_language }
+import test_tabs { BrowserTab, css, open_tab, role, wait }
+import ../rules/fixtures { monday, reads, speaks }
+import ../rules/helpers { Absence, Shift }
+import ../steps { ask, column, language_id, pick_language, stored_desk }
 
 with test_tabs
 
@@ -31,6 +33,71 @@ test "a new helper is found for what they speak, and not for reading it" {
   expect tab.texts(css(".found h2")) == ["Tomorrow at 10:45 am"]
   tab.click("Reading")
   expect tab.is_visible("Nobody reads Korean")
+}
+
+test "a newcomer has nothing that wasn't entered, and above all no approval" {
+  tab = open_tab("/#helpers")
+  tab.click("Add a helper")
+  tab.type("Name", " Ana ")
+  pick_language(tab, "Add a language", "Greek")
+  tab.type("Reading Greek", "Reading: fluent")
+  tab.click("Save")
+  expect stored_desk(tab).directory.helpers.values().last() == Helper {
+    name: "Ana",
+    role: :volunteer,
+    is_approved: false,
+    abilities: [reads(language_id(tab, "Greek"))],
+    topics: [],
+    shifts: [],
+  }
+}
+
+// No row that's changed or removed is the first of its list.
+test "each control changes its own part of a record, and can take away as well as add" {
+  tab = open_editor("Joy Santos")
+  tab.type("Role", "Volunteer")
+  tab.click("Approved for confidential requests")
+  tab.click("Remove Ilocano")
+  tab.type("Speaking English", "Speaking: basic")
+  tab.type("Reading English", "Doesn’t read")
+  tab.click("Government forms")
+  tab.click("Housing")
+  tab.click("Remove Wednesday, 12 pm")
+  tab.type("Friday from", "10 am")
+  tab.type("Sunday to", "4 pm")
+  tab.click("Add time away")
+  tab.type("Last day away", "2027-03-04")
+  tab.type("First day away", "2027-03-02")
+  tab.click("Add time away")
+  tab.click(css(".range + .range [aria-label='Remove time away']"))
+  tab.click("Save")
+
+  (tagalog, english) = (language_id(tab, "Tagalog"), language_id(tab, "English"))
+  expect stored_desk(tab).directory.helpers.values().filter(it => it.name == "Joy Santos") == [
+    Helper {
+      name: "Joy Santos",
+      role: :volunteer,
+      is_approved: true,
+      abilities: [speaks(tagalog), reads(tagalog), speaks(english, :basic)],
+      topics: [:library, :jobs, :housing],
+      shifts: [
+        Shift { weekday: :monday, from: 36, to: 68 },
+        Shift { weekday: :friday, from: 40, to: 68 },
+        Shift { weekday: :sunday, from: 48, to: 64 },
+      ],
+      absences: [Absence { first: monday + 1, last: monday + 3 }],
+    },
+  ]
+}
+
+// Lucía's visit runs from 10 to 11.
+test "a visit that an edit breaks in its last minutes still joins the unmet requests" {
+  tab = open_editor("Lucía Ferreira")
+  wait(118m)
+  tab.click("Add time away")
+  tab.click("Save")
+  tab.click("Change it anyway")
+  expect stored_desk(tab).unmet.size == 10
 }
 
 test "a half-filled form says what it lacks, one thing at a time" {

@@ -1,4 +1,4 @@
-import test_tabs { BrowserTab, css, open_tab, role }
+import test_tabs { BrowserTab, css, open_tab, role, wait }
 import ../steps { ask, pick_language }
 
 with test_tabs
@@ -93,6 +93,31 @@ test "a removed request stops counting, until that's undone" {
   expect ranking(tab).has("Reading Tamil, 1 request")
   tab.click(role(:button, "Undo"))
   expect ranking(tab).has("Reading Tamil, 2 requests")
+}
+
+test "undoing a removal brings back the reminder to tell the visitor" {
+  tab = open_tab("/#helpers")
+  tab.click("Edit Lucía Ferreira")
+  tab.click("Add time away")
+  tab.click("Save")
+  tab.click("Change it anyway")
+  tab.click(css("nav a", showing: "Recruit"))
+  tab.click("Remove Spanish, Today")
+  expect tab.count(css(".lost")) == 0
+  tab.click(role(:button, "Undo"))
+  expect tab.texts(css(".lost")) == ["Was booked for Today at 10 am. Tell the visitor."]
+}
+
+test "a confidential request's topic and note can't be seen or searched for until they're revealed" {
+  tab = open_tab("/#recruit")
+  expect not tab.screen().contains("Mrs. K.") and not tab.screen().contains("Legal referrals")
+  tab.type("Search requests", "mrs")
+  wait(1s)
+  expect unmet_count(tab) == 0
+
+  tab.click("Show confidential details")
+  expect unmet_count(tab) == 1
+  expect tab.screen().contains("Mrs. K.") and tab.screen().contains("Legal referrals")
 }
 
 test "a skill that the branch has, but not on the day, says that hours are what's lacking" {

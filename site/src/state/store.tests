@@ -1,6 +1,6 @@
 // Several tabs at work on the same records.
 import test_tabs { BrowserTab, css, open_tab }
-import ../steps { ask, column }
+import ../steps { ask, column, stored_desk }
 
 with test_tabs
 
@@ -8,10 +8,6 @@ with test_tabs
 // things stand when both act at once.
 fn save_unheard(tab: BrowserTab, other: BrowserTab) {
   tab.store(:local, "desk", other.stored(:local, "desk"), is_heard: false)
-}
-
-fn stored_desk(tab: BrowserTab) -> Desk {
-  json.decode<Saved>(tab.stored(:local, "desk") else "").desk
 }
 
 test "a confidential visit can't be booked just as another tab withdraws an approval" {
