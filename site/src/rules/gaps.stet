@@ -149,11 +149,8 @@ fn on_soonest_day(desk: Desk, request: Request) -> Offer? {
       any offer in found { offer.booking.start <= start }
     }
   } by {
-    rival = Booking { request, team, start }
     if team is :alone(_) {
-      search.finds_the_best(desk, rival)
-    } else {
-      search.finds_every_relay(desk, rival)
+      search.finds_the_best(desk, Booking { request, team, start })
     }
   }
 

@@ -65,15 +65,6 @@ pub fn relay_offers(desk: Desk, request: Request) -> List<Offer> {
   ranked_offers(desk, request, desk.directory.relay_teams())
 }
 
-// Even when someone can help alone, so that a sooner relay can be pointed out.
-pub proof fn finds_every_relay(desk: Desk, rival: Booking) {
-  require brief.is_possible(desk, rival) and rival.team is :relay(_, _)
-
-  claim is_listed(relay_offers(desk, rival.request), rival)
-
-  ranks_first(desk, rival, desk.directory.relay_teams())
-}
-
 fn ranked_offers(desk: Desk, request: Request, teams: [Team]) -> List<Offer> {
   claim every offer in result {
     is_honest(desk, request, offer) and teams.has(offer.booking.team)
