@@ -1,5 +1,5 @@
 import test_tabs { BrowserTab, css, open_tab }
-import ../steps { ask }
+import ../steps { ask, stored_desk }
 
 with test_tabs
 
@@ -138,11 +138,16 @@ test "records that can't be read are replaced only once that's agreed to" {
   expect tab.count(css(".booked")) == 1
 }
 
-test "a change that couldn't be saved is owned up to" {
+test "a change that couldn't be saved is owned up to, and is saved with the next" {
   tab = open_tab("/")
   tab.set_storage_full(true)
   tab.click("Book this time")
   expect tab.screen().contains("Your changes couldn't be saved on this device.")
+
+  tab.set_storage_full(false)
+  tab.click("A letter in Tamil")
+  tab.click("Record as unmet")
+  expect (stored_desk(tab).bookings.size, stored_desk(tab).unmet.size) == (7, 10)
 }
 
 // Chantal Gagnon is number 40, and the last helper is number 53.
