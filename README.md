@@ -20,18 +20,46 @@ It opens on a made-up branch, with examples to try. **Start your own directory**
 
 ## The rules, and what's proved
 
-These are proved for any directory and any request, in site/src/rules.
+These are proved for any directory and any request, in site/src/rules. There, brief.stet says from the records alone what a possible booking is, and the matching code is proved to accept those bookings and no others.
+
+**Who can help**
 
 - Speaking, reading and signing are separate. The helper who faces the visitor has the very ability that was asked for, at the level that was asked for.
 - A related language is used only where a substitute is recorded, in that direction and for that ability, and is rated no higher than the record says.
 - A relay's two helpers speak or sign a language in common, and the second handles the topic. Its rating is that of its weakest link.
 - Everyone in a booking is on duty and not away for all of it, and nobody is booked twice at once.
-- A confidential request is offered or booked only if every helper in it is approved.
-- If a booking is possible on the visitor's days, the search finds one. It offers a relay only when nobody can help alone on those days. Its first offer is the earliest of its kind, and the best rated at that time.
-- Those rules about bookings still hold after the directory is edited. A booking that the edit allows is kept, and one that it breaks joins the unmet requests, unless the visit is over.
-- The ranking has every skill that an unmet request was found to lack, with the right count, and the most wanted first. Finding what a request lacks is only tested.
+- A confidential request is offered, suggested or booked only if every helper in it is approved.
 
-The rest is only tested: all that the page draws and says, its forms, the reasons and suggestions for a request that can't be met, reading the clock and the weekday, saving, and backups. Saved records and backups are checked against the rules about bookings when they're read, and refused if they break one.
+**The search**
+
+- It looks for just what the request form holds, at the visitor's times that haven't passed.
+- If those rules allow a booking on the visitor's days, the search finds one, and it never crashes or hangs. It offers a relay only when nobody can help alone on those days. Its first offer is the earliest of its kind and the best rated at that time, and every other team of that kind follows, soonest first.
+- If there's none, the main reason that's chosen is true. What's said of each helper who comes close is only tested.
+- Wait longer, Accept a lower rating and Can't wait each have an offer whenever one is possible within four weeks, at a lower rating, or on an earlier day. They change only the days or the rating, so a confidential request stays confidential. Taking one up gives the visit that it named, if the clock and the records haven't moved on.
+
+**Changing the records**
+
+- A helper's form opens on their record, with each ability at its best level. A complete form becomes a record with all that it holds, and nothing else.
+- An edit to the directory makes that one change, and is refused only for the reasons that changes.stet lists. Telling that two language names are the same is only tested.
+- The rules about bookings still hold after an edit. A booking that the edit allows is kept, and one that it breaks joins the unmet requests, unless the visit is over.
+- Booking, cancelling, and recording or removing an unmet request touch no other record, apart from the unmet request that one replaces. Erasing old visits leaves the newer ones.
+- A new helper, language or request never gets the id of another.
+
+**Recruiting**
+
+- An unmet request counts for just the skills that it lacks, as described below, and only while today's helpers can't meet it. While they can't, it always counts for its language or its topic.
+- The ranking has each of those skills once, with the right count, and the most wanted first. The remarks under a skill are only tested.
+
+**Saving** (claimed in app.stet, for every handler on every screen)
+
+- No change is saved without first checking that the saved records can be read, and they're replaced as a whole only after a question was answered yes. That the check is right, and what the question says, are only tested.
+
+### Where the proofs stop
+
+- They start at the values that the forms hold, and end at the values that the views are given. That each control sets its own field, and that state/ passes the right request, id and time along, is only tested, by using the page and reading back what it saved.
+- Also only tested are all that the page draws and says, the timelines, reading the clock, tabs that act at once, and backups. Reading the clock again before a booking, in case the device has just woken, was only tried by hand.
+- Apart from the search, a claim is about calls that return, so it doesn't rule out a crash.
+- Saved records and backups are checked at run time, as they're read, against the rules about bookings and ids. They're refused if they break one.
 
 ## Where the brief was silent
 
@@ -40,18 +68,21 @@ The rest is only tested: all that the page draws and says, its forms, the reason
 - Two helpers can't relay through writing or through a substitute, and one substitute doesn't lead to another.
 - There are three levels and nine fixed topics. A request needs Good unless you say otherwise.
 - Visits start on the quarter hour, by the device's clock, and a search covers up to four weeks.
-- An unmet request counts for its language, for any good enough substitute, and for its topic, as those were lacking among the helpers free on its days. It stops counting once today's helpers could meet it.
+- An unmet request counts for its language, for any good enough substitute, and for its topic, as those were lacking among the helpers free on its days. If neither was lacking, but the two couldn't work together, it counts for the language. It stops counting once today's helpers could meet it in the time that it has left or, if it has none, could have met it.
 - A past visit is erased after four weeks, or sooner if an edit no longer allows it. An unmet request stays until it's booked or removed.
+- If the saved records can't be read, the page shows the sample and refuses every change, until you restore a backup or start again. **Download a backup** then gives the unreadable records as they are, so that they can be mended.
+- A helper can't be given a language that another tab has removed meanwhile.
 
 ## Limits
 
 - There are no accounts. Lists cover a confidential request's topic and note, but anyone at the screen can uncover them, and the ranking can name its topic. Records and backups aren't encrypted.
 - Tabs of one browser share the records, but other computers don't. If two tabs save within a few milliseconds, one change can be lost.
+- A request that went unmet only because its helpers were booked stops counting when those visits are erased, since the time then looks free.
 - A language's own name needs a font for its script on the device.
 
 ## The code
 
-In site/src, rules/ has the rules and their claims, with no vars or views, and harms.stet there says what must never happen. state/ has the clock, the saved desk and the request being taken. parts/ has what the screens share, sample/ has the made-up branch, and each other folder is a screen or a menu.
+In site/src, rules/ has the rules and their claims, with no vars or views, and harms.stet there says what must never happen. brief.stet and the other spec functions repeat the rules on purpose, so don't merge them with the code. state/ has the clock, the saved desk and the request being taken. parts/ has what the screens share, sample/ has the made-up branch, and each other folder is a screen or a menu.
 
 It uses Stet's look, data_table, combobox, dialog, toasts, menus, tooltips, uploads, avatar and icons. These parts were left:
 
