@@ -59,6 +59,7 @@ These are proved for any directory and any request, in site/src/rules. There, br
 - They start at the values that the forms hold, and end at the values that the views are given. That each control sets its own field, and that state/ passes the right request, id and time along, is only tested, by using the page and reading back what it saved.
 - Also only tested are all that the page draws and says, the timelines, reading the clock, tabs that act at once, and backups. Reading the clock again before a booking, in case the device has just woken, was only tried by hand.
 - Apart from the search, a claim is about calls that return, so it doesn't rule out a crash.
+- The claims about saving rest on Stet's experimental model of how a page runs.
 - Saved records and backups are checked at run time, as they're read, against the rules about bookings and ids. They're refused if they break one.
 
 ## Where the brief was silent
