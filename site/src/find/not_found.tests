@@ -1,5 +1,5 @@
 import test_tabs { BrowserTab, css, open_tab }
-import ../steps { ask }
+import ../steps { ask, stored_desk }
 
 with test_tabs
 
@@ -98,4 +98,21 @@ test "recording an unmet request says so, and clears the form" {
   ask(tab, "Korean", "Housing")
   tab.click("Record as unmet")
   expect tab.has_text(css(".toast"), "Recorded as unmet") and tab.value("Visitor’s language") == ""
+}
+
+test "a request isn't recorded in a language that was removed, or made a sign language, meanwhile" {
+  tab = open_tab("/")
+  ask(tab, "Greek", "Housing")
+  tab.type("Visitor’s name or a note", "Eleni")
+  tab.click("Languages")
+  tab.click("Edit Greek")
+  for target in each(["Remove language"][..], ["It’s a sign language", "Save language"][..]) {
+    tab.click(target)
+  }
+
+  tab.click("Find help")
+  tab.click("Record as unmet")
+  expect stored_desk(tab).unmet.size == 9
+  expect tab.has_text(css(".toasts"), "its language was removed or changed")
+  expect tab.value("Visitor’s name or a note") == "Eleni"
 }
