@@ -12,6 +12,10 @@ pub spec fn meets(level: Level, needed: Level) -> Bool {
   level == needed or level == :fluent or needed == :basic
 }
 
+pub spec fn is_listed_for(listed: Directory, id: LanguageId, mode: Mode) -> Bool {
+  listed.languages.get(id) is some(language) and language.is_signed == (mode == :signing)
+}
+
 pub spec fn has_ability(person: Helper, language: LanguageId, mode: Mode, level: Level) -> Bool {
   any it in person.abilities {
     it.language == language and it.mode == mode and meets(it.level, level)

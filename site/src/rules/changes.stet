@@ -1,5 +1,6 @@
 // The changes that the supervisor can make to the directory. Each is a value, so that its effect on
 // the bookings can be worked out and agreed to before it's made.
+import ./brief
 import ./desk { Desk }
 import ./directory { Directory }
 import ./helpers { Helper, HelperId }
@@ -149,11 +150,11 @@ spec fn is_acceptable(desk: Desk, change: Change) -> Bool {
   match change {
     :remove_helper(_) | :remove_substitute(_) => true
     :add_helper(person) => every it in person.abilities {
-      is_listed_for(listed, it.language, it.mode)
+      brief.is_listed_for(listed, it.language, it.mode)
     }
     :replace_helper(id, before, after) => listed.helpers.get(id) == before
       and every it in after.abilities {
-        before.abilities.has(it) or is_listed_for(listed, it.language, it.mode)
+        before.abilities.has(it) or brief.is_listed_for(listed, it.language, it.mode)
       }
     :add_language(language) => listed.language_named(language.name) is none
     :replace_language(id, language) => listed.languages.get(id) is some(before)
@@ -161,13 +162,9 @@ spec fn is_acceptable(desk: Desk, change: Change) -> Bool {
       and (before.is_signed == language.is_signed or not is_named_anywhere(desk, id))
     :remove_language(id) => not is_named_anywhere(desk, id)
     :add_substitute(added) => added.offered != added.wanted
-      and is_listed_for(listed, added.offered, added.mode)
-      and is_listed_for(listed, added.wanted, added.mode)
+      and brief.is_listed_for(listed, added.offered, added.mode)
+      and brief.is_listed_for(listed, added.wanted, added.mode)
   }
-}
-
-spec fn is_listed_for(listed: Directory, id: LanguageId, mode: Mode) -> Bool {
-  listed.languages.get(id) is some(language) and language.is_signed == (mode == :signing)
 }
 
 spec fn is_named_anywhere(desk: Desk, id: LanguageId) -> Bool {

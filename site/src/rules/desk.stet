@@ -32,6 +32,14 @@ pub type Desk {
   claim every id, _ in @bookings { Int(id) <= @last_id and not @unmet.has(id) }
   claim every id, _ in @unmet { Int(id) <= @last_id }
   claim every method { @last_id >= old @last_id }
+  // A new request goes unmet only in a language that's listed, and that can be used in that way.
+  claim every method {
+    every id, it in @unmet {
+      (old @unmet).has(id)
+        or (old @bookings).has(id)
+        or brief.is_listed_for(@directory, it.request.language, it.request.mode)
+    }
+  }
 
 // Reading a Desk tests its claims, so a saved one that breaks a rule is refused.
 pub Desk is Json
