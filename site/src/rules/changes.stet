@@ -19,6 +19,7 @@ pub type Change =
 pub table Refusal   | message: Str {
   changed_meanwhile | "This record was changed in another tab. Close it and open it again."
   language_changed  | "One of these languages was changed in another tab. Remove it, and add it again."
+  language_gone     | "The request wasn’t recorded, because its language was removed or changed."
   name_taken        | "There’s already a language with this name."
   in_use            | "A helper, a substitute or a request still uses this language."
   same_language     | "Choose two different languages."
@@ -72,8 +73,7 @@ pub fn applied(desk: Desk, change: Change) -> Directory {
 // be added could get the same id, and the helper would seem to have that one.
 fn check_languages(listed: Directory, added: [Ability]) {
   for ability in added {
-    language = listed.languages.get(ability.language) else fail Refusal.language_changed
-    if not language.modes().has(ability.mode) { fail Refusal.language_changed }
+    if not listed.lists(ability.language, ability.mode) { fail Refusal.language_changed }
   }
 }
 

@@ -100,18 +100,28 @@ pub fn Desk.cancel(edit self, id: RequestId) {
   @bookings.retain((other, _) => other != id)
 }
 
+// Returns false if the request's language has been removed, or can no longer be used in that way.
 // `replaces` is the earlier record of the same request, if it was searched for again.
-pub fn Desk.record_unmet(edit self, unmet: Unmet, replaces: RequestId? = none) {
+pub fn Desk.record_unmet(edit self, unmet: Unmet, replaces: RequestId? = none) -> Bool {
+  claim result == brief.is_listed_for(old @directory, unmet.request.language, unmet.request.mode)
+  claim result or identical(self, old self)
   claim identical(@directory, old @directory) and identical(@bookings, old @bookings)
-  claim @last_id > old @last_id and @unmet.get(RequestId(@last_id)) == unmet
-  claim every id: RequestId {
-    Int(id) == @last_id
-      or @unmet.get(id) == if replaces == id { none } else { (old @unmet).get(id) }
+  claim if result {
+    @last_id > old @last_id and @unmet.get(RequestId(@last_id)) == unmet
   }
 
+  claim if result {
+    every id: RequestId {
+      Int(id) == @last_id
+        or @unmet.get(id) == if replaces == id { none } else { (old @unmet).get(id) }
+    }
+  }
+
+  if not @directory.lists(unmet.request.language, unmet.request.mode) { return false }
   if replaces is some(id) { @dismiss(id) }
   @last_id += 1
   @unmet[RequestId(@last_id)] = unmet
+  true
 }
 
 pub fn Desk.dismiss(edit self, id: RequestId) {

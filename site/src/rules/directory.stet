@@ -58,6 +58,10 @@ pub fn Directory.remove_language(edit self, id: LanguageId) {
   @languages.retain((other, _) => other != id)
 }
 
+pub fn Directory.lists(self, id: LanguageId, mode: Mode) -> Bool {
+  @languages.get(id) is some(language) and language.modes().has(mode)
+}
+
 // Capitals and spacing make no difference.
 pub fn Directory.language_named(self, name: Str) -> LanguageId? {
   key = unicode.name_key(name)

@@ -74,7 +74,8 @@ test "a directory can't be read if its next id belongs to a language or a helper
   for listed in [with_language, directory_of([person([])])] {
     text = json.encode(listed)
     expect json.try_decode<Directory>(text) == listed
-    expect json.try_decode<Directory>(text.replace(`"last_id":1`, `"last_id":0`)) is none
+    too_low = text.replace("\"last_id\":{listed.last_id}", "\"last_id\":{listed.last_id - 1}")
+    expect json.try_decode<Directory>(too_low) is none
   }
 }
 

@@ -1,7 +1,7 @@
 // Short ways to build the people and requests that the rules' tests use.
 import ./directory { Directory }
 import ./helpers { Helper, HelperId, Shift, Topic }
-import ./languages { Ability, LanguageId, Level }
+import ./languages { Ability, Language, LanguageId, Level }
 import ./requests { Request }
 
 pub const english = LanguageId(1)
@@ -10,9 +10,9 @@ pub const tigrinya = LanguageId(3)
 pub const hindi = LanguageId(4)
 pub const urdu = LanguageId(5)
 
-pub const first = HelperId(1)
-pub const second = HelperId(2)
-pub const third = HelperId(3)
+pub const first = HelperId(6)
+pub const second = HelperId(7)
+pub const third = HelperId(8)
 
 // 1 March 2027.
 pub const monday = 20_878
@@ -37,9 +37,13 @@ pub fn person(abilities: [Ability], topics: [Topic] = [], from: Int = 9, to: Int
   }
 }
 
-// The helpers are numbered from 1.
+// It has the five languages above, and then the helpers are numbered from `first`.
 pub fn directory_of(people: [Helper]) -> Directory {
   var listed = Directory()
+  for name in ["English", "Arabic", "Tigrinya", "Hindi", "Urdu"] {
+    listed.add_language(Language { name })
+  }
+
   for one in people { listed.add_helper(one) }
   listed
 }

@@ -4,7 +4,7 @@ import ./ticks { tick_at }
 
 fn with_unmet(listed: Directory, unmet: [Request]) -> Desk {
   var desk = Desk(listed)
-  for request in unmet { desk.record_unmet(Unmet { request }) }
+  for request in unmet { expect desk.record_unmet(Unmet { request }) }
   desk
 }
 

@@ -76,7 +76,7 @@ pub fn sample_desk(today: Day) -> Desk {
     if search.offers(desk, request).first() is some(offer) {
       _ = desk.book(offer.booking)
     } else {
-      desk.record_unmet(Unmet { request })
+      _ = desk.record_unmet(Unmet { request })
     }
   }
 

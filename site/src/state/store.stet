@@ -56,7 +56,8 @@ pub fn book(booking: Booking, replaces: RequestId?) -> Bool {
 }
 
 pub fn record_unmet(unmet: Unmet, replaces: RequestId? = none) {
-  change_desk(newest => newest.record_unmet(unmet, replaces: replaces))
+  is_recorded = change_desk(newest => newest.record_unmet(unmet, replaces: replaces))
+  if not is_recorded { fail Refusal.language_gone }
 }
 
 pub fn dismiss(id: RequestId) { change_desk(newest => newest.dismiss(id)) }
