@@ -1,6 +1,6 @@
 // Several tabs at work on the same records.
 import test_tabs { BrowserTab, css, open_tab }
-import ../steps { ask, column, stored_desk }
+import ../steps { ask, column, pick_language, stored_desk }
 
 with test_tabs
 
@@ -75,4 +75,67 @@ test "a cancellation doesn't take another visit that a restored backup has under
 
   tab.click("Cancel the visit")
   expect stored_desk(tab).bookings.size == 7
+}
+
+test "a language's form doesn't undo a change that another tab made to it" {
+  tab = open_tab("/#languages")
+  tab.click("Edit Greek")
+  other = open_tab("/#languages")
+  other.click("Edit Greek")
+  other.type("Name in English", "Modern Greek")
+  other.click("Save language")
+
+  tab.click(each("Save language", "Remove language"))
+  expect stored_desk(tab).directory.language_named("Modern Greek") is not none
+  expect tab.has_text(css("dialog"), "This record was changed in another tab.")
+}
+
+fn add_helper(tab: BrowserTab, name: Str) {
+  tab.click("Add a helper")
+  tab.type("Name", name)
+  pick_language(tab, "Add a language", "Greek")
+  tab.type("Speaking Greek", "Speaking: fluent")
+  tab.click("Save")
+}
+
+test "removing a helper doesn't remove another that a restored backup has under their id" {
+  tab = open_tab("/#helpers")
+  add_helper(tab, "Ana")
+  tab.click("Edit Ana")
+  other = open_tab("/#helpers", browser: "other")
+  add_helper(other, "Nikos")
+  tab.store(:local, "desk", other.stored(:local, "desk"))
+
+  tab.click("Remove helper")
+  tab.click("Remove")
+  expect stored_desk(tab).directory.helpers.values().last()?.name == "Nikos"
+  expect tab.has_text(css("dialog"), "This record was changed in another tab.")
+}
+
+test "a tab that hasn't heard of a restore doesn't erase another visitor's request" {
+  tab = open_tab("/")
+  ask(tab, "Korean", "Housing")
+  tab.click("Record as unmet")
+  tab.click("Recruit")
+  is_reopened = each(false, true)
+  if is_reopened { tab.click("Search again: Korean, Today") }
+  backup = sample_backup_with(["A letter in Tamil", "Record as unmet"])
+  tab.store(:local, "desk", backup, is_heard: false)
+
+  tab.click(if is_reopened { "Record as unmet" } else { "Remove Korean, Today" })
+  expect stored_desk(tab).unmet.count((_, it) => it.request.mode == :reading) == 4
+  expect not tab.is_visible("Undo")
+}
+
+test "nor another visitor's booking" {
+  tab = open_tab("/")
+  tab.click("Book this time")
+  tab.click("Schedule")
+  tab.click("Cancel Tigrinya, Today at 1 pm")
+  backup = sample_backup_with(["Hindi for Urdu", "Book this time"])
+  tab.store(:local, "desk", backup, is_heard: false)
+
+  tab.click("Cancel the visit")
+  expect stored_desk(tab).bookings.size == 7
+  expect tab.has_text(css(".toasts"), "changed in another tab")
 }
