@@ -24,7 +24,7 @@ pub view FindScreen() {
   <div class="finder">
     <RequestForm/>
     <div class="answer">
-      if form.reopened is not none {
+      if form.is_reopened {
         <p class="alert">"This is an unmet request. Booking it takes it off that list."</p>
       }
       if form.offer is some(offer) {

@@ -9,6 +9,7 @@ import ../state/store
 // With no `id` it adds a language, whose name starts as `typed`. `on.close` is given the language
 // if one was saved.
 pub view LanguageEditor(id: LanguageId?, typed: Str = "", on.close: LanguageId?) {
+  var before = existing(id)
   var name = existing(id)?.name else Text(typed)
   var own_name = existing(id)?.own_name else ""
   var is_signed = existing(id)?.is_signed else false
@@ -38,7 +39,11 @@ pub view LanguageEditor(id: LanguageId?, typed: Str = "", on.close: LanguageId?)
     }
 
     await make(
-      if id is some(which) { :replace_language(which, language) } else { :add_language(language) }
+      if id is some(which) and @before is some(before) {
+        :replace_language(which, before, language)
+      } else {
+        :add_language(language)
+      }
     )
   }
 
@@ -63,8 +68,12 @@ pub view LanguageEditor(id: LanguageId?, typed: Str = "", on.close: LanguageId?)
       }
       if @problem is some(message) { <p class="alert danger" role="alert">{message}</p> }
       <footer>
-        if id is some(which) and not @is_in_use {
-          <button type="button" class="ghost danger" on.click={await make(:remove_language(which))}>
+        if id is some(which) and @before is some(before) and not @is_in_use {
+          <button
+            type="button"
+            class="ghost danger"
+            on.click={await make(:remove_language(which, before))}
+          >
             "Remove language"
           </button>
         }

@@ -74,13 +74,13 @@ view HelperEditor(subject: Subject, on.close) {
     })
   }
 
-  fn remove(id: HelperId, name: Str) {
+  fn remove(id: HelperId, before: Helper) {
     if await dialog.confirm(
-      "Remove {name} from the directory?",
+      "Remove {before.name} from the directory?",
       accept: "Remove",
       is_destructive: true,
     ) {
-      await make(:remove_helper(id))
+      await make(:remove_helper(id, before))
     }
   }
 
@@ -112,11 +112,7 @@ view HelperEditor(subject: Subject, on.close) {
       <footer>
         if @problem is some(message) { <p class="alert danger" role="alert">{message}</p> }
         if subject is :existing(id, before) {
-          <button
-            type="button"
-            class="ghost danger remove"
-            on.click={await remove(id, before.name)}
-          >
+          <button type="button" class="ghost danger remove" on.click={await remove(id, before)}>
             "Remove helper"
           </button>
         }

@@ -9,6 +9,7 @@ import ../parts/privacy { Details, DetailsCell, RevealSwitch }
 import ../parts/reasons
 import ../parts/refusals
 import ../parts/words
+import ../rules/desk { Seen }
 import ../rules/recruiting { Review }
 import ../rules/ticks { on_the_wall }
 import ../state/clock
@@ -47,15 +48,17 @@ fn rows(reviews: [Review], is_revealed: Bool) -> List<Row> {
   })
 }
 
+fn as_seen(review: Review) -> Seen { Seen { id: review.id, request: review.unmet.request } }
+
 fn search_again(review: Review) {
-  form.reopen(review.id, review.unmet.request)
+  form.reopen(as_seen(review))
   router.push("#find")
 }
 
 action dismiss(review: Review) {
   overlap if running
 
-  store.dismiss(review.id) catch refusal { return refusals.show(refusal) }
+  store.dismiss(as_seen(review)) catch refusal { return refusals.show(refusal) }
   if await toasts.show_with_button("Removed the request.", "Undo") {
     store.record_unmet(review.unmet) catch refusal { refusals.show(refusal) }
   }

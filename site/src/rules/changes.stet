@@ -6,13 +6,15 @@ import ./directory { Directory }
 import ./helpers { Helper, HelperId }
 import ./languages { Ability, Language, LanguageId, Mode, Substitute }
 
+// `before` is the record as the supervisor saw it. Another tab may have changed it since, or
+// restored a backup in which its id is some other record's.
 pub type Change =
   | add_helper(Helper)
   | replace_helper(id: HelperId, before: Helper, after: Helper)
-  | remove_helper(HelperId)
+  | remove_helper(id: HelperId, before: Helper)
   | add_language(Language)
-  | replace_language(LanguageId, Language)
-  | remove_language(LanguageId)
+  | replace_language(id: LanguageId, before: Language, after: Language)
+  | remove_language(id: LanguageId, before: Language)
   | add_substitute(Substitute)
   | remove_substitute(Substitute)
 
@@ -32,6 +34,19 @@ pub fn applied(desk: Desk, change: Change) -> Directory {
   claim succeeds == is_acceptable(desk, change)
   claim if succeeds { is_made(change, desk.directory, result) }
 
+  // No helper or language is overwritten or removed unless the supervisor saw it as it is.
+  claim if succeeds {
+    every id, person in desk.directory.helpers {
+      result.helpers.get(id) == person or helper_seen(change) == person
+    }
+  }
+
+  claim if succeeds {
+    every id, language in desk.directory.languages {
+      result.languages.get(id) == language or language_seen(change) == language
+    }
+  }
+
   var listed = desk.directory
   match change {
     :add_helper(person) => {
@@ -44,12 +59,12 @@ pub fn applied(desk: Desk, change: Change) -> Directory {
       check_languages(listed, after.abilities.filter(it => not before.abilities.has(it)))
       listed.replace_helper(id, after)
     }
-    :remove_helper(id) => listed.remove_helper(id)
+    :remove_helper(id, _) => listed.remove_helper(id)
     :add_language(language) => {
       if listed.language_named(language.name) is not none { fail Refusal.name_taken }
       listed.add_language(language)
     }
-    :replace_language(id, language) => {
+    :replace_language(id, _, language) => {
       before = listed.languages.get(id) else fail Refusal.changed_meanwhile
       if listed.language_named(language.name) is some(other) and other != id {
         fail Refusal.name_taken
@@ -58,7 +73,7 @@ pub fn applied(desk: Desk, change: Change) -> Directory {
       if before.is_signed != language.is_signed and is_in_use(desk, id) { fail Refusal.in_use }
       listed.replace_language(id, language)
     }
-    :remove_language(id) => {
+    :remove_language(id, _) => {
       if is_in_use(desk, id) { fail Refusal.in_use }
       listed.remove_language(id)
     }
@@ -108,11 +123,11 @@ spec fn is_made(change: Change, was: Directory, now: Directory) -> Bool {
     :add_helper(person) =>
       now.last_id > was.last_id and sets_helper(was, now, HelperId(now.last_id), person)
     :replace_helper(id, _, after) => sets_helper(was, now, id, after)
-    :remove_helper(id) => sets_helper(was, now, id, none)
+    :remove_helper(id, _) => sets_helper(was, now, id, none)
     :add_language(language) =>
       now.last_id > was.last_id and sets_language(was, now, LanguageId(now.last_id), language)
-    :replace_language(id, language) => sets_language(was, now, id, language)
-    :remove_language(id) => sets_language(was, now, id, none)
+    :replace_language(id, _, language) => sets_language(was, now, id, language)
+    :remove_language(id, _) => sets_language(was, now, id, none)
     :add_substitute(added) => has_same_helpers and has_same_languages and every it: Substitute {
       now.substitutes.has(it)
         == if (it.offered, it.wanted, it.mode) == (added.offered, added.wanted, added.mode) {
@@ -145,10 +160,24 @@ spec fn sets_language(was: Directory, now: Directory, id: LanguageId, language: 
     }
 }
 
+spec fn helper_seen(change: Change) -> Helper? {
+  match change {
+    :replace_helper(_, before, _) | :remove_helper(_, before) => before
+    else => none
+  }
+}
+
+spec fn language_seen(change: Change) -> Language? {
+  match change {
+    :replace_language(_, before, _) | :remove_language(_, before) => before
+    else => none
+  }
+}
+
 spec fn is_acceptable(desk: Desk, change: Change) -> Bool {
   listed = desk.directory
   match change {
-    :remove_helper(_) | :remove_substitute(_) => true
+    :remove_helper(_, _) | :remove_substitute(_) => true
     :add_helper(person) => every it in person.abilities {
       brief.is_listed_for(listed, it.language, it.mode)
     }
@@ -157,10 +186,10 @@ spec fn is_acceptable(desk: Desk, change: Change) -> Bool {
         before.abilities.has(it) or brief.is_listed_for(listed, it.language, it.mode)
       }
     :add_language(language) => listed.language_named(language.name) is none
-    :replace_language(id, language) => listed.languages.get(id) is some(before)
+    :replace_language(id, _, language) => listed.languages.get(id) is some(before)
       and (listed.language_named(language.name) else id) == id
       and (before.is_signed == language.is_signed or not is_named_anywhere(desk, id))
-    :remove_language(id) => not is_named_anywhere(desk, id)
+    :remove_language(id, _) => not is_named_anywhere(desk, id)
     :add_substitute(added) => added.offered != added.wanted
       and brief.is_listed_for(listed, added.offered, added.mode)
       and brief.is_listed_for(listed, added.wanted, added.mode)

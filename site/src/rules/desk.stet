@@ -12,6 +12,10 @@ pub type RequestId = distinct Int
 // If the request had a booking that fell through, `lost_start` says when that was for.
 pub data Unmet { request: Request, lost_start: Tick? = none }
 
+// A request as the supervisor saw it. Its id alone won't do, since after a restore in another tab,
+// that may be some other visitor's.
+pub data Seen { id: RequestId, request: Request }
+
 fn lost(booking: Booking) -> Unmet {
   Unmet { request: booking.request, lost_start: booking.start }
 }
@@ -68,7 +72,7 @@ pub fn Desk.can_book(self, booking: Booking) -> Bool {
 
 // Returns false if the booking can't be made, as when another tab has just taken the time.
 // `replaces` is the unmet request that this one answers, if any.
-pub fn Desk.book(edit self, booking: Booking, replaces: RequestId? = none) -> Bool {
+pub fn Desk.book(edit self, booking: Booking, replaces: Seen? = none) -> Bool {
   claim result == brief.is_possible(old self, booking)
   claim result or identical(self, old self)
   claim identical(@directory, old @directory)
@@ -80,21 +84,26 @@ pub fn Desk.book(edit self, booking: Booking, replaces: RequestId? = none) -> Bo
 
   claim if result {
     every id: RequestId {
-      @unmet.get(id) == if replaces == id { none } else { (old @unmet).get(id) }
+      @unmet.get(id) == if (old self).is_meant(id, replaces) { none } else { (old @unmet).get(id) }
     }
   }
 
   if not @can_book(booking) { return false }
-  if replaces is some(id) { @dismiss(id) }
+  if replaces is some(seen) { @dismiss(seen) }
   @last_id += 1
   @bookings[RequestId(@last_id)] = booking
   true
 }
 
-pub fn Desk.cancel(edit self, id: RequestId) {
+pub fn Desk.cancel(edit self, id: RequestId, seen: Booking) {
   claim identical(self, Desk { ..old self, bookings: @bookings })
   claim every other: RequestId {
-    @bookings.get(other) == if other == id { none } else { (old @bookings).get(other) }
+    @bookings.get(other)
+      == if other == id and (old @bookings).get(id) == seen {
+        none
+      } else {
+        (old @bookings).get(other)
+      }
   }
 
   @bookings.retain((other, _) => other != id)
@@ -102,7 +111,7 @@ pub fn Desk.cancel(edit self, id: RequestId) {
 
 // Returns false if the request's language has been removed, or can no longer be used in that way.
 // `replaces` is the earlier record of the same request, if it was searched for again.
-pub fn Desk.record_unmet(edit self, unmet: Unmet, replaces: RequestId? = none) -> Bool {
+pub fn Desk.record_unmet(edit self, unmet: Unmet, replaces: Seen? = none) -> Bool {
   claim result == brief.is_listed_for(old @directory, unmet.request.language, unmet.request.mode)
   claim result or identical(self, old self)
   claim identical(@directory, old @directory) and identical(@bookings, old @bookings)
@@ -113,24 +122,30 @@ pub fn Desk.record_unmet(edit self, unmet: Unmet, replaces: RequestId? = none) -
   claim if result {
     every id: RequestId {
       Int(id) == @last_id
-        or @unmet.get(id) == if replaces == id { none } else { (old @unmet).get(id) }
+        or @unmet.get(id)
+          == if (old self).is_meant(id, replaces) { none } else { (old @unmet).get(id) }
     }
   }
 
   if not @directory.lists(unmet.request.language, unmet.request.mode) { return false }
-  if replaces is some(id) { @dismiss(id) }
+  if replaces is some(seen) { @dismiss(seen) }
   @last_id += 1
   @unmet[RequestId(@last_id)] = unmet
   true
 }
 
-pub fn Desk.dismiss(edit self, id: RequestId) {
+pub fn Desk.dismiss(edit self, seen: Seen) {
   claim identical(self, Desk { ..old self, unmet: @unmet })
-  claim every other: RequestId {
-    @unmet.get(other) == if other == id { none } else { (old @unmet).get(other) }
+  claim every id: RequestId {
+    @unmet.get(id) == if (old self).is_meant(id, seen) { none } else { (old @unmet).get(id) }
   }
 
-  @unmet.retain((other, _) => other != id)
+  @unmet.retain((id, _) => id != seen.id)
+}
+
+// Whether the unmet request with this id is the very one that the supervisor saw.
+spec fn Desk.is_meant(self, id: RequestId, seen: Seen?) -> Bool {
+  seen is some(it) and it.id == id and @unmet.get(id) is some(there) and there.request == it.request
 }
 
 // The visits that `revise` would send to the unmet requests.

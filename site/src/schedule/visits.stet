@@ -50,7 +50,7 @@ fn rows(desk: Desk, now: Tick, is_revealed: Bool) -> List<Row> {
 
 fn cancel(row: Row) {
   id = RequestId(row.id)
-  asked_about = store.desk.bookings.get(id)
+  asked_about = store.desk.bookings[id]
   detail = "{words.moment(row.start, clock.today)}, in {row.language}, with {row.helpers}."
   if await dialog.confirm(
     "Cancel this visit?",
@@ -61,7 +61,7 @@ fn cancel(row: Row) {
   ) {
     // If another tab has restored a backup meanwhile, the same id may be some other visit's.
     if store.desk.bookings.get(id) != asked_about { return }
-    store.cancel(id) catch refusal { refusals.show(refusal) }
+    store.cancel(id, asked_about) catch refusal { refusals.show(refusal) }
   }
 }
 

@@ -3,7 +3,7 @@
 import widgets/toasts
 import ../parts/refusals
 import ../rules/bookings { Booking }
-import ../rules/desk { RequestId, Unmet }
+import ../rules/desk { Seen, Unmet }
 import ../rules/directory { Team }
 import ../rules/draft { Draft, draft_from }
 import ../rules/languages { Language, LanguageId }
@@ -33,15 +33,12 @@ pub live offer: Offer? = @offers.first_where(it => it.booking.team == @picked) e
 pub var just_booked: Booking? = none
 
 // The unmet request that's being searched for again, which this one will replace.
-var opened: (RequestId, Request)? = none
+var opened: Seen? = none
 
-// If another tab restores a backup, the same id may be some other visitor's.
-pub live reopened: RequestId? = if @opened is some((id, earlier))
-    and store.desk.unmet.get(id)?.request == earlier {
-  id
-} else {
-  none
-}
+pub live is_reopened =
+  @opened is some(seen) and store.desk.unmet.get(seen.id)?.request == seen.request
+
+live reopened = if @is_reopened { @opened } else { none }
 
 // This counts the times that the form has been cleared, so that its fields can start over too.
 pub var generation = 0
@@ -70,10 +67,10 @@ pub fn start_over() {
   @generation += 1
 }
 
-pub fn reopen(id: RequestId, earlier: Request) {
+pub fn reopen(earlier: Seen) {
   start_over()
-  @draft = draft_from(earlier, clock.now)
-  @opened = (id, earlier)
+  @draft = draft_from(earlier.request, clock.now)
+  @opened = earlier
 }
 
 pub fn book(booking: Booking) {

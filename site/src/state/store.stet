@@ -3,7 +3,7 @@ import json { Json }
 import storage
 import ../rules/bookings { Booking }
 import ../rules/changes { Change, Refusal }
-import ../rules/desk { Desk, RequestId, Unmet }
+import ../rules/desk { Desk, RequestId, Seen, Unmet }
 import ../rules/ticks { tick_at }
 import ../sample/branch
 import ./clock
@@ -51,18 +51,18 @@ fn save_change<R: Owned, E>(make_change: pure fn(edit Desk) -> R fails E) -> R {
 }
 
 // Returns false if another tab has just taken the time, or changed a helper.
-pub fn book(booking: Booking, replaces: RequestId?) -> Bool {
+pub fn book(booking: Booking, replaces: Seen?) -> Bool {
   change_desk(newest => newest.book(booking, replaces: replaces))
 }
 
-pub fn record_unmet(unmet: Unmet, replaces: RequestId? = none) {
+pub fn record_unmet(unmet: Unmet, replaces: Seen? = none) {
   is_recorded = change_desk(newest => newest.record_unmet(unmet, replaces: replaces))
   if not is_recorded { fail Refusal.language_gone }
 }
 
-pub fn dismiss(id: RequestId) { change_desk(newest => newest.dismiss(id)) }
+pub fn dismiss(seen: Seen) { change_desk(newest => newest.dismiss(seen)) }
 
-pub fn cancel(id: RequestId) { change_desk(newest => newest.cancel(id)) }
+pub fn cancel(id: RequestId, seen: Booking) { change_desk(newest => newest.cancel(id, seen)) }
 
 // Returns how many bookings the change sent to the unmet requests.
 pub fn revise(change: Change) -> Int {
