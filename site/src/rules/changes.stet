@@ -20,6 +20,7 @@ pub type Change =
 
 pub table Refusal   | message: Str {
   changed_meanwhile | "This record was changed in another tab. Close it and open it again."
+  already_gone      | "That was just changed in another tab, so nothing was removed."
   language_changed  | "One of these languages was changed in another tab. Remove it, and add it again."
   language_gone     | "The request wasn’t recorded, because its language was removed or changed."
   name_taken        | "There’s already a language with this name."
@@ -54,18 +55,20 @@ pub fn applied(desk: Desk, change: Change) -> Directory {
       listed.add_helper(person)
     }
     :replace_helper(id, before, after) => {
-      // Otherwise a form left open in one tab could restore an approval withdrawn in another.
       if listed.helpers.get(id) != before { fail Refusal.changed_meanwhile }
       check_languages(listed, after.abilities.filter(it => not before.abilities.has(it)))
       listed.replace_helper(id, after)
     }
-    :remove_helper(id, _) => listed.remove_helper(id)
+    :remove_helper(id, before) => {
+      if listed.helpers.get(id) != before { fail Refusal.changed_meanwhile }
+      listed.remove_helper(id)
+    }
     :add_language(language) => {
       if listed.language_named(language.name) is not none { fail Refusal.name_taken }
       listed.add_language(language)
     }
-    :replace_language(id, _, language) => {
-      before = listed.languages.get(id) else fail Refusal.changed_meanwhile
+    :replace_language(id, before, language) => {
+      if listed.languages.get(id) != before { fail Refusal.changed_meanwhile }
       if listed.language_named(language.name) is some(other) and other != id {
         fail Refusal.name_taken
       }
@@ -73,7 +76,8 @@ pub fn applied(desk: Desk, change: Change) -> Directory {
       if before.is_signed != language.is_signed and is_in_use(desk, id) { fail Refusal.in_use }
       listed.replace_language(id, language)
     }
-    :remove_language(id, _) => {
+    :remove_language(id, before) => {
+      if listed.languages.get(id) != before { fail Refusal.changed_meanwhile }
       if is_in_use(desk, id) { fail Refusal.in_use }
       listed.remove_language(id)
     }
@@ -177,7 +181,8 @@ spec fn language_seen(change: Change) -> Language? {
 spec fn is_acceptable(desk: Desk, change: Change) -> Bool {
   listed = desk.directory
   match change {
-    :remove_helper(_, _) | :remove_substitute(_) => true
+    :remove_substitute(_) => true
+    :remove_helper(id, before) => listed.helpers.get(id) == before
     :add_helper(person) => every it in person.abilities {
       brief.is_listed_for(listed, it.language, it.mode)
     }
@@ -186,10 +191,11 @@ spec fn is_acceptable(desk: Desk, change: Change) -> Bool {
         before.abilities.has(it) or brief.is_listed_for(listed, it.language, it.mode)
       }
     :add_language(language) => listed.language_named(language.name) is none
-    :replace_language(id, _, language) => listed.languages.get(id) is some(before)
+    :replace_language(id, before, language) => listed.languages.get(id) == before
       and (listed.language_named(language.name) else id) == id
       and (before.is_signed == language.is_signed or not is_named_anywhere(desk, id))
-    :remove_language(id, _) => not is_named_anywhere(desk, id)
+    :remove_language(id, before) =>
+      listed.languages.get(id) == before and not is_named_anywhere(desk, id)
     :add_substitute(added) => added.offered != added.wanted
       and brief.is_listed_for(listed, added.offered, added.mode)
       and brief.is_listed_for(listed, added.wanted, added.mode)

@@ -89,13 +89,15 @@ pub fn Desk.book(edit self, booking: Booking, replaces: Seen? = none) -> Bool {
   }
 
   if not @can_book(booking) { return false }
-  if replaces is some(seen) { @dismiss(seen) }
+  if replaces is some(seen) { _ = @dismiss(seen) }
   @last_id += 1
   @bookings[RequestId(@last_id)] = booking
   true
 }
 
-pub fn Desk.cancel(edit self, id: RequestId, seen: Booking) {
+// Returns false if the booking with this id is no longer the one that the supervisor saw.
+pub fn Desk.cancel(edit self, id: RequestId, seen: Booking) -> Bool {
+  claim result == ((old @bookings).get(id) == seen)
   claim identical(self, Desk { ..old self, bookings: @bookings })
   claim every other: RequestId {
     @bookings.get(other)
@@ -106,7 +108,9 @@ pub fn Desk.cancel(edit self, id: RequestId, seen: Booking) {
       }
   }
 
+  if @bookings.get(id) != seen { return false }
   @bookings.retain((other, _) => other != id)
+  true
 }
 
 // Returns false if the request's language has been removed, or can no longer be used in that way.
@@ -128,19 +132,25 @@ pub fn Desk.record_unmet(edit self, unmet: Unmet, replaces: Seen? = none) -> Boo
   }
 
   if not @directory.lists(unmet.request.language, unmet.request.mode) { return false }
-  if replaces is some(seen) { @dismiss(seen) }
+  if replaces is some(seen) { _ = @dismiss(seen) }
   @last_id += 1
   @unmet[RequestId(@last_id)] = unmet
   true
 }
 
-pub fn Desk.dismiss(edit self, seen: Seen) {
+pub fn Desk.is_unmet(self, seen: Seen) -> Bool { @unmet.get(seen.id)?.request == seen.request }
+
+// Returns false if the request is no longer there.
+pub fn Desk.dismiss(edit self, seen: Seen) -> Bool {
+  claim result == (old self).is_meant(seen.id, seen)
   claim identical(self, Desk { ..old self, unmet: @unmet })
   claim every id: RequestId {
     @unmet.get(id) == if (old self).is_meant(id, seen) { none } else { (old @unmet).get(id) }
   }
 
+  if not @is_unmet(seen) { return false }
   @unmet.retain((id, _) => id != seen.id)
+  true
 }
 
 // Whether the unmet request with this id is the very one that the supervisor saw.

@@ -41,7 +41,7 @@ test "a relay takes up both of its helpers, until the moment it ends" {
   expect desk.book(relay_at(48))
   expect not desk.book(alone_at(49))
   expect desk.book(alone_at(50))
-  desk.cancel(RequestId(1), relay_at(48))
+  expect desk.cancel(RequestId(1), relay_at(48))
   expect desk.book(alone_at(48))
 }
 

@@ -59,8 +59,6 @@ fn cancel(row: Row) {
     decline: "Keep it",
     is_destructive: true,
   ) {
-    // If another tab has restored a backup meanwhile, the same id may be some other visit's.
-    if store.desk.bookings.get(id) != asked_about { return }
     store.cancel(id, asked_about) catch refusal { refusals.show(refusal) }
   }
 }

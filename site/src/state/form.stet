@@ -35,10 +35,7 @@ pub var just_booked: Booking? = none
 // The unmet request that's being searched for again, which this one will replace.
 var opened: Seen? = none
 
-pub live is_reopened =
-  @opened is some(seen) and store.desk.unmet.get(seen.id)?.request == seen.request
-
-live reopened = if @is_reopened { @opened } else { none }
+pub live is_reopened = @opened is some(seen) and store.desk.is_unmet(seen)
 
 // This counts the times that the form has been cleared, so that its fields can start over too.
 pub var generation = 0
@@ -81,7 +78,7 @@ pub fn book(booking: Booking) {
     return
   }
 
-  is_booked = store.book(booking, @reopened) catch refusal { return refusals.show(refusal) }
+  is_booked = store.book(booking, @opened) catch refusal { return refusals.show(refusal) }
   if not is_booked {
     toasts.show(
       "That time was just changed in another tab. Please check the new answer.",
@@ -95,7 +92,7 @@ pub fn book(booking: Booking) {
 }
 
 pub fn record_unmet(unmet: Request) {
-  store.record_unmet(Unmet { request: unmet }, replaces: @reopened) catch refusal {
+  store.record_unmet(Unmet { request: unmet }, replaces: @opened) catch refusal {
     return refusals.show(refusal)
   }
 

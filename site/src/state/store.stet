@@ -60,9 +60,13 @@ pub fn record_unmet(unmet: Unmet, replaces: Seen? = none) {
   if not is_recorded { fail Refusal.language_gone }
 }
 
-pub fn dismiss(seen: Seen) { change_desk(newest => newest.dismiss(seen)) }
+pub fn dismiss(seen: Seen) {
+  if not change_desk(newest => newest.dismiss(seen)) { fail Refusal.already_gone }
+}
 
-pub fn cancel(id: RequestId, seen: Booking) { change_desk(newest => newest.cancel(id, seen)) }
+pub fn cancel(id: RequestId, seen: Booking) {
+  if not change_desk(newest => newest.cancel(id, seen)) { fail Refusal.already_gone }
+}
 
 // Returns how many bookings the change sent to the unmet requests.
 pub fn revise(change: Change) -> Int {
