@@ -1,4 +1,4 @@
-import test_tabs { BrowserTab, css, open_tab }
+import test_tabs { BrowserTab, css, open_tab, role }
 import ../steps { ask, stored_desk }
 
 with test_tabs
@@ -157,4 +157,33 @@ test "a backup is refused if the next helper would take the place of another" {
   expect backup.contains(`"last_id":53`)
   restore_file(tab, backup.replace(`"last_id":53`, `"last_id":` + "{each(39, 52)}"))
   expect tab.has_text(css(".toasts"), "nothing was changed") and tab.count(css("dialog")) == 0
+}
+
+const removals: List<(Text, Text)> = [
+  ("/#recruit", "Remove Tamil, Sun, Feb 21"),
+  ("/#languages", "Remove Hindi for Urdu, speaking"),
+]
+
+test "Undo doesn't put something from the old records into those that replaced them" {
+  (address, button) = removals[each(0..removals.size)]
+  tab = open_tab(address)
+  tab.click(button)
+  replacer = if each(false, true) { open_tab("/") } else { tab }
+  replacer.click("Start your own directory")
+  replacer.click("Erase and continue")
+
+  tab.click(role(:button, "Undo"))
+  expect stored_desk(tab).unmet.is_empty() and stored_desk(tab).directory.substitutes.is_empty()
+  expect tab.has_text(css(".toasts"), "the records have been replaced")
+}
+
+test "Undo still works after another tab's booking, and keeps that booking" {
+  (address, button) = removals[each(0..removals.size)]
+  tab = open_tab(address)
+  tab.click(button)
+  open_tab("/").click("Book this time")
+
+  tab.click(role(:button, "Undo"))
+  desk = stored_desk(tab)
+  expect (desk.unmet.size, desk.directory.substitutes.size, desk.bookings.size) == (9, 6, 7)
 }
