@@ -15,11 +15,15 @@ import ./recruit/recruit { RecruitScreen }
 import ./schedule/schedule { ScheduleScreen }
 import ./state/clock
 import ./state/store
+import ./state/undo
 
 // No handler on any screen saves over records that can't be read, or replaces the records unasked.
 claim never uses Storage.set except [store.save_change, store.replace_all]
 claim before store.save_change(_) { store.is_readable_now() returned true }
 claim before store.replace_all(_) { dialog.confirm returned true }
+
+// Every Undo goes through undo.offer, so that none outlasts the records that it was offered for.
+claim never uses toasts.show_with_button except [undo.offer]
 
 const config = site.Config { base: "./" }
 
