@@ -1,12 +1,12 @@
 // The related languages that may stand in for one another, and the form that records one.
 import icons { Icon }
-import widgets/toasts
 import ../parts/language_picker { LanguagePicker }
 import ../parts/modes { LevelMeter, ModeIcon }
 import ../parts/refusals
 import ../rules/languages { LanguageId, Level, Mode, Substitute }
 import ../state/revisions
 import ../state/store
+import ../state/undo
 
 pub view Substitutes() {
   <section class="card stack">
@@ -36,7 +36,7 @@ action remove(substitute: Substitute) {
     return refusals.show(refusal)
   }
 
-  if is_removed and await toasts.show_with_button("Removed the substitute.", "Undo") {
+  if is_removed and await undo.offer("Removed the substitute.") {
     _ = await revisions.make(:add_substitute(substitute)) catch refusal {
       return refusals.show(refusal)
     }

@@ -3,7 +3,6 @@ import fields
 import icons { Icon }
 import router
 import extra/data_table
-import widgets/toasts
 import ../parts/modes { LanguageAndMode }
 import ../parts/privacy { Details, DetailsCell, RevealSwitch }
 import ../parts/reasons
@@ -15,6 +14,7 @@ import ../rules/ticks { on_the_wall }
 import ../state/clock
 import ../state/form
 import ../state/store
+import ../state/undo
 
 // The table sorts and searches by these. Its cells are drawn from the review that's at `index`.
 data Row is fields.Fields {
@@ -59,7 +59,7 @@ action dismiss(review: Review) {
   overlap if running
 
   store.dismiss(as_seen(review)) catch refusal { return refusals.show(refusal) }
-  if await toasts.show_with_button("Removed the request.", "Undo") {
+  if await undo.offer("Removed the request.") {
     store.record_unmet(review.unmet) catch refusal { refusals.show(refusal) }
   }
 }

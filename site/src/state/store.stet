@@ -1,5 +1,6 @@
 // The desk, which is saved in this browser and shared by its tabs.
 import json { Json }
+import page
 import storage
 import ../rules/bookings { Booking }
 import ../rules/changes { Change, Refusal }
@@ -10,6 +11,7 @@ import ./clock
 
 pub const days_remembered = 28
 const slot_key = "desk"
+const edition_key = "desk-edition"
 
 pub data Saved { desk: Desk, is_sample: Bool }
 pub Saved is Json
@@ -25,7 +27,11 @@ pub live is_unreadable = @slot.is_unreadable
 // The saved text as it is, even if it can't be read.
 pub fn saved_text() -> Text? { Storage.get(:local, slot_key) }
 
+// This changes whenever any tab replaces the records as a whole.
+pub fn edition() -> Text? { Storage.get(:local, edition_key) }
+
 pub fn replace_all(next: Saved) {
+  _ = Storage.set(:local, edition_key, page.uuid())
   @slot.set(next)
 
   // A slot doesn't save what it's already showing, as it is if the sample was only standing in.

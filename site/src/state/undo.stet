@@ -1,7 +1,12 @@
 // Offering to undo a removal.
 import widgets/toasts
+import ./store
 
-// Returns true if the supervisor asked for it back.
+// Returns true if the supervisor asked for it back, and these are still the records that it left.
 pub fn offer(text: Str) -> Bool {
-  await toasts.show_with_button(text, "Undo")
+  edition = store.edition()
+  if not await toasts.show_with_button(text, "Undo") { return false }
+  if store.edition() == edition { return true }
+  toasts.show("That can’t be undone, because the records have been replaced.", kind: :warning)
+  false
 }
