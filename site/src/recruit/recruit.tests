@@ -128,3 +128,19 @@ test "a skill that the branch has, but not on the day, says that hours are what'
   expect ranking(tab).last() == "Speaking Ukrainian, 1 request"
   expect tab.texts(css(".needs small")).last() == "1 where only more hours were needed"
 }
+
+test "searching again in vain keeps the reminder to tell the visitor" {
+  tab = open_tab("/")
+  tab.click("Book this time")
+  tab.click("Helpers")
+  for target in ["Edit Selam Tesfay", "Remove helper", "Remove", "Change it anyway"] {
+    tab.click(target)
+  }
+
+  tab.click(css("nav a", showing: "Recruit"))
+  tab.click("Search again: Tigrinya, Today")
+  tab.click("Record as unmet")
+  expect tab.texts(css(".to-tell")) == ["1"]
+  tab.click(css("nav a", showing: "Recruit"))
+  expect tab.texts(css(".lost")) == ["Was booked for Today at 1 pm. Tell the visitor."]
+}
