@@ -131,6 +131,11 @@ pub fn Desk.record_unmet(edit self, unmet: Unmet, replaces: Seen? = none) -> Boo
     }
   }
 
+  // A visitor whose booking fell through still has to be told.
+  claim every _, was in old @unmet {
+    was.lost_start is none or any _, it in @unmet { it.lost_start == was.lost_start }
+  }
+
   if not @directory.lists(unmet.request.language, unmet.request.mode) { return false }
   if replaces is some(seen) { _ = @dismiss(seen) }
   @last_id += 1
