@@ -114,13 +114,21 @@ pub fn Desk.cancel(edit self, id: RequestId, seen: Booking) -> Bool {
 }
 
 // Returns false if the request's language has been removed, or can no longer be used in that way.
-// `replaces` is the earlier record of the same request, if it was searched for again.
+// `replaces` is the earlier record of the same request, if it was searched for again. The new one
+// takes over its reminder.
 pub fn Desk.record_unmet(edit self, unmet: Unmet, replaces: Seen? = none) -> Bool {
   claim result == brief.is_listed_for(old @directory, unmet.request.language, unmet.request.mode)
   claim result or identical(self, old self)
   claim identical(@directory, old @directory) and identical(@bookings, old @bookings)
   claim if result {
-    @last_id > old @last_id and @unmet.get(RequestId(@last_id)) == unmet
+    @last_id > old @last_id and @unmet.get(RequestId(@last_id)) == Unmet {
+      ..unmet,
+      lost_start: if replaces is some(seen) and (old self).is_meant(seen.id, seen) {
+        (old @unmet)[seen.id].lost_start
+      } else {
+        unmet.lost_start
+      },
+    }
   }
 
   claim if result {
@@ -137,9 +145,14 @@ pub fn Desk.record_unmet(edit self, unmet: Unmet, replaces: Seen? = none) -> Boo
   }
 
   if not @directory.lists(unmet.request.language, unmet.request.mode) { return false }
-  if replaces is some(seen) { _ = @dismiss(seen) }
+  var recorded = unmet
+  if replaces is some(seen) and @is_unmet(seen) {
+    recorded.lost_start = @unmet[seen.id].lost_start
+    _ = @dismiss(seen)
+  }
+
   @last_id += 1
-  @unmet[RequestId(@last_id)] = unmet
+  @unmet[RequestId(@last_id)] = recorded
   true
 }
 
