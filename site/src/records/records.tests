@@ -187,3 +187,16 @@ test "Undo still works after another tab's booking, and keeps that booking" {
   desk = stored_desk(tab)
   expect (desk.unmet.size, desk.directory.substitutes.size, desk.bookings.size) == (9, 6, 7)
 }
+
+fn is_kept_anywhere(tab: BrowserTab, text: Str) -> Bool {
+  tab.stored_keys(:local).any(key => (tab.stored(:local, key) else "").contains(text))
+}
+
+test "erasing records that can't be read leaves no copy of them" {
+  tab = open_tab("/")
+  tab.store(:local, "desk", "\{ Mr. Berhane")
+  tab.click("Records and backups")
+  tab.click("Start an empty directory")
+  tab.click("Erase and continue")
+  expect not is_kept_anywhere(tab, "Mr. Berhane")
+}
