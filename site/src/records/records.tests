@@ -192,11 +192,31 @@ fn is_kept_anywhere(tab: BrowserTab, text: Str) -> Bool {
   tab.stored_keys(:local).any(key => (tab.stored(:local, key) else "").contains(text))
 }
 
-test "erasing records that can't be read leaves no copy of them" {
+type Condition = sound | cut_short | from_a_newer_page
+
+test "once the records are erased, in any way and any condition, nothing of them is kept" {
+  set_time_limit(120s)
+  backup = downloaded_backup(open_tab("/", browser: "old"))
   tab = open_tab("/")
-  tab.store(:local, "desk", "\{ Mr. Berhane")
+  tab.type("Visitor’s name or a note", "Mr. Berhane")
+  tab.click("Book this time")
+  text = tab.stored(:local, "desk") else panic("nothing was saved")
+  tab.store(:local, "desk", match each(Condition.all) {
+    :sound => text
+    :cut_short => text.first_bytes(text.size - 1)
+    :from_a_newer_page => text.replace(`"is_sample"`, `"branch":"Parkdale","is_sample"`)
+  })
+
+  tab.click("A letter in Tamil")
+  tab.click("Record as unmet")
+  expect is_kept_anywhere(tab, "Mr. Berhane")
+
   tab.click("Records and backups")
-  tab.click("Start an empty directory")
+  match each("Start an empty directory", "Load the sample branch", "Restore a backup") {
+    "Restore a backup" => restore_file(tab, backup)
+    button => tab.click(button)
+  }
+
   tab.click("Erase and continue")
   expect not is_kept_anywhere(tab, "Mr. Berhane")
 }
