@@ -36,6 +36,11 @@ pub fn replace_all(next: Saved) {
 
   // A slot doesn't save what it's already showing, as it is if the sample was only standing in.
   if not is_readable_now() { _ = Storage.set(:local, slot_key, json.encode(next)) }
+
+  // A slot keeps a copy of any text that it couldn't read in full, confidential notes and all.
+  for copy_key in ["{slot_key}.unread", "{slot_key}.replaced"] {
+    _ = Storage.set(:local, copy_key, none)
+  }
 }
 
 // It looks again, since this tab may not have heard of another's save yet.
