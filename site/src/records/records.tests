@@ -220,3 +220,11 @@ test "once the records are erased, in any way and any condition, nothing of them
   tab.click("Erase and continue")
   expect not is_kept_anywhere(tab, "Mr. Berhane")
 }
+
+test "a booking that couldn't be saved isn't lost to a reload without a question" {
+  tab = open_tab("/")
+  tab.set_storage_full(true)
+  tab.click("Book this time")
+  tab.reload()
+  expect tab.browser_messages() == ["Leave site?"]
+}
