@@ -148,6 +148,7 @@ test "a change that couldn't be saved is owned up to, and is saved with the next
   tab.click("A letter in Tamil")
   tab.click("Record as unmet")
   expect (stored_desk(tab).bookings.size, stored_desk(tab).unmet.size) == (7, 10)
+  expect not tab.has_text(css("main"), "Your latest changes aren’t saved")
 }
 
 // Chantal Gagnon is number 40, and the last helper is number 53.
@@ -221,10 +222,22 @@ test "once the records are erased, in any way and any condition, nothing of them
   expect not is_kept_anywhere(tab, "Mr. Berhane")
 }
 
-test "a booking that couldn't be saved isn't lost to a reload without a question" {
-  tab = open_tab("/")
-  tab.set_storage_full(true)
-  tab.click("Book this time")
+test "while any change is unsaved, and only then, the page says so and asks before a reload" {
+  set_time_limit(120s)
+  (address, clicks) = each(
+    ("/", ["Book this time"][..]),
+    ("/", ["A letter in Tamil", "Record as unmet"][..]),
+    ("/", ["Start your own directory", "Erase and continue"][..]),
+    ("/#schedule", ["Cancel Arabic, Today at 12 pm", "Cancel the visit"][..]),
+    ("/#helpers", ["Edit Joy Santos", "Housing", "Save"][..]),
+    ("/#recruit", ["Remove Tamil, Sat, Feb 20"][..]),
+  )
+  is_full = each(true, false)
+  tab = open_tab(address)
+  tab.set_storage_full(is_full)
+  for target in clicks { tab.click(target) }
+
+  expect tab.has_text(css("main"), "Your latest changes aren’t saved") == is_full
   tab.reload()
-  expect tab.browser_messages() == ["Leave site?"]
+  expect tab.browser_messages().has("Leave site?") == is_full
 }
