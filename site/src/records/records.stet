@@ -106,6 +106,17 @@ pub view RecordsMenu() {
 }
 
 pub view RecordsNotice() {
+  task guard_reload {
+    run while store.has_unsaved_changes
+
+    await router.ask_before_leaving("Leave without saving your latest changes?")
+  }
+
+  if store.has_unsaved_changes {
+    <p class="alert danger" role="alert">
+      "Your latest changes aren’t saved, because this browser’s storage is full or blocked. Download a backup before you close this tab."
+    </p>
+  }
   if store.is_unreadable {
     <p class="alert danger" role="alert">
       "The saved records couldn’t be read, so this is the sample branch, and no change can be saved. Restore a backup to get yours back."

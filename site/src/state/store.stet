@@ -24,6 +24,9 @@ pub live directory = @desk.directory
 pub live is_sample = @saved.is_sample
 pub live is_unreadable = @slot.is_unreadable
 
+// The browser refused the last save, so some changes are only in this tab's memory.
+pub live has_unsaved_changes = @slot.has_failed
+
 // The saved text as it is, even if it can't be read.
 pub fn saved_text() -> Text? { Storage.get(:local, slot_key) }
 
