@@ -67,3 +67,9 @@ test "a substitute that makes no sense is refused" {
   expect tab.has_text(role(:alert), "A sign language can only be signed")
   expect tab.count(css(".pair")) == 6
 }
+
+test "a double click removes one substitute, and not the next as well" {
+  tab = open_tab("/#languages")
+  tab.double_click("Remove Hindi for Urdu, speaking")
+  expect tab.texts(css(".pair"))[..2] == ["Urdu for Hindi", "Farsi for Dari"]
+}
