@@ -28,6 +28,23 @@ test "every screen fits a phone" {
   expect not tab.overflows_horizontally(css("dialog"))
 }
 
+test "a double click removes just one row of any list" {
+  set_time_limit(120s)
+  added: [Str] = ["Edit Joy Santos", "Add time away", "Add hours on Monday", "Add time away"]
+  (address, clicks, rows, button) = each(
+    ("/#helpers", added, ".language", "Remove Tagalog"),
+    ("/#helpers", added, ".shifts .range", "Remove Monday, 9 am"),
+    ("/#helpers", added, ".range:has([type=date])", css(".range:has(+ .range [type=date]) button")),
+    ("/#languages", added[..0], ".substitutes li", "Remove Hindi for Urdu, speaking"),
+    ("/#recruit", added[..0], "tbody tr", "Remove Rohingya, Fri, Feb 26"),
+  )
+  tab = open_tab(address)
+  for target in clicks { tab.click(target) }
+  before = tab.count(css(rows))
+  tab.double_click(button)
+  expect tab.count(css(rows)) == before - 1
+}
+
 test "clicking and typing at random breaks nothing" {
   set_time_limit(240s)
   for start in Screen.all {
