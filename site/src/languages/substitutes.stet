@@ -1,8 +1,8 @@
 // The related languages that may stand in for one another, and the form that records one.
-import icons { Icon }
 import ../parts/language_picker { LanguagePicker }
 import ../parts/modes { LevelMeter, ModeIcon }
 import ../parts/refusals
+import ../parts/remove_button { RemoveButton }
 import ../rules/languages { LanguageId, Level, Mode, Substitute }
 import ../state/revisions
 import ../state/store
@@ -53,13 +53,10 @@ view Entry(substitute: Substitute) {
       <span class="pair"><strong>{@offered}</strong>" for "<strong>{@wanted}</strong></span>
       <small>"{substitute.mode.label}, at best " <LevelMeter level={substitute.at_best}/></small>
     </div>
-    <button
-      class="ghost icon"
-      aria-label="Remove {@offered} for {@wanted}, {substitute.mode.name}"
-      on.click={remove(substitute)}
-    >
-      <Icon name={icons.x}/>
-    </button>
+    <RemoveButton
+      label="Remove {@offered} for {@wanted}, {substitute.mode.name}"
+      on.remove={remove(substitute)}
+    />
   </li>
 }
 

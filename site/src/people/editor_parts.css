@@ -1,6 +1,6 @@
 .language { display: grid; grid-template-columns: 6.5rem 1fr 1fr auto; gap: 0.4rem; align-items: center }
 .language strong { overflow-wrap: anywhere }
-.language .remove { grid-column: 4 }
+.language :global(.remove) { grid-column: 4 }
 select, input { min-width: 0 }
 
 .weekday { display: grid; grid-template-columns: 2.5rem minmax(0, 1fr) auto; align-items: start }
@@ -13,6 +13,6 @@ select, input { min-width: 0 }
 @media (max-width: 40rem) {
   .language { grid-template-columns: 1fr 1fr }
   .language select { grid-row: 2 }
-  .language .remove { grid-area: 1 / 2; justify-self: end }
+  .language :global(.remove) { grid-area: 1 / 2; justify-self: end }
   .range select { padding-inline: 0.4rem; background-image: none }
 }

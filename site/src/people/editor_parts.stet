@@ -2,6 +2,7 @@
 import icons { Icon }
 import time
 import ../parts/language_picker { LanguagePicker }
+import ../parts/remove_button { RemoveButton }
 import ../parts/words
 import ../rules/helper_form { AbsenceRow, HelperForm, LanguageRow }
 import ../rules/languages { Level, Mode }
@@ -20,7 +21,7 @@ pub view LanguageRows(edit form: HelperForm) {
         for mode in store.directory.languages.get(row.language)?.modes() else [] {
           <LevelSelect name={name} mode={mode} row={edit @form.languages[i]}/>
         }
-        <RemoveButton label="Remove {name}" on.click={@form.languages.remove(i)}/>
+        <RemoveButton label="Remove {name}" on.remove={@form.languages.remove(i)}/>
       </div>
     }
     <label class="sr-only" for="added-language">"Add a language"</label>
@@ -60,7 +61,7 @@ pub view ShiftRows(edit form: HelperForm) {
               <TimeSelect label="{weekday.label} to" chosen={edit @form.shifts[i].to}/>
               <RemoveButton
                 label="Remove {weekday.label}, {words.clock_time(shift.from)}"
-                on.click={@form.shifts.remove(i)}
+                on.remove={@form.shifts.remove(i)}
               />
             </div>
           }
@@ -99,17 +100,11 @@ pub view AbsenceRows(edit form: HelperForm) {
         <input type="date" aria-label="First day away" value={edit @form.absences[i].first}/>
         "to"
         <input type="date" aria-label="Last day away" value={edit @form.absences[i].last}/>
-        <RemoveButton label="Remove time away" on.click={@form.absences.remove(i)}/>
+        <RemoveButton label="Remove time away" on.remove={@form.absences.remove(i)}/>
       </div>
     }
     <button type="button" class="add" on.click={add()}>
       <Icon name={icons.plus}/>"Add time away"
     </button>
   </section>
-}
-
-view RemoveButton(label: Str, ...button) {
-  <button type="button" class="ghost icon remove" aria-label={label} ...>
-    <Icon name={icons.x}/>
-  </button>
 }

@@ -121,14 +121,15 @@ pub fn Desk.record_unmet(edit self, unmet: Unmet, replaces: Seen? = none) -> Boo
   claim result or identical(self, old self)
   claim identical(@directory, old @directory) and identical(@bookings, old @bookings)
   claim if result {
-    @last_id > old @last_id and @unmet.get(RequestId(@last_id)) == Unmet {
-      ..unmet,
-      lost_start: if replaces is some(seen) and (old self).is_meant(seen.id, seen) {
-        (old @unmet)[seen.id].lost_start
-      } else {
-        unmet.lost_start
-      },
-    }
+    @last_id > old @last_id
+      and @unmet.get(RequestId(@last_id)) == Unmet {
+        ..unmet,
+        lost_start: if replaces is some(seen) and (old self).is_meant(seen.id, seen) {
+          (old @unmet)[seen.id].lost_start
+        } else {
+          unmet.lost_start
+        },
+      }
   }
 
   claim if result {
