@@ -1,4 +1,4 @@
-import test_tabs { css, open_tab, wait }
+import test_tabs { css, open_tab, role, wait }
 
 with test_tabs
 
@@ -48,4 +48,12 @@ test "another day shows its own visits, a relay's on both rows, and no line for 
   for lane in ["Chantal Gagnon", "Daniel Roy"] {
     expect tab.count(bar(lane, "Booked, 1 pm to 2 pm, LSQ")) == 1
   }
+}
+
+test "the keyboard can find out when a visit was, once it has left the list" {
+  tab = open_tab("/#schedule")
+  wait(2h + 1m)
+  tab.press_in("Next day", "tab")
+  wait(1s)
+  expect tab.texts(role(:tooltip)) == ["Booked, 10 am to 11 am, Spanish"]
 }
