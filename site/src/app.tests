@@ -28,6 +28,15 @@ test "every screen fits a phone" {
   expect not tab.overflows_horizontally(css("dialog"))
 }
 
+// A helper's form gives their hours, abilities and approval, and the answer's heading gives the
+// time of the visit that's offered.
+const told_elsewhere = ".bar.duty, .week span, .abilities span, .approved, .bar.proposed"
+
+test "the keyboard can reach every tooltip that says something new" {
+  tab = open_tab("/#{each(Screen.all).name}")
+  expect tab.count(css("[data-tip]:not(button, [tabindex='0'], {told_elsewhere})")) == 0
+}
+
 test "a double click removes just one row of any list" {
   set_time_limit(120s)
   added: [Str] = ["Edit Joy Santos", "Add time away", "Add hours on Monday", "Add time away"]
