@@ -88,6 +88,7 @@ view Lane(label: Str, day: Int, whole: Span, proposed: Booking?, children: view(
   </div>
 }
 
+// The keyboard stops at the bars whose times may not be written anywhere else.
 view Bar(kind: Kind, span: Span, whole: Span, text: Str = "") {
   live when = "{kind.label}, {words.time_span(span.from, span.to)}"
   live label = if text.is_empty() { @when } else { "{@when}, {text}" }
@@ -95,6 +96,7 @@ view Bar(kind: Kind, span: Span, whole: Span, text: Str = "") {
   <span
     class="bar {kind.name}"
     role="img"
+    tabindex={if kind is :taken | :free { 0 }}
     aria-label={@label}
     data-tip={@label}
     style.left="{percent(span.from - whole.from, whole)}%"
