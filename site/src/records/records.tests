@@ -241,3 +241,11 @@ test "while any change is unsaved, and only then, the page says so and asks befo
   tab.reload()
   expect tab.browser_messages().has("Leave site?") == is_full
 }
+
+test "a backup that was mended with a time in the wrong unit doesn't break Recruit" {
+  tab = open_tab("/#recruit")
+  backup = downloaded_backup(tab)
+  restore_file(tab, backup.replace(`"request":`, `"lost_start":1803906000000,"request":`))
+  tab.click("Erase and continue")
+  expect tab.count(css(".lost")) == 9
+}
