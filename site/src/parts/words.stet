@@ -15,6 +15,8 @@ pub fn time_span(start: Tick, end: Tick) -> Text {
 }
 
 pub fn date(day: Int) -> Text {
+  claim never panics
+
   on_calendar = time.Date.from_day_number(day)
   "{weekday_of(day).short}, {time.month_names[on_calendar.month - 1].first_bytes(3)} {on_calendar.day}"
 }

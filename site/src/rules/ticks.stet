@@ -48,6 +48,8 @@ pub fn weekday_of(day: Int) -> Weekday {
 
 // The tick as a Moment whose time in UTC is what the clock on the wall shows.
 pub fn on_the_wall(tick: Tick) -> Moment {
+  claim never panics
+
   time.Date.from_day_number(day_of(tick)).start_of_day() + 1m * (time_of(tick) * tick_minutes)
 }
 
