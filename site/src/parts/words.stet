@@ -1,7 +1,7 @@
 // Times and days, in the words that someone at the desk would use.
 import time
 import ../rules/directory { Directory, Team }
-import ../rules/ticks { Tick, day_of, tick_minutes, ticks_per_hour, time_of, weekday_of }
+import ../rules/ticks { Day, Tick, day_of, tick_minutes, ticks_per_hour, time_of, weekday_of }
 
 pub fn clock_time(time_of_day: Int) -> Text {
   (hour, minute) = (time_of_day / ticks_per_hour, time_of_day % ticks_per_hour * tick_minutes)
@@ -17,7 +17,8 @@ pub fn time_span(start: Tick, end: Tick) -> Text {
 pub fn date(day: Int) -> Text {
   claim never panics
 
-  on_calendar = time.Date.from_day_number(day)
+  // A backup that was mended by hand can hold any number.
+  on_calendar = time.Date.from_day_number(Day.of(day) else return "an unknown day")
   "{weekday_of(day).short}, {time.month_names[on_calendar.month - 1].first_bytes(3)} {on_calendar.day}"
 }
 

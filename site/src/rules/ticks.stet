@@ -46,11 +46,13 @@ pub fn weekday_of(day: Int) -> Weekday {
   Weekday.all[(day.floor_mod(7) + 3) % 7]
 }
 
-// The tick as a Moment whose time in UTC is what the clock on the wall shows.
+// The tick as a Moment whose time in UTC is what the clock on the wall shows. It's for sorting,
+// so a tick that's off the calendar goes with the first day.
 pub fn on_the_wall(tick: Tick) -> Moment {
   claim never panics
 
-  time.Date.from_day_number(day_of(tick)).start_of_day() + 1m * (time_of(tick) * tick_minutes)
+  day = Day.of(day_of(tick)) else 0
+  time.Date.from_day_number(day).start_of_day() + 1m * (time_of(tick) * tick_minutes)
 }
 
 pub type MinuteOfDay = Int where 0 <= it < 1440
