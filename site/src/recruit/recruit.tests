@@ -1,5 +1,5 @@
 import test_tabs { BrowserTab, css, open_tab, role, wait }
-import ../steps { ask, pick_language }
+import ../steps { ask, pick_language, stored_desk }
 
 with test_tabs
 
@@ -143,4 +143,40 @@ test "searching again in vain keeps the reminder to tell the visitor" {
   expect tab.texts(css(".to-tell")) == ["1"]
   tab.click(css("nav a", showing: "Recruit"))
   expect tab.texts(css(".lost")) == ["Was booked for Today at 1 pm. Tell the visitor."]
+}
+
+// Only Farah speaks Turkish, and two visits in Farsi take up all four of her hours today.
+fn with_crowded_out_request() -> BrowserTab {
+  tab = open_tab("/")
+  for (language, topic, button) in [
+    ("Farsi", "Health services", "Book this time"),
+    ("Farsi", "Health services", "Book this time"),
+    ("Turkish", "Children and school", "Record as unmet"),
+  ] {
+    ask(tab, language, topic)
+    tab.type("Until", "Today")
+    tab.type("Length", "2 hours")
+    tab.click(button)
+  }
+
+  expect ranking(tab).has("Speaking Turkish, 1 request")
+  tab
+}
+
+test "a request that found its helper booked still counts once those visits are erased" {
+  with_crowded_out_request().close()
+  wait(29 * 24h)
+  tab = open_tab("/")
+  expect not stored_desk(tab).bookings.any((_, it) => it.request.length == 8)
+  expect ranking(tab).has("Speaking Turkish, 1 request")
+  expect tab.texts(css(".standing"))[0] == "Nobody is free in time"
+}
+
+test "and when it's an edit that erases them" {
+  with_crowded_out_request().close()
+  wait(24h)
+  tab = open_tab("/#helpers")
+  for target in ["Edit Farah Ahmadi", "Health services", "Save"] { tab.click(target) }
+  expect not stored_desk(tab).bookings.any((_, it) => it.request.length == 8)
+  expect ranking(tab).has("Speaking Turkish, 1 request")
 }
