@@ -2,7 +2,7 @@
 import json { Json }
 import ./bookings { Booking }
 import ./brief
-import ./directory { Directory }
+import ./directory { Directory, Team }
 import ./helpers { HelperId }
 import ./requests { Request }
 import ./ticks { Tick }
@@ -210,6 +210,16 @@ pub fn Desk.revise(edit self, revised: Directory, now: Tick) {
       }
   }
 
+  // No unmet request comes to look as if it could have had the time of a visit that took place.
+  claim every _, it in @unmet {
+    every team: Team, start: Tick {
+      wanted = Booking { request: it.request, team, start }
+      not brief.is_possible(self, wanted) or every _, visit in old @bookings {
+        visit.start + visit.request.length > now or not visit.clashes_with(wanted)
+      }
+    }
+  }
+
   for id, booking in @bookings {
     invariant every other: RequestId {
       @unmet.get(other)
@@ -239,6 +249,14 @@ pub fn Desk.forget_visits_before(edit self, cutoff: Tick) {
       } else {
         none
       }
+  }
+
+  // What could have been done for an unmet request is the same as before.
+  claim every _, it in @unmet {
+    every team: Team, start: Tick {
+      wanted = Booking { request: it.request, team, start }
+      brief.is_possible(self, wanted) == brief.is_possible(old self, wanted)
+    }
   }
 
   @bookings.retain((_, booking) => booking.end() > cutoff)
