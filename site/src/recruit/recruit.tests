@@ -180,3 +180,17 @@ test "and when it's an edit that erases them" {
   expect not stored_desk(tab).bookings.any((_, it) => it.request.length == 8)
   expect ranking(tab).has("Speaking Turkish, 1 request")
 }
+
+test "the times of erased visits are kept only for as long as the request that they crowded out" {
+  with_crowded_out_request().close()
+  wait(29 * 24h)
+  tab = open_tab("/#recruit")
+
+  // Lucía was booked that day too, and could have advised through Farah.
+  desk = stored_desk(tab)
+  expect desk.busy_times.map(it => desk.directory.helper_name(it.team.adviser()))
+    == ["Lucía Ferreira", "Farah Ahmadi", "Farah Ahmadi"]
+  tab.click("Remove Turkish, Mon, Mar 1")
+  tab.reload()
+  expect stored_desk(tab).busy_times.is_empty()
+}

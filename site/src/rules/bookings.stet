@@ -37,3 +37,18 @@ pub fn Booking.is_sound(self, listed: Directory) -> Bool {
 pub fn Booking.is_broken_by(self, revised: Directory, now: Tick) -> Bool {
   @end() > now and not @is_sound(revised)
 }
+
+// All that's left of an erased visit: who was busy, and when. It says nothing of the visitor.
+pub data BusyTime { team: Team, start: Tick, end: Tick }
+
+pub fn Booking.busy_time(self) -> BusyTime { BusyTime { team: @team, start: @start, end: @end() } }
+
+pub fn BusyTime.blocks(self, booking: Booking) -> Bool {
+  @start < booking.end()
+    and booking.start < @end
+    and (@team.includes(booking.team.interpreter()) or @team.includes(booking.team.adviser()))
+}
+
+pub fn BusyTime.is_during(self, request: Request) -> Bool {
+  @start < request.closes() and request.opens() < @end
+}

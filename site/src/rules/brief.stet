@@ -112,11 +112,14 @@ spec fn is_in(team: Team, id: HelperId) -> Bool {
 }
 
 spec fn is_booked_during(desk: Desk, id: HelperId, booking: Booking) -> Bool {
-  any _, other in desk.bookings {
+  end = booking.start + booking.request.length
+  (any _, other in desk.bookings {
     is_in(other.team, id)
-      and max(other.start, booking.start)
-        < min(other.start + other.request.length, booking.start + booking.request.length)
-  }
+      and max(other.start, booking.start) < min(other.start + other.request.length, end)
+  })
+    or any it in desk.busy_times {
+      is_in(it.team, id) and it.start < end and booking.start < it.end
+    }
 }
 
 pub spec fn all_are_free(desk: Desk, booking: Booking) -> Bool {

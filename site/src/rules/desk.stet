@@ -1,6 +1,6 @@
 // All that the branch has on record: the directory, the bookings and the requests that went unmet.
 import json { Json }
-import ./bookings { Booking }
+import ./bookings { Booking, BusyTime }
 import ./brief
 import ./directory { Directory, Team }
 import ./helpers { HelperId }
@@ -26,6 +26,9 @@ pub type Desk {
   pub readonly bookings: Map<RequestId, Booking>,
   pub readonly unmet: Map<RequestId, Unmet>,
   last_id: Int,
+  // Of the visits that were erased, those that stood in the way of an unmet request. Without them,
+  // it would seem that it could have been met.
+  pub readonly busy_times: List<BusyTime> = [],
 }
   claim every _, booking in @bookings { booking.is_sound(@directory) }
   // allow(slow-guard): Old visits are erased, so a branch has only a few weeks of bookings.
@@ -56,12 +59,15 @@ pub fn Desk.is_free(self, id: HelperId, tick: Tick) -> Bool {
   @directory.helpers.get(id) is some(person)
     and person.is_on_duty(tick)
     and not @bookings.any((_, it) => it.start <= tick < it.end() and it.team.includes(id))
+    and not @busy_times.any(it => it.start <= tick < it.end and it.team.includes(id))
 }
 
 pub fn Desk.has_room_for(self, booking: Booking) -> Bool {
   claim result == brief.all_are_free(self, booking)
 
-  booking.fits_hours(@directory) and not @bookings.any((_, other) => other.clashes_with(booking))
+  booking.fits_hours(@directory)
+    and not @bookings.any((_, other) => other.clashes_with(booking))
+    and not @busy_times.any(it => it.blocks(booking))
 }
 
 pub fn Desk.can_book(self, booking: Booking) -> Bool {
@@ -75,7 +81,7 @@ pub fn Desk.can_book(self, booking: Booking) -> Bool {
 pub fn Desk.book(edit self, booking: Booking, replaces: Seen? = none) -> Bool {
   claim result == brief.is_possible(old self, booking)
   claim result or identical(self, old self)
-  claim identical(@directory, old @directory)
+  claim identical(@directory, old @directory) and @busy_times == old @busy_times
   claim if result {
     @last_id > old @last_id and every id: RequestId {
       @bookings.get(id) == if Int(id) == @last_id { some(booking) } else { (old @bookings).get(id) }
@@ -120,6 +126,7 @@ pub fn Desk.record_unmet(edit self, unmet: Unmet, replaces: Seen? = none) -> Boo
   claim result == brief.is_listed_for(old @directory, unmet.request.language, unmet.request.mode)
   claim result or identical(self, old self)
   claim identical(@directory, old @directory) and identical(@bookings, old @bookings)
+  claim @busy_times == old @busy_times
   claim if result {
     @last_id > old @last_id
       and @unmet.get(RequestId(@last_id)) == Unmet {
@@ -220,6 +227,9 @@ pub fn Desk.revise(edit self, revised: Directory, now: Tick) {
     }
   }
 
+  claim every it in old @busy_times { @busy_times.has(it) }
+  claim every it in @busy_times { (old @busy_times).has(it) or it.end <= now }
+
   for id, booking in @bookings {
     invariant every other: RequestId {
       @unmet.get(other)
@@ -235,13 +245,15 @@ pub fn Desk.revise(edit self, revised: Directory, now: Tick) {
     if booking.is_broken_by(revised, now) { @unmet[id] = lost(booking) }
   }
 
+  erased = @bookings.values().filter(it => it.end() <= now and not it.is_sound(revised))
+  @busy_times += times_in_the_way(erased.map(it => it.busy_time()), revised, @unmet)
   @bookings.retain((_, booking) => booking.is_sound(revised))
   @directory = revised
 }
 
 // A library has no reason to remember who came for help, so old visits are erased.
 pub fn Desk.forget_visits_before(edit self, cutoff: Tick) {
-  claim identical(self, Desk { ..old self, bookings: @bookings })
+  claim identical(self, Desk { ..old self, bookings: @bookings, busy_times: @busy_times })
   claim every id: RequestId {
     @bookings.get(id)
       == if (old @bookings).get(id) is some(it) and it.start + it.request.length > cutoff {
@@ -259,5 +271,70 @@ pub fn Desk.forget_visits_before(edit self, cutoff: Tick) {
     }
   }
 
+  // No time is newly taken, and none is remembered unless an unmet request wanted it.
+  claim every it in @busy_times {
+    ((old @busy_times).has(it) or it.end <= cutoff)
+      and any _, unmet in @unmet { it.is_during(unmet.request) }
+  }
+
+  erased = @bookings.values().filter(it => it.end() <= cutoff).map(it => it.busy_time())
+  @busy_times = times_in_the_way(@busy_times + erased, @directory, @unmet)
   @bookings.retain((_, booking) => booking.end() > cutoff)
+
+  prove every wanted: Booking { not (old self).is_clear_for(wanted) or @is_clear_for(wanted) }
+
+  prove every _, it in @unmet {
+    every team: Team, start: Tick {
+      wanted = Booking { request: it.request, team, start }
+      if brief.is_allowed(@directory, wanted) and @is_clear_for(wanted) {
+        (old self).is_clear_for(wanted)
+      }
+    }
+  }
+
+  prove every wanted: Booking {
+    brief.is_possible(self, wanted)
+        == (brief.is_allowed(@directory, wanted) and @is_clear_for(wanted))
+      and brief.is_possible(old self, wanted)
+        == (brief.is_allowed(@directory, wanted) and (old self).is_clear_for(wanted))
+  } by {
+    is_possible_if_clear(self, wanted)
+    is_possible_if_clear(old self, wanted)
+  }
+}
+
+spec fn Desk.is_clear_for(self, wanted: Booking) -> Bool {
+  (every _, it in @bookings { not it.clashes_with(wanted) })
+    and every it in @busy_times { not it.blocks(wanted) }
+}
+
+proof fn is_possible_if_clear(desk: Desk, wanted: Booking) {
+  claim brief.is_possible(desk, wanted)
+    == (brief.is_allowed(desk.directory, wanted) and desk.is_clear_for(wanted))
+}
+
+// Those that took up, on an unmet request's days, someone who could have helped with it.
+fn times_in_the_way(
+  times: [BusyTime],
+  listed: Directory,
+  unmet: Map<RequestId, Unmet>,
+) -> List<BusyTime> {
+  claim every time in result {
+    times.has(time) and any _, it in unmet { time.is_during(it.request) }
+  }
+
+  claim every _, it in unmet {
+    every team: Team, start: Tick {
+      wanted = Booking { request: it.request, team, start }
+      every time in times {
+        if brief.is_allowed(listed, wanted) and time.blocks(wanted) { result.has(time) }
+      }
+    }
+  }
+
+  times.filter(time => unmet.any((_, it) => {
+    time.is_during(it.request)
+      and (listed.could_take_part(time.team.interpreter(), it.request)
+        or listed.could_take_part(time.team.adviser(), it.request))
+  }))
 }

@@ -97,7 +97,9 @@ task forget_old_visits {
   restart on clock.today
 
   cutoff = tick_at(clock.today - days_remembered, 0)
-  if @desk.bookings.any((_, booking) => booking.end() <= cutoff) {
+  var tidied = copy @desk
+  tidied.forget_visits_before(cutoff)
+  if tidied != @desk {
     // Records that can't be read are left as they are, and the page already says so.
     change_desk(newest => newest.forget_visits_before(cutoff)) catch _ {}
   }
