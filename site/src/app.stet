@@ -22,6 +22,9 @@ claim never uses Storage.set except [store.save_change, store.replace_all]
 claim before store.save_change(_) { store.is_readable_now() returned true }
 claim before store.replace_all(_) { dialog.confirm returned true }
 
+// The page's clock is behind just after the device wakes, and no page test can make that happen.
+claim before store.book(_, _) { clock.catch_up() called }
+
 // Every Undo goes through undo.offer, so that none outlasts the records that it was offered for.
 claim never uses toasts.show_with_button except [undo.offer]
 
