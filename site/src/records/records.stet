@@ -112,14 +112,13 @@ pub view RecordsNotice() {
     await router.ask_before_leaving("Leave without saving your latest changes?")
   }
 
-  if store.has_unsaved_changes {
-    <p class="alert danger" role="alert">
-      "Your latest changes aren’t saved, because this browser’s storage is full or blocked. Download a backup before you close this tab."
-    </p>
-  }
   if store.is_unreadable {
     <p class="alert danger" role="alert">
       "The saved records couldn’t be read, so this is the sample branch, and no change can be saved. Restore a backup to get yours back."
+    </p>
+  } else if store.has_unsaved_changes {
+    <p class="alert danger" role="alert">
+      "Your latest changes aren’t saved, because this browser’s storage is full or blocked. Download a backup before you close this tab."
     </p>
   } else if store.is_sample {
     <p class="sample">

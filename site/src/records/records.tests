@@ -151,6 +151,14 @@ test "a change that couldn't be saved is owned up to, and is saved with the next
   expect not tab.has_text(css("main"), "Your latest changes aren’t saved")
 }
 
+test "a backup has the changes that couldn't be saved" {
+  tab = open_tab("/")
+  tab.type("Visitor’s name or a note", "Mr. Berhane")
+  tab.set_storage_full(true)
+  tab.click("Book this time")
+  expect downloaded_backup(tab).contains("Mr. Berhane")
+}
+
 // Chantal Gagnon is number 40, and the last helper is number 53.
 test "a backup is refused if the next helper would take the place of another" {
   tab = open_tab("/")
