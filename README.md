@@ -43,24 +43,29 @@ These are proved for any directory and any request, in site/src/rules. There, br
 - An edit to the directory makes that one change, and is refused only for the reasons that changes.stet lists. Telling that two language names are the same is only tested.
 - The rules about bookings still hold after an edit. A booking that the edit allows is kept, and one that it breaks joins the unmet requests, unless the visit is over.
 - Booking, cancelling, and recording or removing an unmet request touch no other record, apart from the unmet request that one replaces. Erasing old visits leaves the newer ones.
+- A helper, a language, a booking or an unmet request is changed or removed by hand only if it's still the one that the supervisor saw.
+- A request is recorded as unmet just when its language is listed for that ability. Recording it again keeps its reminder to tell the visitor.
 - A new helper, language or request never gets the id of another.
 
 **Recruiting**
 
 - An unmet request counts for just the skills that it lacks, as described below, and only while today's helpers can't meet it. While they can't, it always counts for its language or its topic.
+- Erasing a past visit, by age or by an edit, never makes it seem that an unmet request could have had that time.
 - The ranking has each of those skills once, with the right count, and the most wanted first. The remarks under a skill are only tested.
 
 **Saving** (claimed in app.stet, for every handler on every screen)
 
 - No change is saved without first checking that the saved records can be read, and they're replaced as a whole only after a question was answered yes. That the check is right, and what the question says, are only tested.
+- The clock is read again before every booking. That a time which has passed is then refused was only tried by hand.
+- Every Undo goes through one function. That it refuses once the records have been replaced is only tested.
 
 ### Where the proofs stop
 
-- They start at the values that the forms hold, and end at the values that the views are given. That each control sets its own field, and that state/ passes the right request, id and time along, is only tested, by using the page and reading back what it saved.
-- Also only tested are all that the page draws and says, the timelines, reading the clock, tabs that act at once, and backups. Reading the clock again before a booking, in case the device has just woken, was only tried by hand.
-- Apart from the search, a claim is about calls that return, so it doesn't rule out a crash.
+- They start at the values that the forms hold, and end at the values that the views are given. That each control sets its own field, and that state/ passes the right request, record and time along, is only tested, by using the page and reading back what it saved.
+- Also only tested are all that the page draws and says, the timelines, reading the clock, tabs that act at once, backups, failed saves, and that erasing the records leaves no copy.
+- Apart from the search and the showing of a date, a claim is about calls that return, so it doesn't rule out a crash.
 - The claims about saving rest on Stet's experimental model of how a page runs.
-- Saved records and backups are checked at run time, as they're read, against the rules about bookings and ids. They're refused if they break one.
+- Saved records and backups are checked at run time, as they're read, against the rules about bookings and ids. They're refused if they break one. That every language they name is listed isn't checked.
 
 ## Where the brief was silent
 
@@ -70,15 +75,20 @@ These are proved for any directory and any request, in site/src/rules. There, br
 - There are three levels and nine fixed topics. A request needs Good unless you say otherwise.
 - Visits start on the quarter hour, by the device's clock, and a search covers up to four weeks.
 - An unmet request counts for its language, for any good enough substitute, and for its topic, as those were lacking among the helpers free on its days. If neither was lacking, but the two couldn't work together, it counts for the language. It stops counting once today's helpers could meet it in the time that it has left or, if it has none, could have met it.
-- A past visit is erased after four weeks, or sooner if an edit no longer allows it. An unmet request stays until it's booked or removed.
+- A past visit is erased after four weeks, or sooner, and unasked, if an edit no longer allows it. If its helpers could have helped with an unmet request on that day, their names and the time are kept, until the day after that request goes at the latest.
+- An unmet request stays until it's booked or removed, and so does its reminder to tell the visitor. After **Search again**, entering a language starts another visitor's request, even if it's the same language.
+- **Until** is a number of days after **From**, so it moves when From does, and when a form is left open past midnight.
 - If the saved records can't be read, the page shows the sample and refuses every change, until you restore a backup or start again. **Download a backup** then gives the unreadable records as they are, so that they can be mended.
 - A helper can't be given a language that another tab has removed meanwhile.
+- If the browser won't save a change, the page keeps it in that tab, says so, and asks before the tab is closed.
 
 ## Limits
 
-- There are no accounts. Lists cover a confidential request's topic and note, but anyone at the screen can uncover them, and the ranking can name its topic. Records and backups aren't encrypted.
-- Tabs of one browser share the records, but other computers don't. If two tabs save within a few milliseconds, one change can be lost.
-- A request that went unmet only because its helpers were booked stops counting when those visits are erased, since the time then looks free.
+- There are no accounts. Lists cover a confidential request's topic and note, but anyone at the screen can uncover them, Search again shows them, and the ranking can name its topic. Records and backups aren't encrypted.
+- Tabs of one browser share the records, but other computers don't. If two tabs save within a few milliseconds, one change can be lost. A browser that's killed can lose the last minute's changes.
+- A request that's still being entered, or a language's form, isn't kept through a reload.
+- The page trusts the device's date. If that's set over four weeks ahead, visits that are still to come are erased as old.
+- When visits are erased, a request that nobody could meet goes on counting, but a skill that it lacked only because some other helper was booked may drop out of its count.
 - A language's own name needs a font for its script on the device.
 
 ## The code

@@ -227,6 +227,7 @@ pub fn Desk.revise(edit self, revised: Directory, now: Tick) {
     }
   }
 
+  // Only the time of a visit that's over can be remembered, so none is lost to the next visitor.
   claim every it in old @busy_times { @busy_times.has(it) }
   claim every it in @busy_times { (old @busy_times).has(it) or it.end <= now }
 
@@ -271,7 +272,7 @@ pub fn Desk.forget_visits_before(edit self, cutoff: Tick) {
     }
   }
 
-  // No time is newly taken, and none is remembered unless an unmet request wanted it.
+  // A time is remembered only if it's old, and on the days of an unmet request.
   claim every it in @busy_times {
     ((old @busy_times).has(it) or it.end <= cutoff)
       and any _, unmet in @unmet { it.is_during(unmet.request) }
@@ -281,6 +282,7 @@ pub fn Desk.forget_visits_before(edit self, cutoff: Tick) {
   @busy_times = times_in_the_way(@busy_times + erased, @directory, @unmet)
   @bookings.retain((_, booking) => booking.end() > cutoff)
 
+  // No time is newly taken, and none that an unmet request could have used is freed.
   prove every wanted: Booking { not (old self).is_clear_for(wanted) or @is_clear_for(wanted) }
 
   prove every _, it in @unmet {
