@@ -56,7 +56,7 @@ These are proved for any directory and any request, in site/src/rules. There, br
 **Saving** (claimed in app.stet, for every handler on every screen)
 
 - No change is saved without first checking that the saved records can be read, and they're replaced as a whole only after a question was answered yes. That the check is right, and what the question says, are only tested.
-- The clock is read again before every booking. That a time which has passed is then refused was only tried by hand.
+- The clock is read again before every booking, and no visit is booked that starts before the minute that it then shows.
 - Every Undo goes through one function. That it refuses once the records have been replaced is only tested.
 
 ### Where the proofs stop

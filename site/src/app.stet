@@ -13,7 +13,7 @@ import ./people/people { PeopleScreen }
 import ./records/records { RecordsMenu, RecordsNotice }
 import ./recruit/recruit { RecruitScreen }
 import ./schedule/schedule { ScheduleScreen }
-import ./state/clock
+import ./state/clock { DeviceClock, RealClock }
 import ./state/store
 import ./state/undo
 
@@ -22,11 +22,17 @@ claim never uses Storage.set except [store.save_change, store.replace_all]
 claim before store.save_change(_) { store.is_readable_now() returned true }
 claim before store.replace_all(_) { dialog.confirm returned true }
 
-// The page's clock is behind just after the device wakes, and no page test can make that happen.
+// The page's clock is behind just after the device wakes, so it's read again for every booking, and
+// the visit doesn't start before that minute.
 claim before store.book(_, _) { clock.catch_up() called }
+claim before store.book(booking, _) {
+  booking.start * 15 >= clock.now.day * 1440 + clock.now.minute
+}
 
 // Every Undo goes through undo.offer, so that none outlasts the records that it was offered for.
 claim never uses toasts.show_with_button except [undo.offer]
+
+with DeviceClock = RealClock {}
 
 const config = site.Config { base: "./" }
 

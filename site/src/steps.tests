@@ -1,8 +1,13 @@
 // Steps that the page tests share. Their clock starts at 9 am on Monday, 1 March 2027.
 import json
-import test_tabs { BrowserTab, css }
+import test_tabs { BrowserTab, css, open_blank_tab }
 import ./rules/desk { Desk }
-import ./rules/languages { LanguageId }
+import ./rules/directory { Directory }
+import ./rules/fixtures { person, speaks }
+import ./rules/helpers { Helper, Shift }
+import ./rules/languages { Language, LanguageId }
+import ./rules/ticks { Weekday }
+import ./state/clock { DeviceClock }
 import ./state/store { Saved }
 
 pub fn pick_language(tab: BrowserTab, field: Str, language: Str) {
@@ -27,3 +32,32 @@ pub fn stored_desk(tab: BrowserTab) -> Desk {
 pub fn language_id(tab: BrowserTab, name: Str) -> LanguageId {
   stored_desk(tab).directory.language_named(name) else panic("no language has this name")
 }
+
+// Opens a branch whose only helper speaks Dari, handles Housing, and is in from 10 to 11 am.
+pub fn with_amina(weekdays: [Weekday] = Weekday.all) -> BrowserTab {
+  var listed = Directory()
+  dari = listed.add_language(Language { name: "Dari" })
+  listed.add_language(Language { name: "Kurdish" })
+  listed.add_helper(Helper {
+    ..person([speaks(dari)], [:housing]),
+    name: "Amina",
+    shifts: weekdays.map(weekday => Shift { weekday, from: 40, to: 44 }),
+  })
+
+  tab = open_blank_tab()
+  tab.store(:local, "desk", json.encode(Saved { desk: Desk(listed), is_sample: false }))
+  tab.visit("/")
+  tab
+}
+
+// The time of the visit that's offered, if there is one.
+pub fn offered(tab: BrowserTab) -> List<Text> { tab.texts(css(".found h2")) }
+
+// A clock that jumps with no timer going off, as when the device sleeps or its date is changed.
+pub shared type JumpingClock { pub ahead: Duration = 0s }
+
+pub JumpingClock is DeviceClock {
+  fn now(self) -> Moment { Clock.now() + @ahead }
+}
+
+pub fn JumpingClock.jump(edit self, by: Duration) { @ahead += by }

@@ -3,11 +3,22 @@ import locale
 import time
 import ../rules/ticks { Now }
 
+// A page test's own clock never jumps, so a test of sleeping, or of a wrong date, fakes this.
+pub port DeviceClock {
+  now() -> Moment
+}
+
+pub data RealClock {}
+
+pub RealClock is DeviceClock {
+  fn now(self) -> Moment { Clock.now() }
+}
+
 pub var now = read_clock()
 pub live today = @now.day
 
 fn read_clock() -> Now {
-  moment = Clock.now()
+  moment = DeviceClock.now()
   on_the_wall = moment + (locale.utc_offset(moment) else 0s)
   Now {
     day: time.date(on_the_wall).day_number(),
