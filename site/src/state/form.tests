@@ -1,5 +1,5 @@
 // The request that's being taken, as time goes by.
-import test_tabs { css }
+import test_tabs { BrowserTab, css, open_tab, wait }
 import ../steps { JumpingClock, ask, offered, stored_desk, with_amina }
 import ./clock { DeviceClock }
 
@@ -24,4 +24,90 @@ test "a time can still be booked in the minute that it starts" {
   DeviceClock.jump(60m)
   tab.click("Book this time")
   expect tab.texts(css(".booked h2")) == ["Booked: Today at 10 am"]
+}
+
+// What From, Starting at and Until read.
+fn days_shown(tab: BrowserTab) -> List<Text> { tab.texts(css(".pairs option:checked"))[..3] }
+
+// The page sees the new date at its next minute.
+fn pass_days(count: Int) {
+  DeviceClock.jump(24h * count)
+  wait(1m)
+}
+
+fn says_days_have_passed(tab: BrowserTab) -> Bool {
+  tab.has_text(css("main"), "The visitor’s days have passed")
+}
+
+test "changing From moves Until only where it must" {
+  tab = with_amina([:friday])
+  ask(tab, "Dari", "Housing")
+  tab.type("Until", "Wed, Mar 3")
+  tab.type("From", "Wed, Mar 3")
+  expect days_shown(tab) == ["Wed, Mar 3", "Opening", "Wed, Mar 3"] and offered(tab).is_empty()
+  expect tab.texts(css(".suggestion strong")) == ["Fri, Mar 5 at 10 am"]
+
+  tab.type("From", "Fri, Mar 12")
+  expect days_shown(tab)[2] == "Fri, Mar 12" and offered(tab) == ["Fri, Mar 12 at 10 am"]
+
+  tab.type("Until", "Thu, Apr 8")
+  tab.type("From", "Today")
+  expect days_shown(tab) == ["Today", "Now", "Sun, Mar 28"]
+}
+
+test "Until stays put overnight, and once it has passed there's nothing to book or record" {
+  tab = with_amina([:wednesday])
+  ask(tab, "Dari", "Housing")
+  tab.type("Until", "Tomorrow")
+  wait(24h)
+  expect days_shown(tab) == ["Today", "Now", "Today"] and offered(tab).is_empty()
+  expect tab.is_visible("Record as unmet") and not says_days_have_passed(tab)
+
+  wait(24h)
+  expect days_shown(tab) == ["Today", "Now", "Tue, Mar 2"] and says_days_have_passed(tab)
+  expect tab.count(css(".answer button")) == 0
+
+  tab.type("Until", "Today")
+  expect offered(tab) == ["Today at 10 am"] and not says_days_have_passed(tab)
+}
+
+test "a request isn't recorded if its days passed while the device slept" {
+  tab = with_amina([:wednesday])
+  ask(tab, "Dari", "Housing")
+  tab.type("Until", "Today")
+  DeviceClock.jump(24h)
+  tab.click("Record as unmet")
+  expect stored_desk(tab).unmet.is_empty() and says_days_have_passed(tab)
+}
+
+test "Starting at lapses with From's date" {
+  tab = with_amina()
+  ask(tab, "Dari", "Housing")
+  tab.type("Starting at", "3 pm")
+  tab.type("Until", "Wed, Mar 3")
+  expect offered(tab) == ["Tomorrow at 10 am"]
+  wait(24h)
+  expect offered(tab) == ["Today at 10 am"] and days_shown(tab) == ["Today", "Now", "Tomorrow"]
+}
+
+test "an untouched form offers a week from today, however long it's left" {
+  tab = open_tab("/")
+  if each(none, some("New request"), some("Book this time")) is some(target) { tab.click(target) }
+  pass_days(9)
+  expect days_shown(tab) == ["Today", "Now", "Tue, Mar 16"]
+}
+
+test "the days that Wait longer or Search again sets are fixed dates too" {
+  tab = with_amina([:friday])
+  ask(tab, "Dari", "Housing")
+  tab.type("Until", "Wed, Mar 3")
+  is_waiting = each(true, false)
+  if is_waiting {
+    tab.click("Wait longer")
+  } else {
+    for target in ["Record as unmet", "Recruit", "Search again: Dari, Today"] { tab.click(target) }
+  }
+
+  pass_days(1)
+  expect days_shown(tab)[2] == if is_waiting { "Fri, Mar 5" } else { "Tomorrow" }
 }
