@@ -1,5 +1,7 @@
 // The request that's being taken, as time goes by.
 import test_tabs { BrowserTab, css, open_tab, wait }
+import ../parts/words
+import ../rules/fixtures { monday }
 import ../steps { JumpingClock, ask, offered, stored_desk, with_amina }
 import ./clock { DeviceClock }
 
@@ -110,4 +112,49 @@ test "the days that Wait longer or Search again sets are fixed dates too" {
 
   pass_days(1)
   expect days_shown(tab)[2] == if is_waiting { "Fri, Mar 5" } else { "Tomorrow" }
+}
+
+// Each choice is a place in its list of 28 days.
+type Choice = Int where 0 <= it < 28
+type Nights = Int where 1 <= it <= 9
+type Step = from(Choice) | until(Choice) | start_at_three | leave_for(Nights)
+type Steps = List<Step> where it.size <= 10
+
+test "whatever is chosen, and whenever, the offer is on the visitor's days" (steps: Steps) {
+  set_time_limit(120s)
+  tab = with_amina()
+  ask(tab, "Dari", "Housing")
+  var today = monday, from = monday, until = monday + 6, is_from_three = false
+  for step in steps {
+    match step {
+      :from(choice) => if today + choice != from {
+        from = today + choice
+        until = until.clamp(from, from + 27)
+        tab.type("From", words.day(from, today))
+      }
+      :until(choice) => {
+        until = from + choice
+        tab.type("Until", words.day(until, today))
+      }
+      :start_at_three => {
+        is_from_three = true
+        tab.type("Starting at", "3 pm")
+      }
+      :leave_for(nights) => {
+        today += nights
+        if from < today { (from, is_from_three) = (today, false) }
+        pass_days(nights)
+      }
+    }
+
+    shown = days_shown(tab)
+    expect (shown[0], shown[2]) == (words.day(from, today), words.day(until, today))
+    expect (shown[1] == "3 pm") == is_from_three
+    expect says_days_have_passed(tab) == (until < today)
+
+    // Amina has left by 3 pm.
+    soonest = if is_from_three { from + 1 } else { from }
+    expect offered(tab)
+      == if soonest <= until { ["{words.day(soonest, today)} at 10 am"] } else { [] }
+  }
 }
