@@ -32,7 +32,7 @@ These are proved for any directory and any request, in site/src/rules. There, br
 
 **The search**
 
-- It looks for just what the request form holds, at the visitor's times that haven't passed.
+- It looks for just what the request form holds, at the visitor's times that haven't passed, however long the form is left open. Changing From moves Until only where it must. That the form's first change fixes its dates is only tested.
 - If those rules allow a booking on the visitor's days, the search finds one, and it never crashes or hangs. It offers a relay only when nobody can help alone on those days. Its first offer is the earliest of its kind and the best rated at that time, and every other team of that kind follows, soonest first.
 - If there's none, the main reason that's chosen is true. What's said of each helper who comes close is only tested.
 - Wait longer, Accept a lower rating and Can't wait each have an offer whenever one is possible within four weeks, at a lower rating, or on an earlier day. They change only the days or the rating, so a confidential request stays confidential. Taking one up gives the visit that it named, if the clock and the records haven't moved on.
@@ -77,7 +77,8 @@ These are proved for any directory and any request, in site/src/rules. There, br
 - An unmet request counts for its language, for any good enough substitute, and for its topic, as those were lacking among the helpers free on its days. If neither was lacking, but the two couldn't work together, it counts for the language. It stops counting once today's helpers could meet it in the time that it has left or, if it has none, could have met it.
 - A past visit is erased after four weeks, or sooner, and unasked, if an edit no longer allows it. If its helpers could have helped with an unmet request on that day, their names and the time are kept, until the day after that request goes at the latest.
 - An unmet request stays until it's booked or removed, and so does its reminder to tell the visitor. After **Search again**, entering a language starts another visitor's request, even if it's the same language.
-- **Until** is a number of days after **From**, so it moves when From does, and when a form is left open past midnight.
+- An untouched form offers a week from today. From the first change to any of its fields, **Until** is a fixed date. Changing **From** moves it only to From's day, if From passes it, or to the 28th day, if the span would be longer. Wait longer, Can't wait and Search again set it too.
+- **Starting at** is for From's date, and lapses once that has passed. Once Until has passed, the page says so, and has nothing to book or record until new days are chosen.
 - If the saved records can't be read, the page shows the sample and refuses every change, until you restore a backup or start again. **Download a backup** then gives the unreadable records as they are, so that they can be mended.
 - A helper can't be given a language that another tab has removed meanwhile.
 - If the browser won't save a change, the page keeps it in that tab, says so, and asks before the tab is closed.

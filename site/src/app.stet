@@ -25,6 +25,7 @@ claim before store.replace_all(_) { dialog.confirm returned true }
 // The page's clock is behind just after the device wakes, so it's read again for every booking, and
 // the visit doesn't start before that minute.
 claim before store.book(_, _) { clock.catch_up() called }
+
 claim before store.book(booking, _) {
   booking.start * 15 >= clock.now.day * 1440 + clock.now.minute
 }

@@ -54,6 +54,7 @@ pub fn with_amina(weekdays: [Weekday] = Weekday.all) -> BrowserTab {
 pub fn offered(tab: BrowserTab) -> List<Text> { tab.texts(css(".found h2")) }
 
 // A clock that jumps with no timer going off, as when the device sleeps or its date is changed.
+// During a `wait`, the page reads the time at which the wait began.
 pub shared type JumpingClock { pub ahead: Duration = 0s }
 
 pub JumpingClock is DeviceClock {

@@ -9,7 +9,7 @@ import ../state/clock
 import ../state/form
 import ../state/store
 import ./found { Found, OtherOffers }
-import ./not_found { NotFound }
+import ./not_found { DaysPassed, NotFound }
 import ./request_form { RequestForm }
 
 pub view FindScreen() {
@@ -32,6 +32,8 @@ pub view FindScreen() {
         <OtherOffers shown={offer}/>
       } else if form.request is some(request) {
         <NotFound request={request}/>
+      } else if form.days.have_passed() {
+        <DaysPassed/>
       } else {
         if form.just_booked is some(booking) and store.desk.bookings.any((_, it) => it == booking) {
           <Booked booking={booking}/>
@@ -55,10 +57,7 @@ view Examples() {
       <button
         class="small"
         aria-pressed={form.draft == draft}
-        on.click={
-          form.start_over()
-          form.set(draft)
-        }
+        on.click={form.start_over(first: draft)}
       >
         {example.label}
       </button>

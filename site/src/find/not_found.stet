@@ -37,3 +37,12 @@ pub view NotFound(request: Request) {
     <NoteForm on.submit={form.record_unmet(request)}>"Record as unmet"</NoteForm>
   </section>
 }
+
+pub view DaysPassed() {
+  <section class="card not-found">
+    <hgroup role="status">
+      <h2>"The visitor’s days have passed"</h2>
+      <p>"Ask when they can come, and choose new days under From and Until."</p>
+    </hgroup>
+  </section>
+}

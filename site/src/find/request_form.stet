@@ -3,6 +3,7 @@ import icons { Icon }
 import ../parts/language_picker { LanguagePicker }
 import ../parts/modes { ModeIcon }
 import ../parts/words
+import ../rules/days { Days }
 import ../rules/draft { Draft }
 import ../rules/helpers { Topic }
 import ../rules/languages { Level, Mode }
@@ -78,12 +79,12 @@ view LevelChoice() {
 }
 
 view When() {
-  live first_day = max(form.draft.first_day, clock.today)
+  live first_day = form.days.first
 
   <div class="pairs">
     <label>
       "From"
-      <select value={@first_day} on.change={form.set(Draft { ..form.draft, first_day: value })}>
+      <select value={@first_day} on.change={form.set_days(form.days.starting_on(value))}>
         for day in clock.today..max(clock.today + max_days, @first_day + 1) {
           <option value="{day}">{words.day(day, clock.today)}</option>
         }
@@ -92,8 +93,8 @@ view When() {
     <label>
       "Starting at"
       <select
-        value={form.draft.not_before}
-        on.change={form.set(Draft { ..form.draft, not_before: value })}
+        value={form.days.not_before}
+        on.change={form.set_days(Days { ..form.days, not_before: value })}
       >
         <option value="0">
           if @first_day == clock.today { "Now" } else { "Opening" }
@@ -103,9 +104,12 @@ view When() {
     </label>
     <label>
       "Until"
-      <select value={form.draft.days} on.change={form.set(Draft { ..form.draft, days: value })}>
-        for days in 1..=max_days {
-          <option value="{days}">{words.day(@first_day + days - 1, clock.today)}</option>
+      <select value={form.days.last} on.change={form.set_days(Days { ..form.days, last: value })}>
+        if form.days.have_passed() {
+          <option value="{form.days.last}" disabled>{words.date(form.days.last)}</option>
+        }
+        for day in @first_day..@first_day + max_days {
+          <option value="{day}">{words.day(day, clock.today)}</option>
         }
       </select>
     </label>

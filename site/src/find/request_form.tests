@@ -31,7 +31,7 @@ fn filled_in(language: Str, is_backward: Bool) -> BrowserTab {
       :needs => tab.click("Fluent")
       :first_day => tab.type("From", "Tomorrow")
       :not_before => tab.type("Starting at", "2:15 pm")
-      :days => tab.type("Until", if is_backward { "Wed, Mar 3" } else { "Thu, Mar 4" })
+      :days => tab.type("Until", "Thu, Mar 4")
       :length => tab.type("Length", "45 minutes")
       :confidential => tab.click("Confidential")
     }

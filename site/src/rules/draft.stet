@@ -1,10 +1,11 @@
-// A request as it's being filled in. The clock keeps running meanwhile, so its days are only
-// settled against the time when it's read.
+// A request as it's being filled in. The clock keeps running meanwhile, so what's left of its days
+// is only worked out when it's read.
 import ./brief
+import ./days { Days, week_from }
 import ./helpers { Topic }
 import ./languages { LanguageId, Level, Mode }
-import ./requests { DayCount, Request, VisitTicks }
-import ./ticks { Day, Now, Tick, TimeOfDay, tick_at }
+import ./requests { Request, VisitTicks }
+import ./ticks { Day, Now, Tick, tick_at }
 
 pub data Draft {
   language: LanguageId? = none,
@@ -13,28 +14,37 @@ pub data Draft {
   needs: Level = :good,
   is_confidential: Bool = false,
   length: VisitTicks = 2,
-  first_day: Day = 0,  // Any day that has passed means today.
-  not_before: TimeOfDay = 0,
-  days: DayCount = 7,
+  days: Days? = none,  // An untouched form has none, which means a week from today.
   note: Text = "",
 }
 
+// The days that the form shows today.
+pub fn Draft.days_on(self, today: Day) -> Days { @days?.as_of(today) else week_from(today) }
+
+// It's none until there's a language, and once the visitor's days have passed.
 pub fn Draft.request(self, now: Now) -> Request? {
-  claim (result is none) == (@language is none)
+  claim (result is none)
+    == (@language is none or (@days is some(given) and given.last < max(given.first, now.day)))
   claim if result is some(request) { @asks_the_same_as(request) and request.note == @note.trim() }
 
   // The search looks at every time that the visitor gave, except those that have passed.
   claim if result is some(request) {
-    day = max(@first_day, now.day)
-    request.first_day == day and request.days == @days and every start: Tick {
+    (first, not_before, last) = if @days is some(given) {
+      (given.first, given.not_before, given.last)
+    } else {
+      (now.day, 0, now.day + 6)
+    }
+
+    request.first_day == max(first, now.day) and every start: Tick {
       brief.visitor_can_come(request, start)
         == (start * 15 >= now.day * 1440 + now.minute
-          and start >= day * 96 + @not_before
-          and start + @length <= (day + @days) * 96)
+          and start >= first * 96 + not_before
+          and start + @length <= (last + 1) * 96)
     }
   }
 
-  first_day = max(@first_day, now.day)
+  left = @days_on(now.day)
+  if left.have_passed() { return none }
   Request {
     language: try @language,
     mode: @mode,
@@ -42,44 +52,45 @@ pub fn Draft.request(self, now: Now) -> Request? {
     needs: @needs,
     is_confidential: @is_confidential,
     length: @length,
-    first_day,
-    not_before: max(@not_before, now.next_tick() - tick_at(first_day, 0)),
-    days: @days,
+    first_day: left.first,
+    not_before: max(left.not_before, now.next_tick() - tick_at(left.first, 0)),
+    days: left.last - left.first + 1,
     note: @note.trim(),
   }
 }
 
-// The draft that asks for a suggested request, which has other days or another rating.
+// The draft that asks for a suggested request, which has another last day or another rating.
 pub fn Draft.following(self, suggested: Request) -> Draft {
-  Draft { ..self, days: suggested.days, needs: suggested.needs }
+  days = Days { ..@days_on(suggested.first_day), last: suggested.last_day() }
+  Draft { ..self, days, needs: suggested.needs }
 }
 
 // An earlier request, to search for again. It keeps the days that it has left, and if there are
 // none, it gets a new week.
 pub fn draft_from(earlier: Request, now: Now) -> Draft {
   claim result.asks_the_same_as(earlier) and result.note == earlier.note
-  claim (result.first_day, result.not_before, result.days)
-    == if earlier.remaining(now.next_tick()) is some(rest) {
-      (rest.first_day, rest.not_before, rest.days)
-    } else {
-      (0, 0, 7)
-    }
+  claim result.days is some(it)
+    and (it.first, it.not_before, it.last)
+      == if earlier.remaining(now.next_tick()) is some(rest) {
+        (rest.first_day, rest.not_before, earlier.first_day + earlier.days - 1)
+      } else {
+        (now.day, 0, now.day + 6)
+      }
 
-  var draft = Draft {
+  Draft {
     language: earlier.language,
     mode: earlier.mode,
     topic: earlier.topic,
     needs: earlier.needs,
     is_confidential: earlier.is_confidential,
     length: earlier.length,
+    days: if earlier.remaining(now.next_tick()) is some(rest) {
+      Days { first: rest.first_day, not_before: rest.not_before, last: rest.last_day() }
+    } else {
+      week_from(now.day)
+    },
     note: earlier.note,
   }
-
-  if earlier.remaining(now.next_tick()) is some(rest) {
-    (draft.first_day, draft.not_before, draft.days) = (rest.first_day, rest.not_before, rest.days)
-  }
-
-  draft
 }
 
 spec fn Draft.asks_the_same_as(self, request: Request) -> Bool {

@@ -44,6 +44,18 @@ pub proof fn no_suggestion_is_an_empty_promise(desk: Desk, draft: Draft, now: No
   }
 }
 
+// However long the form is left open, nothing is offered in the past or outside the visitor's days.
+pub proof fn no_offer_is_outside_the_days(desk: Desk, draft: Draft, now: Now, offer: Offer) {
+  claim if draft.request(now) is some(request) and search.offers(desk, request).has(offer) {
+    start = offer.booking.start
+    start * 15 >= now.day * 1440 + now.minute
+      and if draft.days is some(given) {
+        start >= given.first * 96 + given.not_before
+          and day_of(start + draft.length - 1) <= given.last
+      }
+  }
+}
+
 // Someone who only speaks is never given a letter to read, and a related language is never guessed.
 pub proof fn no_visitor_meets_the_wrong_ability(desk: Desk, id: RequestId) {
   claim if desk.bookings.get(id) is some(booking) {

@@ -23,6 +23,8 @@ pub data Request {
   note: Text = "",
 }
 
+pub fn Request.last_day(self) -> Int { @first_day + @days - 1 }
+
 pub fn Request.opens(self) -> Tick { tick_at(@first_day, @not_before) }
 
 pub fn Request.closes(self) -> Tick { tick_at(@first_day + @days, 0) }

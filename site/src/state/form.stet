@@ -3,6 +3,7 @@
 import widgets/toasts
 import ../parts/refusals
 import ../rules/bookings { Booking }
+import ../rules/days { Days, week_from }
 import ../rules/desk { Seen, Unmet }
 import ../rules/directory { Team }
 import ../rules/draft { Draft, draft_from }
@@ -21,6 +22,7 @@ pub live language: Language? = if @draft.language is some(id) {
   none
 }
 
+pub live days = @draft.days_on(clock.today)
 pub live request = @draft.request(clock.now)
 
 // The team that the supervisor chose in place of the recommended one.
@@ -45,28 +47,42 @@ fn first_draft() -> Draft {
   if store.is_sample { Example.relay.draft(store.directory) } else { Draft {} }
 }
 
+// From the first change to the form, its days are fixed dates.
+fn fix_days() {
+  if @draft.days is not none { return }
+  clock.catch_up()
+  @draft.days = week_from(clock.today)
+}
+
 pub fn set(take changed: Draft) {
   @draft = changed
   @picked = none
+  fix_days()
 }
+
+pub fn set_days(days: Days) { set(Draft { ..@draft, days }) }
 
 // Changes the request in the way that a suggested offer needs.
 pub fn follow(suggested: Offer) { set(@draft.following(suggested.booking.request)) }
 
-pub fn set_note(note: Str) { @draft.note = note }
+pub fn set_note(note: Str) {
+  @draft.note = note
+  fix_days()
+}
 
 pub fn pick(team: Team) { @picked = team }
 
-pub fn start_over() {
-  set(Draft {})
+pub fn start_over(take first: Draft = Draft {}) {
+  @draft = first
+  @picked = none
   @just_booked = none
   @opened = none
   @generation += 1
 }
 
 pub fn reopen(earlier: Seen) {
-  start_over()
-  @draft = draft_from(earlier.request, clock.now)
+  clock.catch_up()
+  start_over(first: draft_from(earlier.request, clock.now))
   @opened = earlier
 }
 
@@ -92,6 +108,10 @@ pub fn book(booking: Booking) {
 }
 
 pub fn record_unmet(unmet: Request) {
+  // If the days passed while the device slept, the answer now says so.
+  clock.catch_up()
+  if @days.have_passed() { return }
+
   store.record_unmet(Unmet { request: unmet }, replaces: @opened) catch refusal {
     return refusals.show(refusal)
   }

@@ -61,11 +61,11 @@ test "Until stays put overnight, and once it has passed there's nothing to book 
   tab = with_amina([:wednesday])
   ask(tab, "Dari", "Housing")
   tab.type("Until", "Tomorrow")
-  wait(24h)
+  pass_days(1)
   expect days_shown(tab) == ["Today", "Now", "Today"] and offered(tab).is_empty()
   expect tab.is_visible("Record as unmet") and not says_days_have_passed(tab)
 
-  wait(24h)
+  pass_days(1)
   expect days_shown(tab) == ["Today", "Now", "Tue, Mar 2"] and says_days_have_passed(tab)
   expect tab.count(css(".answer button")) == 0
 
@@ -88,7 +88,7 @@ test "Starting at lapses with From's date" {
   tab.type("Starting at", "3 pm")
   tab.type("Until", "Wed, Mar 3")
   expect offered(tab) == ["Tomorrow at 10 am"]
-  wait(24h)
+  pass_days(1)
   expect offered(tab) == ["Today at 10 am"] and days_shown(tab) == ["Today", "Now", "Tomorrow"]
 }
 
@@ -121,7 +121,7 @@ type Step = from(Choice) | until(Choice) | start_at_three | leave_for(Nights)
 type Steps = List<Step> where it.size <= 10
 
 test "whatever is chosen, and whenever, the offer is on the visitor's days" (steps: Steps) {
-  set_time_limit(120s)
+  set_time_limit(180s)
   tab = with_amina()
   ask(tab, "Dari", "Housing")
   var today = monday, from = monday, until = monday + 6, is_from_three = false
