@@ -1,5 +1,5 @@
 import test_tabs { BrowserTab, css, open_tab, role, wait }
-import ../steps { ask, pick_language, stored_desk }
+import ../steps { ask, pick_language, stored_desk, with_amina }
 
 with test_tabs
 
@@ -193,4 +193,64 @@ test "the times of erased visits are kept only for as long as the request that t
   tab.click("Remove Turkish, Mon, Mar 1")
   tab.reload()
   expect stored_desk(tab).busy_times.is_empty()
+}
+
+// Amina speaks Dari, but doesn't handle legal referrals. The confidential request is the later one.
+fn with_two_legal_requests() -> BrowserTab {
+  tab = with_amina()
+  ask(tab, "Dari", "Legal referrals")
+  tab.click("Record as unmet")
+  ask(tab, "Dari", "Legal referrals")
+  tab.type("From", "Tomorrow")
+  tab.click("Confidential")
+  tab.type("Visitor’s name or a note", "Eviction")
+  tab.click("Record as unmet")
+  tab.click("Recruit")
+  tab
+}
+
+test "the ranking's topics leave out confidential requests until they're revealed" {
+  tab = with_two_legal_requests()
+  expect tab.texts(css(".needs :is(strong, small:not(:empty), .count)"))
+    == ["Topic: Legal referrals", "1 request"]
+  expect tab.has_text(css(".left-out"), "1 confidential request is left out")
+
+  tab.click("Show confidential details")
+  expect tab.texts(css(".needs :is(strong, small, .count)"))
+    == ["Topic: Legal referrals", "1 confidential, so needs approval", "2 requests"]
+  expect tab.count(css(".left-out")) == 0
+
+  tab.click("Show confidential details")
+  tab.click("Remove Dari, Today")
+  expect not tab.has_text(css("main"), "Legal referrals")
+  expect not tab.has_text(css("main"), "Nothing to recruit for")
+  expect tab.has_text(css(".left-out"), "1 confidential request is left out")
+}
+
+test "Search again asks before it shows a covered request, and declining changes nothing" {
+  tab = with_two_legal_requests()
+  tab.click("Find help")
+  ask(tab, "Kurdish", "Housing")
+  tab.click("Recruit")
+  tab.click("Search again: Dari, Tomorrow")
+  expect not tab.has_text(css("dialog"), "Legal") and not tab.has_text(css("dialog"), "Eviction")
+  tab.click("Keep it covered")
+  expect tab.address() == "/#recruit" and unmet_count(tab) == 2
+  for screen in ["Recruit", "Schedule", "Find help"] {
+    tab.click(screen)
+    expect not tab.screen().contains("Eviction")
+  }
+
+  expect tab.value("Visitor’s language") == "Kurdish"
+  tab.click("Recruit")
+  tab.click("Search again: Dari, Tomorrow")
+  tab.click("Show it")
+  expect tab.screen().contains("Eviction")
+}
+
+test "it doesn't ask about a request that's already revealed" {
+  tab = with_two_legal_requests()
+  tab.click("Show confidential details")
+  tab.click("Search again: Dari, Tomorrow")
+  expect tab.value("Visitor’s name or a note") == "Eviction"
 }
