@@ -44,8 +44,12 @@ pub fn with_amina(weekdays: [Weekday] = Weekday.all) -> BrowserTab {
     shifts: weekdays.map(weekday => Shift { weekday, from: 40, to: 44 }),
   })
 
-  tab = open_blank_tab()
-  tab.store(:local, "desk", json.encode(Saved { desk: Desk(listed), is_sample: false }))
+  with_desk(Desk(listed))
+}
+
+pub fn with_desk(desk: Desk, browser: Str = "tab") -> BrowserTab {
+  tab = open_blank_tab(browser: browser)
+  tab.store(:local, "desk", json.encode(Saved { desk, is_sample: false }))
   tab.visit("/")
   tab
 }

@@ -1,5 +1,9 @@
 import test_tabs { BrowserTab, css, open_tab, role, wait }
-import ../steps { ask, pick_language, stored_desk, with_amina }
+import ../rules/desk { Desk, Unmet }
+import ../rules/fixtures { arabic, asking_in, directory_of, person, speaks, urdu }
+import ../rules/helpers { Topic }
+import ../rules/requests { Request }
+import ../steps { ask, pick_language, stored_desk, with_amina, with_desk }
 
 with test_tabs
 
@@ -253,4 +257,54 @@ test "it doesn't ask about a request that's already revealed" {
   tab.click("Show confidential details")
   tab.click("Search again: Dari, Tomorrow")
   expect tab.value("Visitor’s name or a note") == "Eviction"
+}
+
+// The only helper speaks Arabic, and handles housing, which is the first of these.
+const few_topics: List<Topic> = [:housing, :legal, :health]
+
+type TopicNumber = Int where 0 <= it < 3
+data Asked { is_in_arabic: Bool, topic: TopicNumber, is_confidential: Bool }
+type FewAsked = List<Asked> where it.size <= 6
+
+fn recruit_for(asked: [Asked], browser: Str) -> BrowserTab {
+  var desk = Desk(directory_of([person([speaks(arabic)], [:housing])]))
+  for it in asked {
+    request = Request {
+      ..asking_in(if it.is_in_arabic { arabic } else { urdu }),
+      topic: few_topics[it.topic],
+      is_confidential: it.is_confidential,
+      note: if it.is_confidential { "Eviction" } else { "" },
+    }
+
+    expect desk.record_unmet(Unmet { request })
+  }
+
+  tab = with_desk(desk, browser: browser)
+  tab.click("Recruit")
+  tab
+}
+
+// Each row's skill, remarks and count, without its place.
+fn rows_about(tab: BrowserTab, kind: Str) -> List<(Text, Text)> {
+  (skills, counts) = (tab.texts(css(".needs .two-lines")), tab.texts(css(".needs .count")))
+  List.filled_by(skills.size, i => (skills[i], counts[i])).filter(it => it.0.starts_with(kind))
+}
+
+test "while it's covered, a confidential request shows only in the languages" (asked: FewAsked) {
+  set_time_limit(180s)
+  tab = recruit_for(asked, "all")
+  open = asked.filter(it => not it.is_confidential)
+  expect rows_about(tab, "Topic") == rows_about(recruit_for(open, "open"), "Topic")
+  expect not tab.has_text(css("body"), "Eviction")
+  for i, topic in few_topics {
+    expect tab.has_text(css("body"), topic.label) == open.any(it => it.topic == i)
+  }
+
+  left_out = asked.count(it => it.is_confidential and it.topic > 0)
+  expect tab.texts(css(".left-out")).map(it => it.cut(' ').0.to_int())
+    == if left_out > 0 { [some(left_out)] } else { [] }
+
+  languages = rows_about(tab, "Speaking")
+  tab.click("Show confidential details")
+  expect rows_about(tab, "Speaking") == languages
 }
