@@ -52,6 +52,7 @@ These are proved for any directory and any request, in site/src/rules. There, br
 - An unmet request counts for just the skills that it lacks, as described below, and only while today's helpers can't meet it. While they can't, it always counts for its language or its topic.
 - Erasing a past visit, by age or by an edit, never makes it seem that an unmet request could have had that time.
 - The ranking has each of those skills once, with the right count, and the most wanted first. The remarks under a skill are only tested.
+- While details are covered, a confidential request adds nothing to any topic's count, the languages' counts are unchanged, and the number left out is right. Search again asks before it shows such a request. That the topics' order gives nothing away, that the switch reaches these rules, and that nothing else on Recruit names a topic or a note, are only tested.
 
 **Saving** (claimed in app.stet, for every handler on every screen)
 
@@ -75,6 +76,7 @@ These are proved for any directory and any request, in site/src/rules. There, br
 - There are three levels and nine fixed topics. A request needs Good unless you say otherwise.
 - Visits start on the quarter hour, by the device's clock, and a search covers up to four weeks.
 - An unmet request counts for its language, for any good enough substitute, and for its topic, as those were lacking among the helpers free on its days. If neither was lacking, but the two couldn't work together, it counts for the language. It stops counting once today's helpers could meet it in the time that it has left or, if it has none, could have met it.
+- While **Show confidential details** is off, the ranking's topics leave out confidential requests, and a line says how many of those lacked their topic. Languages count them either way. **Search again** asks before it shows a covered request.
 - A past visit is erased after four weeks, or sooner, and unasked, if an edit no longer allows it. If its helpers could have helped with an unmet request on that day, their names and the time are kept, until the day after that request goes at the latest.
 - An unmet request stays until it's booked or removed, and so does its reminder to tell the visitor. After **Search again**, entering a language starts another visitor's request, even if it's the same language.
 - An untouched form offers a week from today. From the first change to any of its fields, **Until** is a fixed date. Changing **From** moves it only to From's day, if From passes it, or to the 28th day, if the span would be longer. Wait longer, Can't wait and Search again set it too.
@@ -85,7 +87,7 @@ These are proved for any directory and any request, in site/src/rules. There, br
 
 ## Limits
 
-- There are no accounts. Lists cover a confidential request's topic and note, but anyone at the screen can uncover them, Search again shows them, and the ranking can name its topic. Records and backups aren't encrypted.
+- There are no accounts. Lists and the ranking cover a confidential request's topic and note, but anyone at the screen can uncover them. Records and backups aren't encrypted.
 - Tabs of one browser share the records, but other computers don't. If two tabs save within a few milliseconds, one change can be lost. A browser that's killed can lose the last minute's changes.
 - A request that's still being entered, or a language's form, isn't kept through a reload.
 - The page trusts the device's date. If that's set over four weeks ahead, visits that are still to come are erased as old.

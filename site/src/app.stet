@@ -8,12 +8,14 @@ import widgets/toasts
 import widgets/tooltips
 import ./find/finder { FindScreen }
 import ./languages/language_list { LanguagesScreen }
+import ./parts/privacy
 import ./people/editor { OpenEditor }
 import ./people/people { PeopleScreen }
 import ./records/records { RecordsMenu, RecordsNotice }
 import ./recruit/recruit { RecruitScreen }
 import ./schedule/schedule { ScheduleScreen }
 import ./state/clock { DeviceClock, RealClock }
+import ./state/form
 import ./state/store
 import ./state/undo
 
@@ -32,6 +34,11 @@ claim before store.book(booking, _) {
 
 // Every Undo goes through undo.offer, so that none outlasts the records that it was offered for.
 claim never uses toasts.show_with_button except [undo.offer]
+
+// A request that's covered is put in the form only after a question was answered yes.
+claim before form.reopen(seen) {
+  privacy.is_covered(seen.request, _) returned false or dialog.confirm returned true
+}
 
 with DeviceClock = RealClock {}
 

@@ -6,10 +6,14 @@ import ../rules/requests { Request }
 // What a list may say about a request. It's all that the list's search can find, too.
 pub data Details { topic: Text, note: Text, is_confidential: Bool }
 
+pub fn is_covered(request: Request, is_revealed: Bool) -> Bool {
+  request.is_confidential and not is_revealed
+}
+
 pub fn details(request: Request, is_revealed: Bool) -> Details {
   claim if request.is_confidential and not is_revealed { result.topic == "" and result.note == "" }
 
-  if request.is_confidential and not is_revealed {
+  if is_covered(request, is_revealed) {
     return Details { topic: "", note: "", is_confidential: true }
   }
 

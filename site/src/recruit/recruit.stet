@@ -7,9 +7,10 @@ import ../state/store
 import ./unmet { UnmetRequests }
 
 pub view RecruitScreen() {
+  var is_revealed = false
   live soonest = clock.now.next_tick()
   live reviews = recruiting.reviews(store.desk, @soonest)
-  live needs = recruiting.needs(@reviews)
+  live ranking = recruiting.ranking_to_show(@reviews, @is_revealed)
 
   <header>
     <hgroup>
@@ -17,20 +18,24 @@ pub view RecruitScreen() {
       <p>"Ranked by how many unmet requests lacked each one. A request can lack more than one."</p>
     </hgroup>
   </header>
-  <section class="card" aria-label="Skills to recruit">
-    if @needs.first() is some(top) {
+  <section class="card stack" aria-label="Skills to recruit">
+    if @ranking.needs.first() is some(top) {
       <ol class="needs">
-        for i, need in @needs {
+        for i, need in @ranking.needs {
           <NeedRow place={i + 1} need={need} most={top.requests}/>
         }
       </ol>
-    } else {
+    } else if @ranking.left_out == 0 {
       <p class="empty">
         "Nothing to recruit for. When a request can’t be met, record it, and the skills that it lacked are listed here."
       </p>
     }
+    if @ranking.left_out > 0 {
+      requests = @ranking.left_out.with_noun("confidential request is", "confidential requests are")
+      <p class="muted left-out">"{requests} left out of the topics while details are covered."</p>
+    }
   </section>
-  <UnmetRequests reviews={@reviews}/>
+  <UnmetRequests reviews={@reviews} is_revealed={edit @is_revealed}/>
 }
 
 fn title(skill: Skill) -> Text {

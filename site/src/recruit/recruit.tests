@@ -71,6 +71,7 @@ test "once a skill is gained it leaves the list, and its request can be booked" 
 test "a reopened request stays confidential, and isn't replaced by the next visitor's" {
   tab = open_tab("/#recruit")
   tab.click("Search again: Tamil, Sun, Feb 21")
+  tab.click("Show it")
   expect tab.is_checked("Confidential") and tab.is_visible("Not enough helpers are approved")
   ask(tab, "Arabic", "Housing")
   expect tab.value("Visitor’s name or a note") == ""

@@ -3,6 +3,7 @@ import fields
 import icons { Icon }
 import router
 import extra/data_table
+import widgets/dialog
 import ../parts/modes { LanguageAndMode }
 import ../parts/privacy { Details, DetailsCell, RevealSwitch }
 import ../parts/reasons
@@ -50,7 +51,18 @@ fn rows(reviews: [Review], is_revealed: Bool) -> List<Row> {
 
 fn as_seen(review: Review) -> Seen { Seen { id: review.id, request: review.unmet.request } }
 
-fn search_again(review: Review) {
+// The request form shows the topic and the note.
+fn search_again(review: Review, is_revealed: Bool) {
+  if privacy.is_covered(review.unmet.request, is_revealed)
+      and not await dialog.confirm(
+        "Show this confidential request?",
+        detail: "Searching again puts its topic and note on the screen.",
+        accept: "Show it",
+        decline: "Keep it covered",
+      ) {
+    return
+  }
+
   form.reopen(as_seen(review))
   router.push("#find")
 }
@@ -64,8 +76,7 @@ action dismiss(review: Review) {
   }
 }
 
-pub view UnmetRequests(reviews: List<Review>) {
-  var is_revealed = false
+pub view UnmetRequests(reviews: List<Review>, edit is_revealed: Bool) {
   live columns = [
     data_table.column("wanted_from", "Asked for", searchable: false),
     data_table.column("language", "Language"),
@@ -98,6 +109,7 @@ pub view UnmetRequests(reviews: List<Review>) {
           else => <Buttons
             review={review}
             name="{row.language}, {words.day(request.first_day, clock.today)}"
+            is_revealed={@is_revealed}
           />
         }
       }
@@ -117,9 +129,13 @@ view Standing(review: Review, text: Str) {
   </div>
 }
 
-view Buttons(review: Review, name: Str) {
+view Buttons(review: Review, name: Str, is_revealed: Bool) {
   <div class="row buttons">
-    <button class="small" aria-label="Search again: {name}" on.click={search_again(review)}>
+    <button
+      class="small"
+      aria-label="Search again: {name}"
+      on.click={await search_again(review, is_revealed)}
+    >
       "Search again"
     </button>
     <button

@@ -123,8 +123,47 @@ pub data Need {
   for_hours: Size,  // How many could have been met if the present helpers had been free.
 }
 
+// `left_out` is how many requests would add to a topic if confidential details were shown.
+pub data Ranking { needs: List<Need>, left_out: Size }
+
+// While details are covered, a confidential request has no part in the ranking of topics.
+pub fn ranking_to_show(reviewed: [Review], is_revealed: Bool) -> Ranking {
+  claim if is_revealed { result.needs == needs(reviewed) }
+  claim every need in result.needs {
+    need.requests == reviewed.count(it => is_shown_for(it, need.skill, is_revealed))
+      and need.requests > 0
+  }
+
+  claim every review in reviewed {
+    every skill in review.wants {
+      if is_shown_for(review, skill, is_revealed) {
+        any need in result.needs { need.skill == skill }
+      }
+    }
+  }
+
+  claim every need in result.needs {
+    is_revealed or need.skill is not :topic(_) or need.confidential == 0
+  }
+
+  claim result.left_out
+    == reviewed.count(it => it.wants.any(skill => not is_shown_for(it, skill, is_revealed)))
+
+  if is_revealed { return Ranking { needs: needs(reviewed), left_out: 0 } }
+  shown =
+    reviewed.map(it => Review { ..it, wants: it.wants.filter(skill => not it.gives_away(skill)) })
+  Ranking {
+    needs: needs(shown),
+    left_out: reviewed.count(it => it.wants.any(skill => it.gives_away(skill))),
+  }
+}
+
+fn Review.gives_away(self, skill: Skill) -> Bool {
+  @unmet.request.is_confidential and skill is :topic(_)
+}
+
 // Every skill that some request wants, once each, with the most wanted first.
-pub fn needs(reviewed: [Review]) -> List<Need> {
+fn needs(reviewed: [Review]) -> List<Need> {
   claim every need in result {
     need.requests == reviewed.count(it => it.wants.has(need.skill)) and need.requests > 0
   }
@@ -188,6 +227,11 @@ pub proof fn ranking_counts_the_requests(desk: Desk, now: Tick) {
   claim every need in needs(reviews(desk, now)) {
     need.requests == desk.unmet.values().count(it => counts_for(desk, it.request, now, need.skill))
   }
+}
+
+spec fn is_shown_for(review: Review, skill: Skill, is_revealed: Bool) -> Bool {
+  review.wants.has(skill)
+    and (is_revealed or skill is :language(_, _) or not review.unmet.request.is_confidential)
 }
 
 // Whether an unmet request adds one to this skill's count.
