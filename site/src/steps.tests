@@ -33,6 +33,18 @@ pub fn language_id(tab: BrowserTab, name: Str) -> LanguageId {
   stored_desk(tab).directory.language_named(name) else panic("no language has this name")
 }
 
+pub fn restore_file(tab: BrowserTab, text: Str) {
+  tab.add_file("backup.json", "application/json", text.bytes)
+  if not tab.is_visible("Download a backup") { tab.click("Records and backups") }
+  tab.type(css("input[type=file]"), "backup.json")
+}
+
+pub fn downloaded_backup(tab: BrowserTab) -> Text {
+  tab.click("Records and backups")
+  tab.click("Download a backup")
+  tab.downloads()[0].text()
+}
+
 // Opens a branch whose only helper speaks Dari, handles Housing, and is in from 10 to 11 am.
 pub fn with_amina(weekdays: [Weekday] = Weekday.all) -> BrowserTab {
   var listed = Directory()

@@ -1,19 +1,7 @@
 import test_tabs { BrowserTab, css, open_tab, role }
-import ../steps { ask, stored_desk }
+import ../steps { ask, downloaded_backup, restore_file, stored_desk }
 
 with test_tabs
-
-fn restore_file(tab: BrowserTab, text: Str) {
-  tab.add_file("backup.json", "application/json", text.bytes)
-  if not tab.is_visible("Download a backup") { tab.click("Records and backups") }
-  tab.type(css("input[type=file]"), "backup.json")
-}
-
-fn downloaded_backup(tab: BrowserTab) -> Text {
-  tab.click("Records and backups")
-  tab.click("Download a backup")
-  tab.downloads()[0].text()
-}
 
 fn emptied() -> BrowserTab {
   tab = open_tab("/")

@@ -1,0 +1,73 @@
+// A device whose date jumps ahead.
+import test_tabs { BrowserTab, css, open_tab, wait }
+import ../steps {
+  JumpingClock, ask, column, downloaded_backup, restore_file, stored_desk, with_amina,
+}
+
+with test_tabs, DeviceClock = JumpingClock {}
+
+const confirm = "Yes, the date is right"
+
+fn with_visit_tomorrow() -> BrowserTab {
+  tab = with_amina()
+  ask(tab, "Dari", "Housing")
+  tab.type("From", "Tomorrow")
+  tab.type("Visitor’s name or a note", "Mr. Rahimi")
+  tab.click("Book this time")
+  tab
+}
+
+fn reopened_after(tab: BrowserTab, days: Int) -> BrowserTab {
+  tab.close()
+  DeviceClock.jump(24h * days)
+  open_tab("/#schedule")
+}
+
+test "a date over four weeks ahead is asked about, and erases nothing if it's put back" {
+  tab = reopened_after(with_visit_tomorrow(), 31)
+  expect stored_desk(tab).bookings.size == 1
+  expect tab.texts(css(".date-question strong")) == ["Is today Thu, Apr 1, 2027?"]
+  tab.reload()
+  expect tab.is_visible(confirm) and open_tab("/").is_visible(confirm)
+  expect downloaded_backup(tab).contains("Mr. Rahimi")
+
+  DeviceClock.jump(24h * -31)
+  if each(true, false) { tab.reload() } else { wait(1m) }
+  expect not tab.is_visible(confirm)
+  expect tab.texts(css("tbody strong")) == ["Tomorrow at 10 am"] and column(tab, 4) == ["Amina"]
+}
+
+test "once it's confirmed, old visits are erased, and no tab asks again" {
+  tab = reopened_after(with_visit_tomorrow(), 31)
+  other = open_tab("/")
+  tab.click(confirm)
+  expect stored_desk(tab).bookings.is_empty()
+  expect not tab.is_visible(confirm) and not other.is_visible(confirm)
+  tab.reload()
+  expect not tab.is_visible(confirm)
+}
+
+test "it asks from the 29th day after the page was last open" {
+  days = each(28, 29)
+  expect reopened_after(with_visit_tomorrow(), days).is_visible(confirm) == (days == 29)
+}
+
+test "older records, and a backup just restored, count as open today" {
+  old_tab = with_visit_tomorrow()
+  backup = downloaded_backup(old_tab)
+  DeviceClock.jump(24h * 40)
+  tab = open_tab("/", browser: "new")
+  if each(true, false) {
+    for key in tab.stored_keys(:local) { tab.store(:local, key, none, is_heard: false) }
+    tab.store(:local, "desk", backup, is_heard: false)
+  } else {
+    restore_file(tab, backup)
+    tab.click("Erase and continue")
+  }
+
+  tab.reload()
+  expect not tab.is_visible(confirm) and stored_desk(tab).directory.helpers.size == 1
+  DeviceClock.jump(24h * 29)
+  tab.reload()
+  expect tab.is_visible(confirm)
+}
