@@ -71,3 +71,46 @@ test "older records, and a backup just restored, count as open today" {
   tab.reload()
   expect tab.is_visible(confirm)
 }
+
+test "until the date is confirmed nothing is changed, even by a tab that hasn't seen it jump" {
+  set_time_limit(120s)
+  backup = downloaded_backup(open_tab("/", browser: "old"))
+  tab = open_tab("/")
+  tab.click("Book this time")
+  saved = tab.stored(:local, "desk")
+  is_seen = each(true, false)
+  if is_seen {
+    DeviceClock.jump(24h * 35)
+    wait(1m)
+  }
+
+  menu = "Records and backups"
+  (screen, clicks) = each(
+    ("Find help", ["A relay through Arabic", "Book this time"][..]),
+    ("Find help", ["A letter in Tamil", "Record as unmet"][..]),
+    ("Helpers", ["Edit Omar Haddad", "Housing", "Save"][..]),
+    ("Languages", ["Edit Greek", "Remove language"][..]),
+    ("Languages", ["Remove Hindi for Urdu, speaking"][..]),
+    ("Recruit", ["Remove Tamil, Sat, Feb 20"][..]),
+    ("Recruit", [menu, "Start an empty directory", "Erase and continue"][..]),
+    ("Recruit", [menu, "Load the sample branch", "Erase and continue"][..]),
+    ("Recruit", [menu, "Restore a backup", "Erase and continue"][..]),
+  )
+  tab.click(screen)
+  for i, target in clicks {
+    if i == clicks.size - 1 and not is_seen { DeviceClock.jump(24h * 35) }
+    if target == "Restore a backup" { restore_file(tab, backup) } else { tab.click(target) }
+  }
+
+  expect tab.stored(:local, "desk") == saved
+  expect tab.count(css(".date-question")) == 1
+  if is_seen { expect tab.has_text(css("body"), "Nothing was changed") }
+}
+
+test "an edit just after the date is put back doesn't take a visit to come for a past one" {
+  tab = reopened_after(with_visit_tomorrow(), 31)
+  for target in ["Helpers", "Edit Amina", "Housing"] { tab.click(target) }
+  DeviceClock.jump(24h * -31)
+  tab.click("Save")
+  expect tab.has_text(css("body"), "This would cancel 1 booked visit")
+}
