@@ -69,6 +69,7 @@ test "an unmet request is saved just as it was entered, and stays so when it's s
 
   tab.click("Recruit")
   tab.click("Search again: Korean, Tomorrow")
+  tab.click("Show it")
   tab.click("Record as unmet")
   expect stored_desk(tab).unmet.values().last()?.request == as_entered(tab, "Korean")
 }
