@@ -57,6 +57,7 @@ These are proved for any directory and any request, in site/src/rules. There, br
 **Saving** (claimed in app.stet, for every handler on every screen)
 
 - No change is saved without first checking that the saved records can be read, and they're replaced as a whole only after a question was answered yes. That the check is right, and what the question says, are only tested.
+- Nothing is erased, changed or replaced without first checking that the date isn't in doubt. That this check is right is only tested.
 - The clock is read again before every booking, and no visit is booked that starts before the minute that it then shows.
 - Every Undo goes through one function. That it refuses once the records have been replaced is only tested.
 
@@ -81,6 +82,7 @@ These are proved for any directory and any request, in site/src/rules. There, br
 - An unmet request stays until it's booked or removed, and so does its reminder to tell the visitor. After **Search again**, entering a language starts another visitor's request, even if it's the same language.
 - An untouched form offers a week from today. From the first change to any of its fields, **Until** is a fixed date. Changing **From** moves it only to From's day, if From passes it, or to the 28th day, if the span would be longer. Wait longer, Can't wait and Search again set it too.
 - **Starting at** is for From's date, and lapses once that has passed. Once Until has passed, the page says so, and has nothing to book or record until new days are chosen.
+- When the device's date is more than 28 days after the day on which the page was last open, the page shows that date and asks whether it's right. Until it's confirmed or put back, no tab erases, changes or replaces the records, and a backup can still be downloaded. Older records, and a backup just restored, count as open today.
 - If the saved records can't be read, the page shows the sample and refuses every change, until you restore a backup or start again. **Download a backup** then gives the unreadable records as they are, so that they can be mended.
 - A helper can't be given a language that another tab has removed meanwhile.
 - If the browser won't save a change, the page keeps it in that tab, says so, and asks before the tab is closed.
@@ -90,7 +92,7 @@ These are proved for any directory and any request, in site/src/rules. There, br
 - There are no accounts. Lists and the ranking cover a confidential request's topic and note, but anyone at the screen can uncover them. Records and backups aren't encrypted.
 - Tabs of one browser share the records, but other computers don't. If two tabs save within a few milliseconds, one change can be lost. A browser that's killed can lose the last minute's changes.
 - A request that's still being entered, or a language's form, isn't kept through a reload.
-- The page trusts the device's date. If that's set over four weeks ahead, visits that are still to come are erased as old.
+- A wrong date is noticed only if it's more than 28 days after the day on which the page was last open. A smaller error isn't noticed: past visits are then erased early, and visits that are still to come can seem to be over, so an edit can erase them unasked.
 - When visits are erased, a request that nobody could meet goes on counting, but a skill that it lacked only because some other helper was booked may drop out of its count.
 - A language's own name needs a font for its script on the device.
 

@@ -20,9 +20,13 @@ import ./state/store
 import ./state/undo
 
 // No handler on any screen saves over records that can't be read, or replaces the records unasked.
-claim never uses Storage.set except [store.save_change, store.replace_all]
+claim never uses Storage.set except [store.save_change, store.replace_all, clock.accept_date]
 claim before store.save_change(_) { store.is_readable_now() returned true }
 claim before store.replace_all(_) { dialog.confirm returned true }
+
+// Nor does any erase or change them while the date is in doubt.
+claim before store.save_change(_) { clock.check_date() returned true }
+claim before store.replace_all(_) { clock.check_date() returned true }
 
 // The page's clock is behind just after the device wakes, so it's read again for every booking, and
 // the visit doesn't start before that minute.

@@ -8,7 +8,10 @@ import uploads
 import widgets/dialog
 import widgets/menus
 import widgets/toasts
+import ../parts/refusals
+import ../parts/words
 import ../rules/desk { Desk }
+import ../rules/ticks { Day }
 import ../sample/branch
 import ../sample/catalog
 import ../state/clock
@@ -43,6 +46,11 @@ fn replace_with(next: Saved, question: Str) -> Bool {
     accept: "Erase and continue",
     is_destructive: true,
   ) {
+    return false
+  }
+
+  if not clock.check_date() {
+    refusals.show(:date_in_doubt)
     return false
   }
 
@@ -112,6 +120,7 @@ pub view RecordsNotice() {
     await router.ask_before_leaving("Leave without saving your latest changes?")
   }
 
+  if clock.is_in_doubt { <DateQuestion day={clock.today}/> }
   if store.is_unreadable {
     <p class="alert danger" role="alert">
       "The saved records couldn’t be read, so this is the sample branch, and no change can be saved. Restore a backup to get yours back."
@@ -120,10 +129,20 @@ pub view RecordsNotice() {
     <p class="alert danger" role="alert">
       "Your latest changes aren’t saved, because this browser’s storage is full or blocked. Download a backup before you close this tab."
     </p>
-  } else if store.is_sample {
+  } else if store.is_sample and not clock.is_in_doubt {
     <p class="sample">
       "This is a sample branch, and everyone in it is made up. "
       <button class="link" on.click={start_empty()}>"Start your own directory"</button>
     </p>
   }
+}
+
+view DateQuestion(day: Day) {
+  <div class="alert warning date-question" role="alert">
+    <p>
+      <strong>"Is today {words.date(day)}, {time.Date.from_day_number(day).year}?"</strong>
+      " That’s over four weeks after this page was last open. If it’s wrong, correct the date on this device. If it’s right, visits over four weeks old will be erased. Nothing can be changed until then, but you can download a backup."
+    </p>
+    <button on.click={clock.accept_date(day)}>"Yes, the date is right"</button>
+  </div>
 }

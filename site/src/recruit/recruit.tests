@@ -172,6 +172,7 @@ test "a request that found its helper booked still counts once those visits are 
   with_crowded_out_request().close()
   wait(29 * 24h)
   tab = open_tab("/")
+  tab.click("Yes, the date is right")
   expect not stored_desk(tab).bookings.any((_, it) => it.request.length == 8)
   expect ranking(tab).has("Speaking Turkish, 1 request")
   expect tab.texts(css(".standing"))[0] == "Nobody is free in time"
@@ -190,6 +191,7 @@ test "the times of erased visits are kept only for as long as the request that t
   with_crowded_out_request().close()
   wait(29 * 24h)
   tab = open_tab("/#recruit")
+  tab.click("Yes, the date is right")
 
   // Lucía was booked that day too, and could have advised through Farah.
   desk = stored_desk(tab)

@@ -28,6 +28,7 @@ pub table Refusal   | message: Str {
   same_language     | "Choose two different languages."
   wrong_mode        | "A sign language can only be signed, and any other only spoken or read."
   unreadable        | "Nothing was saved, because that would erase the records that couldn’t be read."
+  date_in_doubt     | "Nothing was changed, because today’s date hasn’t been confirmed."
 }
 
 // The desk's directory as it would be after the change.

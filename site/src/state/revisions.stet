@@ -9,6 +9,7 @@ import ./store
 
 // Asks first if the change would break bookings. Returns false if the answer was no.
 pub fn make(change: Change) -> Bool {
+  clock.catch_up()
   broken = store.desk.broken_by(changes.applied(store.desk, change), clock.now.tick())
   if not broken.is_empty() and not await may_break(broken) { return false }
 

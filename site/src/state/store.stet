@@ -5,7 +5,7 @@ import storage
 import ../rules/bookings { Booking }
 import ../rules/changes { Change, Refusal }
 import ../rules/desk { Desk, RequestId, Seen, Unmet }
-import ../rules/ticks { tick_at }
+import ../rules/ticks { Now, Tick, tick_at }
 import ../sample/branch
 import ./clock
 
@@ -53,54 +53,56 @@ pub fn is_readable_now() -> Bool {
 }
 
 // Every change goes through here. The sample stands in for records that can't be read, so a change
-// would save it over them.
-fn change_desk<R: Owned, E>(make_change: pure fn(edit Desk) -> R fails E) -> R {
+// would save it over them. A change that needs the time is given the one that was checked.
+fn change_desk<R: Owned, E>(make_change: pure fn(edit Desk, Now) -> R fails E) -> R {
+  if not clock.check_date() { fail Refusal.date_in_doubt }
   if not is_readable_now() { fail Refusal.unreadable }
   save_change(make_change)
 }
 
-// This is apart from the check above so that app.stet can claim that the check comes first.
-fn save_change<R: Owned, E>(make_change: pure fn(edit Desk) -> R fails E) -> R {
-  @slot.change(newest => make_change(edit newest.desk))
+// This is apart from the checks above so that app.stet can claim that they come first.
+fn save_change<R: Owned, E>(make_change: pure fn(edit Desk, Now) -> R fails E) -> R {
+  now = clock.now
+  @slot.change(newest => make_change(edit newest.desk, now))
 }
 
 // Returns false if another tab has just taken the time, or changed a helper.
 pub fn book(booking: Booking, replaces: Seen?) -> Bool {
-  change_desk(newest => newest.book(booking, replaces: replaces))
+  change_desk((newest, _) => newest.book(booking, replaces: replaces))
 }
 
 pub fn record_unmet(unmet: Unmet, replaces: Seen? = none) {
-  is_recorded = change_desk(newest => newest.record_unmet(unmet, replaces: replaces))
+  is_recorded = change_desk((newest, _) => newest.record_unmet(unmet, replaces: replaces))
   if not is_recorded { fail Refusal.language_gone }
 }
 
 pub fn dismiss(seen: Seen) {
-  if not change_desk(newest => newest.dismiss(seen)) { fail Refusal.already_gone }
+  if not change_desk((newest, _) => newest.dismiss(seen)) { fail Refusal.already_gone }
 }
 
 pub fn cancel(id: RequestId, seen: Booking) {
-  if not change_desk(newest => newest.cancel(id, seen)) { fail Refusal.already_gone }
+  if not change_desk((newest, _) => newest.cancel(id, seen)) { fail Refusal.already_gone }
 }
 
 // Returns how many bookings the change sent to the unmet requests.
 pub fn revise(change: Change) -> Int {
-  now = clock.now.tick()
-  change_desk(newest => {
+  change_desk((newest, now) => {
     revised = changes.applied(newest, change)
-    released = newest.broken_by(revised, now).size
-    newest.revise(revised, now)
+    released = newest.broken_by(revised, now.tick()).size
+    newest.revise(revised, now.tick())
     released
   })
 }
 
-task forget_old_visits {
-  restart on clock.today
+fn cutoff(now: Now) -> Tick { tick_at(now.day - days_remembered, 0) }
 
-  cutoff = tick_at(clock.today - days_remembered, 0)
+task forget_old_visits {
+  restart on clock.today, clock.is_in_doubt
+
   var tidied = copy @desk
-  tidied.forget_visits_before(cutoff)
+  tidied.forget_visits_before(cutoff(clock.now))
   if tidied != @desk {
-    // Records that can't be read are left as they are, and the page already says so.
-    change_desk(newest => newest.forget_visits_before(cutoff)) catch _ {}
+    // If the date is in doubt, or the records can't be read, the page already says so.
+    change_desk((newest, now) => newest.forget_visits_before(cutoff(now))) catch _ {}
   }
 }
