@@ -311,3 +311,40 @@ test "while it's covered, a confidential request shows only in the languages" (a
   tab.click("Show confidential details")
   expect rows_about(tab, "Speaking") == languages
 }
+
+const kurdish_and_housing: List<Text> = ["Speaking Kurdish, 1 request", "Topic: Housing, 1 request"]
+
+// Amina couldn't have helped in Kurdish, but with her hour booked, Housing was lacking too.
+fn with_both_skills_lacking() -> BrowserTab {
+  tab = with_amina()
+  ask(tab, "Dari", "Housing")
+  tab.type("Length", "1 hour")
+  tab.click("Book this time")
+  ask(tab, "Kurdish", "Housing")
+  tab.type("Until", "Today")
+  tab.click("Record as unmet")
+  expect ranking(tab) == kurdish_and_housing
+  tab
+}
+
+test "a request that lacked two skills counts for both after the visit in its way is erased" {
+  set_time_limit(180s)
+  with_both_skills_lacking().close()
+  for day in 2..=31 {
+    wait(24h)
+    tab = open_tab("/")
+    expect ranking(tab) == kurdish_and_housing
+    expect stored_desk(tab).bookings.is_empty() == (day >= 30)
+    tab.close()
+  }
+}
+
+test "and after an edit erases that visit" {
+  with_both_skills_lacking().close()
+  wait(24h)
+  tab = open_tab("/#helpers")
+  tab.click("Edit Amina")
+  tab.type("Speaking Dari", "Speaking: basic")
+  tab.click("Save")
+  expect stored_desk(tab).bookings.is_empty() and ranking(tab) == kurdish_and_housing
+}

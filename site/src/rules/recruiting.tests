@@ -1,4 +1,7 @@
-import ./fixtures { arabic, asking_in, directory_of, hindi, monday, person, speaks, tigrinya, urdu }
+import ./fixtures {
+  arabic, asking_in, directory_of, first, hindi, monday, person, speaks, tigrinya, urdu,
+}
+import ./helpers { Absence }
 import ./languages { Substitute }
 import ./ticks { tick_at }
 
@@ -67,4 +70,20 @@ test "a request that can now be met stops counting, and is never bookable in the
   expect reviews(desk, tick_at(monday, 80))[0].outlook == :short(:hours)
   expect reviews(desk, tick_at(monday + 1, 0))[0].outlook == :covered
   expect needs(reviews(desk, tick_at(monday, 41))).is_empty()
+}
+
+test "a visit that an edit erased was still in the way of a booking that falls through later" {
+  helper = person([speaks(arabic)], [:housing, :jobs], from: 10, to: 11)
+  var desk = Desk(directory_of([helper]))
+  hour = Request { ..asking_in(arabic), length: 4, days: 8 }
+  for (topic, day) in [(Topic.jobs, monday), (:housing, monday + 7)] {
+    request = Request { ..hour, topic }
+    expect desk.book(Booking { request, team: :alone(first), start: tick_at(day, 40) })
+  }
+
+  without_jobs = Helper { ..helper, topics: [:housing] }
+  away = Helper { ..without_jobs, absences: [Absence { first: monday + 7, last: monday + 7 }] }
+  for edited in [without_jobs, away] { desk.revise(directory_of([edited]), tick_at(monday + 1, 0)) }
+  expect desk.bookings.is_empty()
+  expect reviews(desk, tick_at(monday + 8, 0)).map(it => it.outlook) == [:short(:hours)]
 }
