@@ -4,6 +4,7 @@ import ./bookings { Booking, BusyTime }
 import ./brief
 import ./directory { Directory, Team }
 import ./helpers { HelperId }
+import ./recruiting { Skill, counts_for }
 import ./requests { Request }
 import ./ticks { Tick }
 
@@ -217,13 +218,10 @@ pub fn Desk.revise(edit self, revised: Directory, now: Tick) {
       }
   }
 
-  // No unmet request comes to look as if it could have had the time of a visit that took place.
-  claim every _, it in @unmet {
-    every team: Team, start: Tick {
-      wanted = Booking { request: it.request, team, start }
-      not brief.is_possible(self, wanted) or every _, visit in old @bookings {
-        visit.start + visit.request.length > now or not visit.clashes_with(wanted)
-      }
+  // A visit that took place goes on taking up its helpers' time, for any request, now or later.
+  claim every wanted: Booking {
+    not brief.all_are_free(self, wanted) or every _, visit in old @bookings {
+      visit.start + visit.request.length > now or not visit.clashes_with(wanted)
     }
   }
 
@@ -264,11 +262,18 @@ pub fn Desk.forget_visits_before(edit self, cutoff: Tick) {
       }
   }
 
-  // What could have been done for an unmet request is the same as before.
+  // Whoever was free for an unmet request, or wasn't, is the same as before.
   claim every _, it in @unmet {
     every team: Team, start: Tick {
       wanted = Booking { request: it.request, team, start }
-      brief.is_possible(self, wanted) == brief.is_possible(old self, wanted)
+      brief.all_are_free(self, wanted) == brief.all_are_free(old self, wanted)
+    }
+  }
+
+  // So no count in the ranking changes, on that day or any later one.
+  claim every _, it in @unmet {
+    every now: Tick, skill: Skill {
+      counts_for(self, it.request, now, skill) == counts_for(old self, it.request, now, skill)
     }
   }
 

@@ -235,7 +235,7 @@ spec fn is_shown_for(review: Review, skill: Skill, is_revealed: Bool) -> Bool {
 }
 
 // Whether an unmet request adds one to this skill's count.
-spec fn counts_for(desk: Desk, request: Request, now: Tick, skill: Skill) -> Bool {
+pub spec fn counts_for(desk: Desk, request: Request, now: Tick, skill: Skill) -> Bool {
   is_out_of_reach(desk, request, now) and lacks(desk, request, skill)
 }
 
