@@ -50,7 +50,7 @@ These are proved for any directory and any request, in site/src/rules. There, br
 **Recruiting**
 
 - An unmet request counts for just the skills that it lacks, as described below, and only while today's helpers can't meet it. While they can't, it always counts for its language or its topic.
-- Erasing a past visit, by age or by an edit, never makes it seem that an unmet request could have had that time.
+- Erasing old visits changes no count. A past visit that an edit erases goes on taking up its helpers' time, so only the edit itself can change one.
 - The ranking has each of those skills once, with the right count, and the most wanted first. The remarks under a skill are only tested.
 - While details are covered, a confidential request adds nothing to any topic's count, the languages' counts are unchanged, and the number left out is right. Search again asks before it shows such a request. That the topics' order gives nothing away, that the switch reaches these rules, and that nothing else on Recruit names a topic or a note, are only tested.
 
@@ -78,7 +78,7 @@ These are proved for any directory and any request, in site/src/rules. There, br
 - Visits start on the quarter hour, by the device's clock, and a search covers up to four weeks.
 - An unmet request counts for its language, for any good enough substitute, and for its topic, as those were lacking among the helpers free on its days. If neither was lacking, but the two couldn't work together, it counts for the language. It stops counting once today's helpers could meet it in the time that it has left or, if it has none, could have met it.
 - While **Show confidential details** is off, the ranking's topics leave out confidential requests, and a line says how many of those lacked their topic. Languages count them either way. **Search again** asks before it shows a covered request.
-- A past visit is erased after four weeks, or sooner, and unasked, if an edit no longer allows it. If its helpers could have helped with an unmet request on that day, their names and the time are kept, until the day after that request goes at the latest.
+- A past visit is erased after four weeks, or sooner, and unasked, if an edit no longer allows it. So that the ranking doesn't change, its helpers and its time are kept, and nothing about the visitor. Those go too once the four weeks are up, unless they're on the days of an unmet request. Then they go by the day after that request does.
 - An unmet request stays until it's booked or removed, and so does its reminder to tell the visitor. After **Search again**, entering a language starts another visitor's request, even if it's the same language.
 - An untouched form offers a week from today. From the first change to any of its fields, **Until** is a fixed date. Changing **From** moves it only to From's day, if From passes it, or to the 28th day, if the span would be longer. Wait longer, Can't wait and Search again set it too.
 - **Starting at** is for From's date, and lapses once that has passed. Once Until has passed, the page says so, and has nothing to book or record until new days are chosen.
@@ -93,7 +93,6 @@ These are proved for any directory and any request, in site/src/rules. There, br
 - Tabs of one browser share the records, but other computers don't. If two tabs save within a few milliseconds, one change can be lost. A browser that's killed can lose the last minute's changes.
 - A request that's still being entered, or a language's form, isn't kept through a reload.
 - A wrong date is noticed only if it's more than 28 days after the day on which the page was last open. A smaller error isn't noticed: past visits are then erased early, and visits that are still to come can seem to be over, so an edit can erase them unasked.
-- When visits are erased, a request that nobody could meet goes on counting, but a skill that it lacked only because some other helper was booked may drop out of its count.
 - A language's own name needs a font for its script on the device.
 
 ## The code

@@ -187,18 +187,25 @@ test "and when it's an edit that erases them" {
   expect ranking(tab).has("Speaking Turkish, 1 request")
 }
 
-test "the times of erased visits are kept only for as long as the request that they crowded out" {
+test "the times of erased visits are kept only for as long as a request for those days" {
   with_crowded_out_request().close()
   wait(29 * 24h)
   tab = open_tab("/#recruit")
   tab.click("Yes, the date is right")
 
-  // Lucía was booked that day too, and could have advised through Farah.
+  // These are all of that day's visits.
   desk = stored_desk(tab)
-  expect desk.busy_times.map(it => desk.directory.helper_name(it.team.adviser()))
-    == ["Lucía Ferreira", "Farah Ahmadi", "Farah Ahmadi"]
-  tab.click("Remove Turkish, Mon, Mar 1")
-  tab.reload()
+  expect desk.busy_times.map(it => desk.directory.helper_name(it.team.adviser())) == [
+    "Lucía Ferreira", "Mei-Ling Chan", "Omar Haddad", "Rohan Mehta", "Farah Ahmadi", "Farah Ahmadi",
+  ]
+
+  // Two of the sample's requests had that Monday among their days too.
+  for request in ["Turkish, Mon, Mar 1", "Urdu, Sun, Feb 28", "Rohingya, Fri, Feb 26"] {
+    expect stored_desk(tab).busy_times.size == 6
+    tab.click("Remove {request}")
+    tab.reload()
+  }
+
   expect stored_desk(tab).busy_times.is_empty()
 }
 

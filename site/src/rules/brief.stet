@@ -96,7 +96,7 @@ spec fn works_through(listed: Directory, id: HelperId, booking: Booking) -> Bool
 }
 
 // Whether the visitor can come and the whole team is at work, leaving other bookings aside.
-spec fn all_can_come(listed: Directory, booking: Booking) -> Bool {
+pub spec fn all_can_come(listed: Directory, booking: Booking) -> Bool {
   visitor_can_come(booking.request, booking.start) and match booking.team {
     :alone(id) => works_through(listed, id, booking)
     :relay(first, second) =>

@@ -27,8 +27,8 @@ pub type Desk {
   pub readonly bookings: Map<RequestId, Booking>,
   pub readonly unmet: Map<RequestId, Unmet>,
   last_id: Int,
-  // Of the visits that were erased, those that stood in the way of an unmet request. Without them,
-  // it would seem that it could have been met.
+  // Who was busy in the visits that were erased. Without these, it would seem that they had been
+  // free for an unmet request.
   pub readonly busy_times: List<BusyTime> = [],
 }
   claim every _, booking in @bookings { booking.is_sound(@directory) }
@@ -245,7 +245,7 @@ pub fn Desk.revise(edit self, revised: Directory, now: Tick) {
   }
 
   erased = @bookings.values().filter(it => it.end() <= now and not it.is_sound(revised))
-  @busy_times += times_in_the_way(erased.map(it => it.busy_time()), revised, @unmet)
+  @busy_times += erased.map(it => it.busy_time())
   @bookings.retain((_, booking) => booking.is_sound(revised))
   @directory = revised
 }
@@ -277,36 +277,39 @@ pub fn Desk.forget_visits_before(edit self, cutoff: Tick) {
     }
   }
 
-  // A time is remembered only if it's old, and on the days of an unmet request.
+  // A time from before the cutoff is remembered only if it's on the days of an unmet request.
   claim every it in @busy_times {
     ((old @busy_times).has(it) or it.end <= cutoff)
-      and any _, unmet in @unmet { it.is_during(unmet.request) }
+      and (it.end > cutoff or any _, unmet in @unmet { it.is_during(unmet.request) })
   }
 
   erased = @bookings.values().filter(it => it.end() <= cutoff).map(it => it.busy_time())
-  @busy_times = times_in_the_way(@busy_times + erased, @directory, @unmet)
+  @busy_times = (@busy_times + erased).filter(time => {
+    time.end > cutoff or @unmet.any((_, it) => time.is_during(it.request))
+  })
+
   @bookings.retain((_, booking) => booking.end() > cutoff)
 
-  // No time is newly taken, and none that an unmet request could have used is freed.
+  // No time is newly taken, and none on an unmet request's days is freed.
   prove every wanted: Booking { not (old self).is_clear_for(wanted) or @is_clear_for(wanted) }
 
   prove every _, it in @unmet {
     every team: Team, start: Tick {
       wanted = Booking { request: it.request, team, start }
-      if brief.is_allowed(@directory, wanted) and @is_clear_for(wanted) {
+      if brief.visitor_can_come(it.request, start) and @is_clear_for(wanted) {
         (old self).is_clear_for(wanted)
       }
     }
   }
 
   prove every wanted: Booking {
-    brief.is_possible(self, wanted)
-        == (brief.is_allowed(@directory, wanted) and @is_clear_for(wanted))
-      and brief.is_possible(old self, wanted)
-        == (brief.is_allowed(@directory, wanted) and (old self).is_clear_for(wanted))
+    brief.all_are_free(self, wanted)
+        == (brief.all_can_come(@directory, wanted) and @is_clear_for(wanted))
+      and brief.all_are_free(old self, wanted)
+        == (brief.all_can_come(@directory, wanted) and (old self).is_clear_for(wanted))
   } by {
-    is_possible_if_clear(self, wanted)
-    is_possible_if_clear(old self, wanted)
+    are_free_if_clear(self, wanted)
+    are_free_if_clear(old self, wanted)
   }
 }
 
@@ -315,33 +318,7 @@ spec fn Desk.is_clear_for(self, wanted: Booking) -> Bool {
     and every it in @busy_times { not it.blocks(wanted) }
 }
 
-proof fn is_possible_if_clear(desk: Desk, wanted: Booking) {
-  claim brief.is_possible(desk, wanted)
-    == (brief.is_allowed(desk.directory, wanted) and desk.is_clear_for(wanted))
-}
-
-// Those that took up, on an unmet request's days, someone who could have helped with it.
-fn times_in_the_way(
-  times: [BusyTime],
-  listed: Directory,
-  unmet: Map<RequestId, Unmet>,
-) -> List<BusyTime> {
-  claim every time in result {
-    times.has(time) and any _, it in unmet { time.is_during(it.request) }
-  }
-
-  claim every _, it in unmet {
-    every team: Team, start: Tick {
-      wanted = Booking { request: it.request, team, start }
-      every time in times {
-        if brief.is_allowed(listed, wanted) and time.blocks(wanted) { result.has(time) }
-      }
-    }
-  }
-
-  times.filter(time => unmet.any((_, it) => {
-    time.is_during(it.request)
-      and (listed.could_take_part(time.team.interpreter(), it.request)
-        or listed.could_take_part(time.team.adviser(), it.request))
-  }))
+proof fn are_free_if_clear(desk: Desk, wanted: Booking) {
+  claim brief.all_are_free(desk, wanted)
+    == (brief.all_can_come(desk.directory, wanted) and desk.is_clear_for(wanted))
 }

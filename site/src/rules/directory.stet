@@ -222,17 +222,6 @@ pub fn Directory.chain(self, request: Request, team: Team) -> Chain? {
   if chain.rating().rank >= request.needs.rank { chain } else { none }
 }
 
-// Whether this helper is in any team that could take the request.
-pub fn Directory.could_take_part(self, id: HelperId, request: Request) -> Bool {
-  claim every team: Team {
-    if brief.qualifies(self, request, team, request.needs) and team.includes(id) { result }
-  }
-
-  @chain(request, :alone(id)) is not none or @helpers.any((other, _) => {
-    @chain(request, :relay(id, other)) is not none or @chain(request, :relay(other, id)) is not none
-  })
-}
-
 spec fn is_at_least(link: Link?, level: Level) -> Bool {
   link is some(found) and brief.meets(found.level, level)
 }
