@@ -355,3 +355,20 @@ test "and after an edit erases that visit" {
   tab.click("Save")
   expect stored_desk(tab).bookings.is_empty() and ranking(tab) == kurdish_and_housing
 }
+
+test "and after its removal is undone, though visits were erased in between" {
+  with_both_skills_lacking().close()
+
+  // It's five seconds before the visit is due to be erased, or a day after that.
+  wait(28 * 24h + 15h - 5s)
+  open_tab("/").close()
+  is_erased_already = each(true, false)
+  if is_erased_already { wait(24h) }
+  tab = open_tab("/#recruit")
+  tab.click("Remove Kurdish, Mon, Mar 1")
+  wait(6s)
+  expect stored_desk(tab).bookings.is_empty() and stored_desk(tab).busy_times.is_empty()
+
+  tab.click(role(:button, "Undo"))
+  expect ranking(tab) == kurdish_and_housing
+}
