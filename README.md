@@ -50,7 +50,7 @@ These are proved for any directory and any request, in site/src/rules. There, br
 **Recruiting**
 
 - An unmet request counts for just the skills that it lacks, as described below, and only while today's helpers can't meet it. While they can't, it always counts for its language or its topic.
-- Erasing old visits changes no count. A past visit that an edit erases goes on taking up its helpers' time, so only the edit itself can change one.
+- Erasing old visits changes no count. A past visit that an edit erases goes on taking up its helpers' time, so only the edit itself can change one. That undoing a request's removal brings its counts back whole is only tested.
 - The ranking has each of those skills once, with the right count, and the most wanted first. The remarks under a skill are only tested.
 - While details are covered, a confidential request adds nothing to any topic's count, the languages' counts are unchanged, and the number left out is right. Search again asks before it shows such a request. That the topics' order gives nothing away, that the switch reaches these rules, and that nothing else on Recruit names a topic or a note, are only tested.
 

@@ -70,9 +70,10 @@ fn search_again(review: Review, is_revealed: Bool) {
 action dismiss(review: Review) {
   overlap if running
 
+  earlier = copy store.desk
   store.dismiss(as_seen(review)) catch refusal { return refusals.show(refusal) }
   if await undo.offer("Removed the request.") {
-    store.record_unmet(review.unmet) catch refusal { refusals.show(refusal) }
+    store.put_back(review.unmet, earlier) catch refusal { refusals.show(refusal) }
   }
 }
 

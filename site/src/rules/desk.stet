@@ -313,6 +313,19 @@ pub fn Desk.forget_visits_before(edit self, cutoff: Tick) {
   }
 }
 
+// For when a request's removal is undone. `earlier` is the desk as it was before the removal, and
+// what has been erased of those days since then is remembered again.
+pub fn Desk.recall_times(edit self, request: Request, earlier: Desk, cutoff: Tick) {
+  claim identical(self, Desk { ..old self, busy_times: @busy_times })
+  claim every it: BusyTime {
+    @busy_times.has(it) == ((old @busy_times).has(it) or (it.end <= cutoff and it.is_during(request)
+      and (earlier.busy_times.has(it) or any _, visit in earlier.bookings { visit.busy_time() == it })))
+  }
+
+  times = earlier.busy_times + earlier.bookings.values().map(it => it.busy_time())
+  @busy_times += times.filter(it => it.end <= cutoff and it.is_during(request) and not @busy_times.has(it))
+}
+
 spec fn Desk.is_clear_for(self, wanted: Booking) -> Bool {
   (every _, it in @bookings { not it.clashes_with(wanted) })
     and every it in @busy_times { not it.blocks(wanted) }

@@ -112,7 +112,7 @@ pub fn record_unmet(unmet: Request) {
   clock.catch_up()
   if @days.have_passed() { return }
 
-  store.record_unmet(Unmet { request: unmet }, replaces: @opened) catch refusal {
+  store.record_unmet(Unmet { request: unmet }, @opened) catch refusal {
     return refusals.show(refusal)
   }
 

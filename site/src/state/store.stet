@@ -71,9 +71,17 @@ pub fn book(booking: Booking, replaces: Seen?) -> Bool {
   change_desk((newest, _) => newest.book(booking, replaces: replaces))
 }
 
-pub fn record_unmet(unmet: Unmet, replaces: Seen? = none) {
+pub fn record_unmet(unmet: Unmet, replaces: Seen?) {
   is_recorded = change_desk((newest, _) => newest.record_unmet(unmet, replaces: replaces))
   if not is_recorded { fail Refusal.language_gone }
+}
+
+// Undoes a removal. `earlier` is the desk as it was before that.
+pub fn put_back(unmet: Unmet, earlier: Desk) {
+  change_desk((newest, now) => {
+    if not newest.record_unmet(unmet) { fail Refusal.language_gone }
+    newest.recall_times(unmet.request, earlier, cutoff(now))
+  })
 }
 
 pub fn dismiss(seen: Seen) {
