@@ -1,5 +1,5 @@
 import test_tabs { BrowserTab, css, open_tab, role }
-import ../steps { ask, downloaded_backup, restore_file, stored_desk }
+import ../steps { ask, downloaded_backup, offered, restore_file, stored_desk, with_amina }
 
 with test_tabs
 
@@ -244,4 +244,42 @@ test "a backup that was mended with a time in the wrong unit doesn't break Recru
   restore_file(tab, backup.replace(`"request":`, `"lost_start":1803906000000,"request":`))
   tab.click("Erase and continue")
   expect tab.count(css(".lost")) == 9
+}
+
+// Dari and Kurdish are 1 and 2, and Amina is 3, so the next new language would be 4.
+fn with_unlisted_language(saved: Str) -> Text {
+  edited = saved.replace(`"abilities":[{"language":1,`, `"abilities":[{"language":4,`)
+  expect edited != saved
+  edited
+}
+
+test "a backup that names a language which it doesn't list is refused, with the reason" {
+  tab = with_amina()
+  if each(false, true) {
+    ask(tab, "Dari", "Housing")
+    tab.click("Book this time")
+  }
+
+  backup = downloaded_backup(tab)
+  saved = tab.stored(:local, "desk")
+  restore_file(tab, with_unlisted_language(backup))
+  expect tab.count(css("dialog")) == 0 and tab.stored(:local, "desk") == saved
+  expect tab.has_text(css(".toasts"), "names a language that it doesn’t list (number 4)")
+
+  restore_file(tab, backup)
+  tab.click("Erase and continue")
+  expect tab.has_text(css(".toasts"), "The backup was restored.")
+}
+
+test "such records still open if they're in the browser, and nobody gains the next language" {
+  tab = with_amina()
+  tab.store(:local, "desk", with_unlisted_language(tab.stored(:local, "desk") else ""))
+  tab.reload()
+  expect not tab.has_text(css("main"), "couldn’t be read")
+
+  for target in ["Languages", "Add a language"] { tab.click(target) }
+  tab.type("Name in English", "Kinyarwanda")
+  for target in ["Save language", "Find help"] { tab.click(target) }
+  ask(tab, "Kinyarwanda", "Housing")
+  expect offered(tab).is_empty() and tab.is_visible("Nobody speaks Kinyarwanda")
 }
