@@ -283,3 +283,23 @@ test "such records still open if they're in the browser, and nobody gains the ne
   ask(tab, "Kinyarwanda", "Housing")
   expect offered(tab).is_empty() and tab.is_visible("Nobody speaks Kinyarwanda")
 }
+
+test "a backup is refused wherever it names a language that it doesn't list" {
+  set_time_limit(120s)
+  tab = open_tab("/")
+  backup = downloaded_backup(tab)
+  (section, field) = each(
+    ("helpers", "language"),
+    ("substitutes", "offered"),
+    ("substitutes", "wanted"),
+    ("bookings", "language"),
+    ("unmet", "language"),
+  )
+
+  // 900 goes in front of the first such number in that section.
+  (earlier, rest) = backup.cut_text("\"{section}\":")
+  (between, later) = (rest else "").cut_text("\"{field}\":")
+  restore_file(tab, "{earlier}\"{section}\":{between}\"{field}\":900{later else ""}")
+  expect tab.count(css("dialog")) == 0 and tab.stored(:local, "desk") is none
+  expect tab.has_text(css(".toasts"), "names a language that it doesn’t list (number 900")
+}

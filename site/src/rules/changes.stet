@@ -49,6 +49,13 @@ pub fn applied(desk: Desk, change: Change) -> Directory {
     }
   }
 
+  // No helper, substitute or request comes to have a language just because it was added.
+  claim if succeeds {
+    every id, _ in result.languages {
+      desk.directory.languages.has(id) or not is_named_anywhere(desk, id)
+    }
+  }
+
   var listed = desk.directory
   match change {
     :add_helper(person) => {
