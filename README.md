@@ -45,7 +45,8 @@ These are proved for any directory and any request, in site/src/rules. There, br
 - Booking, cancelling, and recording or removing an unmet request touch no other record, apart from the unmet request that one replaces. Erasing old visits leaves the newer ones.
 - A helper, a language, a booking or an unmet request is changed or removed by hand only if it's still the one that the supervisor saw.
 - A request is recorded as unmet just when its language is listed for that ability. Recording it again keeps its reminder to tell the visitor.
-- A new helper, language or request never gets the id of another.
+- A new helper, language or request never gets the id of another, and a new language never gets one that any record already names.
+- A backup that can be read is accepted just when it lists every language that its helpers, substitutes, bookings and unmet requests name. The reason that's given is only tested.
 
 **Recruiting**
 
@@ -64,10 +65,10 @@ These are proved for any directory and any request, in site/src/rules. There, br
 ### Where the proofs stop
 
 - They start at the values that the forms hold, and end at the values that the views are given. That each control sets its own field, and that state/ passes the right request, record and time along, is only tested, by using the page and reading back what it saved.
-- Also only tested are all that the page draws and says, the timelines, reading the clock, tabs that act at once, backups, failed saves, and that erasing the records leaves no copy.
+- Also only tested are all that the page draws and says, the timelines, reading the clock, tabs that act at once, the rest of backing up and restoring, failed saves, and that erasing the records leaves no copy.
 - Apart from the search and the showing of a date, a claim is about calls that return, so it doesn't rule out a crash.
 - The claims about saving rest on Stet's experimental model of how a page runs.
-- Saved records and backups are checked at run time, as they're read, against the rules about bookings and ids. They're refused if they break one. That every language they name is listed isn't checked.
+- Saved records and backups are checked at run time, as they're read, against the rules about bookings and ids. They're refused if they break one.
 
 ## Where the brief was silent
 
@@ -84,6 +85,7 @@ These are proved for any directory and any request, in site/src/rules. There, br
 - **Starting at** is for From's date, and lapses once that has passed. Once Until has passed, the page says so, and has nothing to book or record until new days are chosen.
 - When the device's date is more than 28 days after the day on which the page was last open, the page shows that date and asks whether it's right. Until it's confirmed or put back, no tab erases, changes or replaces the records, and a backup can still be downloaded. Older records, and a backup just restored, count as open today.
 - If the saved records can't be read, the page shows the sample and refuses every change, until you restore a backup or start again. **Download a backup** then gives the unreadable records as they are, so that they can be mended.
+- A backup that names a language which it doesn't list is refused, with that language's number. Records like that still open if they're already in the browser, and show it as "A removed language". Their backups are refused too, until it's taken off whatever names it.
 - A helper can't be given a language that another tab has removed meanwhile.
 - If the browser won't save a change, the page keeps it in that tab, says so, and asks before the tab is closed.
 

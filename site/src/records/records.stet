@@ -17,6 +17,7 @@ import ../sample/catalog
 import ../state/clock
 import ../state/form
 import ../state/store { Saved }
+import ./backup { Fault }
 
 fn download_backup() {
   name = "interpreter-directory-{time.Date.from_day_number(clock.today)}.json"
@@ -75,15 +76,22 @@ action load_sample() {
   )
 }
 
+fn explain(fault: Fault) -> Text {
+  match fault {
+    :not_a_backup => "That file isn’t a backup from this page"
+    :unlisted(id) => "That backup names a language that it doesn’t list (number {Int(id)})"
+  }
+}
+
 action restore(file: File) {
   skip if running
 
-  backup = json.try_decode<Saved>(await Files.read_text(file) else "") else {
-    toasts.show("That file isn’t a backup from this page, so nothing was changed.", kind: :error)
+  saved = backup.read(await Files.read_text(file) else "") catch fault {
+    toasts.show("{explain(fault)}, so nothing was changed.", kind: :error)
     return
   }
 
-  if await replace_with(backup, "Restore {summary(backup.desk)}?") {
+  if await replace_with(saved, "Restore {summary(saved.desk)}?") {
     toasts.show("The backup was restored.", kind: :success)
   }
 }

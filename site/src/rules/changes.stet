@@ -73,6 +73,9 @@ pub fn applied(desk: Desk, change: Change) -> Directory {
     }
     :add_language(language) => {
       if listed.language_named(language.name) is not none { fail Refusal.name_taken }
+
+      // Records that were edited by hand may name an id that hasn't been given out yet.
+      while is_in_use(desk, LanguageId(listed.last_id + 1)) { listed.skip_id() }
       listed.add_language(language)
     }
     :replace_language(id, before, language) => {

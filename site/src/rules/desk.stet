@@ -318,12 +318,18 @@ pub fn Desk.forget_visits_before(edit self, cutoff: Tick) {
 pub fn Desk.recall_times(edit self, request: Request, earlier: Desk, cutoff: Tick) {
   claim identical(self, Desk { ..old self, busy_times: @busy_times })
   claim every it: BusyTime {
-    @busy_times.has(it) == ((old @busy_times).has(it) or (it.end <= cutoff and it.is_during(request)
-      and (earlier.busy_times.has(it) or any _, visit in earlier.bookings { visit.busy_time() == it })))
+    @busy_times.has(it)
+      == ((old @busy_times).has(it)
+        or (it.end <= cutoff
+          and it.is_during(request)
+          and (earlier.busy_times.has(it)
+            or any _, visit in earlier.bookings { visit.busy_time() == it })))
   }
 
   times = earlier.busy_times + earlier.bookings.values().map(it => it.busy_time())
-  @busy_times += times.filter(it => it.end <= cutoff and it.is_during(request) and not @busy_times.has(it))
+  @busy_times += times.filter(
+    it => it.end <= cutoff and it.is_during(request) and not @busy_times.has(it)
+  )
 }
 
 spec fn Desk.is_clear_for(self, wanted: Booking) -> Bool {

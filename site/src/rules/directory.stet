@@ -22,6 +22,8 @@ pub Directory is Json
 
 pub fn Directory.new() -> Directory { Directory {} }
 
+pub fn Directory.skip_id(edit self) { @last_id += 1 }
+
 pub fn Directory.add_helper(edit self, take person: Helper) -> ignorable HelperId {
   claim Int(result) > old @last_id and not (old @helpers).has(result)
 
