@@ -81,7 +81,7 @@ These are proved for any directory and any request, in site/src/rules. There, br
 - While **Show confidential details** is off, the ranking's topics leave out confidential requests, and a line says how many of those lacked their topic. Languages count them either way. **Search again** asks before it shows a covered request.
 - A past visit is erased after four weeks, or sooner, and unasked, if an edit no longer allows it. So that the ranking doesn't change, its helpers and its time are kept, and nothing about the visitor. Those go too once the four weeks are up, unless they're on the days of an unmet request. Then they go by the day after that request does.
 - An unmet request stays until it's booked or removed, and so does its reminder to tell the visitor. After **Search again**, entering a language starts another visitor's request, even if it's the same language.
-- An untouched form offers a week from today. From the first change to any of its fields, **Until** is a fixed date. Changing **From** moves it only to From's day, if From passes it, or to the 28th day, if the span would be longer. Wait longer, Can't wait and Search again set it too.
+- An untouched form offers a week from today. From the first change to any of its fields, **Until** is a fixed date, unless the device's date is in question. Changing **From** moves it only to From's day, if From passes it, or to the 28th day, if the span would be longer. Wait longer, Can't wait and Search again set it too.
 - **Starting at** is for From's date, and lapses once that has passed. Once Until has passed, the page says so, and has nothing to book or record until new days are chosen.
 - When the device's date is more than 28 days after the day on which the page was last open, the page shows that date and asks whether it's right. Until it's confirmed or put back, no tab erases, changes or replaces the records, and a backup can still be downloaded. Older records, and a backup just restored, count as open today.
 - If the saved records can't be read, the page shows the sample and refuses every change, until you restore a backup or start again. **Download a backup** then gives the unreadable records as they are, so that they can be mended.

@@ -1,7 +1,7 @@
 // A device whose date jumps ahead.
 import test_tabs { BrowserTab, css, open_tab, wait }
 import ../steps {
-  JumpingClock, ask, column, downloaded_backup, restore_file, stored_desk, with_amina,
+  JumpingClock, ask, column, downloaded_backup, offered, restore_file, stored_desk, with_amina,
 }
 
 with test_tabs, DeviceClock = JumpingClock {}
@@ -113,4 +113,23 @@ test "an edit just after the date is put back doesn't take a visit to come for a
   DeviceClock.jump(24h * -31)
   tab.click("Save")
   expect tab.has_text(css("body"), "This would cancel 1 booked visit")
+}
+
+test "a request that's begun under a wrong date doesn't keep that date once it's put back" {
+  tab = reopened_after(with_amina(), 31)
+  tab.click("Find help")
+  ask(tab, "Dari", "Housing")
+  DeviceClock.jump(24h * -31)
+  wait(1m)
+  expect offered(tab) == ["Today at 10 am"]
+}
+
+test "the date can be confirmed while the browser's storage is full" {
+  tab = reopened_after(with_visit_tomorrow(), 31)
+  tab.set_storage_full(true)
+  tab.click(confirm)
+  tab.click("Find help")
+  ask(tab, "Dari", "Housing")
+  tab.click("Book this time")
+  expect not tab.is_visible(confirm) and tab.texts(css(".booked h2")) == ["Booked: Today at 10 am"]
 }

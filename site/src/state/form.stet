@@ -47,11 +47,9 @@ fn first_draft() -> Draft {
   if store.is_sample { Example.relay.draft(store.directory) } else { Draft {} }
 }
 
-// From the first change to the form, its days are fixed dates.
+// From the first change to the form, its days are fixed dates, unless today's is in doubt.
 fn fix_days() {
-  if @draft.days is not none { return }
-  clock.catch_up()
-  @draft.days = week_from(clock.today)
+  if @draft.days is none and clock.check_date() { @draft.days = week_from(clock.today) }
 }
 
 pub fn set(take changed: Draft) {
