@@ -146,6 +146,11 @@ pub fn ranking_to_show(reviewed: [Review], is_revealed: Bool) -> Ranking {
     is_revealed or need.skill is not :topic(_) or need.confidential == 0
   }
 
+  claim every j in 0..result.needs.size {
+    every i in 0..j { result.needs[i].skill != result.needs[j].skill }
+  }
+
+  claim every i in 1..result.needs.size { result.needs[i - 1].requests >= result.needs[i].requests }
   claim result.left_out
     == reviewed.count(it => it.wants.any(skill => not is_shown_for(it, skill, is_revealed)))
 
