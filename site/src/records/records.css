@@ -8,7 +8,7 @@
   text-align: center;
 }
 
-.date-question { display: flex; flex-wrap: wrap; gap: 0.75rem 1.5rem; align-items: center }
+.date-question { display: flex; flex-wrap: wrap; gap: 0.75rem 1.5rem; justify-content: space-between; align-items: center }
 .date-question p { flex: 1 1 20rem; margin: 0 }
 
 .stack { --gap: 0.5rem }
