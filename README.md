@@ -46,20 +46,21 @@ These are proved for any directory and any request, in site/src/rules. There, br
 - A helper, a language, a booking or an unmet request is changed or removed by hand only if it's still the one that the supervisor saw.
 - A request is recorded as unmet just when its language is listed for that ability. Recording it again keeps its reminder to tell the visitor.
 - A new helper, language or request never gets the id of another, and a new language never gets one that any record already names.
-- A backup that can be read is accepted just when it lists every language that its helpers, substitutes, bookings and unmet requests name. The reason that's given is only tested.
+- A backup that's otherwise sound passes its check, in records/backup.stet, just when it lists every language that its helpers, substitutes, bookings and unmet requests name. The reason that's given is only tested.
 
 **Recruiting**
 
 - An unmet request counts for just the skills that it lacks, as described below, and only while today's helpers can't meet it. While they can't, it always counts for its language or its topic.
-- Erasing old visits changes no count. A past visit that an edit erases goes on taking up its helpers' time, so only the edit itself can change one. That undoing a request's removal brings its counts back whole is only tested.
+- Erasing old visits changes no count. A past visit that an edit erases goes on taking up its helpers' time. That such an erasure leaves the counts as they were, and that Undo brings a removed request's counts back whole, are only tested.
 - The ranking has each of those skills once, with the right count, and the most wanted first. The remarks under a skill are only tested.
-- While details are covered, a confidential request adds nothing to any topic's count, the languages' counts are unchanged, and the number left out is right. Search again asks before it shows such a request. That the topics' order gives nothing away, that the switch reaches these rules, and that nothing else on Recruit names a topic or a note, are only tested.
+- While details are covered, a confidential request adds nothing to any topic's count, the languages' counts are unchanged, and the number left out is right. That the order of ties gives nothing away, that the switch reaches these rules, and that nothing else on Recruit names a topic or a note, are only tested.
 
-**Saving** (claimed in app.stet, for every handler on every screen)
+**Saving and asking** (claimed in app.stet, for every handler on every screen)
 
 - No change is saved without first checking that the saved records can be read, and they're replaced as a whole only after a question was answered yes. That the check is right, and what the question says, are only tested.
 - Nothing is erased, changed or replaced without first checking that the date isn't in doubt. That this check is right is only tested.
 - The clock is read again before every booking, and no visit is booked that starts before the minute that it then shows.
+- A covered request is put back in the form only after a question was answered yes. That it's covered just when the switch is off is only tested.
 - Every Undo goes through one function. That it refuses once the records have been replaced is only tested.
 
 ### Where the proofs stop
@@ -95,11 +96,12 @@ These are proved for any directory and any request, in site/src/rules. There, br
 - Tabs of one browser share the records, but other computers don't. If two tabs save within a few milliseconds, one change can be lost. A browser that's killed can lose the last minute's changes.
 - A request that's still being entered, or a language's form, isn't kept through a reload.
 - A wrong date is noticed only if it's more than 28 days after the day on which the page was last open. A smaller error isn't noticed: past visits are then erased early, and visits that are still to come can seem to be over, so an edit can erase them unasked.
+- The times that are kept for the ranking build up for as long as the unmet requests do. At 600 visits in four weeks that's about 0.4 MB a year, of the 5 MB or so that a browser allows.
 - A language's own name needs a font for its script on the device.
 
 ## The code
 
-In site/src, rules/ has the rules and their claims, with no vars or views, and harms.stet there says what must never happen. brief.stet and the other spec functions repeat the rules on purpose, so don't merge them with the code. state/ has the clock, the saved desk and the request being taken. parts/ has what the screens share, sample/ has the made-up branch, and each other folder is a screen or a menu.
+In site/src, rules/ has the rules and their claims, with no vars or views, and harms.stet there says what must never happen. brief.stet and the other spec functions repeat the rules on purpose, so don't merge them with the code. state/ has the clock and the check on its date, the saved desk and the request being taken. parts/ has what the screens share, sample/ has the made-up branch, and each other folder is a screen or a menu.
 
 It uses Stet's look, data_table, combobox, dialog, toasts, menus, tooltips, uploads, avatar and icons. These parts were left:
 
