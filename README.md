@@ -11,12 +11,35 @@ A web page for a library's desk. It finds who can help a visitor in their own la
 
 It opens on a made-up branch, with examples to try. **Start your own directory** clears that away.
 
-- **Find help.** Choose the visitor's language, or let them point to it, and then the topic and the days they can come. Book the answer. If there's none, the page says why and what would work, and you can record the request as unmet.
-- **Schedule** shows who is in on each day, and the visits to come.
+- **Find help.** Choose the visitor's language, or let them point to it, and then the topic, and the days and hours that they can come. Book the answer. If there's none, the page says why and what would work, and you can record the request as unmet.
+- **Schedule** shows who is in on each day, and the visits to come, which you can move or cancel.
 - **Helpers** has each person's abilities, topics, hours, time away and approval.
 - **Languages** has the languages and dialects, and which may stand in for another.
 - **Recruit** ranks the skills that the unmet requests lacked, and lets you search again for each.
 - The box at the top right downloads or restores a backup.
+
+### The visitor's hours
+
+No visit is offered, suggested or booked outside its request's hours, and if one is possible within them, the search finds one.
+
+- The hours are any number of weekly stretches, each with its weekdays, a start and an end. With none, any time will do. **Evenings** adds Monday to Friday from 5 pm to midnight, and **Weekends** all of Saturday and Sunday, unless that stretch is already there.
+- The whole visit lies within the hours. Stretches that touch or overlap count as one, even across midnight, but they're listed as they were entered.
+- Only times within the hours count, so a relay is offered if nobody can help alone then. Wait longer, Can't wait and a lower rating keep the hours.
+- If there's no offer, but there would be without the hours, they're given as the reason. **Any time** names that offer, and clears only the hours.
+- If the hours leave no room for a visit in what's left of the visitor's days, the page says so, and has suggestions but nothing to record. If a stretch has no weekday, or doesn't end after it starts, there's nothing to book or record.
+- Hours stay with a booking or an unmet request, and both lists show them, even while its details are covered. Another visitor's request starts with none, and older records have none.
+- Recruit judges a request within its hours: who was free, whether it has time left, and whether it can be booked or could have been met.
+- Search again and Move keep the days that a request has left, even if its hours leave no room in them. It gets a new week only once those days have passed.
+
+### Moving a visit
+
+A move never loses or doubles a visit. It replaces that one visit, or changes nothing.
+
+- **Move** opens the visit's request in Find help, as Search again does, and asks first if it's covered.
+- The visit stays booked meanwhile. Its time counts as free only for that search and its suggestions.
+- **Move to this time** replaces it in one step, under all the rules of booking, and the page gives the old and new times and helpers. There's no Record as unmet.
+- **Keep the visit**, New request, entering a language, opening another request or a reload ends the move, and changes no record.
+- If the visit is over, or has been cancelled or changed, the page says so, and the move is refused. The form stays a move until it's ended, so that a second press can't book another visit.
 
 ## The rules, and what's proved
 
