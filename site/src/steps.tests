@@ -59,6 +59,41 @@ pub fn with_amina(weekdays: [Weekday] = Weekday.all) -> BrowserTab {
   with_desk(Desk(listed))
 }
 
+// Amina speaks Dari and handles Housing, from 10 am to 2 pm on weekdays. On Wednesdays, Bashir
+// can interpret from 5 to 8 pm, but isn't approved, and Carol can advise from 6:30 to 9 pm.
+pub fn three_helpers() -> Desk {
+  var listed = Directory()
+  dari = listed.add_language(Language { name: "Dari" })
+  english = listed.add_language(Language { name: "English" })
+  listed.add_helper(Helper {
+    ..person([speaks(dari)], [:housing]),
+    name: "Amina",
+    shifts: Weekday.all[..5].map(weekday => Shift { weekday, from: 40, to: 56 }),
+  })
+
+  listed.add_helper(Helper {
+    ..person([speaks(dari), speaks(english)]),
+    name: "Bashir",
+    is_approved: false,
+    shifts: [Shift { weekday: :wednesday, from: 68, to: 80 }],
+  })
+
+  listed.add_helper(Helper {
+    ..person([speaks(english)], [:housing]),
+    name: "Carol",
+    shifts: [Shift { weekday: :wednesday, from: 74, to: 84 }],
+  })
+
+  Desk(listed)
+}
+
+// Opens that branch on a request to speak Dari about Housing.
+pub fn asking_the_three() -> BrowserTab {
+  tab = with_desk(three_helpers())
+  ask(tab, "Dari", "Housing")
+  tab
+}
+
 pub fn with_desk(desk: Desk, browser: Str = "tab") -> BrowserTab {
   tab = open_blank_tab(browser: browser)
   tab.store(:local, "desk", json.encode(Saved { desk, is_sample: false }))

@@ -4,6 +4,7 @@ import ./bookings { Booking }
 import ./desk { Desk }
 import ./directory { Directory, Team }
 import ./helpers { Helper, HelperId }
+import ./hours { Stretch }
 import ./languages { LanguageId, Level, Mode }
 import ./requests { Request }
 import ./ticks { Tick, day_of, time_of, weekday_of }
@@ -74,9 +75,22 @@ pub spec fn qualifies(listed: Directory, request: Request, team: Team, level: Le
 }
 
 // Whether the whole of a visit that starts at this tick is on the visitor's days.
-pub spec fn visitor_can_come(request: Request, start: Tick) -> Bool {
+pub spec fn is_on_the_days(request: Request, start: Tick) -> Bool {
   start >= request.first_day * 96 + request.not_before
     and start + request.length <= (request.first_day + request.days) * 96
+}
+
+// Whether each quarter of an hour from start to end is in some stretch, if there are any.
+pub spec fn is_within(hours: [Stretch], start: Tick, end: Tick) -> Bool {
+  hours.size == 0 or every tick in start..end {
+    any it in hours {
+      it.weekdays.has(weekday_of(day_of(tick))) and it.from <= time_of(tick) < it.to
+    }
+  }
+}
+
+pub spec fn visitor_can_come(request: Request, start: Tick) -> Bool {
+  is_on_the_days(request, start) and is_within(request.hours, start, start + request.length)
 }
 
 pub spec fn is_at_work(person: Helper, tick: Tick) -> Bool {

@@ -1,8 +1,10 @@
 // Short ways to build the people and requests that the rules' tests use.
 import ./directory { Directory }
 import ./helpers { Helper, HelperId, Shift, Topic }
+import ./hours { Stretch }
 import ./languages { Ability, Language, LanguageId, Level }
 import ./requests { Request }
+import ./ticks { Weekday }
 
 pub const english = LanguageId(1)
 pub const arabic = LanguageId(2)
@@ -46,6 +48,15 @@ pub fn directory_of(people: [Helper]) -> Directory {
 
   for one in people { listed.add_helper(one) }
   listed
+}
+
+// A stretch between two times of day, which are given in hours.
+pub fn stretch(weekdays: [Weekday], from: F64, to: F64) -> Stretch {
+  Stretch {
+    weekdays,
+    from: (from * 4.0).to_int() else panic("not a time"),
+    to: (to * 4.0).to_int() else panic("not a time"),
+  }
 }
 
 // Half an hour of talk about housing, at any time on Monday.

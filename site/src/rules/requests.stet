@@ -1,6 +1,7 @@
 // What a visitor needs, and when they can be at the branch.
 import ./brief
 import ./helpers { Topic }
+import ./hours { Hours }
 import ./languages { LanguageId, Level, Mode }
 import ./ticks { Day, Tick, TimeOfDay, day_of, tick_at, time_of }
 
@@ -21,6 +22,7 @@ pub data Request {
   not_before: TimeOfDay,  // On the first day only.
   days: DayCount,
   note: Text = "",
+  hours: Hours = [],
 }
 
 pub fn Request.last_day(self) -> Int { @first_day + @days - 1 }
@@ -30,17 +32,24 @@ pub fn Request.opens(self) -> Tick { tick_at(@first_day, @not_before) }
 pub fn Request.closes(self) -> Tick { tick_at(@first_day + @days, 0) }
 
 // Whether the visitor can be there for the whole of a visit that starts at this tick.
-pub fn Request.suits(self, start: Tick) -> Bool { @opens() <= start <= @closes() - @length }
+pub fn Request.suits(self, start: Tick) -> Bool {
+  claim result == brief.visitor_can_come(self, start)
 
-// The same request without the time before `now`, or none if too little is left for a visit.
+  @has_days_for(start) and hours.allow(@hours, start, start + @length)
+}
+
+fn Request.has_days_for(self, start: Tick) -> Bool { @opens() <= start <= @closes() - @length }
+
+// The same request without the time before `now`, or none if too little of its days is left for a
+// visit. Its hours may still leave no room.
 pub fn Request.remaining(self, now: Tick) -> Request? {
   claim every start: Tick {
-    (result is some(rest) and brief.visitor_can_come(rest, start))
-      == (brief.visitor_can_come(self, start) and start >= now)
+    (result is some(rest) and brief.is_on_the_days(rest, start))
+      == (brief.is_on_the_days(self, start) and start >= now)
   }
 
   claim if result is some(rest) {
-    brief.visitor_can_come(rest, rest.opens())
+    brief.is_on_the_days(rest, rest.opens())
       and rest == Request {
         ..self,
         first_day: rest.first_day,
@@ -50,10 +59,10 @@ pub fn Request.remaining(self, now: Tick) -> Request? {
   }
 
   if now <= @opens() {
-    return if @suits(@opens()) { self } else { none }
+    return if @has_days_for(@opens()) { self } else { none }
   }
 
-  if not @suits(now) { return none }
+  if not @has_days_for(now) { return none }
   today = day_of(now)
   Request { ..self, first_day: today, not_before: time_of(now), days: @first_day + @days - today }
 }
