@@ -44,6 +44,7 @@ test "a double click removes just one row of any list" {
     ("/#helpers", added, ".language", "Remove Tagalog"),
     ("/#helpers", added, ".shifts .range", "Remove Monday, 9 am"),
     ("/#helpers", added, ".range:has([type=date])", css(".range:has(+ .range [type=date]) button")),
+    ("/", ["Evenings", "Weekends"][..], ".stretch", "Remove stretch 1"),
     ("/#languages", added[..0], ".substitutes li", "Remove Hindi for Urdu, speaking"),
     ("/#recruit", added[..0], "tbody tr", "Remove Rohingya, Fri, Feb 26"),
   )

@@ -20,6 +20,14 @@ pub fn ask(tab: BrowserTab, language: Str, topic: Str) {
   tab.type("Topic", topic)
 }
 
+pub fn add_hours(tab: BrowserTab, weekdays: [Weekday], from: Str, to: Str) {
+  tab.click("Other hours")
+  name = "Stretch {tab.count(css(".stretch"))}"
+  for weekday in weekdays { tab.click("{name}, {weekday.label}") }
+  tab.type("{name} from", from)
+  tab.type("{name} to", to)
+}
+
 // One column of the table on the screen, counted from 1.
 pub fn column(tab: BrowserTab, number: Int) -> List<Text> {
   tab.texts(css("tbody tr > :nth-child({number})"))

@@ -9,7 +9,7 @@ import ../state/clock
 import ../state/form
 import ../state/store
 import ./found { Found, OtherOffers }
-import ./not_found { DaysPassed, NotFound }
+import ./not_found { DaysPassed, FlawedHours, NotFound }
 import ./request_form { RequestForm }
 
 pub view FindScreen() {
@@ -34,6 +34,8 @@ pub view FindScreen() {
         <NotFound request={request}/>
       } else if form.days.have_passed() {
         <DaysPassed/>
+      } else if form.flaw is some(flaw) {
+        <FlawedHours flaw={flaw}/>
       } else {
         if form.just_booked is some(booking) and store.desk.bookings.any((_, it) => it == booking) {
           <Booked booking={booking}/>

@@ -2,6 +2,7 @@
 import avatar { Avatar }
 import ../parts/reasons
 import ../rules/gaps
+import ../rules/hours { Flaw }
 import ../rules/requests { Request }
 import ../state/form
 import ../state/store
@@ -43,6 +44,15 @@ pub view DaysPassed() {
     <hgroup role="status">
       <h2>"The visitor’s days have passed"</h2>
       <p>"Ask when they can come, and choose new days under From and Until."</p>
+    </hgroup>
+  </section>
+}
+
+pub view FlawedHours(flaw: Flaw) {
+  <section class="card not-found">
+    <hgroup role="status">
+      <h2>{reasons.flaw(flaw)}</h2>
+      <p>{reasons.remedy(flaw)}</p>
     </hgroup>
   </section>
 }

@@ -11,6 +11,7 @@ import ../rules/requests { max_days }
 import ../rules/ticks { ticks_per_day }
 import ../state/clock
 import ../state/form
+import ./hours_field { HoursField }
 import ./pointing_card { PointingCard }
 import ../state/store
 
@@ -35,6 +36,7 @@ pub view RequestForm() {
     </label>
     <LevelChoice/>
     <When/>
+    <HoursField/>
     <label class="switch">
       <input
         type="checkbox"

@@ -1,6 +1,7 @@
 // Why a request can't be met, in words.
 import ../rules/directory { Directory }
 import ../rules/gaps { Gap, Obstacle }
+import ../rules/hours { Flaw }
 import ../rules/requests { Request }
 
 pub fn gap(listed: Directory, request: Request, which: Gap) -> Text {
@@ -34,4 +35,14 @@ pub fn obstacle(listed: Directory, request: Request, which: Obstacle) -> Text {
     :no_time(true) => "could help, but isn’t free for long enough on the visitor’s days."
     :no_time(false) => "could interpret, but isn’t free together with a partner for long enough on the visitor’s days."
   }
+}
+
+pub table flaw(which: Flaw) -> Str {
+  :no_weekday => "A stretch of hours has no weekday"
+  :backward => "A stretch of hours doesn’t end after it starts"
+}
+
+pub table remedy(which: Flaw) -> Str {
+  :no_weekday => "Choose the days that it’s for, or remove it."
+  :backward => "Make the end later than the start. Hours after midnight need a stretch of their own."
 }

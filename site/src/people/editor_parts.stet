@@ -3,10 +3,11 @@ import icons { Icon }
 import time
 import ../parts/language_picker { LanguagePicker }
 import ../parts/remove_button { RemoveButton }
+import ../parts/time_select { TimeSelect }
 import ../parts/words
 import ../rules/helper_form { AbsenceRow, HelperForm, LanguageRow }
 import ../rules/languages { Level, Mode }
-import ../rules/ticks { TimeOfDay, Weekday, ticks_per_day }
+import ../rules/ticks { Weekday }
 import ../state/clock
 import ../state/store
 
@@ -56,9 +57,9 @@ pub view ShiftRows(edit form: HelperForm) {
         <div class="shifts">
           for i, shift in @form.shifts if shift.weekday == weekday key i {
             <div class="range">
-              <TimeSelect label="{weekday.label} from" chosen={edit @form.shifts[i].from}/>
+              <TimeSelect label="{weekday.label} from" chosen={shift.from} on.choose={@form.shifts[i].from = value}/>
               "to"
-              <TimeSelect label="{weekday.label} to" chosen={edit @form.shifts[i].to}/>
+              <TimeSelect label="{weekday.label} to" chosen={shift.to} on.choose={@form.shifts[i].to = value}/>
               <RemoveButton
                 label="Remove {weekday.label}, {words.clock_time(shift.from)}"
                 on.remove={@form.shifts.remove(i)}
@@ -78,13 +79,6 @@ pub view ShiftRows(edit form: HelperForm) {
       </div>
     }
   </section>
-}
-
-view TimeSelect(label: Str, edit chosen: TimeOfDay) {
-  <select aria-label={label} value={edit @chosen}>
-    for tick in 0..ticks_per_day { <option value="{tick}">{words.clock_time(tick)}</option> }
-    <option value="{ticks_per_day}">"Midnight"</option>
-  </select>
 }
 
 pub view AbsenceRows(edit form: HelperForm) {

@@ -3,6 +3,7 @@
 import ./brief
 import ./days { Days, week_from }
 import ./helpers { Topic }
+import ./hours { Hours, Stretch }
 import ./languages { LanguageId, Level, Mode }
 import ./requests { Request, VisitTicks }
 import ./ticks { Day, Now, Tick, tick_at }
@@ -16,15 +17,18 @@ pub data Draft {
   length: VisitTicks = 2,
   days: Days? = none,  // An untouched form has none, which means a week from today.
   note: Text = "",
+  hours: List<Stretch> = [],
 }
 
 // The days that the form shows today.
 pub fn Draft.days_on(self, today: Day) -> Days { @days?.as_of(today) else week_from(today) }
 
-// It's none until there's a language, and once the visitor's days have passed.
+// It's none until there's a language, while a stretch has a flaw, and once the days have passed.
 pub fn Draft.request(self, now: Now) -> Request? {
   claim (result is none)
-    == (@language is none or (@days is some(given) and given.last < max(given.first, now.day)))
+    == (@language is none
+      or (any it in @hours { it.weekdays.size == 0 or it.to <= it.from })
+      or (@days is some(given) and given.last < max(given.first, now.day)))
   claim if result is some(request) { @asks_the_same_as(request) and request.note == @note.trim() }
 
   // The search looks at every time that the visitor gave, except those that have passed.
@@ -39,7 +43,8 @@ pub fn Draft.request(self, now: Now) -> Request? {
       brief.visitor_can_come(request, start)
         == (start * 15 >= now.day * 1440 + now.minute
           and start >= first * 96 + not_before
-          and start + @length <= (last + 1) * 96)
+          and start + @length <= (last + 1) * 96
+          and brief.is_within(@hours, start, start + @length))
     }
   }
 
@@ -56,6 +61,7 @@ pub fn Draft.request(self, now: Now) -> Request? {
     not_before: max(left.not_before, now.next_tick() - tick_at(left.first, 0)),
     days: left.last - left.first + 1,
     note: @note.trim(),
+    hours: try Hours.of(@hours),
   }
 }
 
@@ -90,6 +96,7 @@ pub fn draft_from(earlier: Request, now: Now) -> Draft {
       week_from(now.day)
     },
     note: earlier.note,
+    hours: earlier.hours,
   }
 }
 
@@ -100,4 +107,5 @@ spec fn Draft.asks_the_same_as(self, request: Request) -> Bool {
     and @needs == request.needs
     and @is_confidential == request.is_confidential
     and @length == request.length
+    and @hours == request.hours
 }

@@ -1,6 +1,6 @@
 // The times of the week at which a visitor can come.
 import ./brief
-import ./ticks { Tick, TimeOfDay, Weekday, day_of, time_of, weekday_of }
+import ./ticks { Tick, TimeOfDay, Weekday, day_of, ticks_per_day, ticks_per_hour, time_of, weekday_of }
 
 // One that's still being entered may have a flaw.
 pub data Stretch { weekdays: List<Weekday>, from: TimeOfDay, to: TimeOfDay }
@@ -10,6 +10,19 @@ pub type Flaw = no_weekday | backward
 pub fn Stretch.flaw(self) -> Flaw? {
   if @weekdays.is_empty() { return :no_weekday }
   if @to <= @from { :backward } else { none }
+}
+
+pub const evenings = Stretch {
+  weekdays: [:monday, :tuesday, :wednesday, :thursday, :friday],
+  from: 17 * ticks_per_hour,
+  to: ticks_per_day,
+}
+
+pub const weekends = Stretch { weekdays: [:saturday, :sunday], from: 0, to: ticks_per_day }
+
+// The weekdays stay in order, so that two stretches for the same times are equal.
+pub fn Stretch.toggling(self, weekday: Weekday) -> Stretch {
+  Stretch { ..self, weekdays: Weekday.all.filter(it => @weekdays.has(it) != (it == weekday)) }
 }
 
 // With no stretches, any time will do.

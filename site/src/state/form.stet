@@ -7,6 +7,7 @@ import ../rules/days { Days, week_from }
 import ../rules/desk { Seen, Unmet }
 import ../rules/directory { Team }
 import ../rules/draft { Draft, draft_from }
+import ../rules/hours { Stretch }
 import ../rules/languages { Language, LanguageId }
 import ../rules/requests { Request }
 import ../rules/search { Offer }
@@ -24,6 +25,7 @@ pub live language: Language? = if @draft.language is some(id) {
 
 pub live days = @draft.days_on(clock.today)
 pub live request = @draft.request(clock.now)
+pub live flaw = @draft.hours.filter_map(it => it.flaw()).first()
 
 // The team that the supervisor chose in place of the recommended one.
 var picked: Team? = none
@@ -59,6 +61,18 @@ pub fn set(take changed: Draft) {
 }
 
 pub fn set_days(days: Days) { set(Draft { ..@draft, days }) }
+
+pub fn add_stretch(stretch: Stretch) { set(Draft { ..@draft, hours: @draft.hours + [stretch] }) }
+
+pub fn set_stretch(index: Int, stretch: Stretch) {
+  @draft.hours[index] = stretch
+  set(@draft)
+}
+
+pub fn remove_stretch(index: Int) {
+  @draft.hours.remove(index)
+  set(@draft)
+}
 
 // Changes the request in the way that a suggested offer needs.
 pub fn follow(suggested: Offer) { set(@draft.following(suggested.booking.request)) }
@@ -121,8 +135,8 @@ pub fn record_unmet(unmet: Request) {
 
 // A sign language can't be spoken or read, so the mode may have to follow.
 pub fn choose_language(id: LanguageId?) {
-  // Another language means another visitor, who mustn't take the earlier one's place or note.
-  if @opened is not none { (@opened, @draft.note) = (none, "") }
+  // Another language means another visitor, who mustn't take the earlier one's place, note or hours.
+  if @opened is not none { (@opened, @draft.note, @draft.hours) = (none, "", []) }
   set(Draft { ..@draft, language: id })
   @just_booked = none
   modes = @language?.modes() else return
