@@ -22,8 +22,10 @@ pub view Found(offer: Offer) {
         <p class="kind">
           if @booking.team is :alone(_) {
             "One helper"
-          } else {
+          } else if @booking.request.hours.is_empty() {
             "A relay, since nobody can help alone"
+          } else {
+            "A relay, since nobody can help alone in these hours"
           }
         </p>
         <h2>{words.moment(@booking.start, clock.today)}</h2>

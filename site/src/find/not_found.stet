@@ -1,6 +1,7 @@
 // The answer when nobody can help: why not, and what to try.
 import avatar { Avatar }
 import ../parts/reasons
+import ../parts/words
 import ../rules/gaps
 import ../rules/hours { Flaw }
 import ../rules/requests { Request }
@@ -9,12 +10,18 @@ import ../state/store
 import ./found { NoteForm, Suggestion }
 
 pub view NotFound(request: Request) {
-  live misses = gaps.near_misses(store.directory, request)
+  live gap = gaps.gap(store.desk, request)
+  live misses = if @gap == :no_room { [] } else { gaps.near_misses(store.directory, request) }
 
   <section class="card not-found">
     <hgroup role="status">
-      <p class="kind">"No helper, and no relay"</p>
-      <h2>{reasons.gap(store.directory, request, gaps.gap(store.directory, request))}</h2>
+      if @gap != :no_room { <p class="kind">"No helper, and no relay"</p> }
+      <h2>{reasons.gap(store.directory, request, @gap)}</h2>
+      if @gap == :no_room {
+        <p>
+          "They don’t hold {words.duration(request.length)} in what’s left of the visitor’s days. Change the hours, the days or the length."
+        </p>
+      }
     </hgroup>
     if not @misses.is_empty() {
       <ul class="misses" aria-label="Who comes close">
@@ -34,8 +41,13 @@ pub view NotFound(request: Request) {
       level = offer.booking.request.needs.label
       <Suggestion offer={offer} button="Accept {level}">"If {level} would do"</Suggestion>
     }
-    <p class="muted">"Recording the request adds it to the list of skills to recruit."</p>
-    <NoteForm on.submit={form.record_unmet(request)}>"Record as unmet"</NoteForm>
+    if gaps.at_any_time(store.desk, request) is some(offer) {
+      <Suggestion offer={offer} button="Any time">"If any time would do"</Suggestion>
+    }
+    if @gap != :no_room {
+      <p class="muted">"Recording the request adds it to the list of skills to recruit."</p>
+      <NoteForm on.submit={form.record_unmet(request)}>"Record as unmet"</NoteForm>
+    }
   </section>
 }
 

@@ -1,5 +1,7 @@
 import test_tabs { BrowserTab, css, open_tab }
-import ../steps { ask, stored_desk }
+import ../rules/fixtures { monday }
+import ../rules/requests { Request }
+import ../steps { add_hours, ask, asking_the_three, offered, stored_desk }
 
 with test_tabs
 
@@ -115,4 +117,89 @@ test "a request isn't recorded in a language that was removed, or made a sign la
   expect stored_desk(tab).unmet.size == 9
   expect tab.has_text(css(".toasts"), "its language was removed or changed")
   expect tab.value("Visitor’s name or a note") == "Eleni"
+}
+
+fn suggestions(tab: BrowserTab) -> List<Text> { tab.texts(css(".suggestion :is(p, button)")) }
+
+const evening_relay = "Wed, Mar 3 at 6:30 pm, with Bashir and Carol."
+
+test "only times in the hours count, and Can't wait keeps the hours" {
+  tab = asking_the_three()
+  tab.click("Evenings")
+  expect offered(tab) == ["Wed, Mar 3 at 6:30 pm"]
+  expect tab.texts(css(".chain .person strong")) == ["Visitor", "Bashir", "Carol"]
+
+  add_hours(tab, [:friday], "12 pm", "1 pm")
+  expect tab.texts(css(".found hgroup > *")) == ["One helper", "Fri, Mar 5 at 12 pm"]
+  expect suggestions(tab) == ["A relay could be sooner: {evening_relay}", "Can’t wait"]
+  tab.click("Can’t wait")
+  expect tab.value("Until") == "{monday + 2}" and tab.count(css(".stretch")) == 2
+  expect offered(tab) == ["Wed, Mar 3 at 6:30 pm"]
+}
+
+test "Wait longer keeps the hours, and Any time keeps the days" {
+  tab = asking_the_three()
+  tab.click("Evenings")
+  tab.type("Until", "Tomorrow")
+  expect suggestions(tab) == [
+    "If the visitor can come later: {evening_relay}",
+    "Wait longer",
+    "If any time would do: Today at 10 am, with Amina.",
+    "Any time",
+  ]
+
+  (button, start, stretches, until) = each(
+    ("Wait longer", "Wed, Mar 3 at 6:30 pm", 1, monday + 2),
+    ("Any time", "Today at 10 am", 0, monday + 1),
+  )
+  tab.click(button)
+  expect offered(tab) == [start] and tab.count(css(".stretch")) == stretches
+  expect tab.value("Until") == "{until}"
+}
+
+// Without the hours, Rohan would be offered today.
+test "a lower rating is suggested within the hours, and keeps them" {
+  tab = open_tab("/")
+  ask(tab, "Punjabi", "Jobs and résumés")
+  tab.click("Weekends")
+  expect tab.texts(css(".suggestion button")) == ["Accept Basic"]
+  tab.click("Accept Basic")
+  expect offered(tab)[0].starts_with("Sat, Mar 6") and tab.count(css(".stretch")) == 1
+}
+
+test "the hours are given as the reason, and Any time clears them and nothing else" {
+  tab = asking_the_three()
+  tab.click("Confidential")
+  tab.type("Starting at", "9:30 am")
+  add_hours(tab, [:wednesday], "5 pm", "9 pm")
+  tab.type("Visitor’s name or a note", "Lease")
+  expect verdict(tab) == [
+    "Nobody can help in the visitor’s hours",
+    "Amina could help, but isn’t free for long enough within the visitor’s days and hours.",
+    "Bashir isn’t approved for confidential requests.",
+  ]
+  expect suggestions(tab) == ["If any time would do: Today at 10 am, with Amina.", "Any time"]
+
+  tab.click("Any time")
+  tab.click("Book this time")
+  booked = stored_desk(tab).bookings.values()[0].request
+  expect booked == Request {
+    ..booked,
+    is_confidential: true,
+    not_before: 38,
+    days: 7,
+    note: "Lease",
+    hours: [],
+  }
+}
+
+test "hours that leave no room have suggestions, but nothing to record" {
+  tab = asking_the_three()
+  tab.click("Weekends")
+  tab.type("Until", "Fri, Mar 5")
+  expect verdict(tab) == ["The visitor’s hours leave no room for a visit"]
+  expect tab.texts(css(".answer button")) == ["Any time"]
+
+  tab.type("Until", "Sun, Mar 7")
+  expect tab.texts(css(".answer button")) == ["Any time", "Record as unmet"]
 }

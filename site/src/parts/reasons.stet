@@ -7,18 +7,21 @@ import ../rules/requests { Request }
 pub fn gap(listed: Directory, request: Request, which: Gap) -> Text {
   (does, language) = (request.mode.does, listed.language_name(request.language))
   match which {
+    :no_room => "The visitor’s hours leave no room for a visit"
     :language => "Nobody {does} {language}"
     :topic => "Nobody handles this topic"
     :common_language => "No shared language to relay through"
     :level => "Nobody reaches a rating of {request.needs.label}"
     :approval => "Not enough helpers are approved"
     :hours => "Nobody is free in time"
+    :visitor_hours => "Nobody can help in the visitor’s hours"
   }
 }
 
 // The end of a sentence that begins with the helper's name.
 pub fn obstacle(listed: Directory, request: Request, which: Obstacle) -> Text {
   (does, language) = (request.mode.does, listed.language_name(request.language))
+  when = if request.hours.is_empty() { "on the visitor’s days" } else { "within the visitor’s days and hours" }
   match which {
     :other_mode(mode) =>
       "{mode.does} {language}, but isn’t recorded as able to {request.mode.verb} it."
@@ -32,8 +35,8 @@ pub fn obstacle(listed: Directory, request: Request, which: Obstacle) -> Text {
       partner = if request.is_confidential { "an approved helper" } else { "anyone" }
       "doesn’t handle this topic, and shares no language well enough with {partner} who does."
     }
-    :no_time(true) => "could help, but isn’t free for long enough on the visitor’s days."
-    :no_time(false) => "could interpret, but isn’t free together with a partner for long enough on the visitor’s days."
+    :no_time(true) => "could help, but isn’t free for long enough {when}."
+    :no_time(false) => "could interpret, but isn’t free together with a partner for long enough {when}."
   }
 }
 

@@ -65,10 +65,10 @@ pub fn Draft.request(self, now: Now) -> Request? {
   }
 }
 
-// The draft that asks for a suggested request, which has another last day or another rating.
+// The draft that asks for a suggested request, which has another last day or rating, or no hours.
 pub fn Draft.following(self, suggested: Request) -> Draft {
   days = Days { ..@days_on(suggested.first_day), last: suggested.last_day() }
-  Draft { ..self, days, needs: suggested.needs }
+  Draft { ..self, days, needs: suggested.needs, hours: suggested.hours }
 }
 
 // An earlier request, to search for again. It keeps the days that it has left, and if there are

@@ -10,7 +10,15 @@ import ./search { Offer }
 import ./ticks { Tick, day_of }
 
 // From the furthest from being met to the nearest.
-pub type Gap = language | topic | common_language | level | approval | hours
+pub type Gap =
+  | no_room  // The visitor's hours leave none on their days.
+  | language
+  | topic
+  | common_language
+  | level
+  | approval
+  | hours  // The helpers' hours, whatever the visitor's are.
+  | visitor_hours
 
 fn able_teams(listed: Directory, request: Request) -> List<Team> {
   claim every team: Team {
@@ -27,9 +35,13 @@ fn able_teams(listed: Directory, request: Request) -> List<Team> {
 
 // For a request that has no offers. It puts the conditions back one at a time, and names the first
 // that leaves nobody.
-pub fn gap(listed: Directory, request: Request) -> Gap {
-  claim is_true_gap(listed, request, result)
+pub fn gap(desk: Desk, request: Request) -> Gap {
+  claim is_true_gap(desk, request, result)
+  claim (result == :no_room) == has_no_room(request)
+  claim if is_possible_but_for_hours(desk, request) { result is :no_room | :visitor_hours }
 
+  if request.is_ruled_out_by_hours() { return :no_room }
+  listed = desk.directory
   if not listed.helpers.any(
     (_, it) => listed.link_to_visitor(it, request.language, request.mode) is not none
   ) {
@@ -40,7 +52,8 @@ pub fn gap(listed: Directory, request: Request) -> Gap {
   open = Request { ..request, is_confidential: false }
   if not is_any_team_able(listed, Request { ..open, needs: :basic }) { return :common_language }
   if not is_any_team_able(listed, open) { return :level }
-  if is_any_team_able(listed, request) { :hours } else { :approval }
+  if not is_any_team_able(listed, request) { return :approval }
+  if at_any_time(desk, request) is none { :hours } else { :visitor_hours }
 }
 
 fn is_any_team_able(listed: Directory, request: Request) -> Bool {
@@ -50,7 +63,8 @@ fn is_any_team_able(listed: Directory, request: Request) -> Bool {
 }
 
 // What the page says of each gap is so.
-spec fn is_true_gap(listed: Directory, request: Request, which: Gap) -> Bool {
+spec fn is_true_gap(desk: Desk, request: Request, which: Gap) -> Bool {
+  listed = desk.directory
   open = Request { ..request, is_confidential: false }
   has_language = any _, it in listed.helpers {
     brief.reaches(listed, it, request.language, request.mode, :basic)
@@ -58,6 +72,7 @@ spec fn is_true_gap(listed: Directory, request: Request, which: Gap) -> Bool {
 
   has_topic = any _, it in listed.helpers { it.topics.has(request.topic) }
   match which {
+    :no_room => has_no_room(request)
     :language => not has_language
     :topic => has_language and not has_topic
     :common_language =>
@@ -65,6 +80,17 @@ spec fn is_true_gap(listed: Directory, request: Request, which: Gap) -> Bool {
     :level => has_team(listed, Request { ..open, needs: :basic }) and not has_team(listed, open)
     :approval => has_team(listed, open) and not has_team(listed, request)
     :hours => has_team(listed, request)
+    :visitor_hours => is_possible_but_for_hours(desk, request)
+  }
+}
+
+spec fn has_no_room(request: Request) -> Bool {
+  request.hours.size > 0 and every start: Tick { not brief.visitor_can_come(request, start) }
+}
+
+spec fn is_possible_but_for_hours(desk: Desk, request: Request) -> Bool {
+  request.hours.size > 0 and any team: Team, start: Tick {
+    brief.is_possible(desk, Booking { request: Request { ..request, hours: [] }, team, start })
   }
 }
 
@@ -127,8 +153,8 @@ fn lookalike(listed: Directory, person: Helper, request: Request) -> Obstacle? {
   none
 }
 
-// Each of the offers below is for a changed request, which is in its booking. Only its days or its
-// rating differ, so it never gives up confidentiality.
+// Each of the offers below is for a changed request, which is in its booking. Only its days, its
+// rating or its hours differ, so it never gives up confidentiality.
 
 // The best offer if the visitor's days ended as soon as a visit could.
 fn on_soonest_day(desk: Desk, request: Request) -> Offer? {
@@ -198,6 +224,16 @@ pub fn at_lower_rating(desk: Desk, request: Request) -> Offer? {
   }
 
   none
+}
+
+pub fn at_any_time(desk: Desk, request: Request) -> Offer? {
+  claim (result is not none) == is_possible_but_for_hours(desk, request)
+  claim if result is some(offer) {
+    is_recommended(desk, Request { ..request, hours: [] }, offer)
+  }
+
+  if request.hours.is_empty() { return none }
+  search.offers(desk, Request { ..request, hours: [] }).first()
 }
 
 // A relay on an earlier day than `best`, for a visitor who can't wait for that.

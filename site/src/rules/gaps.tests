@@ -1,12 +1,16 @@
 import ./fixtures {
-  arabic, asking_in, directory_of, english, first, monday, person, reads, second, speaks, third,
-  tigrinya,
+  arabic, asking_in, directory_of, english, first, monday, person, reads, second, speaks, stretch,
+  third, tigrinya,
 }
 import ./helpers { Shift }
 import ./ticks { tick_at }
 
 fn gap_with(people: [Helper]) -> Gap {
-  gap(directory_of(people), Request { ..asking_in(tigrinya), needs: :good, is_confidential: true })
+  gap(Desk(directory_of(people)), Request {
+    ..asking_in(tigrinya),
+    needs: :good,
+    is_confidential: true,
+  })
 }
 
 test "each gap is told from the others" {
@@ -75,4 +79,20 @@ test "waiting is suggested even if the only visit runs past midnight" {
   offer = by_waiting(Desk(directory_of([night_owl])), asking_in(tigrinya))
   expect offer.map(it => (it.booking.start, Int(it.booking.request.days)))
     == (tick_at(monday + 1, 95), 3)
+}
+
+test "the visitor's hours are the reason only if there would be an offer without them" {
+  evening = Request { ..asking_in(tigrinya), hours: [stretch([:monday, :tuesday], 17.0, 20.0)] }
+  expect gap(weekly_desk(), evening) == :visitor_hours
+  expect gap(weekly_desk(), Request { ..evening, first_day: monday + 1 }) == :hours
+  expect gap(weekly_desk(), Request { ..evening, topic: :legal }) == :topic
+}
+
+test "hours that are too short, on other days or already past leave no room" {
+  request = Request { ..asking_in(tigrinya), hours: [stretch([:monday], 17.0, 17.5)] }
+  expect gap(weekly_desk(), Request { ..request, not_before: 68 }) == :hours
+  expect gap(weekly_desk(), Request { ..request, not_before: 69 }) == :no_room
+  expect gap(weekly_desk(), Request { ..request, length: 3 }) == :no_room
+  expect gap(weekly_desk(), Request { ..request, first_day: monday + 1, days: 6 }) == :no_room
+  expect gap(weekly_desk(), Request { ..request, not_before: 95, hours: [] }) == :hours
 }

@@ -4,6 +4,7 @@ import ./desk { Desk, RequestId }
 import ./draft { Draft }
 import ./gaps
 import ./helpers { HelperId }
+import ./hours { Stretch }
 import ./requests { Request }
 import ./search { Offer }
 import ./ticks { Now, Tick, day_of, time_of, weekday_of }
@@ -16,9 +17,10 @@ pub proof fn no_unapproved_helper_hears_a_secret(desk: Desk, id: RequestId, who:
   }
 }
 
-// Whether Wait longer, Accept a lower rating or Can't wait would show this offer.
+// Whether Wait longer, Accept a lower rating, Any time or Can't wait would show this offer.
 spec fn is_suggested(desk: Desk, request: Request, offer: Offer) -> Bool {
   gaps.by_waiting(desk, request) == offer
+    or gaps.at_any_time(desk, request) == offer
     or gaps.at_lower_rating(desk, request) == offer
     or (search.offers(desk, request).first() is some(best)
       and gaps.sooner_than(desk, best) == offer)
@@ -53,6 +55,40 @@ pub proof fn no_offer_is_outside_the_days(desk: Desk, draft: Draft, now: Now, of
         start >= given.first * 96 + given.not_before
           and day_of(start + draft.length - 1) <= given.last
       }
+  }
+}
+
+// Whether the visitor said that they could be here in this quarter of an hour.
+spec fn is_their_time(given: [Stretch], tick: Tick) -> Bool {
+  given.size == 0 or any it in given {
+    it.from <= time_of(tick) < it.to and it.weekdays.has(weekday_of(day_of(tick)))
+  }
+}
+
+// Only Any time, which says that it gives the hours up, names a visit that runs outside them.
+pub proof fn no_offer_is_outside_the_hours(desk: Desk, draft: Draft, now: Now, offer: Offer) {
+  claim if draft.request(now) is some(request)
+      and (search.offers(desk, request).has(offer)
+        or (is_suggested(desk, request, offer) and gaps.at_any_time(desk, request) != offer)) {
+    draft.following(offer.booking.request).hours == draft.hours
+      and every tick in offer.booking.start..offer.booking.start + draft.length {
+        is_their_time(draft.hours, tick)
+      }
+  }
+}
+
+pub proof fn no_visit_is_outside_its_hours(desk: Desk, id: RequestId, tick: Tick) {
+  claim if desk.bookings.get(id) is some(booking)
+      and booking.start <= tick < booking.start + booking.request.length {
+    is_their_time(booking.request.hours, tick)
+  }
+}
+
+// Taking Any time leaves the form asking for all that it did, but for the hours.
+pub proof fn any_time_gives_up_only_the_hours(desk: Desk, draft: Draft, now: Now) {
+  claim if draft.request(now) is some(request) and gaps.at_any_time(desk, request) is some(offer) {
+    draft.following(offer.booking.request)
+      == Draft { ..draft, hours: [], days: draft.days_on(now.day) }
   }
 }
 

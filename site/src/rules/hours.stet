@@ -1,6 +1,8 @@
 // The times of the week at which a visitor can come.
 import ./brief
-import ./ticks { Tick, TimeOfDay, Weekday, day_of, ticks_per_day, ticks_per_hour, time_of, weekday_of }
+import ./ticks {
+  Tick, TimeOfDay, Weekday, day_of, ticks_per_day, ticks_per_hour, time_of, weekday_of,
+}
 
 // One that's still being entered may have a flaw.
 pub data Stretch { weekdays: List<Weekday>, from: TimeOfDay, to: TimeOfDay }

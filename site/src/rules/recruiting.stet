@@ -60,7 +60,7 @@ fn outlook_of(desk: Desk, request: Request, now: Tick) -> Outlook {
     return :covered
   }
 
-  :short(gaps.gap(desk.directory, request))
+  :short(gaps.gap(desk, request))
 }
 
 // A request needs an interpreter and an adviser, and wants whichever wasn't to be had on its days.
@@ -221,7 +221,9 @@ fn need_for(reviewed: [Review], skill: Skill) -> Need {
       it => it.wants.has(skill) and skill is :language(id, _) and id != it.unmet.request.language
     ),
     confidential: reviewed.count(it => it.wants.has(skill) and it.unmet.request.is_confidential),
-    for_hours: reviewed.count(it => it.wants.has(skill) and it.outlook == :short(:hours)),
+    for_hours: reviewed.count(
+      it => it.wants.has(skill) and it.outlook is :short(:hours | :visitor_hours)
+    ),
   }
 }
 
@@ -261,7 +263,7 @@ spec fn is_true_outlook(desk: Desk, request: Request, now: Tick, outlook: Outloo
     :bookable(start) => start >= now
       and any team: Team { brief.is_possible(desk, Booking { request, team, start }) }
     :covered => not has_time_left(request, now)
-    :short(gap) => gap == gaps.gap(desk.directory, request)
+    :short(gap) => gap == gaps.gap(desk, request)
   }
 }
 

@@ -40,6 +40,19 @@ pub fn Request.suits(self, start: Tick) -> Bool {
 
 fn Request.has_days_for(self, start: Tick) -> Bool { @opens() <= start <= @closes() - @length }
 
+// Whether the visitor's days and hours leave room for a visit, whoever is free.
+pub fn Request.has_room(self) -> Bool {
+  claim result == any start: Tick { brief.visitor_can_come(self, start) }
+
+  for start in @opens()..@closes() {
+    if @suits(start) { return true }
+  }
+
+  false
+}
+
+pub fn Request.is_ruled_out_by_hours(self) -> Bool { not @hours.is_empty() and not @has_room() }
+
 // The same request without the time before `now`, or none if too little of its days is left for a
 // visit. Its hours may still leave no room.
 pub fn Request.remaining(self, now: Tick) -> Request? {

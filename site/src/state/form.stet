@@ -120,9 +120,9 @@ pub fn book(booking: Booking) {
 }
 
 pub fn record_unmet(unmet: Request) {
-  // If the days passed while the device slept, the answer now says so.
+  // If the days or the last of the hours passed while the device slept, the answer now says so.
   clock.catch_up()
-  if @days.have_passed() { return }
+  if @request is not some(current) or current.is_ruled_out_by_hours() { return }
 
   store.record_unmet(Unmet { request: unmet }, @opened) catch refusal {
     return refusals.show(refusal)
@@ -135,7 +135,8 @@ pub fn record_unmet(unmet: Request) {
 
 // A sign language can't be spoken or read, so the mode may have to follow.
 pub fn choose_language(id: LanguageId?) {
-  // Another language means another visitor, who mustn't take the earlier one's place, note or hours.
+  // Another language means another visitor, who mustn't take the earlier one's place, note or
+  // hours.
   if @opened is not none { (@opened, @draft.note, @draft.hours) = (none, "", []) }
   set(Draft { ..@draft, language: id })
   @just_booked = none

@@ -2,7 +2,7 @@
 import test_tabs { BrowserTab, css, open_tab, wait }
 import ../parts/words
 import ../rules/fixtures { monday }
-import ../steps { JumpingClock, ask, offered, stored_desk, with_amina }
+import ../steps { JumpingClock, add_hours, ask, offered, stored_desk, with_amina }
 import ./clock { DeviceClock }
 
 with test_tabs, DeviceClock = JumpingClock {}
@@ -80,6 +80,17 @@ test "a request isn't recorded if its days passed while the device slept" {
   DeviceClock.jump(24h)
   tab.click("Record as unmet")
   expect stored_desk(tab).unmet.is_empty() and says_days_have_passed(tab)
+}
+
+test "nor if the last of its hours did" {
+  tab = with_amina([:wednesday])
+  ask(tab, "Dari", "Housing")
+  add_hours(tab, [:monday], "9 am", "10 am")
+  (sleep, recorded) = each((30m, 1), (31m, 0))
+  DeviceClock.jump(sleep)
+  tab.click("Record as unmet")
+  expect stored_desk(tab).unmet.size == recorded
+  expect tab.has_text(css(".answer"), "leave no room") == (recorded == 0)
 }
 
 test "Starting at lapses with From's date" {
