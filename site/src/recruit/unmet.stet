@@ -4,6 +4,7 @@ import icons { Icon }
 import router
 import extra/data_table
 import widgets/dialog
+import ../parts/hours_list { HoursList }
 import ../parts/modes { LanguageAndMode }
 import ../parts/privacy { Details, DetailsCell, RevealSwitch }
 import ../parts/reasons
@@ -79,7 +80,7 @@ action dismiss(review: Review) {
 
 pub view UnmetRequests(reviews: List<Review>, edit is_revealed: Bool) {
   live columns = [
-    data_table.column("wanted_from", "Asked for", searchable: false),
+    data_table.column("wanted_from", "Asked for", cell_class: "wrap", searchable: false),
     data_table.column("language", "Language"),
     data_table.column("about.topic", "About", cell_class: "wrap", also_shows: ["about.note"]),
     data_table.column("standing", "Where it stands", cell_class: "wrap"),
@@ -103,7 +104,10 @@ pub view UnmetRequests(reviews: List<Review>, edit is_revealed: Bool) {
         review = reviews.get(row.index) else return
         request = review.unmet.request
         match field {
-          "wanted_from" => "{words.day(request.first_day, clock.today)}"
+          "wanted_from" => <div class="two-lines">
+            <span>{words.day(request.first_day, clock.today)}</span>
+            <HoursList stretches={request.hours}/>
+          </div>
           "language" => <LanguageAndMode language={row.language} mode={request.mode}/>
           "about.topic" => <DetailsCell about={row.about}/>
           "standing" => <Standing review={review} text={row.standing}/>

@@ -15,7 +15,7 @@ pub type Skill = language(LanguageId, Mode) | topic(Topic)
 // How an unmet request stands with the helpers that the branch has today.
 pub type Outlook =
   | bookable(start: Tick)
-  | covered  // Its days have passed, but today's helpers could have met it.
+  | covered  // It has no time left, but today's helpers could have met it.
   | short(Gap)
 
 pub data Review { key id: RequestId, unmet: Unmet, outlook: Outlook, wants: List<Skill> }
@@ -49,21 +49,20 @@ pub fn reviews(desk: Desk, now: Tick) -> List<Review> {
 fn outlook_of(desk: Desk, request: Request, now: Tick) -> Outlook {
   claim is_true_outlook(desk, request, now, result)
 
-  if request.remaining(now) is some(rest) {
+  if request.time_left(now) is some(rest) {
     prove every team: Team, start: Tick {
       brief.is_possible(desk, Booking { request: rest, team, start })
         == (start >= now and brief.is_possible(desk, Booking { request, team, start }))
     }
 
     if search.offers(desk, rest).first() is some(offer) { return :bookable(offer.booking.start) }
-  } else if not search.offers(desk, request).is_empty() {
-    return :covered
+    return :short(gaps.gap(desk, rest))
   }
 
-  :short(gaps.gap(desk, request))
+  if search.offers(desk, request).is_empty() { :short(gaps.gap(desk, request)) } else { :covered }
 }
 
-// A request needs an interpreter and an adviser, and wants whichever wasn't to be had on its days.
+// A request needs an interpreter and an adviser, and wants whichever wasn't to be had at its times.
 // If both were, but they couldn't work together, it wants another interpreter.
 fn skills_wanted(desk: Desk, request: Request) -> List<Skill> {
   claim every skill: Skill { result.has(skill) == lacks(desk, request, skill) }
@@ -263,7 +262,7 @@ spec fn is_true_outlook(desk: Desk, request: Request, now: Tick, outlook: Outloo
     :bookable(start) => start >= now
       and any team: Team { brief.is_possible(desk, Booking { request, team, start }) }
     :covered => not has_time_left(request, now)
-    :short(gap) => gap == gaps.gap(desk, request)
+    :short(gap) => gap == gaps.gap(desk, request.time_left(now) else request)
   }
 }
 

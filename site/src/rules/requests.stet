@@ -79,3 +79,13 @@ pub fn Request.remaining(self, now: Tick) -> Request? {
   today = day_of(now)
   Request { ..self, first_day: today, not_before: time_of(now), days: @first_day + @days - today }
 }
+
+// The same, but none too if its hours leave no room in the days that remain.
+pub fn Request.time_left(self, now: Tick) -> Request? {
+  claim (result is not none)
+    == any start: Tick { start >= now and brief.visitor_can_come(self, start) }
+  claim result is none or result == @remaining(now)
+
+  rest = try @remaining(now)
+  if rest.has_room() { rest } else { none }
+}

@@ -2,11 +2,13 @@
 import fields
 import extra/data_table
 import widgets/dialog
+import ../parts/hours_list { HoursList }
 import ../parts/modes { LanguageAndMode, LevelMeter }
 import ../parts/privacy { Details, DetailsCell, RevealSwitch }
 import ../parts/refusals
 import ../parts/words
 import ../rules/desk { Desk, RequestId }
+import ../rules/hours { Stretch }
 import ../rules/languages { Level, Mode }
 import ../rules/ticks { Tick, on_the_wall }
 import ../state/clock
@@ -17,6 +19,7 @@ data Row {
   start: Tick,
   order: Moment,
   length: Int,
+  hours: List<Stretch>,
   language: Text,
   mode: Mode,
   about: Details,
@@ -37,6 +40,7 @@ fn rows(desk: Desk, now: Tick, is_revealed: Bool) -> List<Row> {
       start: booking.start,
       order: on_the_wall(booking.start),
       length: request.length,
+      hours: request.hours,
       language: desk.directory.language_name(request.language),
       mode: request.mode,
       about: privacy.details(request, is_revealed),
@@ -66,7 +70,7 @@ fn cancel(row: Row) {
 pub view Visits() {
   var is_revealed = false
   live columns = [
-    data_table.column("order", "When", searchable: false),
+    data_table.column("order", "When", cell_class: "wrap", searchable: false),
     data_table.column("language", "Language"),
     data_table.column("about.topic", "About", cell_class: "wrap", also_shows: ["about.note"]),
     data_table.column("helpers", "With", cell_class: "wrap"),
@@ -96,6 +100,7 @@ pub view Visits() {
           "order" => <div class="two-lines">
             <strong>{words.moment(row.start, clock.today)}</strong>
             <small>{words.duration(row.length)}</small>
+            <HoursList stretches={row.hours}/>
           </div>
           "language" => <LanguageAndMode language={row.language} mode={row.mode}/>
           "about.topic" => <DetailsCell about={row.about}/>

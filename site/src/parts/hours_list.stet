@@ -1,0 +1,9 @@
+// A request's hours in words, to go under its date in a table's cell.
+import ../rules/hours { Stretch }
+import ./words
+
+pub view HoursList(stretches: List<Stretch>) {
+  if stretches.is_empty() { return }
+
+  <small class="visitor-hours">"Visitor’s hours: {stretches.map(words.stretch).join("; ")}"</small>
+}
