@@ -12,6 +12,7 @@
 
 .bar { position: absolute; inset-block: 0; overflow: hidden; border-radius: 5px; font-size: 0.7rem; line-height: 1.7rem; text-align: center; text-overflow: ellipsis; white-space: nowrap }
 .duty { background: color-mix(in srgb, var(--fluent) 20%, transparent) }
+.visitor { background: color-mix(in srgb, var(--good) 28%, transparent) }
 .free { border: 1.5px dashed var(--fluent) }
 .taken { background: light-dark(#5f5b55, #b5afa6); color: var(--background); box-shadow: 0 0 0 1px var(--card) }
 .proposed { background: var(--fluent) }

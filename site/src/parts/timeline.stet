@@ -9,6 +9,7 @@ import ./words
 
 table Kind | label: Str {
   duty     | "On duty"
+  visitor  | "Visitor’s hours"
   free     | "Both free"
   taken    | "Booked"
   proposed | "This visit"
@@ -18,7 +19,8 @@ fn percent(length: Int, whole: Span) -> F64 { F64(length) * 100.0 / F64(whole.to
 
 // `proposed` is a visit that's being offered, and is drawn on every row.
 pub view Timeline(day: Int, ids: List<HelperId>, proposed: Booking? = none) {
-  live whole = day_plan.hours_shown(store.desk, ids, day)
+  live visitor_spans = proposed.map(it => day_plan.visitor_spans(it.request.hours, day)) else []
+  live whole = day_plan.hours_shown(store.desk, ids, day, visitor: @visitor_spans)
 
   <figure
     class="timeline"
@@ -26,6 +28,11 @@ pub view Timeline(day: Int, ids: List<HelperId>, proposed: Booking? = none) {
     style.--hours="{(@whole.to - @whole.from) / ticks_per_hour}"
   >
     <Axis whole={@whole}/>
+    if not @visitor_spans.is_empty() {
+      <Lane label="Visitor" day={day} whole={@whole} proposed={proposed}>
+        for span in @visitor_spans { <Bar kind={:visitor} span={span} whole={@whole}/> }
+      </Lane>
+    }
     for id in ids {
       <Lane label={store.directory.helper_name(id)} day={day} whole={@whole} proposed={proposed}>
         if store.directory.helpers.get(id) is some(person) {
@@ -51,6 +58,7 @@ pub view Timeline(day: Int, ids: List<HelperId>, proposed: Booking? = none) {
       </Lane>
     }
     <figcaption aria-hidden="true">
+      if not @visitor_spans.is_empty() { <span><i class="visitor"></i>{Kind.visitor.label}</span> }
       <span><i class="duty"></i>{Kind.duty.label}</span>
       <span><i class="taken"></i>{Kind.taken.label}</span>
       if proposed is not none { <span><i class="proposed"></i>{Kind.proposed.label}</span> }
@@ -92,15 +100,16 @@ view Lane(label: Str, day: Int, whole: Span, proposed: Booking?, children: view(
 view Bar(kind: Kind, span: Span, whole: Span, text: Str = "") {
   live when = "{kind.label}, {words.time_span(span.from, span.to)}"
   live label = if text.is_empty() { @when } else { "{@when}, {text}" }
+  live drawn = Span { from: max(span.from, whole.from), to: min(span.to, whole.to) }
 
   <span
     class="bar {kind.name}"
     role="img"
-    tabindex={if kind is :taken | :free { 0 }}
+    tabindex={if kind is :taken | :free | :visitor { 0 }}
     aria-label={@label}
     data-tip={@label}
-    style.left="{percent(span.from - whole.from, whole)}%"
-    style.width="{percent(span.to - span.from, whole)}%"
+    style.left="{percent(@drawn.from - whole.from, whole)}%"
+    style.width="{percent(@drawn.to - @drawn.from, whole)}%"
   >
     {text}
   </span>

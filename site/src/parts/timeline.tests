@@ -1,4 +1,5 @@
 import test_tabs { css, open_tab, role, wait }
+import ../steps { add_hours, asking_the_three }
 
 with test_tabs
 
@@ -56,4 +57,22 @@ test "the keyboard can find out when a visit was, once it has left the list" {
   tab.press_in("Next day", "tab")
   wait(1s)
   expect tab.texts(role(:tooltip)) == ["Booked, 10 am to 11 am, Spanish"]
+}
+
+// Amina's day is shown from 9 am to 5 pm, and the first hour of the evening is added.
+test "the visitor's hours have a row, where those that touch are one bar, cut off at the edge" {
+  tab = asking_the_three()
+  tab.resize(1360, 860)
+  expect tab.texts(css(".who")) == ["Amina"]
+  tab.click("Evenings")
+  add_hours(tab, [:friday], "12 pm", "1 pm")
+  add_hours(tab, [:friday], "1 pm", "1:30 pm")
+  expect tab.texts(css(".who")) == ["Visitor", "Amina"] and tab.count(css(".bar.visitor")) == 2
+
+  track = tab.bounding_box(css(".lane[aria-label='Visitor'] .track"))
+  for (times, from, length) in [("12 pm to 1:30 pm", 3.0, 1.5), ("5 pm to 12 am", 8.0, 1.0)] {
+    drawn = tab.bounding_box(bar("Visitor", "Visitor’s hours, {times}"))
+    expect (drawn.x - (track.x + track.width * from / 9.0)).abs() < 1.0
+    expect (drawn.width - track.width * length / 9.0).abs() < 1.0
+  }
 }

@@ -3,6 +3,7 @@ import ./bookings { Booking }
 import ./desk { Desk }
 import ./directory { Team }
 import ./helpers { Helper, HelperId }
+import ./hours { Stretch }
 import ./ticks { Tick, day_of, tick_at, ticks_per_day, ticks_per_hour }
 
 // In ticks since midnight.
@@ -24,6 +25,10 @@ fn spans_where(day: Int, holds: fn(Tick) -> Bool) -> List<Span> {
 
 pub fn duty_spans(person: Helper, day: Int) -> List<Span> {
   spans_where(day, tick => person.is_on_duty(tick))
+}
+
+pub fn visitor_spans(stretches: [Stretch], day: Int) -> List<Span> {
+  spans_where(day, tick => hours.include(stretches, tick))
 }
 
 // The part of a visit that's on this day, since one can run past midnight.
@@ -58,14 +63,20 @@ pub fn on_duty(desk: Desk, day: Int) -> List<HelperId> {
   arrivals.sorted_by(it => it.0).map(it => it.1)
 }
 
-// The whole hours that take in these helpers' shifts, and never less than 9 to 5.
-pub fn hours_shown(desk: Desk, ids: [HelperId], day: Int) -> Span {
+// The whole hours that take in these helpers' shifts, and never less than 9 to 5. They reach only a
+// little way into each of the visitor's spans, since one can last all day.
+pub fn hours_shown(desk: Desk, ids: [HelperId], day: Int, visitor: [Span] = []) -> Span {
   var first_hour = 9, last_hour = 17
   for id in ids {
     for span in duty_spans(desk.directory.helpers.get(id) else continue, day) {
       first_hour = min(first_hour, span.from / ticks_per_hour)
       last_hour = max(last_hour, span.to.ceil_div(ticks_per_hour))
     }
+  }
+
+  for span in visitor {
+    first_hour = min(first_hour, (span.to - 1) / ticks_per_hour)
+    last_hour = max(last_hour, span.from / ticks_per_hour + 1)
   }
 
   Span { from: first_hour * ticks_per_hour, to: last_hour * ticks_per_hour }
