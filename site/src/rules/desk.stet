@@ -17,6 +17,16 @@ pub data Unmet { request: Request, lost_start: Tick? = none }
 // that may be some other visitor's.
 pub data Seen { id: RequestId, request: Request }
 
+// A booking as the supervisor saw it.
+pub data Visit { id: RequestId, booking: Booking }
+
+// Why a visit can no longer be moved.
+pub table Lapse | message: Str {
+  changed       | "That visit has been changed since the move began, so it can’t be moved from here."
+  over          | "That visit is over, so it can’t be moved."
+  cancelled     | "That visit has been cancelled, so it can’t be moved."
+}
+
 fn lost(booking: Booking) -> Unmet {
   Unmet { request: booking.request, lost_start: booking.start }
 }
@@ -117,6 +127,61 @@ pub fn Desk.cancel(edit self, id: RequestId, seen: Booking) -> Bool {
 
   if @bookings.get(id) != seen { return false }
   @bookings.retain((other, _) => other != id)
+  true
+}
+
+// The desk that a move searches, on which the visit's own time is free.
+pub fn Desk.without(self, visit: Visit) -> Desk {
+  claim identical(result, Desk { ..self, bookings: result.bookings })
+  claim every id: RequestId {
+    result.bookings.get(id)
+      == if id == visit.id and @bookings.get(id) == visit.booking {
+        none
+      } else {
+        @bookings.get(id)
+      }
+  }
+
+  var rest = self
+  _ = rest.cancel(visit.id, visit.booking)
+  rest
+}
+
+pub fn Desk.lapse_of(self, visit: Visit, now: Tick) -> Lapse? {
+  spec is_over = visit.booking.start + visit.booking.request.length <= now
+  claim match result {
+    none => @bookings.get(visit.id) == visit.booking and not is_over
+    some(:changed) => @bookings.get(visit.id) is some(it) and it != visit.booking
+    some(:over) => is_over
+    some(:cancelled) => not @bookings.has(visit.id)
+  }
+
+  if @bookings.get(visit.id) is some(it) and it != visit.booking { return :changed }
+  if visit.booking.end() <= now { return :over }
+  if @bookings.has(visit.id) { none } else { :cancelled }
+}
+
+// Fails with a Lapse if the visit can't be moved, and returns false if the new booking can't be
+// made. The visit keeps its id, so that another tab that's moving it can tell that it has changed.
+pub fn Desk.move(edit self, visit: Visit, booking: Booking, now: Tick) -> Bool {
+  claim succeeds
+    == ((old @bookings).get(visit.id) == visit.booking
+      and visit.booking.start + visit.booking.request.length > now)
+  claim if succeeds {
+    result == brief.is_possible((old self).without(visit), booking)
+  }
+
+  claim (succeeds and result) or identical(self, old self)
+  claim identical(self, Desk { ..old self, bookings: @bookings })
+  claim if succeeds and result {
+    every id: RequestId {
+      @bookings.get(id) == if id == visit.id { some(booking) } else { (old @bookings).get(id) }
+    }
+  }
+
+  if @lapse_of(visit, now) is some(lapse) { fail lapse }
+  if not @without(visit).can_book(booking) { return false }
+  @bookings[visit.id] = booking
   true
 }
 

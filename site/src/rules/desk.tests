@@ -65,3 +65,34 @@ test "a visit that's over doesn't become unmet" {
   desk.revise(revised, tick_at(monday, 50))
   expect desk.bookings.is_empty() and desk.unmet.is_empty()
 }
+
+const at_nine = tick_at(monday, 36)
+
+// The adviser has the relay from noon, and another visit from 1 pm.
+fn with_two_visits() -> (Desk, Visit) {
+  var desk = pair_desk()
+  expect desk.book(relay_at(48)) and desk.book(alone_at(52))
+  (desk, Visit { id: RequestId(1), booking: relay_at(48) })
+}
+
+test "a visit can move onto its own time, but not onto another's or out of its helpers' hours" {
+  (before, visit) = with_two_visits()
+  var desk = copy before
+  expect not desk.move(visit, alone_at(51), at_nine) and not desk.move(visit, relay_at(47), at_nine)
+  expect desk == before
+  expect desk.move(visit, relay_at(49), at_nine)
+  expect desk.bookings.values() == [relay_at(49), alone_at(52)]
+}
+
+test "a visit that's over, changed or cancelled isn't moved" {
+  (before, visit) = with_two_visits()
+  var desk = copy before
+  expect desk.move(visit, alone_at(60), tick_at(monday, 50)) fails Lapse.over
+  expect desk.move(visit, alone_at(56), tick_at(monday, 49))
+  expect desk.move(visit, alone_at(60), tick_at(monday, 50)) fails Lapse.changed
+  expect desk.without(visit) == desk
+
+  expect desk.cancel(visit.id, alone_at(56))
+  expect desk.move(visit, alone_at(60), at_nine) fails Lapse.cancelled
+  expect desk.bookings.values() == [alone_at(52)]
+}
