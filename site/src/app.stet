@@ -36,12 +36,26 @@ claim before store.book(booking, _) {
   booking.start * 15 >= clock.now.day * 1440 + clock.now.minute
 }
 
+claim before store.move(_, _) { clock.catch_up() called }
+
+claim before store.move(_, booking) {
+  booking.start * 15 >= clock.now.day * 1440 + clock.now.minute
+}
+
+// During a move, no second visit is booked, and no other visit is replaced.
+claim before store.book(_, _) { form.moving is none }
+claim before store.move(visit, _) { form.moving == visit }
+
 // Every Undo goes through undo.offer, so that none outlasts the records that it was offered for.
 claim never uses toasts.show_with_button except [undo.offer]
 
 // A request that's covered is put in the form only after a question was answered yes.
 claim before form.reopen(seen) {
   privacy.is_covered(seen.request, _) returned false or dialog.confirm returned true
+}
+
+claim before form.start_move(visit) {
+  privacy.is_covered(visit.booking.request, _) returned false or dialog.confirm returned true
 }
 
 with DeviceClock = RealClock {}

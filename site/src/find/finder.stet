@@ -9,6 +9,7 @@ import ../state/clock
 import ../state/form
 import ../state/store
 import ./found { Found, OtherOffers }
+import ./headline { Headline }
 import ./not_found { DaysPassed, FlawedHours, NotFound }
 import ./request_form { RequestForm }
 
@@ -20,25 +21,33 @@ pub view FindScreen() {
     </hgroup>
     <button on.click={next_visitor()}><Icon name={icons.plus}/>"New request"</button>
   </header>
-  if store.is_sample { <Examples/> }
+  if form.moving is some(visit) {
+    <Moving booking={visit.booking}/>
+  } else if store.is_sample {
+    <Examples/>
+  }
   <div class="finder">
-    <RequestForm/>
-    <div class="answer">
+    <div>
+      <Headline/>
+      <RequestForm/>
+    </div>
+    <div class="answer" id="answer">
       if form.is_reopened {
         <p class="alert">"This is an unmet request. Booking it takes it off that list."</p>
       }
       if form.offer is some(offer) {
         <Found offer={offer}/>
         <OtherOffers shown={offer}/>
-      } else if form.request is some(request) {
-        <NotFound request={request}/>
+      } else if form.request is some(request) and form.gap is some(gap) {
+        <NotFound request={request} gap={gap}/>
       } else if form.days.have_passed() {
         <DaysPassed/>
       } else if form.flaw is some(flaw) {
         <FlawedHours flaw={flaw}/>
       } else {
-        if form.just_booked is some(booking) and store.desk.bookings.any((_, it) => it == booking) {
-          <Booked booking={booking}/>
+        if form.just_booked is some(outcome)
+            and store.desk.bookings.any((_, it) => it == outcome.booking) {
+          <Booked booking={outcome.booking} moved_from={outcome.moved_from}/>
         }
         <InToday/>
       }
@@ -67,14 +76,41 @@ view Examples() {
   </div>
 }
 
-view Booked(booking: Booking) {
+fn when_and_with(booking: Booking) -> Text {
+  "{words.moment(booking.start, clock.today)}, with {words.team(store.directory, booking.team)}"
+}
+
+view Moving(booking: Booking) {
+  live language = store.directory.language_name(booking.request.language)
+
+  <div
+    class="alert moving"
+    class.warning={form.lapse is none}
+    class.danger={form.lapse is not none}
+  >
+    <p role="status">
+      <strong>"Moving the visit in {@language}: {when_and_with(booking)}."</strong>
+      " {form.lapse?.message else "It stays booked until you move it."}"
+    </p>
+    <button on.click={next_visitor()}>
+      if form.lapse is none { "Keep the visit" } else { "End the move" }
+    </button>
+  </div>
+}
+
+view Booked(booking: Booking, moved_from: Booking?) {
+  live done = if moved_from is none { "Booked" } else { "Moved" }
+
   <section class="card booked" role="status" tabindex="-1" autofocus>
     <Icon name={icons.calendar_check}/>
     <hgroup>
-      <h2>"Booked: {words.moment(booking.start, clock.today)}"</h2>
+      <h2>"{@done}: {words.moment(booking.start, clock.today)}"</h2>
       <p>
         "With {words.team(store.directory, booking.team)}, for {words.duration(booking.request.length)}."
       </p>
+      if moved_from is some(was) {
+        <p>"It was {when_and_with(was)}, for {words.duration(was.request.length)}."</p>
+      }
     </hgroup>
   </section>
 }

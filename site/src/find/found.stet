@@ -38,11 +38,18 @@ pub view Found(offer: Offer) {
       </div>
     </header>
     <ChainDiagram offer={offer}/>
-    <Timeline day={day_of(@booking.start)} ids={@booking.team.members()} proposed={@booking}/>
-    if form.offers.first() is some(best) and gaps.sooner_than(store.desk, best) is some(sooner) {
+    <Timeline
+      day={day_of(@booking.start)}
+      ids={@booking.team.members()}
+      proposed={@booking}
+      moving={form.moving}
+    />
+    if form.offers.first() is some(best) and gaps.sooner_than(form.desk, best) is some(sooner) {
       <Suggestion offer={sooner} button="Can’t wait">"A relay could be sooner"</Suggestion>
     }
-    <NoteForm on.submit={form.book(@booking)}>"Book this time"</NoteForm>
+    <NoteForm on.submit={form.book(@booking)}>
+      if form.moving is none { "Book this time" } else { "Move to this time" }
+    </NoteForm>
   </section>
 }
 

@@ -2,22 +2,21 @@
 import avatar { Avatar }
 import ../parts/reasons
 import ../parts/words
-import ../rules/gaps
+import ../rules/gaps { Gap }
 import ../rules/hours { Flaw }
 import ../rules/requests { Request }
 import ../state/form
 import ../state/store
 import ./found { NoteForm, Suggestion }
 
-pub view NotFound(request: Request) {
-  live gap = gaps.gap(store.desk, request)
-  live misses = if @gap == :no_room { [] } else { gaps.near_misses(store.directory, request) }
+pub view NotFound(request: Request, gap: Gap) {
+  live misses = if gap == :no_room { [] } else { gaps.near_misses(store.directory, request) }
 
   <section class="card not-found">
     <hgroup role="status">
-      if @gap != :no_room { <p class="kind">"No helper, and no relay"</p> }
-      <h2>{reasons.gap(store.directory, request, @gap)}</h2>
-      if @gap == :no_room {
+      if gap != :no_room { <p class="kind">"No helper, and no relay"</p> }
+      <h2>{reasons.gap(store.directory, request, gap)}</h2>
+      if gap == :no_room {
         <p>
           "They don’t hold {words.duration(request.length)} in what’s left of the visitor’s days. Change the hours, the days or the length."
         </p>
@@ -34,17 +33,17 @@ pub view NotFound(request: Request) {
         }
       </ul>
     }
-    if gaps.by_waiting(store.desk, request) is some(offer) {
+    if gaps.by_waiting(form.desk, request) is some(offer) {
       <Suggestion offer={offer} button="Wait longer">"If the visitor can come later"</Suggestion>
     }
-    if gaps.at_lower_rating(store.desk, request) is some(offer) {
+    if gaps.at_lower_rating(form.desk, request) is some(offer) {
       level = offer.booking.request.needs.label
       <Suggestion offer={offer} button="Accept {level}">"If {level} would do"</Suggestion>
     }
-    if gaps.at_any_time(store.desk, request) is some(offer) {
+    if gaps.at_any_time(form.desk, request) is some(offer) {
       <Suggestion offer={offer} button="Any time">"If any time would do"</Suggestion>
     }
-    if @gap != :no_room {
+    if gap != :no_room and form.moving is none {
       <p class="muted">"Recording the request adds it to the list of skills to recruit."</p>
       <NoteForm on.submit={form.record_unmet(request)}>"Record as unmet"</NoteForm>
     }
@@ -54,7 +53,7 @@ pub view NotFound(request: Request) {
 pub view DaysPassed() {
   <section class="card not-found">
     <hgroup role="status">
-      <h2>"The visitor’s days have passed"</h2>
+      <h2>{reasons.days_passed}</h2>
       <p>"Ask when they can come, and choose new days under From and Until."</p>
     </hgroup>
   </section>

@@ -1,6 +1,7 @@
 // The screen may be in sight of helpers who aren't approved, so lists cover up the topic and the
 // note of a confidential request until they're asked for.
 import icons { Icon }
+import widgets/dialog
 import ../rules/requests { Request }
 
 // What a list may say about a request. It's all that the list's search can find, too.
@@ -8,6 +9,17 @@ pub data Details { topic: Text, note: Text, is_confidential: Bool }
 
 pub fn is_covered(request: Request, is_revealed: Bool) -> Bool {
   request.is_confidential and not is_revealed
+}
+
+// The request form shows the topic and the note, so this asks first if they're covered.
+pub fn may_open(request: Request, is_revealed: Bool, doing: Str) -> Bool {
+  not is_covered(request, is_revealed)
+    or await dialog.confirm(
+      "Show this confidential request?",
+      detail: "{doing} puts its topic and note on the screen.",
+      accept: "Show it",
+      decline: "Keep it covered",
+    )
 }
 
 pub fn details(request: Request, is_revealed: Bool) -> Details {

@@ -4,6 +4,8 @@ import ../rules/gaps { Gap, Obstacle }
 import ../rules/hours { Flaw }
 import ../rules/requests { Request }
 
+pub const days_passed = "The visitor’s days have passed"
+
 pub fn gap(listed: Directory, request: Request, which: Gap) -> Text {
   (does, language) = (request.mode.does, listed.language_name(request.language))
   match which {
@@ -21,7 +23,12 @@ pub fn gap(listed: Directory, request: Request, which: Gap) -> Text {
 // The end of a sentence that begins with the helper's name.
 pub fn obstacle(listed: Directory, request: Request, which: Obstacle) -> Text {
   (does, language) = (request.mode.does, listed.language_name(request.language))
-  when = if request.hours.is_empty() { "on the visitor’s days" } else { "within the visitor’s days and hours" }
+  when = if request.hours.is_empty() {
+    "on the visitor’s days"
+  } else {
+    "within the visitor’s days and hours"
+  }
+
   match which {
     :other_mode(mode) =>
       "{mode.does} {language}, but isn’t recorded as able to {request.mode.verb} it."
@@ -36,16 +43,17 @@ pub fn obstacle(listed: Directory, request: Request, which: Obstacle) -> Text {
       "doesn’t handle this topic, and shares no language well enough with {partner} who does."
     }
     :no_time(true) => "could help, but isn’t free for long enough {when}."
-    :no_time(false) => "could interpret, but isn’t free together with a partner for long enough {when}."
+    :no_time(false) =>
+      "could interpret, but isn’t free together with a partner for long enough {when}."
   }
 }
 
 pub table flaw(which: Flaw) -> Str {
   :no_weekday => "A stretch of hours has no weekday"
-  :backward => "A stretch of hours doesn’t end after it starts"
+  :backward   => "A stretch of hours doesn’t end after it starts"
 }
 
 pub table remedy(which: Flaw) -> Str {
   :no_weekday => "Choose the days that it’s for, or remove it."
-  :backward => "Make the end later than the start. Hours after midnight need a stretch of their own."
+  :backward   => "Make the end later than the start. Hours after midnight need a stretch of their own."
 }

@@ -15,6 +15,7 @@
 .visitor { background: color-mix(in srgb, var(--good) 28%, transparent) }
 .free { border: 1.5px dashed var(--fluent) }
 .taken { background: light-dark(#5f5b55, #b5afa6); color: var(--background); box-shadow: 0 0 0 1px var(--card) }
+.moving { background: repeating-linear-gradient(135deg, var(--muted-foreground) 0 1.5px, transparent 0 5px); color: transparent }
 .proposed { background: var(--fluent) }
 .now { width: 2px; background: light-dark(#d23f31, #ff8a7d) }
 .track .now { position: absolute; inset-block: -0.15rem; pointer-events: none }

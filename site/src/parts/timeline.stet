@@ -1,6 +1,7 @@
 // A day across the page, with a row for each helper that shows their hours and their visits.
 import ../rules/bookings { Booking }
 import ../rules/day_plan { Span }
+import ../rules/desk { Visit }
 import ../rules/helpers { HelperId }
 import ../rules/ticks { day_of, tick_at, tick_minutes, ticks_per_hour, time_of }
 import ../state/clock
@@ -12,13 +13,14 @@ table Kind | label: Str {
   visitor  | "Visitor’s hours"
   free     | "Both free"
   taken    | "Booked"
+  moving   | "Being moved"
   proposed | "This visit"
 }
 
 fn percent(length: Int, whole: Span) -> F64 { F64(length) * 100.0 / F64(whole.to - whole.from) }
 
-// `proposed` is a visit that's being offered, and is drawn on every row.
-pub view Timeline(day: Int, ids: List<HelperId>, proposed: Booking? = none) {
+// `proposed` is a visit that's being offered, and is drawn on every row. It would replace `moving`.
+pub view Timeline(day: Int, ids: List<HelperId>, proposed: Booking? = none, moving: Visit? = none) {
   live visitor_spans = proposed.map(it => day_plan.visitor_spans(it.request.hours, day)) else []
   live whole = day_plan.hours_shown(store.desk, ids, day, visitor: @visitor_spans)
 
@@ -42,7 +44,7 @@ pub view Timeline(day: Int, ids: List<HelperId>, proposed: Booking? = none) {
         }
         for visit in day_plan.visits_of(store.desk, id, day) key visit.start {
           <Bar
-            kind={:taken}
+            kind={if moving?.booking == visit { :moving } else { :taken }}
             span={day_plan.visit_span(visit, day)}
             whole={@whole}
             text={store.directory.language_name(visit.request.language)}
@@ -52,7 +54,8 @@ pub view Timeline(day: Int, ids: List<HelperId>, proposed: Booking? = none) {
     }
     if proposed is some(visit) and visit.team is :relay(_, _) {
       <Lane label="Both free" day={day} whole={@whole} proposed={proposed}>
-        for span in day_plan.free_spans(store.desk, visit.team, day) {
+        searched = if moving is some(it) { store.desk.without(it) } else { store.desk }
+        for span in day_plan.free_spans(searched, visit.team, day) {
           <Bar kind={:free} span={span} whole={@whole}/>
         }
       </Lane>
@@ -61,6 +64,7 @@ pub view Timeline(day: Int, ids: List<HelperId>, proposed: Booking? = none) {
       if not @visitor_spans.is_empty() { <span><i class="visitor"></i>{Kind.visitor.label}</span> }
       <span><i class="duty"></i>{Kind.duty.label}</span>
       <span><i class="taken"></i>{Kind.taken.label}</span>
+      if moving is not none { <span><i class="moving"></i>{Kind.moving.label}</span> }
       if proposed is not none { <span><i class="proposed"></i>{Kind.proposed.label}</span> }
       if minutes_in(day, @whole) is not none { <span><i class="now"></i>"Now"</span> }
     </figcaption>
@@ -105,7 +109,7 @@ view Bar(kind: Kind, span: Span, whole: Span, text: Str = "") {
   <span
     class="bar {kind.name}"
     role="img"
-    tabindex={if kind is :taken | :free | :visitor { 0 }}
+    tabindex={if kind is :taken | :moving | :free | :visitor { 0 }}
     aria-label={@label}
     data-tip={@label}
     style.left="{percent(@drawn.from - whole.from, whole)}%"

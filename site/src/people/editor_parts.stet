@@ -57,9 +57,17 @@ pub view ShiftRows(edit form: HelperForm) {
         <div class="shifts">
           for i, shift in @form.shifts if shift.weekday == weekday key i {
             <div class="range">
-              <TimeSelect label="{weekday.label} from" chosen={shift.from} on.choose={@form.shifts[i].from = value}/>
+              <TimeSelect
+                label="{weekday.label} from"
+                chosen={shift.from}
+                on.choose={@form.shifts[i].from = value}
+              />
               "to"
-              <TimeSelect label="{weekday.label} to" chosen={shift.to} on.choose={@form.shifts[i].to = value}/>
+              <TimeSelect
+                label="{weekday.label} to"
+                chosen={shift.to}
+                on.choose={@form.shifts[i].to = value}
+              />
               <RemoveButton
                 label="Remove {weekday.label}, {words.clock_time(shift.from)}"
                 on.remove={@form.shifts.remove(i)}

@@ -3,7 +3,6 @@ import fields
 import icons { Icon }
 import router
 import extra/data_table
-import widgets/dialog
 import ../parts/hours_list { HoursList }
 import ../parts/modes { LanguageAndMode }
 import ../parts/privacy { Details, DetailsCell, RevealSwitch }
@@ -52,18 +51,8 @@ fn rows(reviews: [Review], is_revealed: Bool) -> List<Row> {
 
 fn as_seen(review: Review) -> Seen { Seen { id: review.id, request: review.unmet.request } }
 
-// The request form shows the topic and the note.
 fn search_again(review: Review, is_revealed: Bool) {
-  if privacy.is_covered(review.unmet.request, is_revealed)
-      and not await dialog.confirm(
-        "Show this confidential request?",
-        detail: "Searching again puts its topic and note on the screen.",
-        accept: "Show it",
-        decline: "Keep it covered",
-      ) {
-    return
-  }
-
+  if not await privacy.may_open(review.unmet.request, is_revealed, "Searching again") { return }
   form.reopen(as_seen(review))
   router.push("#find")
 }

@@ -1,5 +1,6 @@
 // The table of visits that aren't over yet.
 import fields
+import router
 import extra/data_table
 import widgets/dialog
 import ../parts/hours_list { HoursList }
@@ -7,11 +8,12 @@ import ../parts/modes { LanguageAndMode, LevelMeter }
 import ../parts/privacy { Details, DetailsCell, RevealSwitch }
 import ../parts/refusals
 import ../parts/words
-import ../rules/desk { Desk, RequestId }
+import ../rules/desk { Desk, RequestId, Visit }
 import ../rules/hours { Stretch }
 import ../rules/languages { Level, Mode }
 import ../rules/ticks { Tick, on_the_wall }
 import ../state/clock
+import ../state/form
 import ../state/store
 
 data Row {
@@ -67,6 +69,27 @@ fn cancel(row: Row) {
   }
 }
 
+fn move(row: Row, is_revealed: Bool) {
+  id = RequestId(row.id)
+  visit = Visit { id, booking: store.desk.bookings[id] }
+  if not await privacy.may_open(visit.booking.request, is_revealed, "Moving the visit") { return }
+  form.start_move(visit)
+  router.push("#find")
+}
+
+view Buttons(row: Row, is_revealed: Bool) {
+  live name = "{row.language}, {words.moment(row.start, clock.today)}"
+
+  <div class="row buttons">
+    <button class="small" aria-label="Move {@name}" on.click={await move(row, is_revealed)}>
+      "Move"
+    </button>
+    <button class="small ghost" aria-label="Cancel {@name}" on.click={await cancel(row)}>
+      "Cancel"
+    </button>
+  </div>
+}
+
 pub view Visits() {
   var is_revealed = false
   live columns = [
@@ -75,7 +98,7 @@ pub view Visits() {
     data_table.column("about.topic", "About", cell_class: "wrap", also_shows: ["about.note"]),
     data_table.column("helpers", "With", cell_class: "wrap"),
     data_table.column("rating", "Rating", searchable: false),
-    data_table.actions_column("Actions", width: 96),
+    data_table.actions_column("Actions", width: 152),
   ]
   live table = data_table.table(
     rows(store.desk, clock.now.tick(), @is_revealed),
@@ -106,13 +129,7 @@ pub view Visits() {
           "about.topic" => <DetailsCell about={row.about}/>
           "helpers" => "{row.helpers}"
           "rating" => <LevelMeter level={row.rating}/>
-          else => <button
-            class="small ghost"
-            aria-label="Cancel {row.language}, {words.moment(row.start, clock.today)}"
-            on.click={await cancel(row)}
-          >
-            "Cancel"
-          </button>
+          else => <Buttons row={row} is_revealed={@is_revealed}/>
         }
       }
     </data_table.Table>

@@ -107,6 +107,22 @@ test "until the date is confirmed nothing is changed, even by a tab that hasn't 
   if is_seen { expect tab.has_text(css("body"), "Nothing was changed") }
 }
 
+test "nor is a visit moved, though it's still to come by either date" {
+  tab = with_amina([:friday])
+  ask(tab, "Dari", "Housing")
+  tab.type("From", "Sun, Mar 28")
+  tab.type("Until", "Fri, Apr 2")
+  for target in ["Book this time", "Schedule", "Move Dari, Fri, Apr 2 at 10 am"] {
+    tab.click(target)
+  }
+
+  tab.type("Length", "1 hour")
+  saved = tab.stored(:local, "desk")
+  DeviceClock.jump(24h * 29)
+  tab.click("Move to this time")
+  expect tab.stored(:local, "desk") == saved and tab.has_text(css(".toasts"), "Nothing was changed")
+}
+
 test "an edit just after the date is put back doesn't take a visit to come for a past one" {
   tab = reopened_after(with_visit_tomorrow(), 31)
   for target in ["Helpers", "Edit Amina", "Housing"] { tab.click(target) }

@@ -3,10 +3,12 @@
 import widgets/toasts
 import ../parts/refusals
 import ../rules/bookings { Booking }
+import ../rules/changes { Refusal }
 import ../rules/days { Days, week_from }
-import ../rules/desk { Seen, Unmet }
+import ../rules/desk { Desk, Lapse, Seen, Unmet, Visit }
 import ../rules/directory { Team }
 import ../rules/draft { Draft, draft_from }
+import ../rules/gaps { Gap }
 import ../rules/hours { Stretch }
 import ../rules/languages { Language, LanguageId }
 import ../rules/requests { Request }
@@ -27,14 +29,34 @@ pub live days = @draft.days_on(clock.today)
 pub live request = @draft.request(clock.now)
 pub live flaw = @draft.hours.filter_map(it => it.flaw()).first()
 
+// The visit that this request will replace. It stays booked until then.
+pub var moving: Visit? = none
+
+pub live lapse: Lapse? = if @moving is some(visit) {
+  store.desk.lapse_of(visit, clock.now.tick())
+} else {
+  none
+}
+
+// The desk as this request's search and suggestions see it.
+pub live desk: Desk = if @moving is some(visit) { store.desk.without(visit) } else { store.desk }
+
 // The team that the supervisor chose in place of the recommended one.
 var picked: Team? = none
 
-pub live offers = @request.map(request => search.offers(store.desk, request)) else []
+pub live offers = @request.map(request => search.offers(@desk, request)) else []
 pub live offer: Offer? = @offers.first_where(it => it.booking.team == @picked) else @offers.first()
 
+// Why there's no offer.
+pub live gap: Gap? = if @offer is none {
+  @request.map(request => gaps.gap(@desk, request))
+} else {
+  none
+}
+
 // The booking that was just made, which stays on the screen for the visitor to note down.
-pub var just_booked: Booking? = none
+pub data Outcome { booking: Booking, moved_from: Booking? }
+pub var just_booked: Outcome? = none
 
 // The unmet request that's being searched for again, which this one will replace.
 var opened: Seen? = none
@@ -89,6 +111,7 @@ pub fn start_over(take first: Draft = Draft {}) {
   @picked = none
   @just_booked = none
   @opened = none
+  @moving = none
   @generation += 1
 }
 
@@ -98,15 +121,38 @@ pub fn reopen(earlier: Seen) {
   @opened = earlier
 }
 
+pub fn start_move(visit: Visit) {
+  clock.catch_up()
+  start_over(first: draft_from(visit.booking.request, clock.now))
+  @moving = visit
+}
+
+// A move that's refused isn't ended, or the next press would book a second visit.
+fn refuse_move(lapse: Lapse) {
+  toasts.show("{lapse.message} Nothing was booked.", kind: :error)
+}
+
+// During a move, the booking takes the place of that visit.
 pub fn book(booking: Booking) {
   // The clock can be hours behind for the first minute after the device wakes.
   clock.catch_up()
+  if @lapse is some(lapse) { return refuse_move(lapse) }
   if booking.start < clock.now.next_tick() {
     toasts.show("That time has passed. Please check the new answer.", kind: :warning)
     return
   }
 
-  is_booked = store.book(booking, @opened) catch refusal { return refusals.show(refusal) }
+  is_booked = {
+    if @moving is some(visit) { store.move(visit, booking) } else { store.book(booking, @opened) }
+  } catch failure {
+    match failure {
+      Lapse(lapse) => refuse_move(lapse)
+      Refusal(refusal) => refusals.show(refusal)
+    }
+
+    return
+  }
+
   if not is_booked {
     toasts.show(
       "That time was just changed in another tab. Please check the new answer.",
@@ -115,11 +161,14 @@ pub fn book(booking: Booking) {
     return
   }
 
+  outcome = Outcome { booking, moved_from: @moving?.booking }
   start_over()
-  @just_booked = booking
+  @just_booked = outcome
 }
 
 pub fn record_unmet(unmet: Request) {
+  if @moving is not none { return }
+
   // If the days or the last of the hours passed while the device slept, the answer now says so.
   clock.catch_up()
   if @request is not some(current) or current.is_ruled_out_by_hours() { return }
@@ -137,7 +186,11 @@ pub fn record_unmet(unmet: Request) {
 pub fn choose_language(id: LanguageId?) {
   // Another language means another visitor, who mustn't take the earlier one's place, note or
   // hours.
-  if @opened is not none { (@opened, @draft.note, @draft.hours) = (none, "", []) }
+  if @moving is not none { toasts.show("The move has ended, and changed nothing.") }
+  if @opened is not none or @moving is not none {
+    (@opened, @moving, @draft.note, @draft.hours) = (none, none, "", [])
+  }
+
   set(Draft { ..@draft, language: id })
   @just_booked = none
   modes = @language?.modes() else return

@@ -4,7 +4,7 @@ import page
 import storage
 import ../rules/bookings { Booking }
 import ../rules/changes { Change, Refusal }
-import ../rules/desk { Desk, RequestId, Seen, Unmet }
+import ../rules/desk { Desk, RequestId, Seen, Unmet, Visit }
 import ../rules/ticks { Now, Tick, tick_at }
 import ../sample/branch
 import ./clock
@@ -69,6 +69,11 @@ fn save_change<R: Owned, E>(make_change: pure fn(edit Desk, Now) -> R fails E) -
 // Returns false if another tab has just taken the time, or changed a helper.
 pub fn book(booking: Booking, replaces: Seen?) -> Bool {
   change_desk((newest, _) => newest.book(booking, replaces: replaces))
+}
+
+// The same for a visit that's moved, which also fails if that has lapsed.
+pub fn move(visit: Visit, booking: Booking) -> Bool {
+  change_desk((newest, now) => newest.move(visit, booking, now.tick()))
 }
 
 pub fn record_unmet(unmet: Unmet, replaces: Seen?) {

@@ -1,0 +1,29 @@
+// On a narrow screen the answer is below the form, so its headline stays in view above that.
+import icons { Icon }
+import ../parts/reasons
+import ../parts/words
+import ../state/clock
+import ../state/form
+import ../state/store
+
+// It's there even with no answer, so that the form doesn't jump when one comes.
+pub view Headline() {
+  <button class="plain headline" on.click={Window.scroll_to("answer")}>
+    <span class="lines">
+      if form.offer is some(offer) {
+        <strong class="offer">{words.moment(offer.booking.start, clock.today)}</strong>
+        <small>"With {words.team(store.directory, offer.booking.team)}"</small>
+      } else if form.request is some(request) and form.gap is some(gap) {
+        <strong>{reasons.gap(store.directory, request, gap)}</strong>
+      } else if form.days.have_passed() {
+        <strong>{reasons.days_passed}</strong>
+      } else if form.flaw is some(flaw) {
+        <strong>{reasons.flaw(flaw)}</strong>
+      } else {
+        <span class="muted">"Choose a language for an answer"</span>
+      }
+    </span>
+    <Icon name={icons.arrow_down}/>
+    <span class="sr-only">"Go to the answer"</span>
+  </button>
+}

@@ -1,0 +1,1 @@
+.buttons { flex-wrap: nowrap; justify-content: end; gap: 0.25rem }
