@@ -5,5 +5,8 @@ import ./words
 pub view HoursList(stretches: List<Stretch>) {
   if stretches.is_empty() { return }
 
-  <small class="visitor-hours">"Visitor’s hours: {stretches.map(words.stretch).join("; ")}"</small>
+  <small class="visitor-hours">
+    "Visitor’s hours: "
+    for i, stretch in stretches key i { <span>{words.stretch(stretch)}</span> }
+  </small>
 }

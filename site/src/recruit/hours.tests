@@ -11,7 +11,7 @@ fn needs(tab: BrowserTab) -> List<Text> { tab.texts(css(".needs :is(strong, .cou
 
 fn standing(tab: BrowserTab) -> List<Text> { tab.texts(css(".standing")) }
 
-fn hours_listed(tab: BrowserTab) -> List<Text> { tab.texts(css(".visitor-hours")) }
+fn hours_listed(tab: BrowserTab) -> List<Text> { tab.texts(css(".visitor-hours span")) }
 
 fn reopened_after(tab: BrowserTab, days: Int) -> BrowserTab {
   tab.close()
@@ -62,19 +62,19 @@ test "an unmet request's hours last through a backup and Search again" {
   first = asking_the_three()
   for target in ["Weekends", "Record as unmet", "Recruit"] { first.click(target) }
   expect needs(first) == ["Speaking Dari", "1 request", "Topic: Housing", "1 request"]
-  expect hours_listed(first) == ["Visitor’s hours: Sat and Sun, all day"]
+  expect hours_listed(first) == ["Sat and Sun, all day"]
   restore_file(first, downloaded_backup(first))
   first.click("Erase and continue")
 
   tab = reopened_after(first, 7)
-  expect hours_listed(tab) == ["Visitor’s hours: Sat and Sun, all day"]
+  expect hours_listed(tab) == ["Sat and Sun, all day"]
   tab.click("Search again: Dari, Mon, Mar 1")
   expect (tab.value("From"), tab.value("Until")) == ("{monday + 7}", "{monday + 13}")
   expect offered(tab).is_empty()
   tab.click("Record as unmet")
   expect stored_desk(tab).unmet.values().map(it => it.request.hours.size) == [1]
   tab.click("Recruit")
-  expect hours_listed(tab) == ["Visitor’s hours: Sat and Sun, all day"]
+  expect hours_listed(tab) == ["Sat and Sun, all day"]
 }
 
 fn with_evening_relay() -> BrowserTab {
@@ -85,14 +85,14 @@ fn with_evening_relay() -> BrowserTab {
 
 test "a visit that falls through keeps its hours, and isn't bookable outside them" {
   tab = with_evening_relay()
-  in_words = "Visitor’s hours: Mon to Fri, 5 pm to midnight; Sat and Sun, all day"
-  expect hours_listed(tab) == [in_words]
+  in_words: List<Text> = ["Mon to Fri, 5 pm to midnight", "Sat and Sun, all day"]
+  expect hours_listed(tab) == in_words
 
   for target in ["Helpers", "Edit Carol", "Add time away"] { tab.click(target) }
   for field in ["First day away", "Last day away"] { tab.type(field, "2027-03-03") }
   for target in ["Save", "Change it anyway"] { tab.click(target) }
   tab.click(css("nav a", showing: "Recruit"))
-  expect hours_listed(tab) == [in_words]
+  expect hours_listed(tab) == in_words
   expect standing(tab) == ["Nobody can help in the visitor’s hours"]
 }
 

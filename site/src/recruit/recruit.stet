@@ -1,6 +1,7 @@
 // The skills to recruit, and the unmet requests that they're drawn from.
 import icons { Icon }
 import ../parts/modes { ModeIcon }
+import ../parts/words
 import ../rules/recruiting { Need, Skill }
 import ../state/clock
 import ../state/store
@@ -48,7 +49,8 @@ fn title(skill: Skill) -> Text {
 fn remarks(need: Need) -> Text {
   var said = List<Text>()
   if need.as_substitute > 0 {
-    said.push("{need.as_substitute} as a substitute for another language")
+    names = need.stands_in_for.map(id => store.directory.language_name(id))
+    said.push("{need.as_substitute} as a substitute for {words.series(names.sorted())}")
   }
 
   if need.confidential > 0 {

@@ -1,7 +1,10 @@
 import test_tabs { BrowserTab, css, open_tab, role, wait }
 import ../rules/desk { Desk, Unmet }
-import ../rules/fixtures { arabic, asking_in, directory_of, person, speaks, urdu }
+import ../rules/fixtures {
+  arabic, asking_in, directory_of, english, hindi, person, speaks, tigrinya, urdu,
+}
 import ../rules/helpers { Topic }
+import ../rules/languages { Substitute }
 import ../rules/requests { Request }
 import ../steps { ask, pick_language, stored_desk, with_amina, with_desk }
 
@@ -28,10 +31,29 @@ test "the sample's nine unmet requests give this ranking" {
     "Reading Urdu, 1 request",
   ]
   expect tab.texts(css(".needs small")).filter(it => it != "")
-    == ["3 as a substitute for another language", "1 confidential, so needs approval"]
+    == ["3 as a substitute for Rohingya", "1 confidential, so needs approval"]
   expect tab.texts(css(".standing"))[..3]
     == ["Nobody reads Urdu", "Nobody speaks Rohingya", "Not enough helpers are approved"]
   expect unmet_count(tab) == 9 and not tab.screen().contains("Mrs. K.")
+}
+
+// Hindi may stand in for English too, but no request needs that.
+test "a substitute names each language that it's counted for, once" {
+  var listed = directory_of([person([], [:housing])])
+  for wanted in [urdu, tigrinya, arabic, english] {
+    listed.substitutes.push(Substitute { offered: hindi, wanted, mode: :speaking, at_best: :good })
+  }
+
+  var desk = Desk(listed)
+  too_hard = Request { ..asking_in(english), needs: :fluent }
+  for request in [urdu, hindi, arabic, urdu, tigrinya].map(asking_in) + [too_hard] {
+    expect desk.record_unmet(Unmet { request })
+  }
+
+  tab = with_desk(desk)
+  expect ranking(tab)[0] == "Speaking Hindi, 5 requests"
+  expect tab.texts(css(".needs small:not(:empty)"))
+    == ["4 as a substitute for Arabic, Tigrinya and Urdu"]
 }
 
 test "the bars are as long as their counts" {

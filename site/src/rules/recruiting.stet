@@ -118,6 +118,7 @@ pub data Need {
   key skill: Skill,
   requests: Size,
   as_substitute: Size,  // How many of them are in another language, which this one stands in for.
+  stands_in_for: List<LanguageId>,  // Those languages, once each.
   confidential: Size,
   for_hours: Size,  // How many could have been met if the present helpers had been free.
 }
@@ -219,11 +220,29 @@ fn need_for(reviewed: [Review], skill: Skill) -> Need {
     as_substitute: reviewed.count(
       it => it.wants.has(skill) and skill is :language(id, _) and id != it.unmet.request.language
     ),
+    stands_in_for: stood_in_for(reviewed, skill),
     confidential: reviewed.count(it => it.wants.has(skill) and it.unmet.request.is_confidential),
     for_hours: reviewed.count(
       it => it.wants.has(skill) and it.outlook is :short(:hours | :visitor_hours)
     ),
   }
+}
+
+fn stood_in_for(reviewed: [Review], skill: Skill) -> List<LanguageId> {
+  claim every id: LanguageId {
+    result.has(id) == (skill is :language(own, _) and own != id and any it in reviewed {
+      it.wants.has(skill) and it.unmet.request.language == id
+    })
+  }
+
+  var ids = List<LanguageId>()
+  :language(own, _) = skill else return ids
+  for it in reviewed {
+    id = it.unmet.request.language
+    if id != own and it.wants.has(skill) and not ids.has(id) { ids.push(id) }
+  }
+
+  ids
 }
 
 // The rest of this file says what the code above has to mean. It's used only in claims.
