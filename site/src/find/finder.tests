@@ -148,6 +148,8 @@ test "each example shows what its button says" {
   expect links(tab) == ["LSQ", "Fluent", "ASL", "Good", "weakest link"]
   tab.click("Hindi for Urdu")
   expect links(tab) == ["Hindi", "Good", "stands in for Urdu"]
+  tab.click("After work")
+  expect when(tab) == ["Tomorrow at 5 pm"] and tab.count(css(".stretch")) == 2
   tab.click("A letter in Tamil")
   expect tab.is_visible("Nobody reads Tamil")
   tab.click("A confidential matter")
