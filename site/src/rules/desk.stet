@@ -81,6 +81,21 @@ pub fn Desk.has_room_for(self, booking: Booking) -> Bool {
     and not @busy_times.any(it => it.blocks(booking))
 }
 
+// Whether this helper is free for long enough at some time that suits the visitor.
+pub fn Desk.has_time_for(self, request: Request, id: HelperId) -> Bool {
+  claim result == any start: Tick {
+    brief.all_are_free(self, Booking { request, team: :alone(id), start })
+  }
+
+  var booking = Booking { request, team: :alone(id), start: request.opens() }
+  for start in request.opens()..request.closes() {
+    booking.start = start
+    if @has_room_for(booking) { return true }
+  }
+
+  false
+}
+
 pub fn Desk.can_book(self, booking: Booking) -> Bool {
   claim result == brief.is_possible(self, booking)
 

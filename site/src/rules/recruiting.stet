@@ -88,14 +88,7 @@ fn is_anyone_free(desk: Desk, request: Request, is_suited: fn(Helper) -> Bool) -
 fn can_attend(desk: Desk, request: Request, id: HelperId, person: Helper) -> Bool {
   claim result == is_available(desk, request, id, person)
 
-  if not may_hear(person, request) { return false }
-  var booking = Booking { request, team: :alone(id), start: request.opens() }
-  for start in request.opens()..request.closes() {
-    booking.start = start
-    if desk.has_room_for(booking) { return true }
-  }
-
-  false
+  may_hear(person, request) and desk.has_time_for(request, id)
 }
 
 // The visitor's language, and any that's recorded as standing in for it well enough.
@@ -230,9 +223,10 @@ fn need_for(reviewed: [Review], skill: Skill) -> Need {
 
 fn stood_in_for(reviewed: [Review], skill: Skill) -> List<LanguageId> {
   claim every id: LanguageId {
-    result.has(id) == (skill is :language(own, _) and own != id and any it in reviewed {
-      it.wants.has(skill) and it.unmet.request.language == id
-    })
+    result.has(id)
+      == (skill is :language(own, _)
+        and own != id
+        and any it in reviewed { it.wants.has(skill) and it.unmet.request.language == id })
   }
 
   var ids = List<LanguageId>()

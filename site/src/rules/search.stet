@@ -40,7 +40,7 @@ pub proof fn finds_the_best(desk: Desk, rival: Booking) {
 
   match rival.team {
     :alone(_) => ranks_first(desk, rival, desk.directory.solo_teams())
-    :relay(_, _) => ranks_first(desk, rival, desk.directory.relay_teams())
+    :relay(_, _) => ranks_first(desk, rival, relay_candidates(desk, rival.request))
   }
 }
 
@@ -62,7 +62,25 @@ fn solo_offers(desk: Desk, request: Request) -> List<Offer> {
 pub fn relay_offers(desk: Desk, request: Request) -> List<Offer> {
   claim every offer in result { is_honest(desk, request, offer) }
 
-  ranked_offers(desk, request, desk.directory.relay_teams())
+  ranked_offers(desk, request, relay_candidates(desk, request))
+}
+
+// The visitor's hours often rule an interpreter out, which needn't be found again for each partner.
+fn relay_candidates(desk: Desk, request: Request) -> List<Team> {
+  claim every team in result { team is :relay(_, _) }
+  claim every team: Team, start: Tick {
+    if team is :relay(_, _) and brief.is_possible(desk, Booking { request, team, start }) {
+      result.has(team)
+    }
+  }
+
+  listed = desk.directory
+  interpreters = listed.helpers.keys().filter(id => {
+    listed.link_to_visitor(listed.helpers[id], request.language, request.mode) is not none
+      and desk.has_time_for(request, id)
+  })
+
+  listed.relay_teams().filter(team => interpreters.has(team.interpreter()))
 }
 
 fn ranked_offers(desk: Desk, request: Request, teams: [Team]) -> List<Offer> {
