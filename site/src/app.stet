@@ -42,7 +42,8 @@ claim before store.move(_, booking) {
   booking.start * 15 >= clock.now.day * 1440 + clock.now.minute
 }
 
-// During a move, no second visit is booked, and no other visit is replaced.
+// During a move, no second visit is booked, nothing goes unmet, and no other visit is replaced.
+claim before store.record_unmet(_, _) { form.moving is none }
 claim before store.book(_, _) { form.moving is none }
 claim before store.move(visit, _) { form.moving == visit }
 

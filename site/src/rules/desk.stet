@@ -194,6 +194,13 @@ pub fn Desk.move(edit self, visit: Visit, booking: Booking, now: Tick) -> Bool {
     }
   }
 
+  // However it ends, as many visitors have a visit as before, and nobody else's is touched.
+  claim @bookings.size == (old @bookings).size
+  claim every id, was in old @bookings {
+    @bookings.get(id) == was
+      or (id == visit.id and was == visit.booking and @bookings.get(id) == booking)
+  }
+
   if @lapse_of(visit, now) is some(lapse) { fail lapse }
   if not @without(visit).can_book(booking) { return false }
   @bookings[visit.id] = booking

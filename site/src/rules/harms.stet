@@ -1,7 +1,6 @@
 // What must never happen to a visitor or a helper, whatever the desk holds. These claims are worded
 // from the records themselves, and don't lean on the functions that do the matching.
-import ./bookings { Booking }
-import ./desk { Desk, RequestId, Visit }
+import ./desk { Desk, RequestId }
 import ./draft { Draft }
 import ./gaps
 import ./helpers { HelperId }
@@ -153,25 +152,4 @@ pub proof fn nobody_is_in_two_places(desk: Desk, who: HelperId, tick: Tick) {
       }
     }
   }
-}
-
-// However a move ends, as many visitors have a visit as before, and nobody else's is touched.
-pub proof fn no_move_loses_or_doubles_a_visit(
-  desk: Desk,
-  visit: Visit,
-  wanted: Booking,
-  now: Tick,
-) {
-  spec after = after_move(desk, visit, wanted, now)
-  claim after.bookings.size == desk.bookings.size and identical(after.unmet, desk.unmet)
-  claim every id, booking in desk.bookings {
-    after.bookings.get(id) == booking
-      or (booking == visit.booking and id == visit.id and after.bookings.get(id) == wanted)
-  }
-}
-
-spec fn after_move(desk: Desk, visit: Visit, wanted: Booking, now: Tick) -> Desk {
-  var after = desk
-  _ = after.move(visit, wanted, now) catch _ { false }
-  after
 }
