@@ -11,11 +11,11 @@ A web page for a library's desk. It finds who can help a visitor in their own la
 
 It opens on a made-up branch, with examples to try. **Start your own directory** clears that away.
 
-- **Find help.** Choose the visitor's language, or let them point to it, and then the topic, and the days and hours that they can come. Book the answer. If there's none, the page says why and what would work, and you can record the request as unmet.
+- **Find help.** Choose the visitor's language, or let them point to it, and then the topic, and the days and hours that they can come. Book the answer. If there's none, the page says why and what would work, and you can record the request as unmet. On a phone, the answer's headline stays above the form, and leads to the rest.
 - **Schedule** shows who is in on each day, and the visits to come, which you can move or cancel.
 - **Helpers** has each person's abilities, topics, hours, time away and approval.
 - **Languages** has the languages and dialects, and which may stand in for another.
-- **Recruit** ranks the skills that the unmet requests lacked, and lets you search again for each.
+- **Recruit** ranks the skills that the unmet requests lacked, names the languages that a substitute would stand in for, and lets you search again for each.
 - The box at the top right downloads or restores a backup.
 
 ### The visitor's hours
@@ -51,14 +51,15 @@ These are proved for any directory and any request, in site/src/rules. There, br
 - A related language is used only where a substitute is recorded, in that direction and for that ability, and is rated no higher than the record says.
 - A relay's two helpers speak or sign a language in common, and the second handles the topic. Its rating is that of its weakest link.
 - Everyone in a booking is on duty and not away for all of it, and nobody is booked twice at once.
+- Every quarter of an hour of a visit that's offered, suggested or booked is within its request's hours. Any time's offer is for the request without them.
 - A confidential request is offered, suggested or booked only if every helper in it is approved.
 
 **The search**
 
-- It looks for just what the request form holds, at the visitor's times that haven't passed, however long the form is left open. Changing From moves Until only where it must. That the form's first change fixes its dates is only tested.
-- If those rules allow a booking on the visitor's days, the search finds one, and it never crashes or hangs. It offers a relay only when nobody can help alone on those days. Its first offer is the earliest of its kind and the best rated at that time, and every other team of that kind follows, soonest first.
-- If there's none, the main reason that's chosen is true. What's said of each helper who comes close is only tested.
-- Wait longer, Accept a lower rating and Can't wait each have an offer whenever one is possible within four weeks, at a lower rating, or on an earlier day. They change only the days or the rating, so a confidential request stays confidential. Taking one up gives the visit that it named, if the clock and the records haven't moved on.
+- It looks for just what the request form holds, at the visitor's times that haven't passed, however long the form is left open. A form with a flawed stretch makes no request. Changing From moves Until only where it must. That the form's first change fixes its dates is only tested.
+- If those rules allow a booking on the visitor's days and within their hours, the search finds one, and it never crashes or hangs. It offers a relay only when nobody can help alone at those times. Its first offer is the earliest of its kind and the best rated at that time, and every other team of that kind follows, soonest first.
+- If there's none, the main reason that's chosen is true. The hours are the reason whenever there would be an offer without them, and are said to leave no room just when that's so. That no room means nothing to record, and what's said of each helper who comes close, are only tested.
+- Wait longer, Accept a lower rating and Can't wait each have an offer whenever one is possible within four weeks, at a lower rating, or on an earlier day. They change only the days or the rating, so the hours stay, and a confidential request stays confidential. Any time has an offer just when there are hours and one is possible without them, and changes only the hours. Taking one up gives the visit that it named, if the clock and the records haven't moved on.
 
 **Changing the records**
 
@@ -66,6 +67,7 @@ These are proved for any directory and any request, in site/src/rules. There, br
 - An edit to the directory makes that one change, and is refused only for the reasons that changes.stet lists. Telling that two language names are the same is only tested.
 - The rules about bookings still hold after an edit. A booking that the edit allows is kept, and one that it breaks joins the unmet requests, unless the visit is over.
 - Booking, cancelling, and recording or removing an unmet request touch no other record, apart from the unmet request that one replaces. Erasing old visits leaves the newer ones.
+- A move replaces that one visit, or changes nothing. It's made just when the visit is as the supervisor saw it and isn't over, and the new one could be booked without it. That the right reason is given for a refusal, that only the move's own search counts the visit's time as free, and that ending a move changes no record, are only tested.
 - A helper, a language, a booking or an unmet request is changed or removed by hand only if it's still the one that the supervisor saw.
 - A request is recorded as unmet just when its language is listed for that ability. Recording it again keeps its reminder to tell the visitor.
 - A new helper, language or request never gets the id of another, and a new language never gets one that any record already names.
@@ -73,7 +75,7 @@ These are proved for any directory and any request, in site/src/rules. There, br
 
 **Recruiting**
 
-- An unmet request counts for just the skills that it lacks, as described below, and only while today's helpers can't meet it. While they can't, it always counts for its language or its topic.
+- An unmet request counts for just the skills that it lacks within its hours, as described below, and only while today's helpers can't meet it in them. While they can't, it always counts for its language or its topic.
 - Erasing old visits changes no count. A past visit that an edit erases goes on taking up its helpers' time. That such an erasure leaves the counts as they were, and that Undo brings a removed request's counts back whole, are only tested.
 - The ranking has each of those skills once, with the right count, and the most wanted first. The remarks under a skill are only tested.
 - While details are covered, a confidential request adds nothing to any topic's count, the languages' counts are unchanged, and the number left out is right. That the order of ties gives nothing away, that the switch reaches these rules, and that nothing else on Recruit names a topic or a note, are only tested.
@@ -82,8 +84,9 @@ These are proved for any directory and any request, in site/src/rules. There, br
 
 - No change is saved without first checking that the saved records can be read, and they're replaced as a whole only after a question was answered yes. That the check is right, and what the question says, are only tested.
 - Nothing is erased, changed or replaced without first checking that the date isn't in doubt. That this check is right is only tested.
-- The clock is read again before every booking, and no visit is booked that starts before the minute that it then shows.
-- A covered request is put back in the form only after a question was answered yes. That it's covered just when the switch is off is only tested.
+- The clock is read again before every booking or move, and no visit is booked that starts before the minute that it then shows.
+- During a move, the form books no second visit, records nothing as unmet, and replaces no other visit.
+- A covered request or visit is put back in the form only after a question was answered yes. That it's covered just when the switch is off is only tested.
 - Every Undo goes through one function. That it refuses once the records have been replaced is only tested.
 
 ### Where the proofs stop
@@ -101,7 +104,7 @@ These are proved for any directory and any request, in site/src/rules. There, br
 - Two helpers can't relay through writing or through a substitute, and one substitute doesn't lead to another.
 - There are three levels and nine fixed topics. A request needs Good unless you say otherwise.
 - Visits start on the quarter hour, by the device's clock, and a search covers up to four weeks.
-- An unmet request counts for its language, for any good enough substitute, and for its topic, as those were lacking among the helpers free on its days. If neither was lacking, but the two couldn't work together, it counts for the language. It stops counting once today's helpers could meet it in the time that it has left or, if it has none, could have met it.
+- An unmet request counts for its language, for any good enough substitute, and for its topic, as those were lacking among the helpers free on its days and within its hours. If neither was lacking, but the two couldn't work together, it counts for the language. It stops counting once today's helpers could meet it in the time that it has left or, if it has none, could have met it.
 - While **Show confidential details** is off, the ranking's topics leave out confidential requests, and a line says how many of those lacked their topic. Languages count them either way. **Search again** asks before it shows a covered request.
 - A past visit is erased after four weeks, or sooner, and unasked, if an edit no longer allows it. So that the ranking doesn't change, its helpers and its time are kept, and nothing about the visitor. Those go too once the four weeks are up, unless they're on the days of an unmet request. Then they go by the day after that request does.
 - An unmet request stays until it's booked or removed, and so does its reminder to tell the visitor. After **Search again**, entering a language starts another visitor's request, even if it's the same language.
@@ -120,6 +123,7 @@ These are proved for any directory and any request, in site/src/rules. There, br
 - A request that's still being entered, or a language's form, isn't kept through a reload.
 - A wrong date is noticed only if it's more than 28 days after the day on which the page was last open. A smaller error isn't noticed: past visits are then erased early, and visits that are still to come can seem to be over, so an edit can erase them unasked.
 - The times that are kept for the ranking build up for as long as the unmet requests do. At 600 visits in four weeks that's about 0.4 MB a year, of the 5 MB or so that a browser allows.
+- A tab that's still running the page from before requests had hours drops them when it saves, so reload every open tab after an update.
 - A language's own name needs a font for its script on the device.
 
 ## The code
@@ -129,7 +133,7 @@ In site/src, rules/ has the rules and their claims, with no vars or views, and h
 It uses Stet's look, data_table, combobox, dialog, toasts, menus, tooltips, uploads, avatar and icons. These parts were left:
 
 - tabs, because the screens are links, so that Back works.
-- MultiSelect, because nine topics are quicker as checkboxes, and each of a helper's languages needs its own levels.
-- range_slider, because a shift is entered as exact times.
+- MultiSelect, because nine topics or seven weekdays are quicker to tick, and each of a helper's languages needs its own levels.
+- range_slider, because a shift or a stretch is entered as exact times.
 - extra/undo, because going back to a whole earlier desk could erase another tab's bookings. Removing a substitute or an unmet request has an Undo of its own.
 - sortable, panes and shortcuts, because nothing is ordered or resized by hand, and there are few commands.
