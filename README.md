@@ -12,7 +12,7 @@ A web page for a library's desk. It finds who can help a visitor in their own la
 It opens on a made-up branch, with examples to try. **Start your own directory** clears that away.
 
 - **Find help.** Choose the visitor's language, or let them point to it, and then the topic, and the days and hours that they can come. Book the answer. If there's none, the page says why and what would work, and you can record the request as unmet. On a phone, the answer's headline stays above the form, and leads to the rest.
-- **Schedule** shows who is in on each day, and the visits to come, which you can move or cancel.
+- **Schedule** shows who is in on each day, and the visits to come, which you can move or cancel. It prints a day's visits for the staff room.
 - **Helpers** has each person's abilities, topics, hours, time away and approval.
 - **Languages** has the languages and dialects, and which may stand in for another.
 - **Recruit** ranks the skills that the unmet requests lacked, names the languages that a substitute would stand in for, and lets you search again for each.
@@ -40,6 +40,18 @@ A move never loses or doubles a visit. It replaces that one visit, or changes no
 - **Move to this time** replaces it in one step, under all the rules of booking, and the page gives the old and new times and helpers. There's no Record as unmet.
 - **Keep the visit**, New request, entering a language, opening another request or a reload ends the move, and changes no record.
 - If the visit is over, or has been cancelled or changed, the page says so, and the move is refused. The form stays a move until it's ended, so that a second press can't book another visit.
+
+### Printing a day
+
+A sheet has one line for each of its day's visits that isn't over, and no others, with the time and helpers that are booked when it's printed. Printing changes no record.
+
+- **Print this day** prints the sheet for the day that's shown, in black on white, and nothing else of the page. It's disabled for a day that has passed. Searching or sorting Visits to come makes no difference.
+- The heading gives the date with its year, and the date and time of printing.
+- A line has the visit's start and end, language and ability, topic and note, and helpers, and says who interprets in a relay. Lines go by start, and then by the first helper's name, whatever its capitals or accents. In a relay, that's the interpreter.
+- A visit that runs past midnight is on both days' sheets, with both dates. One that ends at midnight is only on its own day's.
+- The foot has the number of visits for each topic, the most first, and ties by name. With no visits, the sheet says so, and has no foot.
+- **A confidential visit's topic and note are never printed,** even while Show confidential details is on, since helpers who aren't approved read the sheet. Its line has the rest, as a covered row does, and says Confidential. It adds to no topic's number, and the foot says how many such visits it leaves out.
+- Nothing is printed while the saved records can't be read, since the sample's visits would pass for real ones.
 
 ## The rules, and what's proved
 
