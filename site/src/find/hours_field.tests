@@ -69,3 +69,12 @@ test "Search again brings the hours back, and entering a language clears them" {
   ask(tab, "Dari", "Housing")
   expect tab.count(css(".stretch")) == 0 and offered(tab) == ["Today at 10 am"]
 }
+
+test "the hours are last in the form, so they move no other field" {
+  tab = asking_the_three()
+  expect tab.count(css(".request > [aria-labelledby=hours]:last-child")) == 1
+  tab.resize(1360, 1400)
+  before = tab.bounding_box("Confidential")
+  for target in ["Evenings", "Weekends"] { tab.click(target) }
+  expect tab.count(css(".stretch")) == 2 and tab.bounding_box("Confidential") == before
+}

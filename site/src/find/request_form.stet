@@ -36,7 +36,6 @@ pub view RequestForm() {
     </label>
     <LevelChoice/>
     <When/>
-    <HoursField/>
     <label class="switch">
       <input
         type="checkbox"
@@ -46,6 +45,8 @@ pub view RequestForm() {
       />
       <span><Icon name={icons.lock}/>"Confidential"</span>
     </label>
+    // The hours can grow long, so they're last, where they push no other field out of sight.
+    <HoursField/>
   </section>
 }
 
