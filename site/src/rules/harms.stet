@@ -7,6 +7,7 @@ import ./helpers { HelperId }
 import ./hours { Stretch }
 import ./requests { Request }
 import ./search { Offer }
+import ./sheet
 import ./ticks { Now, Tick, day_of, time_of, weekday_of }
 
 pub proof fn no_unapproved_helper_hears_a_secret(desk: Desk, id: RequestId, who: HelperId) {
@@ -150,6 +151,33 @@ pub proof fn nobody_is_in_two_places(desk: Desk, who: HelperId, tick: Tick) {
           and b.start <= tick < b.start + b.request.length {
         i == j
       }
+    }
+  }
+}
+
+// Anyone can read the sheet in the staff room. Whatever it says a visit is about, in a line or in
+// the foot, comes from one that isn't confidential.
+pub proof fn no_sheet_gives_up_a_secret(desk: Desk, day: Int, now: Now) {
+  spec printed = sheet.for_day(desk, day, now)
+  claim every line in printed.lines {
+    line.about is none or not desk.bookings[line.id].request.is_confidential
+  }
+
+  claim every tally in printed.tallies {
+    tally.visits == printed.lines.count(line => {
+      request = desk.bookings[line.id].request
+      request.topic == tally.topic and not request.is_confidential
+    })
+  }
+}
+
+// No visitor is left waiting because their visit was missing from that day's sheet.
+pub proof fn no_visit_is_left_off_its_sheet(desk: Desk, id: RequestId, tick: Tick, now: Now) {
+  claim if desk.bookings.get(id) is some(booking)
+      and booking.start <= tick < booking.start + booking.request.length
+      and tick >= now.tick() {
+    any line in sheet.for_day(desk, day_of(tick), now).lines {
+      line.id == id and line.start <= tick < line.end
     }
   }
 }
