@@ -13,6 +13,7 @@ import ./people/editor { OpenEditor }
 import ./people/people { PeopleScreen }
 import ./records/records { RecordsMenu, RecordsNotice }
 import ./recruit/recruit { RecruitScreen }
+import ./schedule/printing { Printout }
 import ./schedule/schedule { ScheduleScreen }
 import ./state/clock { DeviceClock, RealClock }
 import ./state/form
@@ -118,4 +119,5 @@ view Page() {
     <toasts.ToastList/>
     <tooltips.Tooltips/>
   </div>
+  <Printout/>
 }

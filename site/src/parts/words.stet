@@ -6,8 +6,10 @@ import ../rules/ticks {
   Day, Tick, Weekday, day_of, tick_minutes, ticks_per_day, ticks_per_hour, time_of, weekday_of,
 }
 
-pub fn clock_time(time_of_day: Int) -> Text {
-  (hour, minute) = (time_of_day / ticks_per_hour, time_of_day % ticks_per_hour * tick_minutes)
+pub fn clock_time(time_of_day: Int) -> Text { exact_time(time_of_day * tick_minutes) }
+
+pub fn exact_time(minute_of_day: Int) -> Text {
+  (hour, minute) = (minute_of_day / 60, minute_of_day % 60)
   half = if hour % 24 < 12 { "am" } else { "pm" }
   on_dial = (hour + 11) % 12 + 1
   if minute == 0 { "{on_dial} {half}" } else { "{on_dial}:{minute.zero_pad(2)} {half}" }
@@ -24,6 +26,8 @@ pub fn date(day: Int) -> Text {
   on_calendar = time.Date.from_day_number(Day.of(day) else return "an unknown day")
   "{weekday_of(day).short}, {time.month_names[on_calendar.month - 1].first_bytes(3)} {on_calendar.day}"
 }
+
+pub fn date_with_year(day: Day) -> Text { "{date(day)}, {time.Date.from_day_number(day).year}" }
 
 pub fn day(which: Int, today: Int) -> Text {
   match which - today {

@@ -148,7 +148,7 @@ pub view RecordsNotice() {
 view DateQuestion(day: Day) {
   <div class="alert warning date-question" role="alert">
     <p>
-      <strong>"Is today {words.date(day)}, {time.Date.from_day_number(day).year}?"</strong>
+      <strong>"Is today {words.date_with_year(day)}?"</strong>
       " That’s over four weeks after this page was last open. If it’s wrong, correct the date on this device. If it’s right, visits over four weeks old will be erased. Meanwhile nothing can be changed, but you can download a backup."
     </p>
     <button on.click={clock.accept_date(day)}>"Yes, the date is right"</button>

@@ -5,6 +5,7 @@ import ../parts/words
 import ../rules/day_plan
 import ../state/clock
 import ../state/store
+import ./printing { PrintButton }
 import ./visits { Visits }
 
 pub view ScheduleScreen() {
@@ -22,20 +23,21 @@ pub view ScheduleScreen() {
   <section class="card stack day">
     <div class="row">
       <h2 aria-live="polite">{words.day(@day, clock.today)}</h2>
-      <button class="end" disabled={@days_ahead == 0} on.click={@days_ahead = 0}>
-        "Back to today"
-      </button>
-      <button
-        class="icon"
-        aria-label="Previous day"
-        disabled={@days_ahead <= -store.days_remembered}
-        on.click={@days_ahead -= 1}
-      >
-        <Icon name={icons.chevron_left}/>
-      </button>
-      <button class="icon" aria-label="Next day" on.click={@days_ahead += 1}>
-        <Icon name={icons.chevron_right}/>
-      </button>
+      <PrintButton day={@day}/>
+      <div class="row end">
+        <button disabled={@days_ahead == 0} on.click={@days_ahead = 0}>"Back to today"</button>
+        <button
+          class="icon"
+          aria-label="Previous day"
+          disabled={@days_ahead <= -store.days_remembered}
+          on.click={@days_ahead -= 1}
+        >
+          <Icon name={icons.chevron_left}/>
+        </button>
+        <button class="icon" aria-label="Next day" on.click={@days_ahead += 1}>
+          <Icon name={icons.chevron_right}/>
+        </button>
+      </div>
     </div>
     if @ids.is_empty() {
       <p class="empty">"Nobody is on duty."</p>

@@ -1,0 +1,217 @@
+import test_tabs { BrowserTab, css, open_tab, wait }
+import ../rules/fixtures { monday }
+import ../rules/helpers { Helper, Shift }
+import ../sample/branch
+import ../steps { JumpingClock, ask, asking_the_three, three_helpers, with_desk }
+import ../state/clock { DeviceClock }
+
+with test_tabs, DeviceClock = JumpingClock {}
+
+data Paper { heading: List<Text>, lines: List<Text>, foot: List<Text> }
+
+fn on_paper(tab: BrowserTab) -> Paper {
+  tab.set_printing(true)
+  paper = Paper {
+    heading: tab.texts(css(".day-sheet > header > *, .no-visits")),
+    lines: tab.texts(css(".day-sheet td")).chunks(4).map(cells => cells.join(" | ")),
+    foot: tab.texts(css(".day-sheet footer :is(li, p)")),
+  }
+
+  expect tab.is_visible(css(".day-sheet footer")) == not paper.lines.is_empty()
+  tab.set_printing(false)
+  paper
+}
+
+fn printed(tab: BrowserTab) -> Paper {
+  tab.click("Print this day")
+  on_paper(tab)
+}
+
+fn show_day(tab: BrowserTab, days_ahead: Int) {
+  tab.click("Schedule")
+  for _ in 0..days_ahead { tab.click("Next day") }
+}
+
+test "the sample's sheet is the same however the list is searched or sorted, and saves nothing" {
+  tab = with_desk(branch.sample_desk(monday))
+  show_day(tab, 0)
+  saved = tab.stored_keys(:local).map(key => (key, tab.stored(:local, key)))
+  paper = printed(tab)
+  expect paper.heading == ["Visits on Mon, Mar 1, 2027", "Printed on Mon, Mar 1, 2027 at 9 am"]
+  expect paper.lines == [
+    "10 am to 11 am | Spanish Speaking | Children and school Ana, school registration | Lucía Ferreira",
+    "12 pm to 1 pm | Arabic Speaking | Government forms Health card renewal | Omar Haddad",
+    "2 pm to 3 pm | Cantonese Speaking | Computers and printing Mr. Wong, new tablet | Mei-Ling Chan",
+    "3 pm to 4 pm | Gujarati Speaking | Jobs and résumés Résumé review | Rohan Mehta",
+  ]
+  expect paper.foot == [
+    "Children and school: 1",
+    "Computers and printing: 1",
+    "Government forms: 1",
+    "Jobs and résumés: 1",
+  ]
+
+  tab.click(css(".visits th button", text: "Language"))
+  expect steps.column(tab, 4).first() == "Omar Haddad" and printed(tab) == paper
+  tab.type("Search visits", "Cantonese")
+  wait(1s)
+  expect steps.column(tab, 4) == ["Mei-Ling Chan"] and printed(tab) == paper
+  expect tab.stored_keys(:local).map(key => (key, tab.stored(:local, key))) == saved
+}
+
+test "visits that start together go by helper, and the topic with the most leads the foot" {
+  tab = open_tab("/")
+  tab.click("New request")
+  ask(tab, "Spanish", "Government forms")
+  tab.type("Starting at", "12 pm")
+  tab.click("Book this time")
+  show_day(tab, 0)
+  paper = printed(tab)
+  expect paper.lines[1..3] == [
+    "12 pm to 12:30 pm | Spanish Speaking | Government forms | Lucía Ferreira",
+    "12 pm to 1 pm | Arabic Speaking | Government forms Health card renewal | Omar Haddad",
+  ]
+  expect paper.foot[..2] == ["Government forms: 2", "Children and school: 1"]
+}
+
+test "a visit that's over is left off, and a day that has passed can't be printed" {
+  set_time_limit(120s)
+  tab = open_tab("/#schedule")
+  wait(210m)
+  paper = printed(tab)
+  expect paper.lines.size == 3 and paper.lines[0].starts_with("12 pm to 1 pm | Arabic")
+  wait(29m)
+  expect printed(tab).heading[1] == "Printed on Mon, Mar 1, 2027 at 12:59 pm"
+  wait(1m)
+  expect printed(tab).foot == ["Computers and printing: 1", "Jobs and résumés: 1"]
+  expect printed(tab).lines.size == 2
+  wait(3h)
+  expect printed(tab) == Paper {
+    heading: [
+      "Visits on Mon, Mar 1, 2027",
+      "Printed on Mon, Mar 1, 2027 at 4 pm",
+      "There are no visits to come on this day.",
+    ],
+    lines: [],
+    foot: [],
+  }
+
+  tab.click("Previous day")
+  expect tab.texts(css(".day h2")) == ["Sun, Feb 28"] and tab.is_disabled("Print this day")
+}
+
+test "a confidential visit's topic and note aren't printed, even while they're on the screen" {
+  tab = open_tab("/")
+  show_day(tab, 1)
+  is_revealed = each(false, true)
+  if is_revealed { tab.click("Show confidential details") }
+  expect tab.screen().contains("Health services") == is_revealed
+  expect printed(tab) == Paper {
+    heading: ["Visits on Tue, Mar 2, 2027", "Printed on Mon, Mar 1, 2027 at 9 am"],
+    lines: [
+      "1 pm to 2 pm | LSQ Signing | Jobs and résumés Marc, job application | Chantal Gagnon (interprets) and Daniel Roy",
+      "4 pm to 5 pm | Somali Speaking | Confidential | Hodan Warsame (interprets) and Daniel Roy",
+    ],
+    foot: ["Jobs and résumés: 1", "1 confidential visit isn’t counted."],
+  }
+
+  tab.set_printing(true)
+  expect tab.screen().contains("Somali")
+  expect not tab.screen().contains("Amina") and not tab.screen().contains("Health services")
+}
+
+test "the sheet is never on the screen, and once the page is used again, it prints as itself" {
+  tab = open_tab("/#helpers")
+  show_day(tab, 0)
+  expect on_paper(tab).heading.is_empty()
+  expect printed(tab).lines.size == 4 and not tab.is_visible(css(".day-sheet"))
+  expect on_paper(tab).lines.size == 4
+  match each("click", "key", "back") {
+    "click" => tab.click("Next day")
+    "key" => tab.press("shift")
+    else => tab.back()
+  }
+
+  tab.set_printing(true)
+  expect tab.is_visible(css("main h1")) and not tab.is_visible(css(".day-sheet"))
+}
+
+const amina_at_ten = "10 am to 10:30 am | Dari Speaking | Housing | Amina"
+const the_relay = "6:30 pm to 7 pm | Dari Speaking | Housing Lease | Bashir (interprets) and Carol"
+
+fn with_two_on_wednesday() -> BrowserTab {
+  tab = asking_the_three()
+  tab.click("Evenings")
+  tab.type("Visitor’s name or a note", "Lease")
+  tab.click("Book this time")
+  ask(tab, "Dari", "Housing")
+  tab.type("From", "Wed, Mar 3")
+  tab.click("Book this time")
+  show_day(tab, 2)
+  tab
+}
+
+test "a later day's sheet has its own date, and says who interprets in a relay" {
+  expect printed(with_two_on_wednesday()) == Paper {
+    heading: ["Visits on Wed, Mar 3, 2027", "Printed on Mon, Mar 1, 2027 at 9 am"],
+    lines: [amina_at_ten, the_relay],
+    foot: ["Housing: 2"],
+  }
+}
+
+fn wednesday_and_thursday(tab: BrowserTab) -> List<List<Text>> {
+  wednesday = printed(tab).lines
+  tab.click("Next day")
+  thursday = printed(tab).lines
+  tab.click("Previous day")
+  [wednesday, thursday]
+}
+
+test "a visit stays on its old day's sheet until it's moved, in every tab" {
+  tab = with_two_on_wednesday()
+  other = open_tab("/")
+  show_day(other, 2)
+  tab.click("Move Dari, Wed, Mar 3 at 10 am")
+  tab.type("From", "Thu, Mar 4")
+  show_day(tab, 2)
+  for it in [tab, other] {
+    expect wednesday_and_thursday(it) == [[amina_at_ten, the_relay], []]
+  }
+
+  for target in ["Find help", "Move to this time"] { tab.click(target) }
+  show_day(tab, 2)
+  for it in [tab, other] {
+    expect wednesday_and_thursday(it) == [[the_relay], [amina_at_ten]]
+  }
+}
+
+test "a visit that runs past midnight is on both days' sheets, with both dates" {
+  var desk = three_helpers()
+  var listed = copy desk.directory
+  id = listed.helpers.keys()[0]
+  late = [
+    Shift { weekday: :friday, from: 92, to: 96 },
+    Shift { weekday: :saturday, from: 0, to: 4 },
+  ]
+  listed.replace_helper(id, Helper {
+    ..listed.helpers[id],
+    shifts: listed.helpers[id].shifts + late,
+  })
+
+  desk.revise(listed, 0)
+  (length, when, is_on_saturday) = each(
+    ("2 hours", "Fri, Mar 5 at 11 pm to Sat, Mar 6 at 1 am", true),
+    ("1 hour", "11 pm to 12 am", false),
+  )
+  tab = with_desk(desk)
+  ask(tab, "Dari", "Housing")
+  tab.type("From", "Fri, Mar 5")
+  tab.type("Starting at", "11 pm")
+  tab.type("Length", length)
+  tab.click("Book this time")
+  show_day(tab, 4)
+  lines: List<Text> = ["{when} | Dari Speaking | Housing | Amina"]
+  expect printed(tab).lines == lines
+  tab.click("Next day")
+  expect printed(tab).lines == if is_on_saturday { lines } else { [] }
+}
