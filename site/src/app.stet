@@ -48,6 +48,13 @@ claim before store.record_unmet(_, _) { form.moving is none }
 claim before store.book(_, _) { form.moving is none }
 claim before store.move(visit, _) { form.moving == visit }
 
+// A sheet is printed from the clock and the saved records as they are then, and for no past day.
+claim before Window.print() {
+  clock.catch_up() called and store.is_readable_now() returned true
+}
+
+claim before Window.print() { printing.day_to_print is some(day) and day >= clock.now.day }
+
 // Every Undo goes through undo.offer, so that none outlasts the records that it was offered for.
 claim never uses toasts.show_with_button except [undo.offer]
 

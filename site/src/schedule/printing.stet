@@ -1,16 +1,30 @@
 // Printing a day's sheet in place of the page.
 import icons { Icon }
+import widgets/toasts
 import ../rules/sheet
 import ../rules/ticks { Day }
 import ../state/clock
 import ../state/store
 import ./day_sheet { DaySheet }
 
-var day_to_print: Day? = none
+pub var day_to_print: Day? = none
 
 fn print_day(day: Day) {
-  // The clock can be hours behind for the first minute after the device wakes.
+  // It prints, or else says why not.
+  claim Window.print called or toasts.show called
+
+  // Just after the device wakes, the clock can be hours behind, and a save may not have been heard.
   clock.catch_up()
+  if not store.is_readable_now() {
+    toasts.show("Nothing was printed, because the saved records couldn’t be read.", kind: :error)
+    return
+  }
+
+  if day < clock.today {
+    toasts.show("That day has passed, so nothing was printed.", kind: :warning)
+    return
+  }
+
   @day_to_print = day
   Window.print()
 }
@@ -24,7 +38,22 @@ task put_the_sheet_away {
   @day_to_print = none
 }
 
+// Until then, the browser's own menu can print it again.
+task keep_the_sheet_current {
+  run while @day_to_print is not none
+
+  claim never uses Storage.set
+
+  loop {
+    await Window.wait_for(["beforeprint"])
+    clock.catch_up()
+    if not store.is_readable_now() { @day_to_print = none }
+  }
+}
+
 pub view PrintButton(day: Int) {
+  claim never uses Storage.set
+
   <button disabled={day < clock.today} on.click={print_day(Day(day))}>
     <Icon name={icons.printer}/>"Print this day"
   </button>

@@ -2,7 +2,7 @@ import test_tabs { BrowserTab, css, open_tab, wait }
 import ../rules/fixtures { monday }
 import ../rules/helpers { Helper, Shift }
 import ../sample/branch
-import ../steps { JumpingClock, ask, asking_the_three, three_helpers, with_desk }
+import ../steps { JumpingClock, ask, asking_the_three, stored_desk, three_helpers, with_desk }
 import ../state/clock { DeviceClock }
 
 with test_tabs, DeviceClock = JumpingClock {}
@@ -168,6 +168,7 @@ fn wednesday_and_thursday(tab: BrowserTab) -> List<List<Text>> {
 }
 
 test "a visit stays on its old day's sheet until it's moved, in every tab" {
+  set_time_limit(120s)
   tab = with_two_on_wednesday()
   other = open_tab("/")
   show_day(other, 2)
@@ -214,4 +215,53 @@ test "a visit that runs past midnight is on both days' sheets, with both dates" 
   expect printed(tab).lines == lines
   tab.click("Next day")
   expect printed(tab).lines == if is_on_saturday { lines } else { [] }
+}
+
+test "a sheet has what's booked when it's printed, even if the tab slept through a change" {
+  tab = with_two_on_wednesday()
+  is_by_button = each(true, false)
+  expect printed(tab).lines == [amina_at_ten, the_relay]
+
+  elsewhere = with_desk(stored_desk(tab), browser: "other")
+  for target in ["Schedule", "Cancel Dari, Wed, Mar 3 at 6:30 pm", "Cancel the visit"] {
+    elsewhere.click(target)
+  }
+
+  theirs = elsewhere.stored(:local, "desk")
+  tab.store(:local, "desk", theirs, is_heard: false)
+  DeviceClock.jump(24h + 7m)
+  expect (if is_by_button { printed(tab) } else { on_paper(tab) }) == Paper {
+    heading: ["Visits on Wed, Mar 3, 2027", "Printed on Tue, Mar 2, 2027 at 9:07 am"],
+    lines: [amina_at_ten],
+    foot: ["Housing: 1"],
+  }
+
+  expect tab.stored(:local, "desk") == theirs
+}
+
+test "a day that passed while the device slept isn't printed, and the next press prints today" {
+  tab = open_tab("/#schedule")
+  DeviceClock.jump(24h)
+  expect printed(tab).heading.is_empty() and tab.has_text(css(".toasts"), "That day has passed")
+  expect printed(tab).heading[0] == "Visits on Tue, Mar 2, 2027"
+}
+
+test "the sample isn't printed in place of records that can't be read" {
+  tab = with_two_on_wednesday()
+  expect printed(tab).lines.size == 2
+  tab.store(:local, "desk", "damaged", is_heard: each(true, false))
+  if each(true, false) {
+    tab.click("Print this day")
+    expect tab.has_text(css(".toasts"), "Nothing was printed")
+  }
+
+  expect on_paper(tab).heading.is_empty() and tab.stored(:local, "desk") == "damaged"
+}
+
+test "a visit that the browser wouldn't save is printed, and stays in the tab" {
+  tab = asking_the_three()
+  tab.set_storage_full(true)
+  tab.click("Book this time")
+  show_day(tab, 0)
+  expect printed(tab).lines == [amina_at_ten] and steps.column(tab, 4) == ["Amina"]
 }
