@@ -1,7 +1,7 @@
 .day-sheet { display: none }
 
 @media print {
-  :global(body:has(> .day-sheet) > :not(.day-sheet)) { display: none }
+  :global(.shell:has(~ .day-sheet)) { display: none }
   :global(:root:has(.day-sheet)), :global(body:has(> .day-sheet)) { color-scheme: light; background: white }
 
   .day-sheet { display: block; background: white; font-size: 11pt; line-height: 1.3 }

@@ -1,6 +1,10 @@
 import test_tabs { BrowserTab, css, open_tab, wait }
-import ../rules/fixtures { monday }
+import ../rules/bookings { Booking }
+import ../rules/desk { Desk }
+import ../rules/fixtures { arabic, asking_in, directory_of, monday, person, speaks }
 import ../rules/helpers { Helper, Shift }
+import ../rules/requests { Request }
+import ../rules/ticks { tick_at }
 import ../sample/branch
 import ../steps { JumpingClock, ask, asking_the_three, stored_desk, three_helpers, with_desk }
 import ../state/clock { DeviceClock }
@@ -264,4 +268,48 @@ test "a visit that the browser wouldn't save is printed, and stays in the tab" {
   tab.click("Book this time")
   show_day(tab, 0)
   expect printed(tab).lines == [amina_at_ten] and steps.column(tab, 4) == ["Amina"]
+}
+
+// One helper has 60 visits of a quarter of an hour, from 9 am to midnight.
+fn long_day(first_note: Str) -> Desk {
+  var desk = Desk(directory_of([person([speaks(arabic)], [:housing], to: 24)]))
+  for i in 0..60 {
+    request = Request { ..asking_in(arabic), length: 1, note: if i == 0 { first_note } else { "" } }
+    _ = desk.book(Booking { request, team: :alone(fixtures.first), start: tick_at(monday, 36 + i) })
+  }
+
+  desk
+}
+
+test "a long day from a dark phone has every line and the whole note, and nothing of the page" {
+  set_time_limit(120s)
+  note = each("Lease notes".repeat(28).first_bytes(300), "W".repeat(300))
+  tab = with_desk(long_day(note))
+  tab.resize(390, 800)
+  tab.set_dark_mode(true)
+  show_day(tab, 0)
+  paper = printed(tab)
+  expect paper.lines.size == 60 and paper.foot == ["Housing: 60"]
+  expect paper.lines[0] == "9 am to 9:15 am | Arabic Speaking | Housing {note} | Someone"
+  expect paper.lines[59].starts_with("11:45 pm to 12 am")
+
+  expect tab.is_visible(css("nav")) and tab.is_visible(css("button"))
+  tab.set_printing(true)
+  expect not tab.is_visible(css("nav, button, a, input, main"))
+  expect not tab.overflows_horizontally(css("html"))
+  expect not tab.overflows_horizontally(css(".day-sheet tr:first-child > td:nth-child(3)"))
+
+  // No box clips or scrolls the sheet, so it can run on to more pages.
+  foot = tab.bounding_box(css(".day-sheet footer"))
+  body = tab.bounding_box(css("body"))
+  expect 1600.0 < foot.y + foot.height <= body.y + body.height
+}
+
+test "the key or the touch that presses the button doesn't put the sheet away" {
+  tab = open_tab("/#schedule")
+  how = each("enter", "space", "tap")
+  for _ in 0..2 {
+    if how == "tap" { tab.tap("Print this day") } else { tab.press_in("Print this day", how) }
+    expect on_paper(tab).lines.size == 4
+  }
 }
