@@ -51,7 +51,8 @@ A sheet has one line for each of its day's visits that isn't over, and no others
 - A visit that runs past midnight is on both days' sheets, with both dates. One that ends at midnight is only on its own day's.
 - The foot has the number of visits for each topic, the most first, and ties by name. With no visits, the sheet says so, and has no foot.
 - **A confidential visit's topic and note are never printed,** even while Show confidential details is on, since helpers who aren't approved read the sheet. Its line has the rest, as a covered row does, and says Confidential. It adds to no topic's number, and the foot says how many such visits it leaves out.
-- Nothing is printed while the saved records can't be read, since the sample's visits would pass for real ones.
+- Nothing is printed while the saved records can't be read, since the sample's visits would pass for real ones. Nor is a day that passed while the device slept. The page says so in both cases.
+- The browser's own Print still prints the page. Only right after Print this day, until the next click, touch or key, does it give the sheet again, brought up to date.
 
 ## The rules, and what's proved
 
@@ -92,6 +93,14 @@ These are proved for any directory and any request, in site/src/rules. There, br
 - The ranking has each of those skills once, with the right count, and the most wanted first. The remarks under a skill are only tested.
 - While details are covered, a confidential request adds nothing to any topic's count, the languages' counts are unchanged, and the number left out is right. That the order of ties gives nothing away, that the switch reaches these rules, and that nothing else on Recruit names a topic or a note, are only tested.
 
+**Printing**
+
+- A sheet has one line for each visit that has time on its day and isn't over, and no others. Each has its booking's start, end, language, ability and helpers, with the interpreter first, and its topic and note just when it isn't confidential.
+- Lines go by start, and then by the first helper's name. That capitals and accents make no difference is only tested.
+- The foot has each topic of those lines once, with the right number, the most first and ties by name. A confidential visit adds to none, and the number left out is right.
+- The clock and the saved records are read again before Print this day prints, and it prints no day that has passed, and nothing if the records can't be read. The button itself saves nothing. The day's erasing of old visits still follows any reading of the clock that finds a new day.
+- That the sheet is for the day that's shown, how it's worded, and that the rest of the page is left off are only tested. Its colors and page breaks were checked only by hand, in a PDF from Chromium.
+
 **Saving and asking** (claimed in app.stet, for every handler on every screen)
 
 - No change is saved without first checking that the saved records can be read, and they're replaced as a whole only after a question was answered yes. That the check is right, and what the question says, are only tested.
@@ -131,6 +140,7 @@ These are proved for any directory and any request, in site/src/rules. There, br
 ## Limits
 
 - There are no accounts. Lists and the ranking cover a confidential request's topic and note, but anyone at the screen can uncover them. Records and backups aren't encrypted.
+- A printed sheet shows the note of every visit that isn't marked Confidential, and the time, language, ability and helpers of one that is.
 - Tabs of one browser share the records, but other computers don't. If two tabs save within a few milliseconds, one change can be lost. A browser that's killed can lose the last minute's changes.
 - A request that's still being entered, or a language's form, isn't kept through a reload.
 - A wrong date is noticed only if it's more than 28 days after the day on which the page was last open. A smaller error isn't noticed: past visits are then erased early, and visits that are still to come can seem to be over, so an edit can erase them unasked.
@@ -144,6 +154,7 @@ In site/src, rules/ has the rules and their claims, with no vars or views, and h
 
 It uses Stet's look, data_table, combobox, dialog, toasts, menus, tooltips, uploads, avatar and icons. These parts were left:
 
+- data_table, for the printed sheet alone, because its rows become cards or scroll sideways when it's narrow, and paper has nothing to sort or search.
 - tabs, because the screens are links, so that Back works.
 - MultiSelect, because nine topics or seven weekdays are quicker to tick, and each of a helper's languages needs its own levels.
 - range_slider, because a shift or a stretch is entered as exact times.
