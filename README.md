@@ -50,72 +50,77 @@ A sheet has one line for each of its day's visits that isn't over, and no others
 - A line has the visit's start and end, language and ability, topic and note, and helpers, and says who interprets in a relay. Lines go by start, and then by the first helper's name, whatever its capitals or accents. In a relay, that's the interpreter.
 - A visit that runs past midnight is on both days' sheets, with both dates. One that ends at midnight is only on its own day's.
 - The foot has the number of visits for each topic, the most first, and ties by name. With no visits, the sheet says so, and has no foot.
-- **A confidential visit's topic and note are never printed,** even while Show confidential details is on, since helpers who aren't approved read the sheet. Its line has the rest, as a covered row does, and says Confidential. It adds to no topic's number, and the foot says how many such visits it leaves out.
+- **A confidential visit's topic and note are never on the sheet,** even while Show confidential details is on, since helpers who aren't approved read the sheet. Its line has the rest, as a covered row does, and says Confidential. It adds to no topic's number, and the foot says how many such visits it leaves out.
 - Nothing is printed while the saved records can't be read, since the sample's visits would pass for real ones. Nor is a day that passed while the device slept. The page says so in both cases.
-- The browser's own Print still prints the page. Only right after Print this day, until the next click, touch or key, does it give the sheet again, brought up to date.
+- The browser's own Print still prints the page, with any confidential details that are showing. Only right after Print this day, until the next click, touch or key (Ctrl+P is one), does it give the sheet again, brought up to date.
 
 ## The rules, and what's proved
 
-These are proved for any directory and any request, in site/src/rules. There, brief.stet says from the records alone what a possible booking is, and the matching code is proved to accept those bookings and no others.
+These are proved for any directory and any request, except where a line says otherwise. The proofs cover the rules, and not the forms and screens around them: see [Where the proofs stop](#where-the-proofs-stop).
 
 **Who can help**
 
+The matching accepts every booking that keeps these rules, and no other.
+
 - Speaking, reading and signing are separate. The helper who faces the visitor has the very ability that was asked for, at the level that was asked for.
 - A related language is used only where a substitute is recorded, in that direction and for that ability, and is rated no higher than the record says.
-- A relay's two helpers speak or sign a language in common, and the second handles the topic. Its rating is that of its weakest link.
+- A helper who works alone handles the topic. A relay's two helpers speak or sign a language in common, and the second handles the topic. A relay is rated by its weakest link, which has to reach the level that was asked for.
 - Everyone in a booking is on duty and not away for all of it, and nobody is booked twice at once.
-- Every quarter of an hour of a visit that's offered, suggested or booked is within its request's hours. Any time's offer is for the request without them.
+- The whole of a visit that's offered, suggested or booked is within the visitor's days and hours. Wait longer and Any time look beyond those, and change the request if you take them up.
 - A confidential request is offered, suggested or booked only if every helper in it is approved.
 
 **The search**
 
-- It looks for just what the request form holds, at the visitor's times that haven't passed, however long the form is left open. A form with a flawed stretch makes no request. Changing From moves Until only where it must. That the form's first change fixes its dates is only tested.
-- If those rules allow a booking on the visitor's days and within their hours, the search finds one, and it never crashes or hangs. It offers a relay only when nobody can help alone at those times. Its first offer is the earliest of its kind and the best rated at that time, and every other team of that kind follows, soonest first.
-- If there's none, the main reason that's chosen is true. The hours are the reason whenever there would be an offer without them, and are said to leave no room just when that's so. That no room means nothing to record, and what's said of each helper who comes close, are only tested.
+- It looks for just what the request form holds, at the times that haven't passed, however long the form is left open. That may not be what the visitor said: Move and Search again can set Starting at to the present time, and it stays when From is changed (see REVIEWS.md).
+- There's no search while a stretch of hours has no weekday, or doesn't end after it starts. Changing From moves Until only where it must. That the form's first change fixes its dates is only tested.
+- If the rules above allow a booking on the visitor's days and within their hours, the search finds one, and it never crashes or hangs. It offers the helpers who can help alone or, only if there are none, the relays. The earliest comes first, and the best rated if several are as early. The rest follow, soonest first, and the page shows six at most.
+- If there's no offer, the main reason that's given is true. The visitor's hours are the reason whenever there would be an offer without them, and are said to leave no room just when that's so. That such a request can't be recorded, and what's said of each helper who comes close, are only tested.
 - Wait longer, Accept a lower rating and Can't wait each have an offer whenever one is possible within four weeks, at a lower rating, or on an earlier day. They change only the days or the rating, so the hours stay, and a confidential request stays confidential. Any time has an offer just when there are hours and one is possible without them, and changes only the hours. Taking one up gives the visit that it named, if the clock and the records haven't moved on.
 
 **Changing the records**
 
 - A helper's form opens on their record, with each ability at its best level. A complete form becomes a record with all that it holds, and nothing else.
-- An edit to the directory makes that one change, and is refused only for the reasons that changes.stet lists. Telling that two language names are the same is only tested.
-- The rules about bookings still hold after an edit. A booking that the edit allows is kept, and one that it breaks joins the unmet requests, unless the visit is over.
-- Booking, cancelling, and recording or removing an unmet request touch no other record, apart from the unmet request that one replaces. Erasing old visits leaves the newer ones.
+- An edit to the directory makes that one change. Apart from the checks before any save, it's refused only if the record has changed meanwhile, a language's name is taken, a language in use would be removed or change between spoken and signed, or an ability or a substitute doesn't fit its languages. Telling that two language names are the same is only tested.
+- The rules about bookings still hold after an edit. A booking that the edit allows is kept, and one that it breaks joins the unmet requests, or is erased if the visit is over. That the page asks first, for a visit that isn't over, is only tested.
+- Booking, cancelling, and recording or removing an unmet request touch no other record, apart from the unmet request that one replaces. If another tab has already booked that request, it's booked a second time. Erasing old visits leaves the newer ones.
 - A move replaces that one visit, or changes nothing. It's made just when the visit is as the supervisor saw it and isn't over, and the new one could be booked without it. That the right reason is given for a refusal, that only the move's own search counts the visit's time as free, and that ending a move changes no record, are only tested.
 - A helper, a language, a booking or an unmet request is changed or removed by hand only if it's still the one that the supervisor saw.
-- A request is recorded as unmet just when its language is listed for that ability. Recording it again keeps its reminder to tell the visitor.
+- A request can't be recorded as unmet in a language that has been removed, or that can't be used in that way, such as a sign language for reading. Recording it again keeps its reminder to tell the visitor.
 - A new helper, language or request never gets the id of another, and a new language never gets one that any record already names.
-- A backup that's otherwise sound passes its check, in records/backup.stet, just when it lists every language that its helpers, substitutes, bookings and unmet requests name. The reason that's given is only tested.
+- A backup that's otherwise sound is accepted just when it lists every language that its helpers, substitutes, bookings and unmet requests name. The reason that's given is only tested.
 
 **Recruiting**
 
-- An unmet request counts for just the skills that it lacks within its hours, as described below, and only while today's helpers can't meet it in them. While they can't, it always counts for its language or its topic.
+- An unmet request counts for just the skills that it lacks within its hours (see [Where the brief was silent](#where-the-brief-was-silent)), and only while today's helpers can't meet it in them. While they can't, it always counts for its language or its topic.
 - Erasing old visits changes no count. A past visit that an edit erases goes on taking up its helpers' time. That such an erasure leaves the counts as they were, and that Undo brings a removed request's counts back whole, are only tested.
 - The ranking has each of those skills once, with the right count, and the most wanted first. The remarks under a skill are only tested.
 - While details are covered, a confidential request adds nothing to any topic's count, the languages' counts are unchanged, and the number left out is right. That the order of ties gives nothing away, that the switch reaches these rules, and that nothing else on Recruit names a topic or a note, are only tested.
 
 **Printing**
 
-- A sheet has one line for each visit that has time on its day and isn't over, and no others. Each has its booking's start, end, language, ability and helpers, with the interpreter first, and its topic and note just when it isn't confidential.
+- A sheet has one line for each of its day's visits that isn't over, and no others. A line has the visit's start, end, language, ability and helpers, with the interpreter first. It has the topic and note unless the visit is confidential.
+- That's proved of the records that the printing tab holds. That those are the newest is only tested, and a tab with a change that couldn't be saved misses what other tabs have done since (see REVIEWS.md).
 - Lines go by start, and then by the first helper's name. That capitals and accents make no difference is only tested.
 - The foot has each topic of those lines once, with the right number, the most first and ties by name. A confidential visit adds to none, and the number left out is right.
-- The clock and the saved records are read again before Print this day prints, and it prints no day that has passed, and nothing if the records can't be read. The button itself saves nothing. The day's erasing of old visits still follows any reading of the clock that finds a new day.
+- Print this day first checks the clock, and that the saved records can be read, and it prints no day that has passed. The button saves nothing. If it's the first to notice a new day, visits over four weeks old are then erased, as on any new day.
 - That the sheet is for the day that's shown, how it's worded, and that the rest of the page is left off are only tested. Its colors and page breaks were checked only by hand, in a PDF from Chromium.
 
-**Saving and asking** (claimed in app.stet, for every handler on every screen)
+**Saving and asking,** on every screen
 
-- No change is saved without first checking that the saved records can be read, and they're replaced as a whole only after a question was answered yes. That the check is right, and what the question says, are only tested.
-- Nothing is erased, changed or replaced without first checking that the date isn't in doubt. That this check is right is only tested.
+- No change is saved without first checking that the saved records can be read, and they're replaced as a whole only after a question was answered yes.
+- Nothing is erased, changed or replaced without first checking that the date isn't in doubt.
 - The clock is read again before every booking or move, and no visit is booked that starts before the minute that it then shows.
-- During a move, the form books no second visit, records nothing as unmet, and replaces no other visit.
+- During a move, the form books no second visit, records nothing as unmet, and replaces no other visit. That a move lasts until you finish or end it is only tested.
 - A covered request or visit is put back in the form only after a question was answered yes. That it's covered just when the switch is off is only tested.
-- Every Undo goes through one function. That it refuses once the records have been replaced is only tested.
+- Undo is refused once the records have been replaced. That's only tested, but every Undo is proved to be offered by the same code.
 
 ### Where the proofs stop
 
-- They start at the values that the forms hold, and end at the values that the views are given. That each control sets its own field, and that state/ passes the right request, record and time along, is only tested, by using the page and reading back what it saved.
-- Also only tested are all that the page draws and says, the timelines, reading the clock, tabs that act at once, the rest of backing up and restoring, failed saves, and that erasing the records leaves no copy.
-- Apart from the search and the showing of a date, a claim is about calls that return, so it doesn't rule out a crash.
-- The claims about saving rest on Stet's experimental model of how a page runs.
+- They start at what the forms hold, and end at what the screens are given to show. That each control sets its own field, and that the page hands the rules the right request, records and time, is only tested, by using the page and reading back what it saved.
+- Where the page checks or asks first, what's proved is that it does so, and goes by the answer. That it reads the clock rightly, and can tell unreadable records or a doubtful date, is only tested.
+- Also only tested are all that the page draws and says, the timelines, tabs that act at once, the rest of backing up and restoring, failed saves, and that erasing the records leaves no copy.
+- The search, and the showing of a date, are proved never to crash. The other proofs don't rule out a crash.
+- The proofs about saving, asking and the print button rest on Stet's experimental model of how a page runs.
 - Saved records and backups are checked at run time, as they're read, against the rules about bookings and ids. They're refused if they break one.
 
 ## Where the brief was silent
@@ -150,7 +155,7 @@ These are proved for any directory and any request, in site/src/rules. There, br
 
 ## The code
 
-In site/src, rules/ has the rules and their claims, with no vars or views, and harms.stet there says what must never happen. brief.stet and the other spec functions repeat the rules on purpose, so don't merge them with the code. state/ has the clock and the check on its date, the saved desk and the request being taken. parts/ has what the screens share, sample/ has the made-up branch, and each other folder is a screen or a menu.
+In site/src, rules/ has the rules and their claims, with no vars or views, and harms.stet there says what must never happen. brief.stet says from the records alone what a possible booking is. It and the other spec functions repeat the rules on purpose, so don't merge them with the code. The claims about saving and asking are in app.stet. state/ has the clock and the check on its date, the saved desk and the request being taken. parts/ has what the screens share, sample/ has the made-up branch, and each other folder is a screen or a menu.
 
 It uses Stet's look, data_table, combobox, dialog, toasts, menus, tooltips, uploads, avatar and icons. These parts were left:
 
