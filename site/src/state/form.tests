@@ -125,6 +125,44 @@ test "the days that Wait longer or Search again sets are fixed dates too" {
   expect days_shown(tab)[2] == if is_waiting { "Fri, Mar 5" } else { "Tomorrow" }
 }
 
+test "Move doesn't carry the clock's time to another day, but keeps a time that's chosen" {
+  tab = open_tab("/")
+  is_booked_at_two = each(false, true)
+  if is_booked_at_two { DeviceClock.jump(5h) }
+  tab.click("New request")
+  ask(tab, "Ukrainian", "Settling in Canada")
+  tab.click("Book this time")
+  if not is_booked_at_two { DeviceClock.jump(5h) }
+  for target in ["Schedule", "Move Ukrainian, Wed, Mar 3 at 10 am"] { tab.click(target) }
+
+  (shown, start) = each(("Opening", "9 am"), ("11 am", "11 am"))
+  if shown != "Opening" { tab.type("Starting at", shown) }
+  tab.type("From", "Sat, Mar 6")
+  expect days_shown(tab)[1] == shown and offered(tab) == ["Sat, Mar 6 at {start}"]
+  expect tab.texts(css(".chain .person strong")) == ["Visitor", "Oksana Melnyk"]
+}
+
+test "nor the time that the visit was first asked for" {
+  tab = open_tab("/#schedule")
+  tab.click("Move Cantonese, Today at 2 pm")
+  expect days_shown(tab)[1] == "2 pm" and offered(tab) == ["Today at 2 pm"]
+  tab.type("From", "Tomorrow")
+  expect offered(tab) == ["Tomorrow at 9 am"]
+  expect tab.texts(css(".chain .person strong")) == ["Visitor", "Mei-Ling Chan"]
+}
+
+test "nor does Search again" {
+  tab = open_tab("/")
+  DeviceClock.jump(8h + 10m)
+  tab.click("New request")
+  ask(tab, "Spanish", "Government forms")
+  tab.type("Until", "Today")
+  for target in ["Record as unmet", "Recruit", "Search again: Spanish, Today"] { tab.click(target) }
+  tab.type("From", "Thu, Mar 4")
+  expect offered(tab) == ["Thu, Mar 4 at 9 am"]
+  expect tab.texts(css(".chain .person strong")) == ["Visitor", "Lucía Ferreira"]
+}
+
 // Each choice is a place in its list of 28 days.
 type Choice = Int where 0 <= it < 28
 type Nights = Int where 1 <= it <= 9
