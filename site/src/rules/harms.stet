@@ -1,14 +1,15 @@
 // What must never happen to a visitor or a helper, whatever the desk holds. These claims are worded
 // from the records themselves, and don't lean on the functions that do the matching.
+import ./brief
 import ./desk { Desk, RequestId }
-import ./draft { Draft }
+import ./draft { Draft, draft_from }
 import ./gaps
 import ./helpers { HelperId }
 import ./hours { Stretch }
 import ./requests { Request }
 import ./search { Offer }
 import ./sheet
-import ./ticks { Now, Tick, day_of, time_of, weekday_of }
+import ./ticks { Day, Now, Tick, day_of, time_of, weekday_of }
 
 pub proof fn no_unapproved_helper_hears_a_secret(desk: Desk, id: RequestId, who: HelperId) {
   claim if desk.bookings.get(id) is some(booking)
@@ -56,6 +57,19 @@ pub proof fn no_offer_is_outside_the_days(desk: Desk, draft: Draft, now: Now, of
         start >= given.first * 96 + given.not_before
           and day_of(start + draft.length - 1) <= given.last
       }
+  }
+}
+
+// Whatever a request asked for, and whenever it's opened again, changing From rules out no time on
+// the new days that's still to come and within its hours.
+pub proof fn no_new_day_starts_late(earlier: Request, opened: Now, now: Now, day: Day, at: Tick) {
+  spec reopened = draft_from(earlier, opened)
+  spec days = reopened.days_on(now.day).starting_on(day)
+  claim if Draft { ..reopened, days }.request(now) is some(request)
+      and at >= max(day * 96, now.next_tick())
+      and at + earlier.length <= (days.last + 1) * 96
+      and brief.is_within(earlier.hours, at, at + earlier.length) {
+    brief.visitor_can_come(request, at)
   }
 }
 
