@@ -71,7 +71,8 @@ The matching accepts every booking that keeps these rules, and no other.
 
 **The search**
 
-- It looks for just what the request form holds, at the times that haven't passed, however long the form is left open. That may not be what the visitor said: Move and Search again can set Starting at to the present time, and it stays when From is changed (see REVIEWS.md).
+- It looks for just what the request form holds, at the times that haven't passed, however long the form is left open.
+- Once From is changed, a time that Move or Search again filled in rules out nothing on the new day, and a time that you chose stays. That the form knows which you chose is only tested.
 - There's no search while a stretch of hours has no weekday, or doesn't end after it starts. Changing From moves Until only where it must. That the form's first change fixes its dates is only tested.
 - If the rules above allow a booking on the visitor's days and within their hours, the search finds one, and it never crashes or hangs. It offers the helpers who can help alone or, only if there are none, the relays. The earliest comes first, and the best rated if several are as early. The rest follow, soonest first, and the page shows six at most.
 - If there's no offer, the main reason that's given is true. The visitor's hours are the reason whenever there would be an offer without them, and are said to leave no room just when that's so. That such a request can't be recorded, and what's said of each helper who comes close, are only tested.
@@ -135,7 +136,7 @@ The matching accepts every booking that keeps these rules, and no other.
 - A past visit is erased after four weeks, or sooner, and unasked, if an edit no longer allows it. So that the ranking doesn't change, its helpers and its time are kept, and nothing about the visitor. Those go too once the four weeks are up, unless they're on the days of an unmet request. Then they go by the day after that request does.
 - An unmet request stays until it's booked or removed, and so does its reminder to tell the visitor. After **Search again**, entering a language starts another visitor's request, even if it's the same language.
 - An untouched form offers a week from today. From the first change to any of its fields, **Until** is a fixed date, unless the device's date is in question. Changing **From** moves it only to From's day, if From passes it, or to the 28th day, if the span would be longer. Wait longer, Can't wait and Search again set it too.
-- **Starting at** is for From's date, and lapses once that has passed. Once Until has passed, the page says so, and has nothing to book or record until new days are chosen.
+- **Starting at** is for From's date, and lapses once that has passed. Changing From puts it back to Opening (or Now), unless you've chosen that time since this request was opened in the form. Once Until has passed, the page says so, and has nothing to book or record until new days are chosen.
 - When the device's date is more than 28 days after the day on which the page was last open, the page shows that date and asks whether it's right. Until it's confirmed or put back, no tab erases, changes or replaces the records, and a backup can still be downloaded. Older records, and a backup just restored, count as open today.
 - If the saved records can't be read, the page shows the sample and refuses every change, until you restore a backup or start again. **Download a backup** then gives the unreadable records as they are, so that they can be mended.
 - A backup that names a language which it doesn't list is refused, with that language's number. Records like that still open if they're already in the browser, and show it as "A removed language". Their backups are refused too, until it's taken off whatever names it.

@@ -97,7 +97,7 @@ view When() {
       "Starting at"
       <select
         value={form.days.not_before}
-        on.change={form.set_days(Days { ..form.days, not_before: value })}
+        on.change={form.set_days(form.days.starting_at(value))}
       >
         <option value="0">
           if @first_day == clock.today { "Now" } else { "Opening" }

@@ -185,10 +185,11 @@ pub fn record_unmet(unmet: Request) {
 // A sign language can't be spoken or read, so the mode may have to follow.
 pub fn choose_language(id: LanguageId?) {
   // Another language means another visitor, who mustn't take the earlier one's place, note or
-  // hours.
+  // hours. Nor was Starting at chosen for them.
   if @moving is not none { toasts.show("The move has ended, and changed nothing.") }
   if @opened is not none or @moving is not none {
     (@opened, @moving, @draft.note, @draft.hours) = (none, none, "", [])
+    if edit @draft.days is some(given) { given.is_time_chosen = false }
   }
 
   set(Draft { ..@draft, language: id })

@@ -163,6 +163,27 @@ test "nor does Search again" {
   expect tab.texts(css(".chain .person strong")) == ["Visitor", "Lucía Ferreira"]
 }
 
+test "a chosen time outlasts other changes, but only for the request that it was chosen for" {
+  tab = open_tab("/")
+  tab.click("New request")
+  tab.type("Starting at", "11 am")
+  ask(tab, "Spanish", "Government forms")
+  for (field, day) in [("From", "Tomorrow"), ("Until", "Fri, Mar 5"), ("From", "Wed, Mar 3")] {
+    tab.type(field, day)
+    expect days_shown(tab)[1] == "11 am"
+  }
+
+  tab.type("From", "Today")
+  for target in ["Book this time", "Schedule", "Move Spanish, Today at 11 am"] { tab.click(target) }
+  if each(false, true) {
+    tab.type("Starting at", "1 pm")
+    ask(tab, "Tagalog", "Government forms")
+  }
+
+  tab.type("From", "Tomorrow")
+  expect days_shown(tab)[1] == "Opening"
+}
+
 // Each choice is a place in its list of 28 days.
 type Choice = Int where 0 <= it < 28
 type Nights = Int where 1 <= it <= 9
