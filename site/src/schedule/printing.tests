@@ -124,6 +124,27 @@ test "a confidential visit's topic and note aren't printed, even while they're o
   expect not tab.screen().contains("Amina") and not tab.screen().contains("Health services")
 }
 
+test "the note of a request that wasn't booked isn't printed as the next visitor's" {
+  tab = open_tab("/")
+  tab.click("New request")
+  ask(tab, "Spanish", "Health services")
+  tab.click("Confidential")
+  tab.type("Visitor’s name or a note", "Mrs K, eviction")
+  if each(false, true) {
+    tab.click("Let the visitor point to it")
+    tab.click("Tagalog")
+  } else {
+    steps.pick_language(tab, "Visitor’s language", "Tagalog")
+  }
+
+  expect tab.value("Visitor’s name or a note") == "" and tab.is_checked("Confidential")
+  tab.type("Topic", "Government forms")
+  for target in ["Confidential", "Book this time", "Schedule"] { tab.click(target) }
+  expect printed(tab).lines[0]
+    == "9 am to 9:30 am | Tagalog Speaking | Government forms | Joy Santos"
+  expect not (tab.stored(:local, "desk") else panic("nothing was saved")).contains("eviction")
+}
+
 test "the sheet is never on the screen, and once the page is used again, it prints as itself" {
   tab = open_tab("/#helpers")
   show_day(tab, 0)
