@@ -95,10 +95,7 @@ view When() {
     </label>
     <label>
       "Starting at"
-      <select
-        value={form.days.not_before}
-        on.change={form.set_days(form.days.starting_at(value))}
-      >
+      <select value={form.days.not_before} on.change={form.set_days(form.days.starting_at(value))}>
         <option value="0">
           if @first_day == clock.today { "Now" } else { "Opening" }
         </option>

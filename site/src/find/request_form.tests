@@ -73,3 +73,49 @@ test "an unmet request is saved just as it was entered, and stays so when it's s
   tab.click("Record as unmet")
   expect stored_desk(tab).unmet.values().last()?.request == as_entered(tab, "Korean")
 }
+
+type Origin = new_request | example | search_again | move
+type Entry = picked | typed_in_full | pointed_to | added | the_same_again
+
+fn enter_a_language(tab: BrowserTab, how: Entry) {
+  field = "Visitor’s language"
+  match how {
+    :picked => pick_language(tab, field, "Tagal")
+    :typed_in_full => {
+      tab.type(field, "tagalog")
+      tab.focus("Topic")
+    }
+    :pointed_to => for target in ["Let the visitor point to it", "Tagalog"] { tab.click(target) }
+    :added => {
+      pick_language(tab, field, "Kinyarwanda")
+      tab.click("Save language")
+    }
+    :the_same_again => pick_language(tab, field, tab.value(field))
+  }
+}
+
+test "however a request began, and however a language is entered, no earlier note is saved" {
+  set_time_limit(120s)
+  tab = open_tab("/")
+  match each(Origin.all) {
+    :new_request => {
+      tab.click("New request")
+      pick_language(tab, "Visitor’s language", "Spanish")
+    }
+    :example => tab.click("A confidential matter")
+    :search_again => for target in ["Recruit", "Search again: Urdu, Sun, Feb 28"] {
+      tab.click(target)
+    }
+    :move => for target in ["Schedule", "Move Arabic, Today at 12 pm"] { tab.click(target) }
+  }
+
+  tab.type("Visitor’s name or a note", "Earlier visitor")
+  enter_a_language(tab, each(Entry.all))
+  expect tab.value("Visitor’s name or a note") == ""
+
+  tab.press_in("Visitor’s name or a note", "enter")
+  desk = stored_desk(tab)
+  notes = desk.bookings.values().map(it => it.request.note)
+    + desk.unmet.values().map(it => it.request.note)
+  expect notes.size == 16 and not notes.has("Earlier visitor")
+}

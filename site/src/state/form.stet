@@ -184,6 +184,8 @@ pub fn record_unmet(unmet: Request) {
 
 // A sign language can't be spoken or read, so the mode may have to follow.
 pub fn choose_language(id: LanguageId?) {
+  claim @draft.note == ""
+
   // Another language means another visitor, who mustn't take the earlier one's place, note or
   // hours. Nor was Starting at chosen for them.
   if @moving is not none { toasts.show("The move has ended, and changed nothing.") }
