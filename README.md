@@ -112,6 +112,7 @@ The matching accepts every booking that keeps these rules, and no other.
 - Nothing is erased, changed or replaced without first checking that the date isn't in doubt.
 - The clock is read again before every booking or move, and no visit is booked that starts before the minute that it then shows.
 - During a move, the form books no second visit, records nothing as unmet, and replaces no other visit. That a move lasts until you finish or end it is only tested.
+- Entering a language leaves the form with no note. That every way of entering one goes through that code is only tested.
 - A covered request or visit is put back in the form only after a question was answered yes. That it's covered just when the switch is off is only tested.
 - Undo is refused once the records have been replaced. That's only tested, but every Undo is proved to be offered by the same code.
 
@@ -135,6 +136,7 @@ The matching accepts every booking that keeps these rules, and no other.
 - While **Show confidential details** is off, the ranking's topics leave out confidential requests, and a line says how many of those lacked their topic. Languages count them either way. **Search again** asks before it shows a covered request.
 - A past visit is erased after four weeks, or sooner, and unasked, if an edit no longer allows it. So that the ranking doesn't change, its helpers and its time are kept, and nothing about the visitor. Those go too once the four weeks are up, unless they're on the days of an unmet request. Then they go by the day after that request does.
 - An unmet request stays until it's booked or removed, and so does its reminder to tell the visitor. After **Search again**, entering a language starts another visitor's request, even if it's the same language.
+- Entering a language, in any way, always clears the note. Confidential stays as it was.
 - An untouched form offers a week from today. From the first change to any of its fields, **Until** is a fixed date, unless the device's date is in question. Changing **From** moves it only to From's day, if From passes it, or to the 28th day, if the span would be longer. Wait longer, Can't wait and Search again set it too.
 - **Starting at** is for From's date, and lapses once that has passed. Changing From puts it back to Opening (or Now), unless you've chosen that time since this request was opened in the form. Once Until has passed, the page says so, and has nothing to book or record until new days are chosen.
 - When the device's date is more than 28 days after the day on which the page was last open, the page shows that date and asks whether it's right. Until it's confirmed or put back, no tab erases, changes or replaces the records, and a backup can still be downloaded. Older records, and a backup just restored, count as open today.

@@ -184,17 +184,19 @@ pub fn record_unmet(unmet: Request) {
 
 // A sign language can't be spoken or read, so the mode may have to follow.
 pub fn choose_language(id: LanguageId?) {
+  // The note may be about an earlier visitor, even one who was never booked or recorded.
   claim @draft.note == ""
 
-  // Another language means another visitor, who mustn't take the earlier one's place, note or
-  // hours. Nor was Starting at chosen for them.
+  // Another language means another visitor, who mustn't take the earlier one's place or hours. Nor
+  // was Starting at chosen for them.
   if @moving is not none { toasts.show("The move has ended, and changed nothing.") }
   if @opened is not none or @moving is not none {
-    (@opened, @moving, @draft.note, @draft.hours) = (none, none, "", [])
+    (@opened, @moving, @draft.hours) = (none, none, [])
     if edit @draft.days is some(given) { given.is_time_chosen = false }
   }
 
   set(Draft { ..@draft, language: id })
+  @draft.note = ""
   @just_booked = none
   modes = @language?.modes() else return
   if not modes.has(@draft.mode) { @draft.mode = modes[0] }
