@@ -334,3 +334,42 @@ test "the key or the touch that presses the button doesn't put the sheet away" {
     expect on_paper(tab).lines.size == 4
   }
 }
+
+const withheld = "This page isn’t printed, because it’s set to show confidential details."
+
+// All the words that the browser's own Print gives.
+fn by_the_browser(tab: BrowserTab) -> Text {
+  tab.set_printing(true)
+  paper = tab.screen().cut('\n').1 else ""
+  tab.set_printing(false)
+  paper
+}
+
+test "with Show confidential details on, the browser's Print gives one line" {
+  (screen, heading) = each(("Schedule", "Visits to come"), ("Recruit", "Unmet requests"))
+  tab = open_tab("/")
+  tab.click(screen)
+  page = by_the_browser(tab)
+  expect page.contains(heading) and not page.contains(withheld)
+  tab.click("Show confidential details")
+  expect by_the_browser(tab) == withheld and not tab.is_visible(withheld)
+  tab.click("Show confidential details")
+  expect by_the_browser(tab) == page
+}
+
+test "so it does on Find help with Confidential on, but not on the other screens" {
+  tab = open_tab("/")
+  expect by_the_browser(tab).contains("Who can help?")
+  tab.click("A confidential matter")
+  expect by_the_browser(tab) == withheld and not tab.is_visible(withheld)
+  tab.click("Schedule")
+  expect by_the_browser(tab).contains("Visits to come")
+}
+
+test "Print this day still gives the sheet, and after any key it's the one line again" {
+  tab = open_tab("/#schedule")
+  tab.click("Show confidential details")
+  expect printed(tab).lines.size == 4 and not by_the_browser(tab).contains(withheld)
+  tab.press("shift")
+  expect by_the_browser(tab) == withheld
+}
