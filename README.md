@@ -52,7 +52,8 @@ A sheet has one line for each of its day's visits that isn't over, and no others
 - The foot has the number of visits for each topic, the most first, and ties by name. With no visits, the sheet says so, and has no foot.
 - **A confidential visit's topic and note are never on the sheet,** even while Show confidential details is on, since helpers who aren't approved read the sheet. Its line has the rest, as a covered row does, and says Confidential. It adds to no topic's number, and the foot says how many such visits it leaves out.
 - Nothing is printed while the saved records can't be read, since the sample's visits would pass for real ones. Nor is a day that passed while the device slept. The page says so in both cases.
-- The browser's own Print still prints the page, with any confidential details that are showing. Only right after Print this day, until the next click, touch or key (Ctrl+P is one), does it give the sheet again, brought up to date.
+- The browser's own Print prints the page. Only right after Print this day, until the next click, touch or key (Ctrl+P is one), does it give the sheet again, brought up to date.
+- **The page prints as just one line that says why** while the screen that's shown has Show confidential details on, or is Find help with Confidential on. So it does if the form was opened on a confidential visit or request, even with Confidential turned off, since the saved one is still marked so. Print this day still gives the sheet.
 
 ## The rules, and what's proved
 
@@ -104,6 +105,7 @@ The matching accepts every booking that keeps these rules, and no other.
 - Lines go by start, and then by the first helper's name. That capitals and accents make no difference is only tested.
 - The foot has each topic of those lines once, with the right number, the most first and ties by name. A confidential visit adds to none, and the number left out is right.
 - Print this day first checks the clock, and that the saved records can be read, and it prints no day that has passed. The button saves nothing. If it's the first to notice a new day, visits over four weeks old are then erased, as on any new day.
+- That the page prints as one line while it may show a confidential topic or note is only tested.
 - That the sheet is for the day that's shown, how it's worded, and that the rest of the page is left off are only tested. Its colors and page breaks were checked only by hand, in a PDF from Chromium.
 
 **Saving and asking,** on every screen
@@ -148,7 +150,7 @@ The matching accepts every booking that keeps these rules, and no other.
 ## Limits
 
 - There are no accounts. Lists and the ranking cover a confidential request's topic and note, but anyone at the screen can uncover them. Records and backups aren't encrypted.
-- A printed sheet shows the note of every visit that isn't marked Confidential, and the time, language, ability and helpers of one that is.
+- A printed sheet shows the note of every visit that isn't marked Confidential, and the time, language, ability and helpers of one that is. With the switch off, a printed page has whatever was typed into its search box.
 - Tabs of one browser share the records, but other computers don't. If two tabs save within a few milliseconds, one change can be lost. A browser that's killed can lose the last minute's changes.
 - A request that's still being entered, or a language's form, isn't kept through a reload.
 - A wrong date is noticed only if it's more than 28 days after the day on which the page was last open. A smaller error isn't noticed: past visits are then erased early, and visits that are still to come can seem to be over, so an edit can erase them unasked.

@@ -46,8 +46,9 @@ pub view DetailsCell(about: Details) {
   </div>
 }
 
+// While it's on, printing.css keeps the page off paper.
 pub view RevealSwitch(edit is_revealed: Bool) {
-  <label>
+  <label data-confidential={if @is_revealed { "" }}>
     <input type="checkbox" role="switch" checked={edit @is_revealed}/>
     "Show confidential details"
   </label>

@@ -1,4 +1,4 @@
-// Printing a day's sheet in place of the page.
+// What's printed in place of the page: a day's sheet, or a line that keeps a secret off paper.
 import icons { Icon }
 import widgets/toasts
 import ../rules/sheet
@@ -60,7 +60,11 @@ pub view PrintButton(day: Int) {
 }
 
 pub view Printout() {
-  day = @day_to_print else return
-
-  <DaySheet day={day} sheet={sheet.for_day(store.desk, day, clock.now)} now={clock.now}/>
+  if @day_to_print is some(day) {
+    <DaySheet day={day} sheet={sheet.for_day(store.desk, day, clock.now)} now={clock.now}/>
+  } else {
+    <p class="withheld">
+      "This page isn’t printed, because it’s set to show confidential details."
+    </p>
+  }
 }

@@ -375,8 +375,6 @@ test "Print this day still gives the sheet, and after any key it's the one line 
 }
 
 // The sample has one confidential visit, and one confidential request that's unmet.
-const booked_secret: List<Text> = ["Health services", "Amina"]
-const unmet_secret: List<Text> = ["Legal referrals", "Mrs. K."]
 const move_it = "Move Somali, Tomorrow at 4 pm"
 const reopen_it = "Search again: Tamil, Sun, Feb 21"
 const show_all = "Show confidential details"
@@ -385,20 +383,20 @@ test "however a confidential topic and note came to be on the screen, they stay 
   set_time_limit(240s)
 
   // Turning Confidential off in the form leaves the saved request marked as it was.
-  (secret, clicks) = each(
-    (booked_secret, ["Schedule", show_all][..]),
-    (booked_secret, ["Schedule", show_all, "Cancel Somali, Tomorrow at 4 pm"][..]),
-    (booked_secret, ["Schedule", show_all, "Print this day", "Records and backups"][..]),
-    (booked_secret, ["Schedule", move_it, "Show it"][..]),
-    (booked_secret, ["Schedule", show_all, move_it, "Confidential"][..]),
-    (unmet_secret, ["Recruit", show_all][..]),
-    (unmet_secret, ["Recruit", show_all, "Remove Tamil, Sat, Feb 20"][..]),
-    (unmet_secret, ["Recruit", show_all, reopen_it, "Let the visitor point to it"][..]),
-    (unmet_secret, ["Recruit", reopen_it, "Show it", "Helpers", "Find help"][..]),
-    (unmet_secret, ["Recruit", reopen_it, "Show it", "Confidential"][..]),
+  (note, clicks) = each(
+    ("Amina", ["Schedule", show_all][..]),
+    ("Amina", ["Schedule", show_all, "Cancel Somali, Tomorrow at 4 pm"][..]),
+    ("Amina", ["Schedule", show_all, "Print this day", "Records and backups"][..]),
+    ("Amina", ["Schedule", move_it, "Show it"][..]),
+    ("Amina", ["Schedule", show_all, move_it, "Confidential"][..]),
+    ("Mrs. K.", ["Recruit", show_all][..]),
+    ("Mrs. K.", ["Recruit", show_all, "Remove Tamil, Sat, Feb 20"][..]),
+    ("Mrs. K.", ["Recruit", show_all, reopen_it, "Let the visitor point to it"][..]),
+    ("Mrs. K.", ["Recruit", reopen_it, "Show it", "Helpers", "Find help"][..]),
+    ("Mrs. K.", ["Recruit", reopen_it, "Show it", "Confidential"][..]),
   )
   tab = open_tab("/")
   for target in clicks { tab.click(target) }
-  expect tab.count(css("dialog")) == 1 or secret.all(it => tab.screen().contains(it))
+  expect tab.has_text(css("main"), note) or tab.value(css(".finish input")) == note
   expect by_the_browser(tab) == withheld
 }
