@@ -271,6 +271,16 @@ test "a day that passed while the device slept isn't printed, and the next press
   expect printed(tab).heading[0] == "Visits on Tue, Mar 2, 2027"
 }
 
+test "nor does the browser's Print give yesterday's sheet, whether the device slept or not" {
+  set_time_limit(120s)
+  tab = open_tab("/#schedule")
+  expect printed(tab).lines.size == 4
+  DeviceClock.jump(24h)
+  if each(false, true) { wait(1m) }
+  paper = by_the_browser(tab)
+  expect paper.contains("Who is in, and the visits") and not paper.contains("Visits on Mon, Mar 1")
+}
+
 test "the sample isn't printed in place of records that can't be read" {
   tab = with_two_on_wednesday()
   expect printed(tab).lines.size == 2
