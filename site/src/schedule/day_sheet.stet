@@ -4,6 +4,9 @@ import ../rules/sheet { Line, Sheet }
 import ../rules/ticks { Day, Now, Tick, day_of, time_of }
 
 pub view DaySheet(day: Day, sheet: Sheet, now: Now) {
+  // The sheet of a day that has passed would tell the staff room that nobody is coming.
+  require day >= now.day
+
   <article class="day-sheet">
     <header>
       <h1>"Visits on {words.date_with_year(day)}"</h1>
