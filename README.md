@@ -52,7 +52,7 @@ A sheet has one line for each of its day's visits that isn't over, and no others
 - The foot has the number of visits for each topic, the most first, and ties by name. With no visits, the sheet says so, and has no foot.
 - **A confidential visit's topic and note are never on the sheet,** even while Show confidential details is on, since helpers who aren't approved read the sheet. Its line has the rest, as a covered row does, and says Confidential. It adds to no topic's number, and the foot says how many such visits it leaves out.
 - Nothing is printed while the saved records can't be read, since the sample's visits would pass for real ones. Nor is a day that passed while the device slept. The page says so in both cases.
-- The browser's own Print prints the page. Only right after Print this day, until the next click, touch or key (Ctrl+P is one), does it give the sheet again, brought up to date.
+- The browser's own Print prints the page. Only right after Print this day, until the next click, touch or key (Ctrl+P is one), does it give the sheet again, brought up to date, and never once its day has passed.
 - **The page prints as just one line that says why** while the screen that's shown has Show confidential details on, or is Find help with Confidential on. So it does if the form was opened on a confidential visit or request, even with Confidential turned off, since the saved one is still marked so. Print this day still gives the sheet.
 
 ## The rules, and what's proved
@@ -105,6 +105,7 @@ The matching accepts every booking that keeps these rules, and no other.
 - Lines go by start, and then by the first helper's name. That capitals and accents make no difference is only tested.
 - The foot has each topic of those lines once, with the right number, the most first and ties by name. A confidential visit adds to none, and the number left out is right.
 - Print this day first checks the clock, and that the saved records can be read, and it prints no day that has passed. The button saves nothing. If it's the first to notice a new day, visits over four weeks old are then erased, as on any new day.
+- No sheet is drawn for a day before the one on the page's clock. That the browser's own Print reads the clock again is only tested.
 - That the page prints as one line while it may show a confidential topic or note is only tested.
 - That the sheet is for the day that's shown, how it's worded, and that the rest of the page is left off are only tested. Its colors and page breaks were checked only by hand, in a PDF from Chromium.
 

@@ -60,8 +60,10 @@ pub view PrintButton(day: Int) {
 }
 
 pub view Printout() {
-  if @day_to_print is some(day) {
-    <DaySheet day={day} sheet={sheet.for_day(store.desk, day, clock.now)} now={clock.now}/>
+  now = clock.now
+
+  if @day_to_print is some(day) and day >= now.day {
+    <DaySheet day={day} sheet={sheet.for_day(store.desk, day, now)} now={now}/>
   } else {
     <p class="withheld">
       "This page isn’t printed, because it’s set to show confidential details."
