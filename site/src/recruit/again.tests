@@ -1,0 +1,99 @@
+// Searching again for a request that leaves the list meanwhile.
+import test_tabs { BrowserTab, css, open_tab, role }
+import ../steps { ask, offered, stored_desk }
+
+with test_tabs
+
+const off_the_list = "This request is no longer on the list"
+
+fn go_to_recruit(tab: BrowserTab) { tab.click(css("nav a", showing: "Recruit")) }
+
+fn visits_and_unmet(tab: BrowserTab) -> (Int, Int) {
+  desk = stored_desk(tab)
+  (desk.bookings.size, desk.unmet.size)
+}
+
+fn searching_again_for_ana() -> BrowserTab {
+  tab = open_tab("/#helpers")
+  for target in ["Edit Lucía Ferreira", "Add time away", "Save", "Change it anyway"] {
+    tab.click(target)
+  }
+
+  go_to_recruit(tab)
+  tab.click("Search again: Spanish, Today")
+  tab
+}
+
+test "a request that's removed and brought back during Search again is booked once" {
+  tab = searching_again_for_ana()
+  go_to_recruit(tab)
+  for target in ["Remove Spanish, Today", role(:button, "Undo"), "Find help"] { tab.click(target) }
+  expect offered(tab) == ["Tomorrow at 12 pm"] and tab.count(css(".to-tell")) == 1
+  tab.click("Book this time")
+  expect visits_and_unmet(tab) == (6, 9) and tab.count(css(".to-tell")) == 0
+}
+
+test "or is counted once" {
+  tab = open_tab("/#recruit")
+  for target in [
+    "Search again: Rohingya, Fri, Feb 26",
+    "Recruit",
+    "Remove Rohingya, Fri, Feb 26",
+    role(:button, "Undo"),
+    "Find help",
+    "Record as unmet",
+    "Recruit",
+  ] {
+    tab.click(target)
+  }
+
+  expect visits_and_unmet(tab) == (6, 9)
+  expect tab.texts(css(".needs :is(strong, .count)"))[2..4] == ["Speaking Rohingya", "3 requests"]
+}
+
+fn expect_refusals(tab: BrowserTab, left: (Int, Int)) {
+  for _ in 0..3 {
+    tab.click("Book this time")
+    expect tab.has_text(css(".toasts"), off_the_list) and tab.has_text(css(".answer"), off_the_list)
+    expect visits_and_unmet(tab) == left
+  }
+}
+
+test "a request that another tab has booked is refused, until another request is started" {
+  first = searching_again_for_ana()
+  second = open_tab("/#recruit")
+  second.click("Search again: Spanish, Today")
+  first.click("Book this time")
+  expect second.has_text(css(".answer"), off_the_list)
+  expect_refusals(second, (6, 9))
+
+  if each(true, false) { second.click("New request") }
+  ask(second, "Tagalog", "Government forms")
+  expect not second.has_text(css(".answer"), off_the_list)
+  second.click("Book this time")
+  expect visits_and_unmet(second) == (7, 9)
+}
+
+test "so it is if this tab hasn't heard of that" {
+  tab = searching_again_for_ana()
+  elsewhere = searching_again_in_a_copy(tab)
+  elsewhere.type("From", "Thu, Mar 4")
+  elsewhere.click("Book this time")
+  tab.store(:local, "desk", elsewhere.stored(:local, "desk"), is_heard: false)
+  expect not tab.has_text(css(".answer"), off_the_list)
+  expect_refusals(tab, (6, 9))
+}
+
+fn searching_again_in_a_copy(tab: BrowserTab) -> BrowserTab {
+  elsewhere = steps.with_desk(stored_desk(tab), browser: "other")
+  go_to_recruit(elsewhere)
+  elsewhere.click("Search again: Spanish, Today")
+  elsewhere
+}
+
+test "and so is one that was removed" {
+  tab = searching_again_for_ana()
+  go_to_recruit(tab)
+  for target in ["Remove Spanish, Today", "Find help"] { tab.click(target) }
+  expect_refusals(tab, (5, 9))
+}
