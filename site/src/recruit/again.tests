@@ -1,6 +1,6 @@
 // Searching again for a request that leaves the list meanwhile.
-import test_tabs { BrowserTab, css, open_tab, role }
-import ../steps { ask, offered, stored_desk }
+import test_tabs { BrowserTab, css, open_tab, role, wait }
+import ../steps { ask, offered, stored_desk, with_amina }
 
 with test_tabs
 
@@ -96,4 +96,67 @@ test "and so is one that was removed" {
   go_to_recruit(tab)
   for target in ["Remove Spanish, Today", "Find help"] { tab.click(target) }
   expect_refusals(tab, (5, 9))
+}
+
+type Move = search_again | remove | undo | book | record
+data Step { is_in_second_tab: Bool, move: Move }
+type Steps = List<Step> where it.size <= 6
+
+// Recording a request again puts a new record in its place, so `version` counts those.
+type Place = listed(version: Int) | removed(version: Int, by: Int) | booked
+
+test "whatever two tabs do with one request, its visitor is never there twice" (steps: Steps) {
+  set_time_limit(240s)
+  first = with_amina()
+  ask(first, "Dari", "Legal referrals")
+  first.click("Record as unmet")
+  tabs = [first, open_tab("/")]
+  for tab in tabs {
+    for target in ["Recruit", "Search again: Dari, Today"] { tab.click(target) }
+  }
+
+  var place = Place.listed(0)
+  var opened: List<Int?> = [some(0), some(0)]
+  for step in steps {
+    at = if step.is_in_second_tab { 1 } else { 0 }
+    tab = tabs[at]
+
+    // A press that comes at once, in the same place, would count as a double click.
+    wait(600ms)
+    match (step.move, copy place) {
+      (:search_again, :listed(version)) => {
+        for target in ["Recruit", "Search again: Dari, Today"] { tab.click(target) }
+        opened[at] = version
+      }
+      (:remove, :listed(version)) => {
+        for target in ["Recruit", "Remove Dari, Today", "Find help"] { tab.click(target) }
+        place = :removed(version, at)
+      }
+      (:undo, :removed(version, by)) => {
+        tabs[by].click(role(:button, "Undo"))
+        place = :listed(version)
+      }
+      (:book | :record, _) => if opened[at] is some(version) {
+        is_booking = step.move == :book
+        tab.type("Topic", if is_booking { "Housing" } else { "Legal referrals" })
+        tab.click(if is_booking { "Book this time" } else { "Record as unmet" })
+        if place == :listed(version) {
+          place = if is_booking { :booked } else { :listed(version + 1) }
+          opened[at] = none
+        }
+      }
+      else => {}
+    }
+
+    expect visits_and_unmet(tab) == match place {
+      :listed(_) => (0, 1)
+      :removed(_, _) => (0, 0)
+      :booked => (1, 0)
+    }
+
+    for i, it in tabs {
+      expect it.has_text(css(".answer"), off_the_list)
+        == (opened[i] is some(version) and place != :listed(version))
+    }
+  }
 }

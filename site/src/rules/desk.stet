@@ -120,6 +120,11 @@ pub fn Desk.book(edit self, booking: Booking, replaces: Seen? = none) -> Bool {
     }
   }
 
+  // Searching again only turns an unmet request into a visit, and so can do that only once.
+  claim if result and replaces is some(seen) {
+    (old @unmet).has(seen.id) and not @unmet.has(seen.id)
+  }
+
   if not @can_book(booking) { return false }
   if replaces is some(seen) { _ = @dismiss(seen) }
   @last_id += 1
@@ -233,6 +238,11 @@ pub fn Desk.record_unmet(edit self, unmet: Unmet, replaces: Seen? = none) -> Boo
         or @unmet.get(id)
           == if (old self).is_meant(id, replaces) { none } else { (old @unmet).get(id) }
     }
+  }
+
+  // Searching again only puts one record in the place of another, so no visitor counts twice.
+  claim if result and replaces is some(seen) {
+    (old @unmet).has(seen.id) and not @unmet.has(seen.id)
   }
 
   // A visitor whose booking fell through still has to be told.
