@@ -31,6 +31,13 @@ No visit is offered, suggested or booked outside its request's hours, and if one
 - Recruit judges a request within its hours: who was free, whether it has time left, and whether it can be booked or could have been met.
 - Search again and Move keep the days that a request has left, even if its hours leave no room in them. It gets a new week only once those days have passed.
 
+### Searching again
+
+Searching again never books or counts one unmet request twice. Booking takes the request off the list, and recording it puts a new record in its place.
+
+- While the request is off the list, for any reason, Find help says so, and refuses to book or record it. That includes another tab's recording it again. It lasts until you start another request: by New request, by entering a language or by opening one.
+- **Undo** brings back the same request, which the form then replaces as usual.
+
 ### Moving a visit
 
 A move never loses or doubles a visit. It replaces that one visit, or changes nothing.
@@ -84,7 +91,8 @@ The matching accepts every booking that keeps these rules, and no other.
 - A helper's form opens on their record, with each ability at its best level. A complete form becomes a record with all that it holds, and nothing else.
 - An edit to the directory makes that one change. Apart from the checks before any save, it's refused only if the record has changed meanwhile, a language's name is taken, a language in use would be removed or change between spoken and signed, or an ability or a substitute doesn't fit its languages. Telling that two language names are the same is only tested.
 - The rules about bookings still hold after an edit. A booking that the edit allows is kept, and one that it breaks joins the unmet requests, or is erased if the visit is over. That the page asks first, for a visit that isn't over, is only tested.
-- Booking, cancelling, and recording or removing an unmet request touch no other record, apart from the unmet request that one replaces. If another tab has already booked that request, it's booked a second time. Erasing old visits leaves the newer ones.
+- Booking, cancelling, and recording or removing an unmet request touch no other record, apart from the unmet request that one replaces. Erasing old visits leaves the newer ones.
+- During Search again, a request is booked or recorded only if the one that was opened is still on the list, and that one then leaves it. Undo puts a request back under its own id, and never over another record. That the form remembers which request it was opened on, and what the page says, are only tested.
 - A move replaces that one visit, or changes nothing. It's made just when the visit is as the supervisor saw it and isn't over, and the new one could be booked without it. That the right reason is given for a refusal, that only the move's own search counts the visit's time as free, and that ending a move changes no record, are only tested.
 - A helper, a language, a booking or an unmet request is changed or removed by hand only if it's still the one that the supervisor saw.
 - A request can't be recorded as unmet in a language that has been removed, or that can't be used in that way, such as a sign language for reading. Recording it again keeps its reminder to tell the visitor.

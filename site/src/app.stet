@@ -48,6 +48,10 @@ claim before store.record_unmet(_, _) { form.moving is none }
 claim before store.book(_, _) { form.moving is none }
 claim before store.move(visit, _) { form.moving == visit }
 
+// While a request is searched for again, nothing is booked or recorded except in its place.
+claim before store.book(_, replaces) { replaces == form.opened }
+claim before store.record_unmet(_, replaces) { replaces == form.opened }
+
 // A sheet is printed from the clock and the saved records as they are then, and for no past day.
 claim before Window.print() {
   clock.catch_up() called and store.is_readable_now() returned true

@@ -3,6 +3,7 @@ import icons { Icon }
 import ../parts/timeline { Timeline }
 import ../parts/words
 import ../rules/bookings { Booking }
+import ../rules/changes { Refusal }
 import ../rules/day_plan
 import ../sample/examples { Example }
 import ../state/clock
@@ -34,6 +35,10 @@ pub view FindScreen() {
     <div class="answer" id="answer">
       if form.is_reopened {
         <p class="alert">"This is an unmet request. Booking it takes it off that list."</p>
+      } else if form.is_off_the_list {
+        <p class="alert danger" role="status">
+          "{Refusal.off_the_list.message} Press New request to start another."
+        </p>
       }
       if form.offer is some(offer) {
         <Found offer={offer}/>

@@ -63,7 +63,7 @@ action dismiss(review: Review) {
   earlier = copy store.desk
   store.dismiss(as_seen(review)) catch refusal { return refusals.show(refusal) }
   if await undo.offer("Removed the request.") {
-    store.put_back(review.unmet, earlier) catch refusal { refusals.show(refusal) }
+    store.put_back(review.id, review.unmet, earlier) catch refusal { refusals.show(refusal) }
   }
 }
 

@@ -103,9 +103,9 @@ pub fn Desk.can_book(self, booking: Booking) -> Bool {
 }
 
 // Returns false if the booking can't be made, as when another tab has just taken the time.
-// `replaces` is the unmet request that this one answers, if any.
+// `replaces` is the unmet request that this one answers, if any, which has to be on the list.
 pub fn Desk.book(edit self, booking: Booking, replaces: Seen? = none) -> Bool {
-  claim result == brief.is_possible(old self, booking)
+  claim result == (brief.is_possible(old self, booking) and (old self).still_has(replaces))
   claim result or identical(self, old self)
   claim identical(@directory, old @directory) and @busy_times == old @busy_times
   claim if result {
@@ -126,7 +126,7 @@ pub fn Desk.book(edit self, booking: Booking, replaces: Seen? = none) -> Bool {
   }
 
   if not @can_book(booking) { return false }
-  if replaces is some(seen) { _ = @dismiss(seen) }
+  if replaces is some(seen) and not @dismiss(seen) { return false }
   @last_id += 1
   @bookings[RequestId(@last_id)] = booking
   true
@@ -213,10 +213,12 @@ pub fn Desk.move(edit self, visit: Visit, booking: Booking, now: Tick) -> Bool {
 }
 
 // Returns false if the request's language has been removed, or can no longer be used in that way.
-// `replaces` is the earlier record of the same request, if it was searched for again. The new one
-// takes over its reminder.
+// `replaces` is the earlier record of the same request, if it was searched for again. That has to
+// be on the list, and the new one takes over its reminder.
 pub fn Desk.record_unmet(edit self, unmet: Unmet, replaces: Seen? = none) -> Bool {
-  claim result == brief.is_listed_for(old @directory, unmet.request.language, unmet.request.mode)
+  claim result
+    == (brief.is_listed_for(old @directory, unmet.request.language, unmet.request.mode)
+      and (old self).still_has(replaces))
   claim result or identical(self, old self)
   claim identical(@directory, old @directory) and identical(@bookings, old @bookings)
   claim @busy_times == old @busy_times
@@ -224,7 +226,7 @@ pub fn Desk.record_unmet(edit self, unmet: Unmet, replaces: Seen? = none) -> Boo
     @last_id > old @last_id
       and @unmet.get(RequestId(@last_id)) == Unmet {
         ..unmet,
-        lost_start: if replaces is some(seen) and (old self).is_meant(seen.id, seen) {
+        lost_start: if replaces is some(seen) {
           (old @unmet)[seen.id].lost_start
         } else {
           unmet.lost_start
@@ -252,7 +254,8 @@ pub fn Desk.record_unmet(edit self, unmet: Unmet, replaces: Seen? = none) -> Boo
 
   if not @directory.lists(unmet.request.language, unmet.request.mode) { return false }
   var recorded = unmet
-  if replaces is some(seen) and @is_unmet(seen) {
+  if replaces is some(seen) {
+    if not @is_unmet(seen) { return false }
     recorded.lost_start = @unmet[seen.id].lost_start
     _ = @dismiss(seen)
   }
@@ -275,6 +278,29 @@ pub fn Desk.dismiss(edit self, seen: Seen) -> Bool {
   if not @is_unmet(seen) { return false }
   @unmet.retain((id, _) => id != seen.id)
   true
+}
+
+// Undoes a removal. The request gets its own id back, so that a search for it can still replace it.
+// Returns false if its language has gone, or if these records don't have that id to spare.
+pub fn Desk.put_back(edit self, id: RequestId, unmet: Unmet) -> Bool {
+  spec is_spare =
+    Int(id) <= old @last_id and not (old @unmet).has(id) and not (old @bookings).has(id)
+  claim result
+    == (is_spare
+      and brief.is_listed_for(old @directory, unmet.request.language, unmet.request.mode))
+  claim identical(self, Desk { ..old self, unmet: @unmet })
+  claim every other: RequestId {
+    @unmet.get(other) == if result and other == id { some(unmet) } else { (old @unmet).get(other) }
+  }
+
+  if Int(id) > @last_id or @unmet.has(id) or @bookings.has(id) { return false }
+  if not @directory.lists(unmet.request.language, unmet.request.mode) { return false }
+  @unmet[id] = unmet
+  true
+}
+
+spec fn Desk.still_has(self, replaces: Seen?) -> Bool {
+  replaces is not some(seen) or @is_meant(seen.id, seen)
 }
 
 // Whether the unmet request with this id is the very one that the supervisor saw.

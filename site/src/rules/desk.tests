@@ -96,3 +96,14 @@ test "a visit that's over, changed or cancelled isn't moved" {
   expect desk.move(visit, alone_at(60), at_nine) fails Lapse.cancelled
   expect desk.bookings.values() == [alone_at(52)]
 }
+
+test "a removed request is put back under its own id, but never over another record" {
+  var desk = pair_desk()
+  unmet = Unmet { request: asking_in(tigrinya), lost_start: at_nine }
+  expect desk.record_unmet(unmet) and desk.book(alone_at(52))
+  before = copy desk
+  expect desk.dismiss(Seen { id: RequestId(1), request: unmet.request })
+  expect not desk.put_back(RequestId(2), unmet) and not desk.put_back(RequestId(3), unmet)
+  expect desk.put_back(RequestId(1), unmet) and not desk.put_back(RequestId(1), unmet)
+  expect desk == before
+}

@@ -58,10 +58,12 @@ pub live gap: Gap? = if @offer is none {
 pub data Outcome { booking: Booking, moved_from: Booking? }
 pub var just_booked: Outcome? = none
 
-// The unmet request that's being searched for again, which this one will replace.
-var opened: Seen? = none
+// The unmet request that's being searched for again, which this one will replace. It stays here if
+// it leaves the list, or the next press would book or count its visitor a second time.
+pub var opened: Seen? = none
 
 pub live is_reopened = @opened is some(seen) and store.desk.is_unmet(seen)
+pub live is_off_the_list = @opened is not none and not @is_reopened
 
 // A saved request stays confidential until it's replaced, whatever the form's switch says.
 pub live holds_a_secret =

@@ -66,9 +66,16 @@ fn save_change<R: Owned, E>(make_change: pure fn(edit Desk, Now) -> R fails E) -
   @slot.change(newest => make_change(edit newest.desk, now))
 }
 
+fn check_still_unmet(newest: Desk, replaces: Seen?) {
+  if replaces is some(seen) and not newest.is_unmet(seen) { fail Refusal.off_the_list }
+}
+
 // Returns false if another tab has just taken the time, or changed a helper.
 pub fn book(booking: Booking, replaces: Seen?) -> Bool {
-  change_desk((newest, _) => newest.book(booking, replaces: replaces))
+  change_desk((newest, _) => {
+    check_still_unmet(newest, replaces)
+    newest.book(booking, replaces: replaces)
+  })
 }
 
 // The same for a visit that's moved, which also fails if that has lapsed.
@@ -77,14 +84,20 @@ pub fn move(visit: Visit, booking: Booking) -> Bool {
 }
 
 pub fn record_unmet(unmet: Unmet, replaces: Seen?) {
-  is_recorded = change_desk((newest, _) => newest.record_unmet(unmet, replaces: replaces))
-  if not is_recorded { fail Refusal.language_gone }
+  change_desk((newest, _) => {
+    check_still_unmet(newest, replaces)
+    if not newest.record_unmet(unmet, replaces: replaces) { fail Refusal.language_gone }
+  })
 }
 
 // Undoes a removal. `earlier` is the desk as it was before that.
-pub fn put_back(unmet: Unmet, earlier: Desk) {
+pub fn put_back(id: RequestId, unmet: Unmet, earlier: Desk) {
   change_desk((newest, now) => {
-    if not newest.record_unmet(unmet) { fail Refusal.language_gone }
+    if not newest.put_back(id, unmet) {
+      has_language = newest.directory.lists(unmet.request.language, unmet.request.mode)
+      fail if has_language { Refusal.records_replaced } else { Refusal.language_gone }
+    }
+
     newest.recall_times(unmet.request, earlier, cutoff(now))
   })
 }

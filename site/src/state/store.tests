@@ -63,7 +63,8 @@ test "a reopened request doesn't replace another that a restored backup has unde
   tab.store(:local, "desk", sample_backup_with(["A letter in Tamil", "Record as unmet"]))
 
   tab.click("Record as unmet")
-  expect stored_desk(tab).unmet.size == 11
+  expect stored_desk(tab).unmet.size == 10 and tab.has_text(css(".toasts"), "no longer on the list")
+  expect stored_desk(tab).unmet.values().last()?.request.mode == :reading
 }
 
 test "a cancellation doesn't take another visit that a restored backup has under its id" {

@@ -1,5 +1,6 @@
 // Offering to undo a removal.
 import widgets/toasts
+import ../rules/changes { Refusal }
 import ./store
 
 // Returns true if the supervisor asked for it back, and these are still the records that it left.
@@ -7,6 +8,6 @@ pub fn offer(text: Str) -> Bool {
   edition = store.edition()
   if not await toasts.show_with_button(text, "Undo") { return false }
   if store.edition() == edition { return true }
-  toasts.show("That can’t be undone, because the records have been replaced.", kind: :warning)
+  toasts.show(Refusal.records_replaced.message, kind: :warning)
   false
 }
