@@ -1,0 +1,78 @@
+// A tab with a change that the browser wouldn't save, while other tabs go on.
+import json
+import test_tabs { BrowserTab, css, open_tab }
+import ../rules/ticks { time_of }
+import ../steps { ask, downloaded_backup, stored_desk }
+import ./store { Saved }
+
+with test_tabs
+
+const out_of_date = "This tab is out of date"
+
+fn book(tab: BrowserTab, language: Str) {
+  tab.click("Find help")
+  ask(tab, language, "Government forms")
+  tab.click("Book this time")
+}
+
+// Each line's time and language.
+fn sheet_from(tab: BrowserTab) -> List<Text> {
+  for target in ["Schedule", "Print this day"] { tab.click(target) }
+  tab.set_printing(true)
+  cells = tab.texts(css(".day-sheet td:nth-child(-n + 2) > :first-child"))
+  tab.set_printing(false)
+  cells.chunks(2).map(it => it.join(", "))
+}
+
+// The first has a Spanish visit at 9 am that isn't saved, and the storage has since been freed.
+fn two_tabs() -> (BrowserTab, BrowserTab) {
+  first = open_tab("/")
+  ask(first, "Greek", "Housing")
+  first.click("Record as unmet")
+  second = open_tab("/#schedule")
+  first.set_storage_full(true)
+  book(first, "Spanish")
+  first.set_storage_full(false)
+  (first, second)
+}
+
+test "once another tab has saved, it says to reload, and prints and books nothing until then" {
+  set_time_limit(180s)
+  (first, second) = two_tabs()
+  for target in ["Cancel Arabic, Today at 12 pm", "Cancel the visit"] { second.click(target) }
+  book(second, "Tagalog")
+  theirs = second.stored(:local, "desk")
+  expect first.has_text(css("main"), out_of_date) and not first.has_text(css("main"), "storage")
+
+  expect sheet_from(first).is_empty() and first.has_text(css(".toasts"), "Nothing was printed")
+  book(first, "Tagalog")
+  expect first.has_text(css(".toasts"), "Nothing was changed") and first.count(css(".booked")) == 0
+  expect first.stored(:local, "desk") == theirs
+
+  kept = json.decode<Saved>(downloaded_backup(first)).desk
+  last = kept.bookings.values().last() else panic("there are no visits")
+  expect kept.bookings.size == 7 and time_of(last.start) == 36
+  expect kept.directory.language_name(last.request.language) == "Spanish"
+
+  first.reload()
+  expect not first.has_text(css("main"), out_of_date)
+    and sheet_from(first) == [
+      "9 am to 9:30 am, Tagalog",
+      "10 am to 11 am, Spanish",
+      "2 pm to 3 pm, Cantonese",
+      "3 pm to 4 pm, Gujarati",
+    ]
+}
+
+test "if no other tab has saved, it prints its own visits, and its next booking saves both" {
+  set_time_limit(120s)
+  (first, second) = two_tabs()
+  second.click("Print this day")
+  expect sheet_from(first)[0] == "9 am to 9:30 am, Spanish"
+  book(first, "Tagalog")
+  expect stored_desk(first).bookings.size == 8 and first.count(css("main [role=alert]")) == 0
+
+  // It has nothing unsaved now, so it follows the other tab again.
+  for target in ["Cancel Arabic, Today at 12 pm", "Cancel the visit"] { second.click(target) }
+  expect sheet_from(first).size == 5 and not first.has_text(css("main"), out_of_date)
+}
