@@ -1,6 +1,6 @@
 // Steps that the page tests share. Their clock starts at 9 am on Monday, 1 March 2027.
 import json
-import test_tabs { BrowserTab, css, open_blank_tab }
+import test_tabs { BrowserTab, css, open_blank_tab, role }
 import ./rules/desk { Desk }
 import ./rules/directory { Directory }
 import ./rules/fixtures { person, speaks }
@@ -43,14 +43,14 @@ pub fn language_id(tab: BrowserTab, name: Str) -> LanguageId {
 
 pub fn restore_file(tab: BrowserTab, text: Str) {
   tab.add_file("backup.json", "application/json", text.bytes)
-  if not tab.is_visible("Download a backup") { tab.click("Records and backups") }
+  if not tab.is_visible(role(:button, "Download a backup")) { tab.click("Records and backups") }
   tab.type(css("input[type=file]"), "backup.json")
 }
 
 pub fn downloaded_backup(tab: BrowserTab) -> Text {
-  tab.click("Records and backups")
+  if not tab.is_visible(role(:button, "Download a backup")) { tab.click("Records and backups") }
   tab.click("Download a backup")
-  tab.downloads()[0].text()
+  (tab.downloads().last() else panic("nothing was downloaded")).text()
 }
 
 // Opens a branch whose only helper speaks Dari, handles Housing, and is in from 10 to 11 am.

@@ -2,7 +2,7 @@
 import json
 import test_tabs { BrowserTab, css, open_tab }
 import ../rules/ticks { time_of }
-import ../steps { ask, downloaded_backup, stored_desk }
+import ../steps { ask, downloaded_backup, restore_file, stored_desk }
 import ./store { Saved }
 
 with test_tabs
@@ -75,4 +75,66 @@ test "if no other tab has saved, it prints its own visits, and its next booking 
   // It has nothing unsaved now, so it follows the other tab again.
   for target in ["Cancel Arabic, Today at 12 pm", "Cancel the visit"] { second.click(target) }
   expect sheet_from(first).size == 5 and not first.has_text(css("main"), out_of_date)
+}
+
+// What another tab would save, which is the sample with one more visit.
+fn saved_elsewhere() -> Text? {
+  other = open_tab("/", browser: "other")
+  other.click("Book this time")
+  other.stored(:local, "desk")
+}
+
+// Nothing has been saved yet, and the removal isn't either.
+fn with_unsaved_removal() -> BrowserTab {
+  tab = open_tab("/#recruit")
+  tab.set_storage_full(true)
+  tab.click("Remove Tamil, Sat, Feb 20")
+  tab.set_storage_full(false)
+  tab
+}
+
+test "a tab that's out of date changes no record in any way, even if it wasn't told" {
+  set_time_limit(180s)
+  clicks = each(
+    ["Find help", "Book this time"][..],
+    ["Find help", "A letter in Tamil", "Record as unmet"][..],
+    ["Schedule", "Move Cantonese, Today at 2 pm", "Basic", "Move to this time"][..],
+    ["Schedule", "Cancel Arabic, Today at 12 pm", "Cancel the visit"][..],
+    ["Helpers", "Edit Joy Santos", "Housing", "Save", "Cancel", "Discard"][..],
+    ["Languages", "Remove Hindi for Urdu, speaking"][..],
+    ["Remove Rohingya, Fri, Feb 26"][..],
+    ["Undo"][..],
+    ["Records and backups", "Start an empty directory"][..],
+    ["Records and backups", "Load the sample branch"][..],
+  )
+  tab = with_unsaved_removal()
+  own = downloaded_backup(tab)
+  tab.press("escape")
+  theirs = saved_elsewhere()
+  tab.store(:local, "desk", theirs, is_heard: each(true, false))
+  for target in clicks { tab.click(target) }
+
+  expect tab.has_text(css("main"), out_of_date) and tab.stored(:local, "desk") == theirs
+  expect downloaded_backup(tab) == own
+}
+
+test "nor does it restore a backup, even if the other tab saves while it's asking" {
+  tab = with_unsaved_removal()
+  restore_file(tab, downloaded_backup(tab))
+  theirs = saved_elsewhere()
+  tab.store(:local, "desk", theirs, is_heard: each(true, false))
+  tab.click("Erase and continue")
+  expect tab.has_text(css(".toasts"), "Nothing was changed")
+    and tab.stored(:local, "desk") == theirs
+}
+
+test "it prints no sheet, by the button or by the browser, whatever the other tab saved" {
+  set_time_limit(180s)
+  tab = with_unsaved_removal()
+  expect sheet_from(tab).size == 4
+  theirs = if each(true, false) { saved_elsewhere() } else { some("damaged") }
+  tab.store(:local, "desk", theirs, is_heard: each(true, false))
+  if each(false, true) { tab.click("Print this day") }
+  tab.set_printing(true)
+  expect not tab.is_visible(css(".day-sheet")) and tab.has_text(css("main"), out_of_date)
 }
