@@ -58,7 +58,7 @@ A sheet has one line for each of its day's visits that isn't over, and no others
 - A visit that runs past midnight is on both days' sheets, with both dates. One that ends at midnight is only on its own day's.
 - The foot has the number of visits for each topic, the most first, and ties by name. With no visits, the sheet says so, and has no foot.
 - **A confidential visit's topic and note are never on the sheet,** even while Show confidential details is on, since helpers who aren't approved read the sheet. Its line has the rest, as a covered row does, and says Confidential. It adds to no topic's number, and the foot says how many such visits it leaves out.
-- Nothing is printed while the saved records can't be read, since the sample's visits would pass for real ones. Nor is a day that passed while the device slept. The page says so in both cases.
+- Nothing is printed while the saved records can't be read, since the sample's visits would pass for real ones. Nor is a day that passed while the device slept, or any sheet from a tab that's out of date. The page says so in each case.
 - The browser's own Print prints the page. Only right after Print this day, until the next click, touch or key (Ctrl+P is one), does it give the sheet again, brought up to date, and never once its day has passed.
 - **The page prints as just one line that says why** while the screen that's shown has Show confidential details on, or is Find help with Confidential on. So it does if the form was opened on a confidential visit or request, even with Confidential turned off, since the saved one is still marked so. Print this day still gives the sheet.
 
@@ -109,10 +109,10 @@ The matching accepts every booking that keeps these rules, and no other.
 **Printing**
 
 - A sheet has one line for each of its day's visits that isn't over, and no others. A line has the visit's start, end, language, ability and helpers, with the interpreter first. It has the topic and note unless the visit is confidential.
-- That's proved of the records that the printing tab holds. That those are the newest is only tested, and a tab with a change that couldn't be saved misses what other tabs have done since (see REVIEWS.md).
+- That's proved of the records that the printing tab holds. That those are the newest is only tested.
 - Lines go by start, and then by the first helper's name. That capitals and accents make no difference is only tested.
 - The foot has each topic of those lines once, with the right number, the most first and ties by name. A confidential visit adds to none, and the number left out is right.
-- Print this day first checks the clock, and that the saved records can be read, and it prints no day that has passed. The button saves nothing. If it's the first to notice a new day, visits over four weeks old are then erased, as on any new day.
+- Print this day first checks the clock, that the saved records can be read and that the tab isn't out of date, and it prints no day that has passed. The button saves nothing. If it's the first to notice a new day, visits over four weeks old are then erased, as on any new day.
 - No sheet is drawn for a day before the one on the page's clock. That the browser's own Print reads the clock again is only tested.
 - That the page prints as one line while it may show a confidential topic or note is only tested.
 - That the sheet is for the day that's shown, how it's worded, and that the rest of the page is left off are only tested. Its colors and page breaks were checked only by hand, in a PDF from Chromium.
@@ -120,7 +120,7 @@ The matching accepts every booking that keeps these rules, and no other.
 **Saving and asking,** on every screen
 
 - No change is saved without first checking that the saved records can be read, and they're replaced as a whole only after a question was answered yes.
-- Nothing is erased, changed or replaced without first checking that the date isn't in doubt.
+- Nothing is erased, changed or replaced without first checking that the date isn't in doubt, and that the tab isn't out of date.
 - The clock is read again before every booking or move, and no visit is booked that starts before the minute that it then shows.
 - During a move, the form books no second visit, records nothing as unmet, and replaces no other visit. That a move lasts until you finish or end it is only tested.
 - Entering a language leaves the form with no note. That every way of entering one goes through that code is only tested.
@@ -130,7 +130,7 @@ The matching accepts every booking that keeps these rules, and no other.
 ### Where the proofs stop
 
 - They start at what the forms hold, and end at what the screens are given to show. That each control sets its own field, and that the page hands the rules the right request, records and time, is only tested, by using the page and reading back what it saved.
-- Where the page checks or asks first, what's proved is that it does so, and goes by the answer. That it reads the clock rightly, and can tell unreadable records or a doubtful date, is only tested.
+- Where the page checks or asks first, what's proved is that it does so, and goes by the answer. That it reads the clock rightly, and can tell unreadable records, a doubtful date or that it's out of date, is only tested.
 - Also only tested are all that the page draws and says, the timelines, tabs that act at once, the rest of backing up and restoring, failed saves, and that erasing the records leaves no copy.
 - The search, and the showing of a date, are proved never to crash. The other proofs don't rule out a crash.
 - The proofs about saving, asking and the print button rest on Stet's experimental model of how a page runs.
@@ -154,7 +154,8 @@ The matching accepts every booking that keeps these rules, and no other.
 - If the saved records can't be read, the page shows the sample and refuses every change, until you restore a backup or start again. **Download a backup** then gives the unreadable records as they are, so that they can be mended.
 - A backup that names a language which it doesn't list is refused, with that language's number. Records like that still open if they're already in the browser, and show it as "A removed language". Their backups are refused too, until it's taken off whatever names it.
 - A helper can't be given a language that another tab has removed meanwhile.
-- If the browser won't save a change, the page keeps it in that tab, says so, and asks before the tab is closed.
+- If the browser won't save a change, the page keeps it in that tab, says so, and asks before the tab is closed. Its next change saves both, if there's room and no other tab has saved.
+- Once another tab has saved, a tab with an unsaved change is out of date. It says to reload, and that its own changes will then be lost. Until then it prints no sheet, and changes or replaces no record, but its backup still has those changes.
 
 ## Limits
 

@@ -29,6 +29,10 @@ claim before store.replace_all(_) { dialog.confirm returned true }
 claim before store.save_change(_) { clock.check_date() returned true }
 claim before store.replace_all(_) { clock.check_date() returned true }
 
+// Nor while this tab has an unsaved change, and has missed what another has saved since.
+claim before store.save_change(_) { last store.is_up_to_date_now() returned true }
+claim before store.replace_all(_) { last store.is_up_to_date_now() returned true }
+
 // The page's clock is behind just after the device wakes, so it's read again for every booking, and
 // the visit doesn't start before that minute.
 claim before store.book(_, _) { clock.catch_up() called }
@@ -54,7 +58,7 @@ claim before store.record_unmet(_, replaces) { replaces == form.opened }
 
 // A sheet is printed from the clock and the saved records as they are then, and for no past day.
 claim before Window.print() {
-  clock.catch_up() called and store.is_readable_now() returned true
+  clock.catch_up() called and store.is_readable_now() returned true and store.is_up_to_date_now() returned true
 }
 
 claim before Window.print() { printing.day_to_print is some(day) and day >= clock.now.day }

@@ -33,8 +33,17 @@ fn summary(desk: Desk) -> Text {
   "{helpers}, {bookings} and {desk.unmet.size.with_noun("unmet request", "unmet requests")}"
 }
 
-// Returns false if the supervisor thought better of it.
+fn refuse_if_out_of_date() -> Bool {
+  if store.is_up_to_date_now() { return false }
+  refusals.show(:out_of_date)
+  true
+}
+
+// Returns false if that's refused, or the supervisor thought better of it.
 fn replace_with(next: Saved, question: Str) -> Bool {
+  // The question would count this tab's records, and not the ones that would be erased.
+  if refuse_if_out_of_date() { return false }
+
   detail = if store.is_readable_now() {
     "This erases the {summary(store.desk)} that are here now."
   } else {
@@ -50,6 +59,7 @@ fn replace_with(next: Saved, question: Str) -> Bool {
     return false
   }
 
+  if refuse_if_out_of_date() { return false }
   if not clock.check_date() {
     refusals.show(:date_in_doubt)
     return false
@@ -129,7 +139,12 @@ pub view RecordsNotice() {
   }
 
   if clock.is_in_doubt { <DateQuestion day={clock.today}/> }
-  if store.is_unreadable {
+  if store.is_out_of_date {
+    <p class="alert danger" role="alert">
+      <strong>"This tab is out of date, so reload it."</strong>
+      " Another tab has saved since a change here couldn’t be saved, and this tab’s own changes will be lost when you reload. Until then it can’t print a sheet or change a record, but you can download a backup."
+    </p>
+  } else if store.is_unreadable {
     <p class="alert danger" role="alert">
       "The saved records couldn’t be read, so this is the sample branch, and no change can be saved. Restore a backup to get yours back."
     </p>

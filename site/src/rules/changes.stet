@@ -31,6 +31,7 @@ pub table Refusal   | message: Str {
   wrong_mode        | "A sign language can only be signed, and any other only spoken or read."
   unreadable        | "Nothing was saved, because that would erase the records that couldn’t be read."
   date_in_doubt     | "Nothing was changed, because today’s date hasn’t been confirmed."
+  out_of_date       | "Nothing was changed, because this tab is out of date. Reload it."
 }
 
 // The desk's directory as it would be after the change.

@@ -15,6 +15,11 @@ fn print_day(day: Day) {
 
   // Just after the device wakes, the clock can be hours behind, and a save may not have been heard.
   clock.catch_up()
+  if not store.is_up_to_date_now() {
+    toasts.show("Nothing was printed, because this tab is out of date. Reload it.", kind: :error)
+    return
+  }
+
   if not store.is_readable_now() {
     toasts.show("Nothing was printed, because the saved records couldn’t be read.", kind: :error)
     return
@@ -47,7 +52,7 @@ task keep_the_sheet_current {
   loop {
     await Window.wait_for(["beforeprint"])
     clock.catch_up()
-    if not store.is_readable_now() { @day_to_print = none }
+    if not store.is_up_to_date_now() or not store.is_readable_now() { @day_to_print = none }
   }
 }
 

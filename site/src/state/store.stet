@@ -27,6 +27,23 @@ pub live is_unreadable = @slot.is_unreadable
 // The browser refused the last save, so some changes are only in this tab's memory.
 pub live has_unsaved_changes = @slot.has_failed
 
+// A slot with an unsaved change stops following other tabs, so that's watched for here. This is the
+// saved text that those changes started from.
+var last_followed: Text? = none
+live other_tabs = storage.watch(slot_key, on.outside_change: _ = is_up_to_date_now())
+
+// Another tab has saved since then. Only a reload mends that.
+pub var is_out_of_date = false
+
+// It looks again, since this tab may not have heard of another's save yet.
+pub fn is_up_to_date_now() -> Bool {
+  if @has_unsaved_changes and saved_text() is some(text) and text != @last_followed {
+    @is_out_of_date = true
+  }
+
+  not @is_out_of_date
+}
+
 // The saved text as it is, even if it can't be read.
 pub fn saved_text() -> Text? { Storage.get(:local, slot_key) }
 
@@ -44,6 +61,8 @@ pub fn replace_all(next: Saved) {
   for copy_key in ["{slot_key}.unread", "{slot_key}.replaced"] {
     _ = Storage.set(:local, copy_key, none)
   }
+
+  @last_followed = saved_text()
 }
 
 // It looks again, since this tab may not have heard of another's save yet.
@@ -55,6 +74,7 @@ pub fn is_readable_now() -> Bool {
 // Every change goes through here. The sample stands in for records that can't be read, so a change
 // would save it over them. A change that needs the time is given the one that was checked.
 fn change_desk<R: Owned, E>(make_change: pure fn(edit Desk, Now) -> R fails E) -> R {
+  if not is_up_to_date_now() { fail Refusal.out_of_date }
   if not clock.check_date() { fail Refusal.date_in_doubt }
   if not is_readable_now() { fail Refusal.unreadable }
   save_change(make_change)
@@ -62,6 +82,7 @@ fn change_desk<R: Owned, E>(make_change: pure fn(edit Desk, Now) -> R fails E) -
 
 // This is apart from the checks above so that app.stet can claim that they come first.
 fn save_change<R: Owned, E>(make_change: pure fn(edit Desk, Now) -> R fails E) -> R {
+  if not @has_unsaved_changes { @last_followed = saved_text() }
   now = clock.now
   @slot.change(newest => make_change(edit newest.desk, now))
 }
