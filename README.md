@@ -161,11 +161,12 @@ The matching accepts every booking that keeps these rules, and no other.
 
 - There are no accounts. Lists and the ranking cover a confidential request's topic and note, but anyone at the screen can uncover them. Records and backups aren't encrypted.
 - A printed sheet shows the note of every visit that isn't marked Confidential, and the time, language, ability and helpers of one that is. With the switch off, a printed page has whatever was typed into its search box.
-- Tabs of one browser share the records, but other computers don't. If two tabs save within a few milliseconds, one change can be lost. A browser that's killed can lose the last minute's changes.
+- Tabs of one browser share the records, but other computers don't. A change that one tab couldn't save is on no other tab's sheet. If two tabs save within a few milliseconds, one change can be lost. A browser that's killed can lose the last minute's changes.
 - A request that's still being entered, or a language's form, isn't kept through a reload.
 - A wrong date is noticed only if it's more than 28 days after the day on which the page was last open. A smaller error isn't noticed: past visits are then erased early, and visits that are still to come can seem to be over, so an edit can erase them unasked.
 - The times that are kept for the ranking build up for as long as the unmet requests do. At 600 visits in four weeks that's about 0.4 MB a year, of the 5 MB or so that a browser allows.
-- A tab that's still running the page from before requests had hours drops them when it saves, so reload every open tab after an update.
+- Copies of the page on one host share their records in a browser, even from different folders. So a copy for training or for another branch changes the real ones, and needs a host of its own. An older copy in another folder drops what it doesn't know of when it saves, such as requests' hours.
+- Reload every open tab after an update. If the update changes what's saved, a tab that's left open stops saving once the new version has saved, and blames the storage. It then misses other tabs' changes. This version says that it's out of date at their next save, but an older one never does.
 - A language's own name needs a font for its script on the device.
 
 ## The code
