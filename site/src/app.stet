@@ -30,8 +30,8 @@ claim before store.save_change(_) { clock.check_date() returned true }
 claim before store.replace_all(_) { clock.check_date() returned true }
 
 // Nor while this tab has an unsaved change, and has missed what another has saved since.
-claim before store.save_change(_) { last store.is_up_to_date_now() returned true }
-claim before store.replace_all(_) { last store.is_up_to_date_now() returned true }
+claim before store.save_change(_) { store.is_up_to_date_now() returned true }
+claim before store.replace_all(_) { store.is_up_to_date_now() returned true }
 
 // The page's clock is behind just after the device wakes, so it's read again for every booking, and
 // the visit doesn't start before that minute.
