@@ -58,7 +58,9 @@ claim before store.record_unmet(_, replaces) { replaces == form.opened }
 
 // A sheet is printed from the clock and the saved records as they are then, and for no past day.
 claim before Window.print() {
-  clock.catch_up() called and store.is_readable_now() returned true and store.is_up_to_date_now() returned true
+  clock.catch_up() called
+    and store.is_readable_now() returned true
+    and store.is_up_to_date_now() returned true
 }
 
 claim before Window.print() { printing.day_to_print is some(day) and day >= clock.now.day }

@@ -16,7 +16,11 @@ import ./pointing_card { PointingCard }
 import ../state/store
 
 pub view RequestForm() {
-  <section class="card request" aria-label="The request" data-confidential={if form.holds_a_secret { "" }}>
+  <section
+    class="card request"
+    aria-label="The request"
+    data-confidential={if form.holds_a_secret { "" }}
+  >
     <div class="field">
       <label for="language">"Visitor’s language"</label>
       <LanguagePicker

@@ -141,8 +141,7 @@ pub view RecordsNotice() {
   if clock.is_in_doubt { <DateQuestion day={clock.today}/> }
   if store.is_out_of_date {
     <p class="alert danger" role="alert">
-      <strong>"This tab is out of date, so reload it."</strong>
-      " Another tab has saved since a change here couldn’t be saved, and this tab’s own changes will be lost when you reload. Until then it can’t print a sheet or change a record, but you can download a backup."
+      "This tab is out of date, because another tab has saved. Reload it. This tab’s own unsaved changes will then be lost. Until then it can’t print a sheet or change a record, but you can download a backup."
     </p>
   } else if store.is_unreadable {
     <p class="alert danger" role="alert">

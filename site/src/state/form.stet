@@ -66,10 +66,9 @@ pub live is_reopened = @opened is some(seen) and store.desk.is_unmet(seen)
 pub live is_off_the_list = @opened is not none and not @is_reopened
 
 // A saved request stays confidential until it's replaced, whatever the form's switch says.
-pub live holds_a_secret =
-  @draft.is_confidential
-    or (@opened is some(seen) and seen.request.is_confidential)
-    or (@moving is some(visit) and visit.booking.request.is_confidential)
+pub live holds_a_secret = @draft.is_confidential
+  or (@opened is some(seen) and seen.request.is_confidential)
+  or (@moving is some(visit) and visit.booking.request.is_confidential)
 
 // This counts the times that the form has been cleared, so that its fields can start over too.
 pub var generation = 0
