@@ -10,6 +10,10 @@ import ./rules/ticks { Weekday }
 import ./state/clock { DeviceClock }
 import ./state/store { Saved }
 
+pub fn click_each(tab: BrowserTab, targets: [Str]) {
+  for target in targets { tab.click(target) }
+}
+
 pub fn pick_language(tab: BrowserTab, field: Str, language: Str) {
   tab.type(field, language)
   tab.press("enter")
@@ -35,6 +39,11 @@ pub fn column(tab: BrowserTab, number: Int) -> List<Text> {
 
 pub fn stored_desk(tab: BrowserTab) -> Desk {
   json.decode<Saved>(tab.stored(:local, "desk") else panic("nothing was saved")).desk
+}
+
+pub fn visits_and_unmet(tab: BrowserTab) -> (Int, Int) {
+  desk = stored_desk(tab)
+  (desk.bookings.size, desk.unmet.size)
 }
 
 pub fn language_id(tab: BrowserTab, name: Str) -> LanguageId {
@@ -111,6 +120,27 @@ pub fn with_desk(desk: Desk, browser: Str = "tab") -> BrowserTab {
 
 // The time of the visit that's offered, if there is one.
 pub fn offered(tab: BrowserTab) -> List<Text> { tab.texts(css(".found h2")) }
+
+pub data Paper { heading: List<Text>, lines: List<Text>, foot: List<Text> }
+
+// The sheet that the browser would print now, which is empty if it wouldn't print one.
+pub fn on_paper(tab: BrowserTab) -> Paper {
+  tab.set_printing(true)
+  paper = Paper {
+    heading: tab.texts(css(".day-sheet > header > *, .no-visits")),
+    lines: tab.texts(css(".day-sheet td")).chunks(4).map(cells => cells.join(" | ")),
+    foot: tab.texts(css(".day-sheet footer :is(li, p)")),
+  }
+
+  expect tab.is_visible(css(".day-sheet footer")) == not paper.lines.is_empty()
+  tab.set_printing(false)
+  paper
+}
+
+pub fn printed(tab: BrowserTab) -> Paper {
+  tab.click("Print this day")
+  on_paper(tab)
+}
 
 // A clock that jumps with no timer going off, as when the device sleeps or its date is changed.
 // During a `wait`, the page reads the time at which the wait began.

@@ -130,6 +130,16 @@ test "another offer can be chosen and booked, and changing the request goes back
   expect tab.texts(css(".booked p")) == ["With Piotr Nowak, for 30 minutes."]
 }
 
+test "only the first six offers are listed, and the page says how many there are" {
+  tab = open_tab("/")
+  tab.click("New request")
+  ask(tab, "English", "Cards and borrowing")
+  expect tab.texts(css(".offers time"))
+    == ["9 am", "9 am", "9 am", "12 pm", "1 pm", "3 pm"].map(time => "Today at {time}")
+  expect tab.is_visible("These are the first 6 of 7.")
+  expect not tab.texts(css(".offers strong")).has("Daniel Roy")
+}
+
 test "two tabs can't book the same time, even if one hasn't heard from the other" {
   tab = open_tab("/")
   elsewhere = open_tab("/", browser: "other")

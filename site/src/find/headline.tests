@@ -1,7 +1,8 @@
-import test_tabs { BrowserTab, css }
-import ../steps { asking_the_three }
+import test_tabs { BrowserTab, css, open_tab, wait }
+import ../state/clock { DeviceClock }
+import ../steps { JumpingClock, ask, asking_the_three }
 
-with test_tabs
+with test_tabs, DeviceClock = JumpingClock {}
 
 fn on_a_phone() -> BrowserTab {
   tab = asking_the_three()
@@ -25,6 +26,24 @@ test "on a phone, the headline says what the answer does" {
 
   tab.resize(1360, 860)
   expect headline(tab).is_empty()
+}
+
+test "the headline and the answer agree that days which have passed come before a flaw" {
+  tab = open_tab("/")
+  tab.resize(360, 640)
+  tab.click("New request")
+  expect tab.texts(css(".headline .lines")) == ["Choose a language for an answer"]
+
+  ask(tab, "Spanish", "Government forms")
+  tab.type("Until", "Today")
+  tab.click("Other hours")
+  expect headline(tab) == ["A stretch of hours has no weekday"]
+  expect tab.texts(css(".answer h2")) == headline(tab)
+
+  DeviceClock.jump(24h)
+  wait(1m)
+  expect headline(tab) == ["The visitor’s days have passed"]
+  expect tab.texts(css(".answer h2")) == headline(tab)
 }
 
 test "it stays in view without covering the field in use, and leads to the answer" {

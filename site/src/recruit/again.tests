@@ -1,17 +1,13 @@
 // Searching again for a request that leaves the list meanwhile.
 import test_tabs { BrowserTab, css, open_tab, role, wait }
-import ../steps { ask, offered, stored_desk, with_amina }
+import ../state/clock { DeviceClock }
+import ../steps { JumpingClock, ask, offered, stored_desk, visits_and_unmet, with_amina }
 
-with test_tabs
+with test_tabs, DeviceClock = JumpingClock {}
 
 const off_the_list = "This request is no longer on the list"
 
 fn go_to_recruit(tab: BrowserTab) { tab.click(css("nav a", showing: "Recruit")) }
-
-fn visits_and_unmet(tab: BrowserTab) -> (Int, Int) {
-  desk = stored_desk(tab)
-  (desk.bookings.size, desk.unmet.size)
-}
 
 fn searching_again_for_ana() -> BrowserTab {
   tab = open_tab("/#helpers")
@@ -96,6 +92,16 @@ test "and so is one that was removed" {
   go_to_recruit(tab)
   for target in ["Remove Spanish, Today", "Find help"] { tab.click(target) }
   expect_refusals(tab, (5, 9))
+}
+
+test "a time that has passed is given as the reason before a request that has left the list" {
+  tab = searching_again_for_ana()
+  go_to_recruit(tab)
+  for target in ["Remove Spanish, Today", "Find help"] { tab.click(target) }
+  DeviceClock.jump(28h)
+  tab.click("Book this time")
+  expect tab.has_text(css(".toasts"), "That time has passed.")
+  expect not tab.has_text(css(".toasts"), off_the_list)
 }
 
 type Move = search_again | remove | undo | book | record

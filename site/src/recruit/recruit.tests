@@ -6,7 +6,9 @@ import ../rules/fixtures {
 import ../rules/helpers { Topic }
 import ../rules/languages { Substitute }
 import ../rules/requests { Request }
-import ../steps { ask, pick_language, stored_desk, with_amina, with_desk }
+import ../steps {
+  ask, click_each, pick_language, stored_desk, visits_and_unmet, with_amina, with_desk,
+}
 
 with test_tabs
 
@@ -133,6 +135,16 @@ test "undoing a removal brings back the reminder to tell the visitor" {
   expect tab.count(css(".lost")) == 0
   tab.click(role(:button, "Undo"))
   expect tab.texts(css(".lost")) == ["Was booked for Today at 10 am. Tell the visitor."]
+}
+
+test "Undo doesn't bring back a request whose language has been removed since" {
+  tab = open_tab("/#recruit")
+  click_each(tab, ["Remove Tibetan, Wed, Feb 17", "Languages"])
+  tab.type("Search languages", "tibetan")
+  wait(1s)
+  click_each(tab, ["Edit Tibetan", "Remove language", role(:button, "Undo")])
+  expect tab.is_visible("The request wasn’t recorded, because its language was removed or changed.")
+  expect visits_and_unmet(tab) == (6, 8)
 }
 
 test "a confidential request's topic and note can't be seen or searched for until they're revealed" {

@@ -1,6 +1,8 @@
 import test_tabs { BrowserTab, css, open_tab, wait }
 import ../rules/ticks
-import ../steps { JumpingClock, ask, asking_the_three, column, offered, stored_desk }
+import ../steps {
+  JumpingClock, ask, asking_the_three, click_each, column, offered, stored_desk, visits_and_unmet,
+}
 import ../state/clock { DeviceClock }
 
 with test_tabs, DeviceClock = JumpingClock {}
@@ -74,6 +76,27 @@ test "the suggestions count the visit's own time as free too" {
   expect offered(tab) == ["Tomorrow at 10 am"] and tab.is_visible("Move to this time")
 }
 
+test "a move's suggestion of a lower rating can be the visit's own time" {
+  tab = open_tab("/")
+  tab.click("New request")
+  ask(tab, "Punjabi", "Jobs and résumés")
+  click_each(tab, ["Basic", "Book this time", "Schedule", "Move Punjabi, Today at 9 am", "Good"])
+  expect tab.texts(css(".suggestion p")) == ["If Basic would do: Today at 9 am, with Rohan Mehta."]
+}
+
+test "a move's suggestion of a sooner relay can be the visit's own time" {
+  tab = open_tab("/")
+  tab.click("New request")
+  ask(tab, "Polish", "Housing")
+  tab.type("From", "Thu, Mar 4")
+  click_each(tab, ["Basic", "Can’t wait", "Book this time"])
+  click_each(tab, ["Schedule", "Move Polish, Sat, Mar 6 at 11 am"])
+  tab.type("Until", "Sun, Mar 7")
+  expect offered(tab) == ["Sun, Mar 7 at 12 pm"]
+  expect tab.texts(css(".suggestion p"))
+    == ["A relay could be sooner: Sat, Mar 6 at 11 am, with Oksana Melnyk and Omar Haddad."]
+}
+
 test "Move asks before it shows a covered visit, and has no Record as unmet" {
   tab = asking_the_three()
   tab.click("Confidential")
@@ -120,6 +143,43 @@ test "ending a move changes no record, and leaves nothing of it to the next visi
   tab.click("Book this time")
   expect tab.texts(css(".booked h2")) == ["Booked: Today at 10:30 am"]
   expect stored_desk(tab).bookings.values().map(it => it.request.note) == ["Lease", ""]
+}
+
+const move_cantonese = "Move Cantonese, Today at 2 pm"
+const search_for_rohingya = "Search again: Rohingya, Fri, Feb 26"
+
+test "Move ends a Search again, and leaves that request on the list" {
+  tab = open_tab("/#recruit")
+  tab.click(search_for_rohingya)
+  expect tab.has_text(css(".answer"), "This is an unmet request")
+  click_each(tab, ["Schedule", move_cantonese])
+  expect not tab.has_text(css(".answer"), "unmet request")
+  tab.type("From", "Tomorrow")
+  tab.click("Move to this time")
+  expect tab.texts(css(".booked h2")) == ["Moved: Tomorrow at 9 am"]
+  expect visits_and_unmet(tab) == (6, 9)
+}
+
+test "Search again ends a move, and leaves that visit as it was" {
+  tab = open_tab("/#schedule")
+  tab.click(move_cantonese)
+  expect tab.has_text(css("main"), "Moving the visit")
+  click_each(tab, ["Recruit", search_for_rohingya])
+  expect not tab.has_text(css("main"), "Moving the visit")
+  click_each(tab, ["Record as unmet", "Schedule"])
+  expect visits_and_unmet(tab) == (6, 9) and tab.is_visible(move_cantonese)
+}
+
+test "entering a language ends the move of a visit that was cancelled meanwhile" {
+  tab = open_tab("/#schedule")
+  tab.click(move_cantonese)
+  expect tab.is_visible("Keep the visit")
+  click_each(tab, ["Schedule", "Cancel Cantonese, Today at 2 pm", "Cancel the visit", "Find help"])
+  expect tab.is_visible("End the move") and not tab.is_visible("Keep the visit")
+
+  ask(tab, "Tagalog", "Government forms")
+  expect tab.has_text(css(".toasts"), "The move has ended, and changed nothing.")
+  expect tab.is_visible("Book this time") and visits_and_unmet(tab) == (5, 9)
 }
 
 test "a visit that's under way can be moved, but not once it's over" {

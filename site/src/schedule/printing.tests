@@ -6,30 +6,13 @@ import ../rules/helpers { Helper, Shift }
 import ../rules/requests { Request }
 import ../rules/ticks { tick_at }
 import ../sample/branch
-import ../steps { JumpingClock, ask, asking_the_three, stored_desk, three_helpers, with_desk }
+import ../steps {
+  JumpingClock, Paper, ask, asking_the_three, on_paper, printed, stored_desk, three_helpers,
+  with_desk,
+}
 import ../state/clock { DeviceClock }
 
 with test_tabs, DeviceClock = JumpingClock {}
-
-data Paper { heading: List<Text>, lines: List<Text>, foot: List<Text> }
-
-fn on_paper(tab: BrowserTab) -> Paper {
-  tab.set_printing(true)
-  paper = Paper {
-    heading: tab.texts(css(".day-sheet > header > *, .no-visits")),
-    lines: tab.texts(css(".day-sheet td")).chunks(4).map(cells => cells.join(" | ")),
-    foot: tab.texts(css(".day-sheet footer :is(li, p)")),
-  }
-
-  expect tab.is_visible(css(".day-sheet footer")) == not paper.lines.is_empty()
-  tab.set_printing(false)
-  paper
-}
-
-fn printed(tab: BrowserTab) -> Paper {
-  tab.click("Print this day")
-  on_paper(tab)
-}
 
 fn show_day(tab: BrowserTab, days_ahead: Int) {
   tab.click("Schedule")

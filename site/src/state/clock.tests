@@ -1,7 +1,8 @@
 // A device whose date jumps ahead.
 import test_tabs { BrowserTab, css, open_tab, wait }
 import ../steps {
-  JumpingClock, ask, column, downloaded_backup, offered, restore_file, stored_desk, with_amina,
+  JumpingClock, ask, click_each, column, downloaded_backup, offered, printed, restore_file,
+  stored_desk, visits_and_unmet, with_amina,
 }
 
 with test_tabs, DeviceClock = JumpingClock {}
@@ -121,6 +122,26 @@ test "nor is a visit moved, though it's still to come by either date" {
   DeviceClock.jump(24h * 29)
   tab.click("Move to this time")
   expect tab.stored(:local, "desk") == saved and tab.has_text(css(".toasts"), "Nothing was changed")
+}
+
+test "a date in doubt stops no sheet, and is given as the reason before unreadable records" {
+  tab = open_tab("/")
+  ask(tab, "Greek", "Housing")
+  click_each(tab, ["Record as unmet", "Schedule"])
+  DeviceClock.jump(24h * 35)
+  wait(1m)
+  paper = printed(tab)
+  expect paper.heading[0] == "Visits on Mon, Apr 5, 2027" and paper.lines.is_empty()
+  expect tab.is_visible(confirm) and visits_and_unmet(tab) == (6, 10)
+
+  tab.store(:local, "desk", "damaged")
+  click_each(tab, ["Find help", "A relay through Arabic", "Book this time"])
+  expect tab.has_text(css(".toasts"), "today’s date hasn’t been confirmed")
+  expect not tab.has_text(css(".toasts"), "Nothing was saved")
+
+  click_each(tab, [confirm, "Book this time"])
+  expect tab.has_text(css(".toasts"), "Nothing was saved")
+  expect tab.stored(:local, "desk") == "damaged"
 }
 
 test "an edit just after the date is put back doesn't take a visit to come for a past one" {
