@@ -13,6 +13,8 @@ import ./people/editor { OpenEditor }
 import ./people/people { PeopleScreen }
 import ./records/records { RecordsMenu, RecordsNotice }
 import ./recruit/recruit { RecruitScreen }
+import ./rules/bookings { Booking }
+import ./rules/ticks { Now }
 import ./schedule/printing { Printout }
 import ./schedule/schedule { ScheduleScreen }
 import ./state/clock { DeviceClock, RealClock }
@@ -35,26 +37,21 @@ claim before store.replace_all(_) { store.is_up_to_date_now() returned true }
 
 // The page's clock is behind just after the device wakes, so it's read again for every booking, and
 // the visit doesn't start before that minute.
-claim before store.book(_, _) { clock.catch_up() called }
+claim before store.book(booking) { is_in_time(booking, clock.now) }
+claim before store.book_again(_, booking) { is_in_time(booking, clock.now) }
+claim before store.move(_, booking) { is_in_time(booking, clock.now) }
 
-claim before store.book(booking, _) {
-  booking.start * 15 >= clock.now.day * 1440 + clock.now.minute
+spec fn is_in_time(booking: Booking, now: Now) -> Bool {
+  clock.catch_up() called and booking.start * 15 >= now.day * 1440 + now.minute
 }
 
-claim before store.move(_, _) { clock.catch_up() called }
-
-claim before store.move(_, booking) {
-  booking.start * 15 >= clock.now.day * 1440 + clock.now.minute
-}
-
-// During a move, no second visit is booked, nothing goes unmet, and no other visit is replaced.
-claim before store.record_unmet(_, _) { form.moving is none }
-claim before store.book(_, _) { form.moving is none }
-claim before store.move(visit, _) { form.moving == visit }
-
-// While a request is searched for again, nothing is booked or recorded except in its place.
-claim before store.book(_, replaces) { replaces == form.opened }
-claim before store.record_unmet(_, replaces) { replaces == form.opened }
+// While the form is open on a visit or an unmet request, nothing is booked or recorded except in
+// its place. So during a move, no second visit is booked, and nothing goes unmet.
+claim before store.book(_) { form.original is none }
+claim before store.record_unmet(_) { form.original is none }
+claim before store.move(seen, _) { form.original == some(:visit(seen)) }
+claim before store.book_again(seen, _) { form.original == some(:unmet(seen)) }
+claim before store.record_again(seen, _) { form.original == some(:unmet(seen)) }
 
 // A sheet is printed from the clock and the saved records as they are then, and for no past day.
 claim before Window.print() {
@@ -69,12 +66,8 @@ claim before Window.print() { printing.day_to_print is some(day) and day >= cloc
 claim never uses toasts.show_with_button except [undo.offer]
 
 // A request that's covered is put in the form only after a question was answered yes.
-claim before form.reopen(seen) {
-  privacy.is_covered(seen.request, _) returned false or dialog.confirm returned true
-}
-
-claim before form.start_move(visit) {
-  privacy.is_covered(visit.booking.request, _) returned false or dialog.confirm returned true
+claim before form.reopen(original) {
+  privacy.is_covered(original.request(), _) returned false or dialog.confirm returned true
 }
 
 with DeviceClock = RealClock {}

@@ -3,7 +3,6 @@ import icons { Icon }
 import ../parts/timeline { Timeline }
 import ../parts/words
 import ../rules/bookings { Booking }
-import ../rules/changes { Refusal }
 import ../rules/day_plan
 import ../sample/examples { Example }
 import ../state/clock
@@ -33,13 +32,7 @@ pub view FindScreen() {
       <RequestForm/>
     </div>
     <div class="answer" id="answer">
-      if form.is_reopened {
-        <p class="alert">"This is an unmet request. Booking it takes it off that list."</p>
-      } else if form.is_off_the_list {
-        <p class="alert danger" role="status">
-          "{Refusal.off_the_list.message} Press New request to start another."
-        </p>
-      }
+      if form.original is some(:unmet(_)) { <SearchingAgain/> }
       if form.offer is some(offer) {
         <Found offer={offer}/>
         <OtherOffers shown={offer}/>
@@ -83,6 +76,14 @@ view Examples() {
 
 fn when_and_with(booking: Booking) -> Text {
   "{words.moment(booking.start, clock.today)}, with {words.team(store.directory, booking.team)}"
+}
+
+view SearchingAgain() {
+  if form.lapse is some(lapse) {
+    <p class="alert danger" role="status">"{lapse.message} Press New request to start another."</p>
+  } else {
+    <p class="alert">"This is an unmet request. Booking it takes it off that list."</p>
+  }
 }
 
 view Moving(booking: Booking) {

@@ -1,8 +1,8 @@
 // A day across the page, with a row for each helper that shows their hours and their visits.
 import ../rules/bookings { Booking }
 import ../rules/day_plan { Span }
-import ../rules/desk { Visit }
 import ../rules/helpers { HelperId }
+import ../rules/originals { Visit }
 import ../rules/ticks { day_of, tick_at, tick_minutes, ticks_per_hour, time_of }
 import ../state/clock
 import ../state/store

@@ -9,7 +9,7 @@ import ../parts/privacy { Details, DetailsCell, RevealSwitch }
 import ../parts/reasons
 import ../parts/refusals
 import ../parts/words
-import ../rules/desk { Seen }
+import ../rules/originals { Seen }
 import ../rules/recruiting { Review }
 import ../rules/ticks { on_the_wall }
 import ../state/clock
@@ -53,7 +53,7 @@ fn as_seen(review: Review) -> Seen { Seen { id: review.id, request: review.unmet
 
 fn search_again(review: Review, is_revealed: Bool) {
   if not await privacy.may_open(review.unmet.request, is_revealed, "Searching again") { return }
-  form.reopen(as_seen(review))
+  form.reopen(:unmet(as_seen(review)))
   router.push("#find")
 }
 

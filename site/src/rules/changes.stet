@@ -23,7 +23,6 @@ pub table Refusal   | message: Str {
   already_gone      | "That was just changed in another tab, so nothing was removed."
   language_changed  | "One of these languages was changed in another tab. Remove it, and add it again."
   language_gone     | "The request wasn’t recorded, because its language was removed or changed."
-  off_the_list      | "This request is no longer on the list of unmet requests, so it can’t be booked or recorded."
   records_replaced  | "That can’t be undone, because the records have been replaced."
   name_taken        | "There’s already a language with this name."
   in_use            | "A helper, a substitute or a request still uses this language."

@@ -4,6 +4,7 @@ import ./bookings { Booking, BusyTime }
 import ./brief
 import ./directory { Directory, Team }
 import ./helpers { HelperId }
+import ./originals { Lapse, Original, Seen, Visit }
 import ./recruiting { Skill, counts_for }
 import ./requests { Request }
 import ./ticks { Tick }
@@ -12,20 +13,6 @@ pub type RequestId = distinct Int
 
 // If the request had a booking that fell through, `lost_start` says when that was for.
 pub data Unmet { request: Request, lost_start: Tick? = none }
-
-// A request as the supervisor saw it. Its id alone won't do, since after a restore in another tab,
-// that may be some other visitor's.
-pub data Seen { id: RequestId, request: Request }
-
-// A booking as the supervisor saw it.
-pub data Visit { id: RequestId, booking: Booking }
-
-// Why a visit can no longer be moved.
-pub table Lapse | message: Str {
-  changed       | "That visit has been changed since the move began, so it can’t be moved from here."
-  over          | "That visit is over, so it can’t be moved."
-  cancelled     | "That visit has been cancelled, so it can’t be moved."
-}
 
 fn lost(booking: Booking) -> Unmet {
   Unmet { request: booking.request, lost_start: booking.start }
@@ -103,33 +90,38 @@ pub fn Desk.can_book(self, booking: Booking) -> Bool {
 }
 
 // Returns false if the booking can't be made, as when another tab has just taken the time.
-// `replaces` is the unmet request that this one answers, if any, which has to be on the list.
-pub fn Desk.book(edit self, booking: Booking, replaces: Seen? = none) -> Bool {
-  claim result == (brief.is_possible(old self, booking) and (old self).still_has(replaces))
+pub fn Desk.book(edit self, booking: Booking) -> Bool {
+  claim result == brief.is_possible(old self, booking)
   claim result or identical(self, old self)
   claim identical(@directory, old @directory) and @busy_times == old @busy_times
-  claim if result {
-    @last_id > old @last_id and every id: RequestId {
-      @bookings.get(id) == if Int(id) == @last_id { some(booking) } else { (old @bookings).get(id) }
-    }
-  }
+  claim identical(@unmet, old @unmet)
+  claim if result { @has_one_new_visit(old self, booking) }
 
-  claim if result {
+  if not @can_book(booking) { return false }
+  @last_id += 1
+  @bookings[RequestId(@last_id)] = booking
+  true
+}
+
+// Books a visit in place of an unmet request. Fails with a Lapse if that has left the list, and
+// returns false if the booking can't be made.
+pub fn Desk.book_again(edit self, seen: Seen, booking: Booking) -> Bool {
+  claim succeeds == (old self).is_meant(seen.id, seen)
+  claim if succeeds { result == brief.is_possible(old self, booking) }
+  claim (succeeds and result) or identical(self, old self)
+  claim identical(@directory, old @directory) and @busy_times == old @busy_times
+  claim if succeeds and result { @has_one_new_visit(old self, booking) }
+  claim if succeeds and result {
     every id: RequestId {
-      @unmet.get(id) == if (old self).is_meant(id, replaces) { none } else { (old @unmet).get(id) }
+      @unmet.get(id) == if id == seen.id { none } else { (old @unmet).get(id) }
     }
   }
 
   // Searching again only turns an unmet request into a visit, and so can do that only once.
-  claim if result and replaces is some(seen) {
-    (old @unmet).has(seen.id) and not @unmet.has(seen.id)
-  }
+  claim if succeeds and result { (old @unmet).has(seen.id) and not @unmet.has(seen.id) }
 
-  if not @can_book(booking) { return false }
-  if replaces is some(seen) and not @dismiss(seen) { return false }
-  @last_id += 1
-  @bookings[RequestId(@last_id)] = booking
-  true
+  if not @is_unmet(seen) { fail Lapse.off_the_list }
+  @book(booking) and @dismiss(seen)
 }
 
 // Returns false if the booking with this id is no longer the one that the supervisor saw.
@@ -167,20 +159,6 @@ pub fn Desk.without(self, visit: Visit) -> Desk {
   rest
 }
 
-pub fn Desk.lapse_of(self, visit: Visit, now: Tick) -> Lapse? {
-  spec is_over = visit.booking.start + visit.booking.request.length <= now
-  claim match result {
-    none => @bookings.get(visit.id) == visit.booking and not is_over
-    some(:changed) => @bookings.get(visit.id) is some(it) and it != visit.booking
-    some(:over) => is_over
-    some(:cancelled) => not @bookings.has(visit.id)
-  }
-
-  if @bookings.get(visit.id) is some(it) and it != visit.booking { return :changed }
-  if visit.booking.end() <= now { return :over }
-  if @bookings.has(visit.id) { none } else { :cancelled }
-}
-
 // Fails with a Lapse if the visit can't be moved, and returns false if the new booking can't be
 // made. The visit keeps its id, so that another tab that's moving it can tell that it has changed.
 pub fn Desk.move(edit self, visit: Visit, booking: Booking, now: Tick) -> Bool {
@@ -206,63 +184,63 @@ pub fn Desk.move(edit self, visit: Visit, booking: Booking, now: Tick) -> Bool {
       or (id == visit.id and was == visit.booking and @bookings.get(id) == booking)
   }
 
-  if @lapse_of(visit, now) is some(lapse) { fail lapse }
+  if Original.visit(visit).lapse(self, now) is some(lapse) { fail lapse }
   if not @without(visit).can_book(booking) { return false }
   @bookings[visit.id] = booking
   true
 }
 
 // Returns false if the request's language has been removed, or can no longer be used in that way.
-// `replaces` is the earlier record of the same request, if it was searched for again. That has to
-// be on the list, and the new one takes over its reminder.
-pub fn Desk.record_unmet(edit self, unmet: Unmet, replaces: Seen? = none) -> Bool {
-  claim result
-    == (brief.is_listed_for(old @directory, unmet.request.language, unmet.request.mode)
-      and (old self).still_has(replaces))
+pub fn Desk.record_unmet(edit self, unmet: Unmet) -> Bool {
+  claim result == brief.is_listed_for(old @directory, unmet.request.language, unmet.request.mode)
   claim result or identical(self, old self)
-  claim identical(@directory, old @directory) and identical(@bookings, old @bookings)
-  claim @busy_times == old @busy_times
+  claim identical(self, Desk { ..old self, unmet: @unmet, last_id: @last_id })
   claim if result {
-    @last_id > old @last_id
-      and @unmet.get(RequestId(@last_id)) == Unmet {
-        ..unmet,
-        lost_start: if replaces is some(seen) {
-          (old @unmet)[seen.id].lost_start
-        } else {
-          unmet.lost_start
-        },
-      }
+    @last_id > old @last_id and @unmet.get(RequestId(@last_id)) == unmet
   }
 
   claim if result {
     every id: RequestId {
+      Int(id) == @last_id or @unmet.get(id) == (old @unmet).get(id)
+    }
+  }
+
+  claim @keeps_the_reminders_of(old self)
+
+  if not @directory.lists(unmet.request.language, unmet.request.mode) { return false }
+  @last_id += 1
+  @unmet[RequestId(@last_id)] = unmet
+  true
+}
+
+// Records a request in place of an unmet one, whose reminder it takes over. Fails with a Lapse if
+// that has left the list, and returns false as `record_unmet` does.
+pub fn Desk.record_again(edit self, seen: Seen, request: Request) -> Bool {
+  claim succeeds == (old self).is_meant(seen.id, seen)
+  claim if succeeds {
+    result == brief.is_listed_for(old @directory, request.language, request.mode)
+  }
+
+  claim (succeeds and result) or identical(self, old self)
+  claim identical(self, Desk { ..old self, unmet: @unmet, last_id: @last_id })
+  claim if succeeds and result {
+    @last_id > old @last_id
+      and @unmet.get(RequestId(@last_id)) == Unmet { ..(old @unmet)[seen.id], request }
+  }
+
+  claim if succeeds and result {
+    every id: RequestId {
       Int(id) == @last_id
-        or @unmet.get(id)
-          == if (old self).is_meant(id, replaces) { none } else { (old @unmet).get(id) }
+        or @unmet.get(id) == if id == seen.id { none } else { (old @unmet).get(id) }
     }
   }
 
   // Searching again only puts one record in the place of another, so no visitor counts twice.
-  claim if result and replaces is some(seen) {
-    (old @unmet).has(seen.id) and not @unmet.has(seen.id)
-  }
+  claim if succeeds and result { (old @unmet).has(seen.id) and not @unmet.has(seen.id) }
+  claim @keeps_the_reminders_of(old self)
 
-  // A visitor whose booking fell through still has to be told.
-  claim every _, was in old @unmet {
-    was.lost_start is none or any _, it in @unmet { it.lost_start == was.lost_start }
-  }
-
-  if not @directory.lists(unmet.request.language, unmet.request.mode) { return false }
-  var recorded = unmet
-  if replaces is some(seen) {
-    if not @is_unmet(seen) { return false }
-    recorded.lost_start = @unmet[seen.id].lost_start
-    _ = @dismiss(seen)
-  }
-
-  @last_id += 1
-  @unmet[RequestId(@last_id)] = recorded
-  true
+  if not @is_unmet(seen) { fail Lapse.off_the_list }
+  @record_unmet(Unmet { request, lost_start: @unmet[seen.id].lost_start }) and @dismiss(seen)
 }
 
 pub fn Desk.is_unmet(self, seen: Seen) -> Bool { @unmet.get(seen.id)?.request == seen.request }
@@ -299,13 +277,23 @@ pub fn Desk.put_back(edit self, id: RequestId, unmet: Unmet) -> Bool {
   true
 }
 
-spec fn Desk.still_has(self, replaces: Seen?) -> Bool {
-  replaces is not some(seen) or @is_meant(seen.id, seen)
+// The booking is there under a new id, and the other visits are as they were.
+spec fn Desk.has_one_new_visit(self, was: Desk, booking: Booking) -> Bool {
+  @last_id > was.last_id and every id: RequestId {
+    @bookings.get(id) == if Int(id) == @last_id { some(booking) } else { was.bookings.get(id) }
+  }
+}
+
+// A visitor whose booking fell through still has to be told.
+spec fn Desk.keeps_the_reminders_of(self, was: Desk) -> Bool {
+  every _, earlier in was.unmet {
+    earlier.lost_start is none or any _, it in @unmet { it.lost_start == earlier.lost_start }
+  }
 }
 
 // Whether the unmet request with this id is the very one that the supervisor saw.
-spec fn Desk.is_meant(self, id: RequestId, seen: Seen?) -> Bool {
-  seen is some(it) and it.id == id and @unmet.get(id) is some(there) and there.request == it.request
+spec fn Desk.is_meant(self, id: RequestId, seen: Seen) -> Bool {
+  seen.id == id and @unmet.get(id) is some(there) and there.request == seen.request
 }
 
 // The visits that `revise` would send to the unmet requests.

@@ -107,3 +107,13 @@ test "a removed request is put back under its own id, but never over another rec
   expect desk.put_back(RequestId(1), unmet) and not desk.put_back(RequestId(1), unmet)
   expect desk == before
 }
+
+test "an unmet request that has left the list is neither booked nor recorded again" {
+  var desk = pair_desk()
+  seen = Seen { id: RequestId(1), request: asking_in(tigrinya) }
+  expect desk.record_unmet(Unmet { request: seen.request })
+  expect not desk.book_again(seen, relay_at(47)) and desk.book_again(seen, relay_at(48))
+  expect desk.book_again(seen, alone_at(52)) fails Lapse.off_the_list
+  expect desk.record_again(seen, seen.request) fails Lapse.off_the_list
+  expect desk.bookings.values() == [relay_at(48)] and desk.unmet.is_empty()
+}

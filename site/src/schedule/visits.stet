@@ -8,9 +8,10 @@ import ../parts/modes { LanguageAndMode, LevelMeter }
 import ../parts/privacy { Details, DetailsCell, RevealSwitch }
 import ../parts/refusals
 import ../parts/words
-import ../rules/desk { Desk, RequestId, Visit }
+import ../rules/desk { Desk, RequestId }
 import ../rules/hours { Stretch }
 import ../rules/languages { Level, Mode }
+import ../rules/originals { Visit }
 import ../rules/ticks { Tick, on_the_wall }
 import ../state/clock
 import ../state/form
@@ -73,7 +74,7 @@ fn move(row: Row, is_revealed: Bool) {
   id = RequestId(row.id)
   visit = Visit { id, booking: store.desk.bookings[id] }
   if not await privacy.may_open(visit.booking.request, is_revealed, "Moving the visit") { return }
-  form.start_move(visit)
+  form.reopen(:visit(visit))
   router.push("#find")
 }
 

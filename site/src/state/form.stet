@@ -5,12 +5,13 @@ import ../parts/refusals
 import ../rules/bookings { Booking }
 import ../rules/changes { Refusal }
 import ../rules/days { Days, week_from }
-import ../rules/desk { Desk, Lapse, Seen, Unmet, Visit }
+import ../rules/desk { Desk }
 import ../rules/directory { Team }
 import ../rules/draft { Draft, draft_from }
 import ../rules/gaps { Gap }
 import ../rules/hours { Stretch }
 import ../rules/languages { Language, LanguageId }
+import ../rules/originals { Lapse, Original, Visit }
 import ../rules/requests { Request }
 import ../rules/search { Offer }
 import ../sample/examples { Example }
@@ -29,14 +30,12 @@ pub live days = @draft.days_on(clock.today)
 pub live request = @draft.request(clock.now)
 pub live flaw = @draft.hours.filter_map(it => it.flaw()).first()
 
-// The visit that this request will replace. It stays booked until then.
-pub var moving: Visit? = none
+// The visit or the unmet request that this one will replace, which stays on record until then. It
+// stays here even if it lapses, or the next press would book or count its visitor a second time.
+pub var original: Original? = none
 
-pub live lapse: Lapse? = if @moving is some(visit) {
-  store.desk.lapse_of(visit, clock.now.tick())
-} else {
-  none
-}
+pub live lapse: Lapse? = @original?.lapse(store.desk, clock.now.tick())
+pub live moving: Visit? = if @original is some(:visit(seen)) { seen } else { none }
 
 // The desk as this request's search and suggestions see it.
 pub live desk: Desk = if @moving is some(visit) { store.desk.without(visit) } else { store.desk }
@@ -58,17 +57,9 @@ pub live gap: Gap? = if @offer is none {
 pub data Outcome { booking: Booking, moved_from: Booking? }
 pub var just_booked: Outcome? = none
 
-// The unmet request that's being searched for again, which this one will replace. It stays here if
-// it leaves the list, or the next press would book or count its visitor a second time.
-pub var opened: Seen? = none
-
-pub live is_reopened = @opened is some(seen) and store.desk.is_unmet(seen)
-pub live is_off_the_list = @opened is not none and not @is_reopened
-
 // A saved request stays confidential until it's replaced, whatever the form's switch says.
-pub live holds_a_secret = @draft.is_confidential
-  or (@opened is some(seen) and seen.request.is_confidential)
-  or (@moving is some(visit) and visit.booking.request.is_confidential)
+pub live holds_a_secret =
+  @draft.is_confidential or (@original is some(it) and it.request().is_confidential)
 
 // This counts the times that the form has been cleared, so that its fields can start over too.
 pub var generation = 0
@@ -117,47 +108,38 @@ pub fn start_over(take first: Draft = Draft {}) {
   @draft = first
   @picked = none
   @just_booked = none
-  @opened = none
-  @moving = none
+  @original = none
   @generation += 1
 }
 
-pub fn reopen(earlier: Seen) {
+// Starts a move, or a Search again.
+pub fn reopen(record: Original) {
   clock.catch_up()
-  start_over(first: draft_from(earlier.request, clock.now))
-  @opened = earlier
+  start_over(first: draft_from(record.request(), clock.now))
+  @original = record
 }
 
-pub fn start_move(visit: Visit) {
-  clock.catch_up()
-  start_over(first: draft_from(visit.booking.request, clock.now))
-  @moving = visit
-}
-
-// A move that's refused isn't ended, or the next press would book a second visit.
-fn refuse_move(lapse: Lapse) {
-  toasts.show("{lapse.message} Nothing was booked.", kind: :error)
-}
-
-// During a move, the booking takes the place of that visit.
+// The booking takes the place of the original, if there is one.
 pub fn book(booking: Booking) {
   // The clock can be hours behind for the first minute after the device wakes.
   clock.catch_up()
-  if @lapse is some(lapse) { return refuse_move(lapse) }
+
+  // If a visit ended meanwhile, so did the time that it was offered, but that's the lesser news.
+  if @moving is not none and @lapse is some(lapse) { return refusals.show_lapse(lapse) }
   if booking.start < clock.now.next_tick() {
     toasts.show("That time has passed. Please check the new answer.", kind: :warning)
     return
   }
 
-  is_booked = {
-    if @moving is some(visit) { store.move(visit, booking) } else { store.book(booking, @opened) }
+  is_booked = match @original {
+    none => store.book(booking)
+    some(:unmet(seen)) => store.book_again(seen, booking)
+    some(:visit(seen)) => store.move(seen, booking)
   } catch failure {
-    match failure {
-      Lapse(lapse) => refuse_move(lapse)
+    return match failure {
+      Lapse(lapse) => refusals.show_lapse(lapse)
       Refusal(refusal) => refusals.show(refusal)
     }
-
-    return
   }
 
   if not is_booked {
@@ -174,14 +156,19 @@ pub fn book(booking: Booking) {
 }
 
 pub fn record_unmet(unmet: Request) {
-  if @moving is not none { return }
-
   // If the days or the last of the hours passed while the device slept, the answer now says so.
   clock.catch_up()
   if @request is not some(current) or current.is_ruled_out_by_hours() { return }
 
-  store.record_unmet(Unmet { request: unmet }, @opened) catch refusal {
-    return refusals.show(refusal)
+  match @original {
+    none => store.record_unmet(unmet)
+    some(:unmet(seen)) => store.record_again(seen, unmet)
+    some(:visit(_)) => return
+  } catch failure {
+    return match failure {
+      Lapse(lapse) => refusals.show_lapse(lapse)
+      Refusal(refusal) => refusals.show(refusal)
+    }
   }
 
   start_over()
@@ -197,8 +184,8 @@ pub fn choose_language(id: LanguageId?) {
   // Another language means another visitor, who mustn't take the earlier one's place or hours. Nor
   // was Starting at chosen for them.
   if @moving is not none { toasts.show("The move has ended, and changed nothing.") }
-  if @opened is not none or @moving is not none {
-    (@opened, @moving, @draft.hours) = (none, none, [])
+  if @original is not none {
+    (@original, @draft.hours) = (none, [])
     if edit @draft.days is some(given) { given.is_time_chosen = false }
   }
 

@@ -4,7 +4,9 @@ import page
 import storage
 import ../rules/bookings { Booking }
 import ../rules/changes { Change, Refusal }
-import ../rules/desk { Desk, RequestId, Seen, Unmet, Visit }
+import ../rules/desk { Desk, RequestId, Unmet }
+import ../rules/originals { Seen, Visit }
+import ../rules/requests { Request }
 import ../rules/ticks { Now, Tick, tick_at }
 import ../sample/branch
 import ./clock
@@ -87,28 +89,28 @@ fn save_change<R: Owned, E>(make_change: pure fn(edit Desk, Now) -> R fails E) -
   @slot.change(newest => make_change(edit newest.desk, now))
 }
 
-fn check_still_unmet(newest: Desk, replaces: Seen?) {
-  if replaces is some(seen) and not newest.is_unmet(seen) { fail Refusal.off_the_list }
+// The three ways to book return false if another tab has just taken the time, or changed a helper.
+// Whatever replaces an original fails with a Lapse if that has lapsed.
+pub fn book(booking: Booking) -> Bool { change_desk((newest, _) => newest.book(booking)) }
+
+pub fn book_again(seen: Seen, booking: Booking) -> Bool {
+  change_desk((newest, _) => newest.book_again(seen, booking))
 }
 
-// Returns false if another tab has just taken the time, or changed a helper.
-pub fn book(booking: Booking, replaces: Seen?) -> Bool {
-  change_desk((newest, _) => {
-    check_still_unmet(newest, replaces)
-    newest.book(booking, replaces: replaces)
-  })
-}
-
-// The same for a visit that's moved, which also fails if that has lapsed.
 pub fn move(visit: Visit, booking: Booking) -> Bool {
   change_desk((newest, now) => newest.move(visit, booking, now.tick()))
 }
 
-pub fn record_unmet(unmet: Unmet, replaces: Seen?) {
-  change_desk((newest, _) => {
-    check_still_unmet(newest, replaces)
-    if not newest.record_unmet(unmet, replaces: replaces) { fail Refusal.language_gone }
-  })
+pub fn record_unmet(request: Request) {
+  if not change_desk((newest, _) => newest.record_unmet(Unmet { request })) {
+    fail Refusal.language_gone
+  }
+}
+
+pub fn record_again(seen: Seen, request: Request) {
+  if not change_desk((newest, _) => newest.record_again(seen, request)) {
+    fail Refusal.language_gone
+  }
 }
 
 // Undoes a removal. `earlier` is the desk as it was before that.
