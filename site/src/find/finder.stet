@@ -33,21 +33,21 @@ pub view FindScreen() {
     </div>
     <div class="answer" id="answer">
       if form.original is some(:unmet(_)) { <SearchingAgain/> }
-      if form.offer is some(offer) {
-        <Found offer={offer}/>
-        <OtherOffers shown={offer}/>
-      } else if form.request is some(request) and form.gap is some(gap) {
-        <NotFound request={request} gap={gap}/>
-      } else if form.days.have_passed() {
-        <DaysPassed/>
-      } else if form.flaw is some(flaw) {
-        <FlawedHours flaw={flaw}/>
-      } else {
-        if form.just_booked is some(outcome)
-            and store.desk.bookings.any((_, it) => it == outcome.booking) {
-          <Booked booking={outcome.booking} moved_from={outcome.moved_from}/>
+      match form.answer {
+        :found(offer) => {
+          <Found offer={offer}/>
+          <OtherOffers shown={offer}/>
         }
-        <InToday/>
+        :not_found(request, gap) => <NotFound request={request} gap={gap}/>
+        :days_passed => <DaysPassed/>
+        :flawed(flaw) => <FlawedHours flaw={flaw}/>
+        :no_language => {
+          if form.just_booked is some(outcome)
+              and store.desk.bookings.any((_, it) => it == outcome.booking) {
+            <Booked booking={outcome.booking} moved_from={outcome.moved_from}/>
+          }
+          <InToday/>
+        }
       }
     </div>
   </div>

@@ -10,17 +10,15 @@ import ../state/store
 pub view Headline() {
   <button class="plain headline" on.click={Window.scroll_to("answer")}>
     <span class="lines">
-      if form.offer is some(offer) {
-        <strong class="offer">{words.moment(offer.booking.start, clock.today)}</strong>
-        <small>"With {words.team(store.directory, offer.booking.team)}"</small>
-      } else if form.request is some(request) and form.gap is some(gap) {
-        <strong>{reasons.gap(store.directory, request, gap)}</strong>
-      } else if form.days.have_passed() {
-        <strong>{reasons.days_passed}</strong>
-      } else if form.flaw is some(flaw) {
-        <strong>{reasons.flaw(flaw)}</strong>
-      } else {
-        <span class="muted">"Choose a language for an answer"</span>
+      match form.answer {
+        :found(offer) => {
+          <strong class="offer">{words.moment(offer.booking.start, clock.today)}</strong>
+          <small>"With {words.team(store.directory, offer.booking.team)}"</small>
+        }
+        :not_found(request, gap) => <strong>{reasons.gap(store.directory, request, gap)}</strong>
+        :days_passed => <strong>{reasons.days_passed}</strong>
+        :flawed(flaw) => <strong>{reasons.flaw(flaw)}</strong>
+        :no_language => <span class="muted">"Choose a language for an answer"</span>
       }
     </span>
     <Icon name={icons.arrow_down}/>

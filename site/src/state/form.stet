@@ -9,7 +9,7 @@ import ../rules/desk { Desk }
 import ../rules/directory { Team }
 import ../rules/draft { Draft, draft_from }
 import ../rules/gaps { Gap }
-import ../rules/hours { Stretch }
+import ../rules/hours { Flaw, Stretch }
 import ../rules/languages { Language, LanguageId }
 import ../rules/originals { Lapse, Original, Visit }
 import ../rules/requests { Request }
@@ -27,8 +27,7 @@ pub live language: Language? = if @draft.language is some(id) {
 }
 
 pub live days = @draft.days_on(clock.today)
-pub live request = @draft.request(clock.now)
-pub live flaw = @draft.hours.filter_map(it => it.flaw()).first()
+live request = @draft.request(clock.now)
 
 // The visit or the unmet request that this one will replace, which stays on record until then. It
 // stays here even if it lapses, or the next press would book or count its visitor a second time.
@@ -44,13 +43,21 @@ pub live desk: Desk = if @moving is some(visit) { store.desk.without(visit) } el
 var picked: Team? = none
 
 pub live offers = @request.map(request => search.offers(@desk, request)) else []
-pub live offer: Offer? = @offers.first_where(it => it.booking.team == @picked) else @offers.first()
 
-// Why there's no offer.
-pub live gap: Gap? = if @offer is none {
-  @request.map(request => gaps.gap(@desk, request))
+pub type Answer = found(Offer) | not_found(Request, Gap) | days_passed | flawed(Flaw) | no_language
+
+// What Find help says, both in its headline and in full.
+pub live answer: Answer = if @request is some(request) {
+  match @offers.first_where(it => it.booking.team == @picked) else @offers.first() {
+    some(offer) => :found(offer)
+    none => :not_found(request, gaps.gap(@desk, request))
+  }
+} else if @days.have_passed() {
+  :days_passed
+} else if @draft.hours.filter_map(it => it.flaw()).first() is some(flaw) {
+  :flawed(flaw)
 } else {
-  none
+  :no_language
 }
 
 // The booking that was just made, which stays on the screen for the visitor to note down.
