@@ -18,13 +18,14 @@ import ./rules/ticks { Now }
 import ./schedule/printing { Printout }
 import ./schedule/schedule { ScheduleScreen }
 import ./state/clock { DeviceClock, RealClock }
+import ./state/desk_changes
 import ./state/form
 import ./state/store
 import ./state/undo
 
 // No handler on any screen saves over records that can't be read, or replaces the records unasked.
 claim never uses Storage.set except [store.save_change, store.replace_all, clock.accept_date]
-claim before store.save_change(_) { store.is_readable_now() returned true }
+claim before store.save_change(_) { store.check_readable() returned true }
 claim before store.replace_all(_) { dialog.confirm returned true }
 
 // Nor does any erase or change them while the date is in doubt.
@@ -32,14 +33,14 @@ claim before store.save_change(_) { clock.check_date() returned true }
 claim before store.replace_all(_) { clock.check_date() returned true }
 
 // Nor while this tab has an unsaved change, and has missed what another has saved since.
-claim before store.save_change(_) { store.is_up_to_date_now() returned true }
-claim before store.replace_all(_) { store.is_up_to_date_now() returned true }
+claim before store.save_change(_) { store.check_up_to_date() returned true }
+claim before store.replace_all(_) { store.check_up_to_date() returned true }
 
 // The page's clock is behind just after the device wakes, so it's read again for every booking, and
 // the visit doesn't start before that minute.
-claim before store.book(booking) { is_in_time(booking, clock.now) }
-claim before store.book_again(_, booking) { is_in_time(booking, clock.now) }
-claim before store.move(_, booking) { is_in_time(booking, clock.now) }
+claim before desk_changes.book(booking) { is_in_time(booking, clock.now) }
+claim before desk_changes.book_again(_, booking) { is_in_time(booking, clock.now) }
+claim before desk_changes.move(_, booking) { is_in_time(booking, clock.now) }
 
 spec fn is_in_time(booking: Booking, now: Now) -> Bool {
   clock.catch_up() called and booking.start * 15 >= now.day * 1440 + now.minute
@@ -47,17 +48,17 @@ spec fn is_in_time(booking: Booking, now: Now) -> Bool {
 
 // While the form is open on a visit or an unmet request, nothing is booked or recorded except in
 // its place. So during a move, no second visit is booked, and nothing goes unmet.
-claim before store.book(_) { form.original is none }
-claim before store.record_unmet(_) { form.original is none }
-claim before store.move(seen, _) { form.original == some(:visit(seen)) }
-claim before store.book_again(seen, _) { form.original == some(:unmet(seen)) }
-claim before store.record_again(seen, _) { form.original == some(:unmet(seen)) }
+claim before desk_changes.book(_) { form.original is none }
+claim before desk_changes.record_unmet(_) { form.original is none }
+claim before desk_changes.move(seen, _) { form.original == some(:visit(seen)) }
+claim before desk_changes.book_again(seen, _) { form.original == some(:unmet(seen)) }
+claim before desk_changes.record_again(seen, _) { form.original == some(:unmet(seen)) }
 
 // A sheet is printed from the clock and the saved records as they are then, and for no past day.
 claim before Window.print() {
   clock.catch_up() called
-    and store.is_readable_now() returned true
-    and store.is_up_to_date_now() returned true
+    and store.check_readable() returned true
+    and store.check_up_to_date() returned true
 }
 
 claim before Window.print() { printing.day_to_print is some(day) and day >= clock.now.day }

@@ -1,7 +1,7 @@
 // Saying why a change wasn't made, where there's no form to say it in.
 import widgets/toasts
-import ../rules/changes { Refusal }
 import ../rules/originals { Lapse }
+import ../rules/refusal { Refusal }
 
 pub fn show(refusal: Refusal) { toasts.show(refusal.message, kind: :error) }
 

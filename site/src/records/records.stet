@@ -14,6 +14,7 @@ import ../rules/desk { Desk }
 import ../rules/ticks { Day }
 import ../sample/branch
 import ../sample/catalog
+import ../state/checks
 import ../state/clock
 import ../state/form
 import ../state/store { Saved }
@@ -23,7 +24,7 @@ fn download_backup() {
   name = "interpreter-directory-{time.Date.from_day_number(clock.today)}.json"
 
   // Records that can't be read are given as they are, so that someone can mend them.
-  text = if store.is_readable_now() { json.encode(store.saved) } else { store.saved_text() else "" }
+  text = if store.check_readable() { json.encode(store.saved) } else { store.saved_text() else "" }
   Files.download(File([text], name))
 }
 
@@ -33,41 +34,30 @@ fn summary(desk: Desk) -> Text {
   "{helpers}, {bookings} and {desk.unmet.size.with_noun("unmet request", "unmet requests")}"
 }
 
-fn refuse_if_out_of_date() -> Bool {
-  if store.is_up_to_date_now() { return false }
-  refusals.show(:out_of_date)
-  true
-}
-
 // Returns false if that's refused, or the supervisor thought better of it.
 fn replace_with(next: Saved, question: Str) -> Bool {
-  // The question would count this tab's records, and not the ones that would be erased.
-  if refuse_if_out_of_date() { return false }
-
-  detail = if store.is_readable_now() {
-    "This erases the {summary(store.desk)} that are here now."
-  } else {
-    "This erases the saved records that couldn’t be read. To keep a copy, download a backup first."
-  }
-
-  if not await dialog.confirm(
-    question,
-    detail: detail,
-    accept: "Erase and continue",
-    is_destructive: true,
-  ) {
-    return false
-  }
-
-  if refuse_if_out_of_date() { return false }
-  if not clock.check_date() {
-    refusals.show(:date_in_doubt)
+  {
+    checks.before_asking_to_replace()
+    if not await may_erase(question) { return false }
+    checks.before_replacing()
+  } catch refusal {
+    refusals.show(refusal)
     return false
   }
 
   store.replace_all(next)
   form.start_over()
   true
+}
+
+fn may_erase(question: Str) -> Bool {
+  detail = if store.check_readable() {
+    "This erases the {summary(store.desk)} that are here now."
+  } else {
+    "This erases the saved records that couldn’t be read. To keep a copy, download a backup first."
+  }
+
+  await dialog.confirm(question, detail: detail, accept: "Erase and continue", is_destructive: true)
 }
 
 action start_empty() {

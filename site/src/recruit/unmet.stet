@@ -13,6 +13,7 @@ import ../rules/originals { Seen }
 import ../rules/recruiting { Review }
 import ../rules/ticks { on_the_wall }
 import ../state/clock
+import ../state/desk_changes
 import ../state/form
 import ../state/store
 import ../state/undo
@@ -61,9 +62,9 @@ action dismiss(review: Review) {
   overlap if running
 
   earlier = copy store.desk
-  store.dismiss(as_seen(review)) catch refusal { return refusals.show(refusal) }
+  desk_changes.dismiss(as_seen(review)) catch refusal { return refusals.show(refusal) }
   if await undo.offer("Removed the request.") {
-    store.put_back(review.id, review.unmet, earlier) catch refusal { refusals.show(refusal) }
+    desk_changes.put_back(review.id, review.unmet, earlier) catch refusal { refusals.show(refusal) }
   }
 }
 

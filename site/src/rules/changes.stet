@@ -5,6 +5,7 @@ import ./desk { Desk }
 import ./directory { Directory }
 import ./helpers { Helper, HelperId }
 import ./languages { Ability, Language, LanguageId, Mode, Substitute }
+import ./refusal { Refusal }
 
 // `before` is the record as the supervisor saw it. Another tab may have changed it since, or
 // restored a backup in which its id is some other record's.
@@ -17,21 +18,6 @@ pub type Change =
   | remove_language(id: LanguageId, before: Language)
   | add_substitute(Substitute)
   | remove_substitute(Substitute)
-
-pub table Refusal   | message: Str {
-  changed_meanwhile | "This record was changed in another tab. Close it and open it again."
-  already_gone      | "That was just changed in another tab, so nothing was removed."
-  language_changed  | "One of these languages was changed in another tab. Remove it, and add it again."
-  language_gone     | "The request wasn’t recorded, because its language was removed or changed."
-  records_replaced  | "That can’t be undone, because the records have been replaced."
-  name_taken        | "There’s already a language with this name."
-  in_use            | "A helper, a substitute or a request still uses this language."
-  same_language     | "Choose two different languages."
-  wrong_mode        | "A sign language can only be signed, and any other only spoken or read."
-  unreadable        | "Nothing was saved, because that would erase the records that couldn’t be read."
-  date_in_doubt     | "Nothing was changed, because today’s date hasn’t been confirmed."
-  out_of_date       | "Nothing was changed, because this tab is out of date. Reload it."
-}
 
 // The desk's directory as it would be after the change.
 pub fn applied(desk: Desk, change: Change) -> Directory {

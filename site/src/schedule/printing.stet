@@ -1,8 +1,10 @@
 // What's printed in place of the page: a day's sheet, or a line that keeps a secret off paper.
 import icons { Icon }
 import widgets/toasts
+import ../parts/refusals
 import ../rules/sheet
 import ../rules/ticks { Day }
+import ../state/checks
 import ../state/clock
 import ../state/store
 import ./day_sheet { DaySheet }
@@ -13,18 +15,7 @@ fn print_day(day: Day) {
   // It prints, or else says why not.
   claim Window.print called or toasts.show called
 
-  // Just after the device wakes, the clock can be hours behind, and a save may not have been heard.
-  clock.catch_up()
-  if not store.is_up_to_date_now() {
-    toasts.show("Nothing was printed, because this tab is out of date. Reload it.", kind: :error)
-    return
-  }
-
-  if not store.is_readable_now() {
-    toasts.show("Nothing was printed, because the saved records couldn’t be read.", kind: :error)
-    return
-  }
-
+  checks.before_printing() catch refusal { return refusals.show(refusal) }
   if day < clock.today {
     toasts.show("That day has passed, so nothing was printed.", kind: :warning)
     return
@@ -51,8 +42,7 @@ task keep_the_sheet_current {
 
   loop {
     await Window.wait_for(["beforeprint"])
-    clock.catch_up()
-    if not store.is_up_to_date_now() or not store.is_readable_now() { @day_to_print = none }
+    checks.before_printing() catch _ { @day_to_print = none }
   }
 }
 

@@ -4,6 +4,7 @@ import ../parts/timeline { Timeline }
 import ../parts/words
 import ../rules/day_plan
 import ../state/clock
+import ../state/desk_changes
 import ../state/store
 import ./printing { PrintButton }
 import ./visits { Visits }
@@ -29,7 +30,7 @@ pub view ScheduleScreen() {
         <button
           class="icon"
           aria-label="Previous day"
-          disabled={@days_ahead <= -store.days_remembered}
+          disabled={@days_ahead <= -desk_changes.days_remembered}
           on.click={@days_ahead -= 1}
         >
           <Icon name={icons.chevron_left}/>

@@ -14,6 +14,7 @@ import ../rules/languages { Level, Mode }
 import ../rules/originals { Visit }
 import ../rules/ticks { Tick, on_the_wall }
 import ../state/clock
+import ../state/desk_changes
 import ../state/form
 import ../state/store
 
@@ -66,7 +67,7 @@ fn cancel(row: Row) {
     decline: "Keep it",
     is_destructive: true,
   ) {
-    store.cancel(id, asked_about) catch refusal { refusals.show(refusal) }
+    desk_changes.cancel(id, asked_about) catch refusal { refusals.show(refusal) }
   }
 }
 

@@ -3,7 +3,6 @@
 import widgets/toasts
 import ../parts/refusals
 import ../rules/bookings { Booking }
-import ../rules/changes { Refusal }
 import ../rules/days { Days, week_from }
 import ../rules/desk { Desk }
 import ../rules/directory { Team }
@@ -12,10 +11,12 @@ import ../rules/gaps { Gap }
 import ../rules/hours { Flaw, Stretch }
 import ../rules/languages { Language, LanguageId }
 import ../rules/originals { Lapse, Original, Visit }
+import ../rules/refusal { Refusal }
 import ../rules/requests { Request }
 import ../rules/search { Offer }
 import ../sample/examples { Example }
 import ./clock
+import ./desk_changes
 import ./store
 
 pub var draft = first_draft()
@@ -139,9 +140,9 @@ pub fn book(booking: Booking) {
   }
 
   is_booked = match @original {
-    none => store.book(booking)
-    some(:unmet(seen)) => store.book_again(seen, booking)
-    some(:visit(seen)) => store.move(seen, booking)
+    none => desk_changes.book(booking)
+    some(:unmet(seen)) => desk_changes.book_again(seen, booking)
+    some(:visit(seen)) => desk_changes.move(seen, booking)
   } catch failure {
     return match failure {
       Lapse(lapse) => refusals.show_lapse(lapse)
@@ -168,8 +169,8 @@ pub fn record_unmet(unmet: Request) {
   if @request is not some(current) or current.is_ruled_out_by_hours() { return }
 
   match @original {
-    none => store.record_unmet(unmet)
-    some(:unmet(seen)) => store.record_again(seen, unmet)
+    none => desk_changes.record_unmet(unmet)
+    some(:unmet(seen)) => desk_changes.record_again(seen, unmet)
     some(:visit(_)) => return
   } catch failure {
     return match failure {

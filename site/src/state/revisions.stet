@@ -5,6 +5,7 @@ import ../parts/words
 import ../rules/bookings { Booking }
 import ../rules/changes { Change }
 import ./clock
+import ./desk_changes
 import ./store
 
 // Asks first if the change would break bookings. Returns false if the answer was no.
@@ -13,7 +14,7 @@ pub fn make(change: Change) -> Bool {
   broken = store.desk.broken_by(changes.applied(store.desk, change), clock.now.tick())
   if not broken.is_empty() and not await may_break(broken) { return false }
 
-  released = store.revise(change)
+  released = desk_changes.revise(change)
   if released > 0 {
     visits = released.with_noun("visit needs", "visits need")
     toasts.show(

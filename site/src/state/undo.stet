@@ -1,6 +1,6 @@
 // Offering to undo a removal.
 import widgets/toasts
-import ../rules/changes { Refusal }
+import ../rules/refusal { Refusal }
 import ./store
 
 // Returns true if the supervisor asked for it back, and these are still the records that it left.
