@@ -1,6 +1,6 @@
 // Steps that the page tests share. Their clock starts at 9 am on Monday, 1 March 2027.
 import json
-import test_tabs { BrowserTab, css, open_blank_tab, role }
+import test_tabs { BrowserTab, css, open_blank_tab, open_tab, role, wait }
 import ./rules/desk { Desk }
 import ./rules/directory { Directory }
 import ./rules/fixtures { person, speaks }
@@ -111,6 +111,22 @@ pub fn asking_the_three() -> BrowserTab {
   tab
 }
 
+// Opens the sample, and gives Lucía today off, so that Ana's visit at 10 am falls through.
+pub fn with_anas_visit_lost(form_open_for: Duration = 0s) -> BrowserTab {
+  tab = open_tab("/#helpers")
+  tab.click("Edit Lucía Ferreira")
+  wait(form_open_for)
+  click_each(tab, ["Add time away", "Save", "Change it anyway"])
+  tab
+}
+
+// Closes the tab, and opens another some days later.
+pub fn reopened_after(tab: BrowserTab, days: Int, address: Str) -> BrowserTab {
+  tab.close()
+  wait(24h * days)
+  open_tab(address)
+}
+
 pub fn with_desk(desk: Desk, browser: Str = "tab") -> BrowserTab {
   tab = open_blank_tab(browser: browser)
   tab.store(:local, "desk", json.encode(Saved { desk, is_sample: false }))
@@ -120,6 +136,18 @@ pub fn with_desk(desk: Desk, browser: Str = "tab") -> BrowserTab {
 
 // The time of the visit that's offered, if there is one.
 pub fn offered(tab: BrowserTab) -> List<Text> { tab.texts(css(".found h2")) }
+
+// Why there's no offer, and then what stops each helper who comes close.
+pub fn verdict(tab: BrowserTab) -> List<Text> { tab.texts(css(".not-found h2, .misses p")) }
+
+// The link's label changes while there's a visitor to tell.
+pub fn go_to_recruit(tab: BrowserTab) { tab.click(css("nav a", showing: "Recruit")) }
+
+// Goes to Recruit, and gives each skill with its count.
+pub fn ranking(tab: BrowserTab) -> List<Text> {
+  go_to_recruit(tab)
+  tab.texts(css(".needs :is(strong, .count)")).chunks(2).map(it => it.join(", "))
+}
 
 pub data Paper { heading: List<Text>, lines: List<Text>, foot: List<Text> }
 

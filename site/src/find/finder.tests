@@ -1,9 +1,7 @@
 import test_tabs { BrowserTab, css, open_blank_tab, open_tab, wait }
-import ../steps { ask }
+import ../steps { ask, offered }
 
 with test_tabs
-
-fn when(tab: BrowserTab) -> List<Text> { tab.texts(css(".found h2")) }
 
 fn people(tab: BrowserTab) -> List<Text> { tab.texts(css(".chain .person strong")) }
 
@@ -12,7 +10,7 @@ fn links(tab: BrowserTab) -> List<Text> { tab.texts(css(".chain .language, .chai
 // Selam works from 10 to 2, and Omar from noon, but he's booked until 1.
 test "the sample opens on a relay, at the first time that both helpers are free" {
   tab = open_tab("/")
-  expect when(tab) == ["Today at 1 pm"]
+  expect offered(tab) == ["Today at 1 pm"]
   expect people(tab) == ["Visitor", "Selam Tesfay", "Omar Haddad"]
   expect links(tab) == ["Tigrinya", "Fluent", "Arabic", "Good", "weakest link"]
   expect tab.texts(css(".rating")) == ["Rated Good"]
@@ -21,7 +19,7 @@ test "the sample opens on a relay, at the first time that both helpers are free"
 test "accepting a lower rating can bring a relay forward" {
   tab = open_tab("/")
   tab.click("Basic")
-  expect when(tab) == ["Today at 10 am"]
+  expect offered(tab) == ["Today at 10 am"]
   expect links(tab) == ["Tigrinya", "Fluent", "English", "Basic", "weakest link"]
   expect tab.texts(css(".rating")) == ["Rated Basic"]
 }
@@ -32,15 +30,15 @@ test "a substitute is named, and is rated no better than was recorded" {
   expect people(tab) == ["Visitor", "Rohan Mehta"]
   expect links(tab) == ["Hindi", "Good", "stands in for Urdu"]
   tab.click("Reading")
-  expect when(tab).is_empty()
+  expect offered(tab).is_empty()
 }
 
 test "a confidential request passes over a helper who isn't approved" {
   tab = open_tab("/")
   ask(tab, "English", "Jobs and résumés")
-  expect (when(tab), people(tab)) == (["Today at 9 am"], ["Visitor", "Joy Santos"])
+  expect (offered(tab), people(tab)) == (["Today at 9 am"], ["Visitor", "Joy Santos"])
   tab.click("Confidential")
-  expect (when(tab), people(tab)) == (["Tomorrow at 9 am"], ["Visitor", "Daniel Roy"])
+  expect (offered(tab), people(tab)) == (["Tomorrow at 9 am"], ["Visitor", "Daniel Roy"])
 }
 
 test "a sign language switches the request to signing, and a spoken one switches it back" {
@@ -54,18 +52,18 @@ test "a sign language switches the request to signing, and a spoken one switches
 test "a half-typed language has no answer" {
   tab = open_tab("/")
   tab.type("Visitor’s language", "Ta")
-  expect when(tab).is_empty()
+  expect offered(tab).is_empty()
 }
 
 test "the answer keeps to the visitor's days, start and length" {
   tab = open_tab("/")
   tab.type("Length", "1 h 30 min")
-  expect when(tab) == ["Wed, Mar 3 at 3 pm"]
+  expect offered(tab) == ["Wed, Mar 3 at 3 pm"]
   tab.type("From", "Wed, Mar 3")
   tab.type("Starting at", "5:45 pm")
-  expect when(tab) == ["Sat, Mar 6 at 11 am"]
+  expect offered(tab) == ["Sat, Mar 6 at 11 am"]
   tab.type("Until", "Fri, Mar 5")
-  expect when(tab).is_empty()
+  expect offered(tab).is_empty()
 }
 
 // Selam and Omar are free together from 1 to 2 today, and from 3 to 7 on Wednesday.
@@ -88,9 +86,9 @@ test "the answer moves on with the clock, in the device's own zone" {
   tab.set_time_zone("America/Toronto")
   tab.visit("/")
   wait(9h)
-  expect when(tab) == ["Today at 1 pm"]
+  expect offered(tab) == ["Today at 1 pm"]
   wait(61s)
-  expect when(tab) == ["Today at 1:15 pm"]
+  expect offered(tab) == ["Today at 1:15 pm"]
 }
 
 test "booking clears the form, says what to tell the visitor, and takes up the time" {
@@ -101,7 +99,7 @@ test "booking clears the form, says what to tell the visitor, and takes up the t
   expect tab.value("Visitor’s language") == "" and not tab.is_visible("Book this time")
 
   tab.reload()
-  expect when(tab) == ["Today at 1:30 pm"]
+  expect offered(tab) == ["Today at 1:30 pm"]
 }
 
 test "a new request keeps nothing of the last one" {
@@ -145,11 +143,11 @@ test "two tabs can't book the same time, even if one hasn't heard from the other
   elsewhere = open_tab("/", browser: "other")
   elsewhere.click("Book this time")
   tab.store(:local, "desk", elsewhere.stored(:local, "desk"), is_heard: false)
-  expect when(tab) == ["Today at 1 pm"]
+  expect offered(tab) == ["Today at 1 pm"]
 
   tab.click("Book this time")
   expect tab.has_text(css(".toast"), "changed in another tab")
-  expect when(tab) == ["Today at 1:30 pm"]
+  expect offered(tab) == ["Today at 1:30 pm"]
 }
 
 test "each example shows what its button says" {
@@ -159,7 +157,7 @@ test "each example shows what its button says" {
   tab.click("Hindi for Urdu")
   expect links(tab) == ["Hindi", "Good", "stands in for Urdu"]
   tab.click("After work")
-  expect when(tab) == ["Tomorrow at 5 pm"] and tab.count(css(".stretch")) == 2
+  expect offered(tab) == ["Tomorrow at 5 pm"] and tab.count(css(".stretch")) == 2
   tab.click("A letter in Tamil")
   expect tab.is_visible("Nobody reads Tamil")
   tab.click("A confidential matter")

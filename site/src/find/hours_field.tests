@@ -1,10 +1,8 @@
 import test_tabs { BrowserTab, css }
 import ../rules/fixtures { stretch }
-import ../steps { add_hours, ask, asking_the_three, offered, stored_desk }
+import ../steps { add_hours, ask, asking_the_three, offered, stored_desk, verdict }
 
 with test_tabs
-
-fn verdict(tab: BrowserTab) -> List<Text> { tab.texts(css(".not-found h2")) }
 
 test "the whole visit lies within the hours, and stretches that touch count as one" {
   tab = asking_the_three()

@@ -1,11 +1,9 @@
 import test_tabs { BrowserTab, css, open_tab }
 import ../rules/fixtures { monday }
 import ../rules/requests { Request }
-import ../steps { add_hours, ask, asking_the_three, offered, stored_desk }
+import ../steps { add_hours, ask, asking_the_three, offered, stored_desk, verdict }
 
 with test_tabs
-
-fn verdict(tab: BrowserTab) -> List<Text> { tab.texts(css(".not-found h2, .misses p")) }
 
 test "someone who speaks a language isn't offered to read it" {
   tab = open_tab("/")
@@ -51,7 +49,7 @@ test "waiting longer gives the time that was promised" {
   expect tab.texts(css(".suggestion p"))
     == ["If the visitor can come later: Wed, Mar 3 at 10 am, with Oksana Melnyk."]
   tab.click("Wait longer")
-  expect tab.texts(css(".found h2")) == ["Wed, Mar 3 at 10 am"]
+  expect offered(tab) == ["Wed, Mar 3 at 10 am"]
 }
 
 test "a lower rating is suggested, but not taken unasked" {

@@ -1,7 +1,9 @@
 import test_tabs { BrowserTab, css, open_tab, role, wait }
 import ../rules/fixtures { monday, reads, speaks }
 import ../rules/helpers { Absence, Shift }
-import ../steps { ask, column, language_id, pick_language, stored_desk }
+import ../steps {
+  ask, column, language_id, offered, pick_language, stored_desk, with_anas_visit_lost,
+}
 
 with test_tabs
 
@@ -30,7 +32,7 @@ test "a new helper is found for what they speak, and not for reading it" {
   tab.reload()
   tab.click("Find help")
   ask(tab, "Korean", "Housing")
-  expect tab.texts(css(".found h2")) == ["Tomorrow at 10:45 am"]
+  expect offered(tab) == ["Tomorrow at 10:45 am"]
   tab.click("Reading")
   expect tab.is_visible("Nobody reads Korean")
 }
@@ -92,11 +94,7 @@ test "each control changes its own part of a record, and can take away as well a
 
 // Lucía's visit runs from 10 to 11.
 test "a visit that an edit breaks in its last minutes still joins the unmet requests" {
-  tab = open_editor("Lucía Ferreira")
-  wait(118m)
-  tab.click("Add time away")
-  tab.click("Save")
-  tab.click("Change it anyway")
+  tab = with_anas_visit_lost(form_open_for: 118m)
   expect stored_desk(tab).unmet.size == 10
 }
 
@@ -153,7 +151,7 @@ test "a helper who's away is passed over, and the schedule says so" {
   tab.type("Last day away", "2027-03-03")
   tab.click("Save")
   tab.click("Find help")
-  expect tab.texts(css(".found h2")) == ["Sat, Mar 6 at 11 am"]
+  expect offered(tab) == ["Sat, Mar 6 at 11 am"]
   tab.click("Schedule")
   expect tab.texts(css(".away")) == ["Away: Selam Tesfay"]
 }

@@ -1,6 +1,6 @@
 // Records as the page saved them before requests had hours.
 import test_tabs { css, open_blank_tab }
-import ../steps { ask, offered, restore_file, stored_desk }
+import ../steps { ask, offered, ranking, restore_file, stored_desk }
 
 with test_tabs
 
@@ -30,9 +30,8 @@ test "older records and backups open with no hours, and give the same offers and
 
   ask(tab, "Dari", "Housing")
   expect offered(tab) == ["Today at 12 pm"]
-  tab.click("Recruit")
-  expect tab.texts(css(".needs :is(strong, .count), .standing"))
-    == ["Speaking English", "1 request", "Nobody speaks English"]
+  expect ranking(tab) == ["Speaking English, 1 request"]
+  expect tab.texts(css(".standing")) == ["Nobody speaks English"]
 
   desk = stored_desk(tab)
   expect desk.bookings.values().map(it => it.request.hours.size) == [0]

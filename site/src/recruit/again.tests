@@ -1,20 +1,17 @@
 // Searching again for a request that leaves the list meanwhile.
 import test_tabs { BrowserTab, css, open_tab, role, wait }
 import ../state/clock { DeviceClock }
-import ../steps { JumpingClock, ask, offered, stored_desk, visits_and_unmet, with_amina }
+import ../steps {
+  JumpingClock, ask, go_to_recruit, offered, ranking, stored_desk, visits_and_unmet, with_amina,
+  with_anas_visit_lost,
+}
 
 with test_tabs, DeviceClock = JumpingClock {}
 
 const off_the_list = "This request is no longer on the list"
 
-fn go_to_recruit(tab: BrowserTab) { tab.click(css("nav a", showing: "Recruit")) }
-
 fn searching_again_for_ana() -> BrowserTab {
-  tab = open_tab("/#helpers")
-  for target in ["Edit Lucía Ferreira", "Add time away", "Save", "Change it anyway"] {
-    tab.click(target)
-  }
-
+  tab = with_anas_visit_lost()
   go_to_recruit(tab)
   tab.click("Search again: Spanish, Today")
   tab
@@ -38,13 +35,12 @@ test "or is counted once" {
     role(:button, "Undo"),
     "Find help",
     "Record as unmet",
-    "Recruit",
   ] {
     tab.click(target)
   }
 
   expect visits_and_unmet(tab) == (6, 9)
-  expect tab.texts(css(".needs :is(strong, .count)"))[2..4] == ["Speaking Rohingya", "3 requests"]
+  expect ranking(tab)[1] == "Speaking Rohingya, 3 requests"
 }
 
 fn expect_refusals(tab: BrowserTab, left: (Int, Int)) {

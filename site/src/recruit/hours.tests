@@ -2,22 +2,15 @@
 import test_tabs { BrowserTab, css, open_tab, wait }
 import ../rules/fixtures { monday }
 import ../steps {
-  add_hours, asking_the_three, downloaded_backup, offered, restore_file, stored_desk,
+  add_hours, asking_the_three, downloaded_backup, go_to_recruit, offered, ranking, reopened_after,
+  restore_file, stored_desk,
 }
 
 with test_tabs
 
-fn needs(tab: BrowserTab) -> List<Text> { tab.texts(css(".needs :is(strong, .count)")) }
-
 fn standing(tab: BrowserTab) -> List<Text> { tab.texts(css(".standing")) }
 
 fn hours_listed(tab: BrowserTab) -> List<Text> { tab.texts(css(".visitor-hours span")) }
-
-fn reopened_after(tab: BrowserTab, days: Int) -> BrowserTab {
-  tab.close()
-  wait(24h * days)
-  open_tab("/#recruit")
-}
 
 // Carol could advise then, but Bashir isn't approved to interpret, and Amina has gone home.
 fn with_unmet_on_wednesday_evening() -> BrowserTab {
@@ -30,14 +23,14 @@ fn with_unmet_on_wednesday_evening() -> BrowserTab {
 
 test "a request counts for what was lacking within its hours, until it can be met in them" {
   earlier = with_unmet_on_wednesday_evening()
-  expect needs(earlier) == ["Speaking Dari", "1 request"]
+  expect ranking(earlier) == ["Speaking Dari, 1 request"]
   expect earlier.has_text(css(".needs"), "1 where only more hours were needed")
   expect standing(earlier) == ["Nobody can help in the visitor’s hours"]
 
   (days, outlook) =
     each((0, "Can be booked: Wed, Mar 3 at 6:30 pm"), (3, "Today’s helpers could have met it"))
-  tab = reopened_after(earlier, days)
-  expect needs(tab) == ["Speaking Dari", "1 request"]
+  tab = reopened_after(earlier, days, "/#recruit")
+  expect ranking(tab) == ["Speaking Dari, 1 request"]
   for target in [
     "Helpers",
     "Edit Bashir",
@@ -48,11 +41,11 @@ test "a request counts for what was lacking within its hours, until it can be me
     tab.click(target)
   }
 
-  expect standing(tab) == [outlook] and needs(tab).is_empty()
+  expect standing(tab) == [outlook] and ranking(tab).is_empty()
 }
 
 test "Search again keeps the days that are left, though the hours leave no room in them" {
-  tab = reopened_after(with_unmet_on_wednesday_evening(), 3)
+  tab = reopened_after(with_unmet_on_wednesday_evening(), 3, "/#recruit")
   tab.click("Search again: Dari, Mon, Mar 1")
   tab.click("Show it")
   expect tab.value("Until") == "{monday + 6}" and tab.has_text(css(".answer"), "leave no room")
@@ -61,12 +54,12 @@ test "Search again keeps the days that are left, though the hours leave no room 
 test "an unmet request's hours last through a backup and Search again" {
   first = asking_the_three()
   for target in ["Weekends", "Record as unmet", "Recruit"] { first.click(target) }
-  expect needs(first) == ["Speaking Dari", "1 request", "Topic: Housing", "1 request"]
+  expect ranking(first) == ["Speaking Dari, 1 request", "Topic: Housing, 1 request"]
   expect hours_listed(first) == ["Sat and Sun, all day"]
   restore_file(first, downloaded_backup(first))
   first.click("Erase and continue")
 
-  tab = reopened_after(first, 7)
+  tab = reopened_after(first, 7, "/#recruit")
   expect hours_listed(tab) == ["Sat and Sun, all day"]
   tab.click("Search again: Dari, Mon, Mar 1")
   expect (tab.value("From"), tab.value("Until")) == ("{monday + 7}", "{monday + 13}")
@@ -91,7 +84,7 @@ test "a visit that falls through keeps its hours, and isn't bookable outside the
   for target in ["Helpers", "Edit Carol", "Add time away"] { tab.click(target) }
   for field in ["First day away", "Last day away"] { tab.type(field, "2027-03-03") }
   for target in ["Save", "Change it anyway"] { tab.click(target) }
-  tab.click(css("nav a", showing: "Recruit"))
+  go_to_recruit(tab)
   expect hours_listed(tab) == in_words
   expect standing(tab) == ["Nobody can help in the visitor’s hours"]
 }

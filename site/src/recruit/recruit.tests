@@ -7,17 +7,11 @@ import ../rules/helpers { Topic }
 import ../rules/languages { Substitute }
 import ../rules/requests { Request }
 import ../steps {
-  ask, click_each, pick_language, stored_desk, visits_and_unmet, with_amina, with_desk,
+  ask, click_each, go_to_recruit, pick_language, ranking, reopened_after, stored_desk,
+  visits_and_unmet, with_amina, with_anas_visit_lost, with_desk,
 }
 
 with test_tabs
-
-fn ranking(tab: BrowserTab) -> List<Text> {
-  tab.click("Recruit")
-  counts = tab.texts(css(".needs .count"))
-  titles = tab.texts(css(".needs strong"))
-  List.filled_by(titles.size, i => "{titles[i]}, {counts[i]}")
-}
 
 fn unmet_count(tab: BrowserTab) -> Int { tab.count(css(".standing")) }
 
@@ -105,13 +99,9 @@ test "a reopened request stays confidential, and isn't replaced by the next visi
 }
 
 test "a visit that fell through says to tell the visitor, and when it could be instead" {
-  tab = open_tab("/#helpers")
-  tab.click("Edit Lucía Ferreira")
-  tab.click("Add time away")
-  tab.click("Save")
-  tab.click("Change it anyway")
+  tab = with_anas_visit_lost()
   expect tab.texts(css(".to-tell")) == ["1"]
-  tab.click(css("nav a", showing: "Recruit"))
+  go_to_recruit(tab)
   expect tab.texts(css(".lost")) == ["Was booked for Today at 10 am. Tell the visitor."]
   expect tab.texts(css(".standing"))[0] == "Can be booked: Tomorrow at 12 pm"
 }
@@ -125,12 +115,8 @@ test "a removed request stops counting, until that's undone" {
 }
 
 test "undoing a removal brings back the reminder to tell the visitor" {
-  tab = open_tab("/#helpers")
-  tab.click("Edit Lucía Ferreira")
-  tab.click("Add time away")
-  tab.click("Save")
-  tab.click("Change it anyway")
-  tab.click(css("nav a", showing: "Recruit"))
+  tab = with_anas_visit_lost()
+  go_to_recruit(tab)
   tab.click("Remove Spanish, Today")
   expect tab.count(css(".lost")) == 0
   tab.click(role(:button, "Undo"))
@@ -176,11 +162,11 @@ test "searching again in vain keeps the reminder to tell the visitor" {
     tab.click(target)
   }
 
-  tab.click(css("nav a", showing: "Recruit"))
+  go_to_recruit(tab)
   tab.click("Search again: Tigrinya, Today")
   tab.click("Record as unmet")
   expect tab.texts(css(".to-tell")) == ["1"]
-  tab.click(css("nav a", showing: "Recruit"))
+  go_to_recruit(tab)
   expect tab.texts(css(".lost")) == ["Was booked for Today at 1 pm. Tell the visitor."]
 }
 
@@ -203,9 +189,7 @@ fn with_crowded_out_request() -> BrowserTab {
 }
 
 test "a request that found its helper booked still counts once those visits are erased" {
-  with_crowded_out_request().close()
-  wait(29 * 24h)
-  tab = open_tab("/")
+  tab = reopened_after(with_crowded_out_request(), 29, "/")
   tab.click("Yes, the date is right")
   expect not stored_desk(tab).bookings.any((_, it) => it.request.length == 8)
   expect ranking(tab).has("Speaking Turkish, 1 request")
@@ -213,18 +197,14 @@ test "a request that found its helper booked still counts once those visits are 
 }
 
 test "and when it's an edit that erases them" {
-  with_crowded_out_request().close()
-  wait(24h)
-  tab = open_tab("/#helpers")
+  tab = reopened_after(with_crowded_out_request(), 1, "/#helpers")
   for target in ["Edit Farah Ahmadi", "Health services", "Save"] { tab.click(target) }
   expect not stored_desk(tab).bookings.any((_, it) => it.request.length == 8)
   expect ranking(tab).has("Speaking Turkish, 1 request")
 }
 
 test "the times of erased visits are kept only for as long as a request for those days" {
-  with_crowded_out_request().close()
-  wait(29 * 24h)
-  tab = open_tab("/#recruit")
+  tab = reopened_after(with_crowded_out_request(), 29, "/#recruit")
   tab.click("Yes, the date is right")
 
   // These are all of that day's visits.
@@ -381,9 +361,7 @@ test "a request that lacked two skills counts for both after the visit in its wa
 }
 
 test "and after an edit erases that visit" {
-  with_both_skills_lacking().close()
-  wait(24h)
-  tab = open_tab("/#helpers")
+  tab = reopened_after(with_both_skills_lacking(), 1, "/#helpers")
   tab.click("Edit Amina")
   tab.type("Speaking Dari", "Speaking: basic")
   tab.click("Save")

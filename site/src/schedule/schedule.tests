@@ -1,5 +1,5 @@
 import test_tabs { BrowserTab, css, open_tab, wait }
-import ../steps { column }
+import ../steps { column, offered }
 
 with test_tabs
 
@@ -68,7 +68,7 @@ test "cancelling a visit asks first, and frees its time" {
   expect tab.texts(css("tbody strong"))
     == ["Today at 10 am", "Today at 2 pm", "Today at 3 pm", "Tomorrow at 1 pm", "Tomorrow at 4 pm"]
   tab.click("Find help")
-  expect tab.texts(css(".found h2")) == ["Today at 12 pm"]
+  expect offered(tab) == ["Today at 12 pm"]
 }
 
 test "a visit is erased four weeks after its day" {

@@ -1,8 +1,8 @@
 // A device whose date jumps ahead.
 import test_tabs { BrowserTab, css, open_tab, wait }
 import ../steps {
-  JumpingClock, ask, click_each, column, downloaded_backup, offered, printed, restore_file,
-  stored_desk, visits_and_unmet, with_amina,
+  JumpingClock, ask, click_each, column, downloaded_backup, offered, printed, reopened_after,
+  restore_file, stored_desk, visits_and_unmet, with_amina,
 }
 
 with test_tabs, DeviceClock = JumpingClock {}
@@ -18,14 +18,8 @@ fn with_visit_tomorrow() -> BrowserTab {
   tab
 }
 
-fn reopened_after(tab: BrowserTab, days: Int) -> BrowserTab {
-  tab.close()
-  DeviceClock.jump(24h * days)
-  open_tab("/#schedule")
-}
-
 test "a date over four weeks ahead is asked about, and erases nothing if it's put back" {
-  tab = reopened_after(with_visit_tomorrow(), 31)
+  tab = reopened_after(with_visit_tomorrow(), 31, "/#schedule")
   expect stored_desk(tab).bookings.size == 1
   expect tab.texts(css(".date-question strong")) == ["Is today Thu, Apr 1, 2027?"]
   tab.reload()
@@ -39,7 +33,7 @@ test "a date over four weeks ahead is asked about, and erases nothing if it's pu
 }
 
 test "once it's confirmed, old visits are erased, and no tab asks again" {
-  tab = reopened_after(with_visit_tomorrow(), 31)
+  tab = reopened_after(with_visit_tomorrow(), 31, "/#schedule")
   other = open_tab("/")
   tab.click(confirm)
   expect stored_desk(tab).bookings.is_empty()
@@ -50,7 +44,8 @@ test "once it's confirmed, old visits are erased, and no tab asks again" {
 
 test "it asks from the 29th day after the page was last open" {
   days = each(28, 29)
-  expect reopened_after(with_visit_tomorrow(), days).is_visible(confirm) == (days == 29)
+  expect reopened_after(with_visit_tomorrow(), days, "/#schedule").is_visible(confirm)
+    == (days == 29)
 }
 
 test "older records, and a backup just restored, count as open today" {
@@ -145,7 +140,7 @@ test "a date in doubt stops no sheet, and is given as the reason before unreadab
 }
 
 test "an edit just after the date is put back doesn't take a visit to come for a past one" {
-  tab = reopened_after(with_visit_tomorrow(), 31)
+  tab = reopened_after(with_visit_tomorrow(), 31, "/#schedule")
   for target in ["Helpers", "Edit Amina", "Housing"] { tab.click(target) }
   DeviceClock.jump(24h * -31)
   tab.click("Save")
@@ -153,7 +148,7 @@ test "an edit just after the date is put back doesn't take a visit to come for a
 }
 
 test "a request that's begun under a wrong date doesn't keep that date once it's put back" {
-  tab = reopened_after(with_amina(), 31)
+  tab = reopened_after(with_amina(), 31, "/#schedule")
   tab.click("Find help")
   ask(tab, "Dari", "Housing")
   DeviceClock.jump(24h * -31)
@@ -162,7 +157,7 @@ test "a request that's begun under a wrong date doesn't keep that date once it's
 }
 
 test "the date can be confirmed while the browser's storage is full" {
-  tab = reopened_after(with_visit_tomorrow(), 31)
+  tab = reopened_after(with_visit_tomorrow(), 31, "/#schedule")
   tab.set_storage_full(true)
   tab.click(confirm)
   tab.click("Find help")

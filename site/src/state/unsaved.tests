@@ -2,7 +2,7 @@
 import json
 import test_tabs { BrowserTab, css, open_tab }
 import ../rules/ticks { time_of }
-import ../steps { ask, downloaded_backup, restore_file, stored_desk }
+import ../steps { ask, downloaded_backup, on_paper, printed, restore_file, stored_desk }
 import ./store { Saved }
 
 with test_tabs
@@ -13,15 +13,6 @@ fn book(tab: BrowserTab, language: Str) {
   tab.click("Find help")
   ask(tab, language, "Government forms")
   tab.click("Book this time")
-}
-
-// Each line's time and language.
-fn sheet_from(tab: BrowserTab) -> List<Text> {
-  for target in ["Schedule", "Print this day"] { tab.click(target) }
-  tab.set_printing(true)
-  cells = tab.texts(css(".day-sheet td:nth-child(-n + 2) > :first-child"))
-  tab.set_printing(false)
-  cells.chunks(2).map(it => it.join(", "))
 }
 
 // The first has a Spanish visit at 9 am that isn't saved, and the storage has since been freed.
@@ -44,7 +35,9 @@ test "once another tab has saved, it says to reload, and prints and books nothin
   theirs = second.stored(:local, "desk")
   expect first.has_text(css("main"), out_of_date) and not first.has_text(css("main"), "storage")
 
-  expect sheet_from(first).is_empty() and first.has_text(css(".toasts"), "Nothing was printed")
+  first.click("Schedule")
+  expect printed(first).heading.is_empty()
+  expect first.has_text(css(".toasts"), "Nothing was printed, because this tab is out of date.")
   book(first, "Tagalog")
   expect first.has_text(css(".toasts"), "Nothing was changed") and first.count(css(".booked")) == 0
   expect first.stored(:local, "desk") == theirs
@@ -55,26 +48,29 @@ test "once another tab has saved, it says to reload, and prints and books nothin
   expect kept.directory.language_name(last.request.language) == "Spanish"
 
   first.reload()
+  first.click("Schedule")
   expect not first.has_text(css("main"), out_of_date)
-    and sheet_from(first) == [
-      "9 am to 9:30 am, Tagalog",
-      "10 am to 11 am, Spanish",
-      "2 pm to 3 pm, Cantonese",
-      "3 pm to 4 pm, Gujarati",
-    ]
+  expect printed(first).lines.map(line => line.cut_text(" Speaking").0) == [
+    "9 am to 9:30 am | Tagalog",
+    "10 am to 11 am | Spanish",
+    "2 pm to 3 pm | Cantonese",
+    "3 pm to 4 pm | Gujarati",
+  ]
 }
 
 test "if no other tab has saved, it prints its own visits, and its next booking saves both" {
   set_time_limit(120s)
   (first, second) = two_tabs()
   second.click("Print this day")
-  expect sheet_from(first)[0] == "9 am to 9:30 am, Spanish"
+  first.click("Schedule")
+  expect printed(first).lines[0].starts_with("9 am to 9:30 am | Spanish")
   book(first, "Tagalog")
   expect stored_desk(first).bookings.size == 8 and first.count(css("main [role=alert]")) == 0
 
   // It has nothing unsaved now, so it follows the other tab again.
   for target in ["Cancel Arabic, Today at 12 pm", "Cancel the visit"] { second.click(target) }
-  expect sheet_from(first).size == 5 and not first.has_text(css("main"), out_of_date)
+  first.click("Schedule")
+  expect printed(first).lines.size == 5 and not first.has_text(css("main"), out_of_date)
 }
 
 // What another tab would save, which is the sample with one more visit.
@@ -131,7 +127,8 @@ test "nor does it restore a backup, even if the other tab saves while it's askin
 test "it prints no sheet, by the button or by the browser, whatever the other tab saved" {
   set_time_limit(180s)
   tab = with_unsaved_removal()
-  expect sheet_from(tab).size == 4
+  tab.click("Schedule")
+  expect printed(tab).lines.size == 4
   theirs = if each(true, false) { saved_elsewhere() } else { some("damaged") }
   tab.store(:local, "desk", theirs, is_heard: each(true, false))
   if each(false, true) { tab.click("Print this day") }
