@@ -1,4 +1,5 @@
 import test_tabs { css, open_tab }
+import ./steps { click_each }
 
 with test_tabs
 
@@ -49,7 +50,7 @@ test "a double click removes just one row of any list" {
     ("/#recruit", added[..0], "tbody tr", "Remove Rohingya, Fri, Feb 26"),
   )
   tab = open_tab(address)
-  for target in clicks { tab.click(target) }
+  click_each(tab, clicks)
   before = tab.count(css(rows))
   tab.double_click(button)
   expect tab.count(css(rows)) == before - 1

@@ -1,6 +1,6 @@
 import test_tabs { BrowserTab, css, open_tab, wait }
 import ../state/clock { DeviceClock }
-import ../steps { JumpingClock, ask, asking_the_three }
+import ../steps { JumpingClock, ask, asking_the_three, click_each }
 
 with test_tabs, DeviceClock = JumpingClock {}
 
@@ -48,7 +48,7 @@ test "the headline and the answer agree that days which have passed come before 
 
 test "it stays in view without covering the field in use, and leads to the answer" {
   tab = on_a_phone()
-  for target in ["Evenings", "Weekends"] { tab.click(target) }
+  click_each(tab, ["Evenings", "Weekends"])
   bar = tab.bounding_box(css(".shell > header"))
   for field in ["Confidential", "Stretch 1 from", "Until", "Topic", "Visitor’s language"] {
     tab.focus(field)

@@ -1,6 +1,6 @@
 import test_tabs { BrowserTab, css }
 import ../rules/fixtures { stretch }
-import ../steps { add_hours, ask, asking_the_three, offered, stored_desk, verdict }
+import ../steps { add_hours, ask, asking_the_three, click_each, offered, stored_desk, verdict }
 
 with test_tabs
 
@@ -35,7 +35,7 @@ test "a stretch with a flaw leaves nothing to book or record, until it's removed
 
 test "a booking is saved with the hours as they were entered, and the next request has none" {
   tab = asking_the_three()
-  for target in ["Evenings", "Weekends", "Evenings"] { tab.click(target) }
+  click_each(tab, ["Evenings", "Weekends", "Evenings"])
   add_hours(tab, [:friday, :monday, :tuesday, :monday], "12:15 pm", "Midnight")
   tab.click("Book this time")
   expect stored_desk(tab).bookings.values()[0].request.hours == [
@@ -59,9 +59,7 @@ test "hours that come before the language are kept, and New request clears them"
 
 test "Search again brings the hours back, and entering a language clears them" {
   tab = asking_the_three()
-  for target in ["Weekends", "Record as unmet", "Recruit", "Search again: Dari, Today"] {
-    tab.click(target)
-  }
+  click_each(tab, ["Weekends", "Record as unmet", "Recruit", "Search again: Dari, Today"])
 
   expect tab.count(css(".stretch")) == 1 and offered(tab).is_empty()
   ask(tab, "Dari", "Housing")
@@ -73,6 +71,6 @@ test "the hours are last in the form, so they move no other field" {
   expect tab.count(css(".request > [aria-labelledby=hours]:last-child")) == 1
   tab.resize(1360, 1400)
   before = tab.bounding_box("Confidential")
-  for target in ["Evenings", "Weekends"] { tab.click(target) }
+  click_each(tab, ["Evenings", "Weekends"])
   expect tab.count(css(".stretch")) == 2 and tab.bounding_box("Confidential") == before
 }

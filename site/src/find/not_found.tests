@@ -1,7 +1,7 @@
 import test_tabs { BrowserTab, css, open_tab }
 import ../rules/fixtures { monday }
 import ../rules/requests { Request }
-import ../steps { add_hours, ask, asking_the_three, offered, stored_desk, verdict }
+import ../steps { add_hours, ask, asking_the_three, click_each, offered, stored_desk, verdict }
 
 with test_tabs
 
@@ -106,9 +106,7 @@ test "a request isn't recorded in a language that was removed, or made a sign la
   tab.type("Visitor’s name or a note", "Eleni")
   tab.click("Languages")
   tab.click("Edit Greek")
-  for target in each(["Remove language"][..], ["It’s a sign language", "Save language"][..]) {
-    tab.click(target)
-  }
+  click_each(tab, each(["Remove language"][..], ["It’s a sign language", "Save language"][..]))
 
   tab.click("Find help")
   tab.click("Record as unmet")

@@ -2,7 +2,7 @@
 import test_tabs { BrowserTab, open_tab }
 import ../rules/fixtures { monday }
 import ../rules/requests { Request }
-import ../steps { language_id, pick_language, stored_desk }
+import ../steps { click_each, language_id, pick_language, stored_desk }
 
 with test_tabs
 
@@ -85,7 +85,7 @@ fn enter_a_language(tab: BrowserTab, how: Entry) {
       tab.type(field, "tagalog")
       tab.focus("Topic")
     }
-    :pointed_to => for target in ["Let the visitor point to it", "Tagalog"] { tab.click(target) }
+    :pointed_to => click_each(tab, ["Let the visitor point to it", "Tagalog"])
     :added => {
       pick_language(tab, field, "Kinyarwanda")
       tab.click("Save language")
@@ -103,10 +103,8 @@ test "however a request began, and however a language is entered, no earlier not
       pick_language(tab, "Visitor’s language", "Spanish")
     }
     :example => tab.click("A confidential matter")
-    :search_again => for target in ["Recruit", "Search again: Urdu, Sun, Feb 28"] {
-      tab.click(target)
-    }
-    :move => for target in ["Schedule", "Move Arabic, Today at 12 pm"] { tab.click(target) }
+    :search_again => click_each(tab, ["Recruit", "Search again: Urdu, Sun, Feb 28"])
+    :move => click_each(tab, ["Schedule", "Move Arabic, Today at 12 pm"])
   }
 
   tab.type("Visitor’s name or a note", "Earlier visitor")

@@ -1,5 +1,7 @@
 import test_tabs { BrowserTab, css, open_tab, role }
-import ../steps { ask, downloaded_backup, offered, restore_file, stored_desk, with_amina }
+import ../steps {
+  ask, click_each, downloaded_backup, offered, restore_file, stored_desk, with_amina,
+}
 
 with test_tabs
 
@@ -100,7 +102,7 @@ test "nor does any other change" {
     ("/#recruit", ["Remove Tamil, Sat, Feb 20"][..]),
   )
   tab.visit(address)
-  for target in clicks { tab.click(target) }
+  click_each(tab, clicks)
   expect_refusal(tab)
   expect not tab.screen().contains("Recorded as unmet") and not tab.is_visible("Undo")
 }
@@ -231,7 +233,7 @@ test "while any change is unsaved, and only then, the page says so and asks befo
   is_full = each(true, false)
   tab = open_tab(address)
   tab.set_storage_full(is_full)
-  for target in clicks { tab.click(target) }
+  click_each(tab, clicks)
 
   expect tab.has_text(css("main"), "Your latest changes aren’t saved") == is_full
   tab.reload()
@@ -277,9 +279,9 @@ test "such records still open if they're in the browser, and nobody gains the ne
   tab.reload()
   expect not tab.has_text(css("main"), "couldn’t be read")
 
-  for target in ["Languages", "Add a language"] { tab.click(target) }
+  click_each(tab, ["Languages", "Add a language"])
   tab.type("Name in English", "Kinyarwanda")
-  for target in ["Save language", "Find help"] { tab.click(target) }
+  click_each(tab, ["Save language", "Find help"])
   ask(tab, "Kinyarwanda", "Housing")
   expect offered(tab).is_empty() and tab.is_visible("Nobody speaks Kinyarwanda")
 }

@@ -2,8 +2,8 @@
 import test_tabs { BrowserTab, css, open_tab, role, wait }
 import ../state/clock { DeviceClock }
 import ../steps {
-  JumpingClock, ask, go_to_recruit, offered, ranking, stored_desk, visits_and_unmet, with_amina,
-  with_anas_visit_lost,
+  JumpingClock, ask, click_each, go_to_recruit, offered, ranking, stored_desk, visits_and_unmet,
+  with_amina, with_anas_visit_lost,
 }
 
 with test_tabs, DeviceClock = JumpingClock {}
@@ -20,7 +20,7 @@ fn searching_again_for_ana() -> BrowserTab {
 test "a request that's removed and brought back during Search again is booked once" {
   tab = searching_again_for_ana()
   go_to_recruit(tab)
-  for target in ["Remove Spanish, Today", role(:button, "Undo"), "Find help"] { tab.click(target) }
+  click_each(tab, ["Remove Spanish, Today", role(:button, "Undo"), "Find help"])
   expect offered(tab) == ["Tomorrow at 12 pm"] and tab.count(css(".to-tell")) == 1
   tab.click("Book this time")
   expect visits_and_unmet(tab) == (6, 9) and tab.count(css(".to-tell")) == 0
@@ -28,16 +28,14 @@ test "a request that's removed and brought back during Search again is booked on
 
 test "or is counted once" {
   tab = open_tab("/#recruit")
-  for target in [
+  click_each(tab, [
     "Search again: Rohingya, Fri, Feb 26",
     "Recruit",
     "Remove Rohingya, Fri, Feb 26",
     role(:button, "Undo"),
     "Find help",
     "Record as unmet",
-  ] {
-    tab.click(target)
-  }
+  ])
 
   expect visits_and_unmet(tab) == (6, 9)
   expect ranking(tab)[1] == "Speaking Rohingya, 3 requests"
@@ -86,14 +84,14 @@ fn searching_again_in_a_copy(tab: BrowserTab) -> BrowserTab {
 test "and so is one that was removed" {
   tab = searching_again_for_ana()
   go_to_recruit(tab)
-  for target in ["Remove Spanish, Today", "Find help"] { tab.click(target) }
+  click_each(tab, ["Remove Spanish, Today", "Find help"])
   expect_refusals(tab, (5, 9))
 }
 
 test "a time that has passed is given as the reason before a request that has left the list" {
   tab = searching_again_for_ana()
   go_to_recruit(tab)
-  for target in ["Remove Spanish, Today", "Find help"] { tab.click(target) }
+  click_each(tab, ["Remove Spanish, Today", "Find help"])
   DeviceClock.jump(28h)
   tab.click("Book this time")
   expect tab.has_text(css(".toasts"), "That time has passed.")
@@ -113,9 +111,7 @@ test "whatever two tabs do with one request, its visitor is never there twice" (
   ask(first, "Dari", "Legal referrals")
   first.click("Record as unmet")
   tabs = [first, open_tab("/")]
-  for tab in tabs {
-    for target in ["Recruit", "Search again: Dari, Today"] { tab.click(target) }
-  }
+  for tab in tabs { click_each(tab, ["Recruit", "Search again: Dari, Today"]) }
 
   var place = Place.listed(0)
   var opened: List<Int?> = [some(0), some(0)]
@@ -127,11 +123,11 @@ test "whatever two tabs do with one request, its visitor is never there twice" (
     wait(600ms)
     match (step.move, copy place) {
       (:search_again, :listed(version)) => {
-        for target in ["Recruit", "Search again: Dari, Today"] { tab.click(target) }
+        click_each(tab, ["Recruit", "Search again: Dari, Today"])
         opened[at] = version
       }
       (:remove, :listed(version)) => {
-        for target in ["Recruit", "Remove Dari, Today", "Find help"] { tab.click(target) }
+        click_each(tab, ["Recruit", "Remove Dari, Today", "Find help"])
         place = :removed(version, at)
       }
       (:undo, :removed(version, by)) => {

@@ -2,8 +2,8 @@
 import test_tabs { BrowserTab, css, open_tab, wait }
 import ../rules/fixtures { monday }
 import ../steps {
-  add_hours, asking_the_three, downloaded_backup, go_to_recruit, offered, ranking, reopened_after,
-  restore_file, stored_desk,
+  add_hours, asking_the_three, click_each, downloaded_backup, go_to_recruit, offered, ranking,
+  reopened_after, restore_file, stored_desk,
 }
 
 with test_tabs
@@ -17,7 +17,7 @@ fn with_unmet_on_wednesday_evening() -> BrowserTab {
   tab = asking_the_three()
   tab.click("Confidential")
   add_hours(tab, [:wednesday], "5 pm", "9 pm")
-  for target in ["Record as unmet", "Recruit", "Show confidential details"] { tab.click(target) }
+  click_each(tab, ["Record as unmet", "Recruit", "Show confidential details"])
   tab
 }
 
@@ -31,15 +31,13 @@ test "a request counts for what was lacking within its hours, until it can be me
     each((0, "Can be booked: Wed, Mar 3 at 6:30 pm"), (3, "Today’s helpers could have met it"))
   tab = reopened_after(earlier, days, "/#recruit")
   expect ranking(tab) == ["Speaking Dari, 1 request"]
-  for target in [
+  click_each(tab, [
     "Helpers",
     "Edit Bashir",
     "Approved for confidential requests",
     "Save",
     "Recruit",
-  ] {
-    tab.click(target)
-  }
+  ])
 
   expect standing(tab) == [outlook] and ranking(tab).is_empty()
 }
@@ -53,7 +51,7 @@ test "Search again keeps the days that are left, though the hours leave no room 
 
 test "an unmet request's hours last through a backup and Search again" {
   first = asking_the_three()
-  for target in ["Weekends", "Record as unmet", "Recruit"] { first.click(target) }
+  click_each(first, ["Weekends", "Record as unmet", "Recruit"])
   expect ranking(first) == ["Speaking Dari, 1 request", "Topic: Housing, 1 request"]
   expect hours_listed(first) == ["Sat and Sun, all day"]
   restore_file(first, downloaded_backup(first))
@@ -72,7 +70,7 @@ test "an unmet request's hours last through a backup and Search again" {
 
 fn with_evening_relay() -> BrowserTab {
   tab = asking_the_three()
-  for target in ["Evenings", "Weekends", "Book this time", "Schedule"] { tab.click(target) }
+  click_each(tab, ["Evenings", "Weekends", "Book this time", "Schedule"])
   tab
 }
 
@@ -81,9 +79,9 @@ test "a visit that falls through keeps its hours, and isn't bookable outside the
   in_words: List<Text> = ["Mon to Fri, 5 pm to midnight", "Sat and Sun, all day"]
   expect hours_listed(tab) == in_words
 
-  for target in ["Helpers", "Edit Carol", "Add time away"] { tab.click(target) }
+  click_each(tab, ["Helpers", "Edit Carol", "Add time away"])
   for field in ["First day away", "Last day away"] { tab.type(field, "2027-03-03") }
-  for target in ["Save", "Change it anyway"] { tab.click(target) }
+  click_each(tab, ["Save", "Change it anyway"])
   go_to_recruit(tab)
   expect hours_listed(tab) == in_words
   expect standing(tab) == ["Nobody can help in the visitor’s hours"]

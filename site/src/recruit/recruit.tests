@@ -158,9 +158,7 @@ test "searching again in vain keeps the reminder to tell the visitor" {
   tab = open_tab("/")
   tab.click("Book this time")
   tab.click("Helpers")
-  for target in ["Edit Selam Tesfay", "Remove helper", "Remove", "Change it anyway"] {
-    tab.click(target)
-  }
+  click_each(tab, ["Edit Selam Tesfay", "Remove helper", "Remove", "Change it anyway"])
 
   go_to_recruit(tab)
   tab.click("Search again: Tigrinya, Today")
@@ -198,7 +196,7 @@ test "a request that found its helper booked still counts once those visits are 
 
 test "and when it's an edit that erases them" {
   tab = reopened_after(with_crowded_out_request(), 1, "/#helpers")
-  for target in ["Edit Farah Ahmadi", "Health services", "Save"] { tab.click(target) }
+  click_each(tab, ["Edit Farah Ahmadi", "Health services", "Save"])
   expect not stored_desk(tab).bookings.any((_, it) => it.request.length == 8)
   expect ranking(tab).has("Speaking Turkish, 1 request")
 }

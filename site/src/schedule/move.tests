@@ -66,7 +66,7 @@ test "any field can be changed, and the page then gives the old and new times an
 test "the suggestions count the visit's own time as free too" {
   tab = asking_the_three()
   tab.type("From", "Tomorrow")
-  for target in ["Book this time", "Schedule", "Move Dari, Tomorrow at 10 am"] { tab.click(target) }
+  click_each(tab, ["Book this time", "Schedule", "Move Dari, Tomorrow at 10 am"])
   tab.type("From", "Today")
   tab.type("Starting at", "3 pm")
   button = each("Wait longer", "Any time")
@@ -102,15 +102,13 @@ test "Move asks before it shows a covered visit, and has no Record as unmet" {
   tab.click("Confidential")
   tab.type("From", "Tomorrow")
   tab.type("Visitor’s name or a note", "Eviction")
-  for target in [
+  click_each(tab, [
     "Book this time",
     "Schedule",
     "Move Dari, Tomorrow at 10 am",
     "Keep it covered",
     "Find help",
-  ] {
-    tab.click(target)
-  }
+  ])
 
   expect tab.count(css(".moving")) == 0 and not tab.screen().contains("Eviction")
   tab.click("Schedule")
@@ -211,15 +209,10 @@ type Meddling = cancel | move | edit_helper | take_the_time
 
 fn meddle(tab: BrowserTab, how: Meddling) {
   match how {
-    :cancel => for target in ["Cancel Dari, Today at 10 am", "Cancel the visit"] {
-      tab.click(target)
-    }
-    :move => for target in [move_at_ten, "Evenings", "Move to this time"] { tab.click(target) }
-    :edit_helper => for target in [
-      "Helpers", "Edit Amina", "Add time away", "Save", "Change it anyway",
-    ] {
-      tab.click(target)
-    }
+    :cancel => click_each(tab, ["Cancel Dari, Today at 10 am", "Cancel the visit"])
+    :move => click_each(tab, [move_at_ten, "Evenings", "Move to this time"])
+    :edit_helper =>
+      click_each(tab, ["Helpers", "Edit Amina", "Add time away", "Save", "Change it anyway"])
     :take_the_time => {
       tab.click("Find help")
       ask(tab, "Dari", "Housing")

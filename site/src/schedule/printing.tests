@@ -7,8 +7,8 @@ import ../rules/requests { Request }
 import ../rules/ticks { tick_at }
 import ../sample/branch
 import ../steps {
-  JumpingClock, Paper, ask, asking_the_three, on_paper, printed, stored_desk, three_helpers,
-  with_desk,
+  JumpingClock, Paper, ask, asking_the_three, click_each, on_paper, printed, stored_desk,
+  three_helpers, with_desk,
 }
 import ../state/clock { DeviceClock }
 
@@ -122,7 +122,7 @@ test "the note of a request that wasn't booked isn't printed as the next visitor
 
   expect tab.value("Visitor’s name or a note") == "" and tab.is_checked("Confidential")
   tab.type("Topic", "Government forms")
-  for target in ["Confidential", "Book this time", "Schedule"] { tab.click(target) }
+  click_each(tab, ["Confidential", "Book this time", "Schedule"])
   expect printed(tab).lines[0]
     == "9 am to 9:30 am | Tagalog Speaking | Government forms | Joy Santos"
   expect not (tab.stored(:local, "desk") else panic("nothing was saved")).contains("eviction")
@@ -187,7 +187,7 @@ test "a visit stays on its old day's sheet until it's moved, in every tab" {
     expect wednesday_and_thursday(it) == [[amina_at_ten, the_relay], []]
   }
 
-  for target in ["Find help", "Move to this time"] { tab.click(target) }
+  click_each(tab, ["Find help", "Move to this time"])
   show_day(tab, 2)
   for it in [tab, other] {
     expect wednesday_and_thursday(it) == [[the_relay], [amina_at_ten]]
@@ -231,9 +231,7 @@ test "a sheet has what's booked when it's printed, even if the tab slept through
   expect printed(tab).lines == [amina_at_ten, the_relay]
 
   elsewhere = with_desk(stored_desk(tab), browser: "other")
-  for target in ["Schedule", "Cancel Dari, Wed, Mar 3 at 6:30 pm", "Cancel the visit"] {
-    elsewhere.click(target)
-  }
+  click_each(elsewhere, ["Schedule", "Cancel Dari, Wed, Mar 3 at 6:30 pm", "Cancel the visit"])
 
   theirs = elsewhere.stored(:local, "desk")
   tab.store(:local, "desk", theirs, is_heard: false)
@@ -389,7 +387,7 @@ test "however a confidential topic and note came to be on the screen, they stay 
     ("Mrs. K.", ["Recruit", reopen_it, "Show it", "Confidential"][..]),
   )
   tab = open_tab("/")
-  for target in clicks { tab.click(target) }
+  click_each(tab, clicks)
   expect tab.has_text(css("main"), note) or tab.value(css(".finish input")) == note
   expect by_the_browser(tab) == withheld
 }

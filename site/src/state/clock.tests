@@ -108,9 +108,7 @@ test "nor is a visit moved, though it's still to come by either date" {
   ask(tab, "Dari", "Housing")
   tab.type("From", "Sun, Mar 28")
   tab.type("Until", "Fri, Apr 2")
-  for target in ["Book this time", "Schedule", "Move Dari, Fri, Apr 2 at 10 am"] {
-    tab.click(target)
-  }
+  click_each(tab, ["Book this time", "Schedule", "Move Dari, Fri, Apr 2 at 10 am"])
 
   tab.type("Length", "1 hour")
   saved = tab.stored(:local, "desk")
@@ -141,7 +139,7 @@ test "a date in doubt stops no sheet, and is given as the reason before unreadab
 
 test "an edit just after the date is put back doesn't take a visit to come for a past one" {
   tab = reopened_after(with_visit_tomorrow(), 31, "/#schedule")
-  for target in ["Helpers", "Edit Amina", "Housing"] { tab.click(target) }
+  click_each(tab, ["Helpers", "Edit Amina", "Housing"])
   DeviceClock.jump(24h * -31)
   tab.click("Save")
   expect tab.has_text(css("body"), "This would cancel 1 booked visit")

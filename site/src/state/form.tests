@@ -2,7 +2,7 @@
 import test_tabs { BrowserTab, css, open_tab, wait }
 import ../parts/words
 import ../rules/fixtures { monday }
-import ../steps { JumpingClock, add_hours, ask, offered, stored_desk, with_amina }
+import ../steps { JumpingClock, add_hours, ask, click_each, offered, stored_desk, with_amina }
 import ./clock { DeviceClock }
 
 with test_tabs, DeviceClock = JumpingClock {}
@@ -118,7 +118,7 @@ test "the days that Wait longer or Search again sets are fixed dates too" {
   if is_waiting {
     tab.click("Wait longer")
   } else {
-    for target in ["Record as unmet", "Recruit", "Search again: Dari, Today"] { tab.click(target) }
+    click_each(tab, ["Record as unmet", "Recruit", "Search again: Dari, Today"])
   }
 
   pass_days(1)
@@ -133,7 +133,7 @@ test "Move doesn't carry the clock's time to another day, but keeps a time that'
   ask(tab, "Ukrainian", "Settling in Canada")
   tab.click("Book this time")
   if not is_booked_at_two { DeviceClock.jump(5h) }
-  for target in ["Schedule", "Move Ukrainian, Wed, Mar 3 at 10 am"] { tab.click(target) }
+  click_each(tab, ["Schedule", "Move Ukrainian, Wed, Mar 3 at 10 am"])
 
   (shown, start) = each(("Opening", "9 am"), ("11 am", "11 am"))
   if shown != "Opening" { tab.type("Starting at", shown) }
@@ -157,7 +157,7 @@ test "nor does Search again" {
   tab.click("New request")
   ask(tab, "Spanish", "Government forms")
   tab.type("Until", "Today")
-  for target in ["Record as unmet", "Recruit", "Search again: Spanish, Today"] { tab.click(target) }
+  click_each(tab, ["Record as unmet", "Recruit", "Search again: Spanish, Today"])
   tab.type("From", "Thu, Mar 4")
   expect offered(tab) == ["Thu, Mar 4 at 9 am"]
   expect tab.texts(css(".chain .person strong")) == ["Visitor", "Lucía Ferreira"]
@@ -174,7 +174,7 @@ test "a chosen time outlasts other changes, but only for the request that it was
   }
 
   tab.type("From", "Today")
-  for target in ["Book this time", "Schedule", "Move Spanish, Today at 11 am"] { tab.click(target) }
+  click_each(tab, ["Book this time", "Schedule", "Move Spanish, Today at 11 am"])
   if each(false, true) {
     tab.type("Starting at", "1 pm")
     ask(tab, "Tagalog", "Government forms")

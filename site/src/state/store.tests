@@ -1,6 +1,6 @@
 // Several tabs at work on the same records.
 import test_tabs { BrowserTab, css, open_tab }
-import ../steps { ask, column, pick_language, stored_desk }
+import ../steps { ask, click_each, column, pick_language, stored_desk }
 
 with test_tabs
 
@@ -50,7 +50,7 @@ test "a cancellation keeps a visit that another tab has just booked" {
 // Both sets of records are the sample's, but the id after its last means something else in each.
 fn sample_backup_with(clicks: [Str]) -> Text? {
   other = open_tab("/", browser: "other")
-  for target in clicks { other.click(target) }
+  click_each(other, clicks)
   other.stored(:local, "desk")
 }
 

@@ -2,7 +2,7 @@
 import json
 import test_tabs { BrowserTab, css, open_tab }
 import ../rules/ticks { time_of }
-import ../steps { ask, downloaded_backup, on_paper, printed, restore_file, stored_desk }
+import ../steps { ask, click_each, downloaded_backup, on_paper, printed, restore_file, stored_desk }
 import ./store { Saved }
 
 with test_tabs
@@ -30,7 +30,7 @@ fn two_tabs() -> (BrowserTab, BrowserTab) {
 test "once another tab has saved, it says to reload, and prints and books nothing until then" {
   set_time_limit(180s)
   (first, second) = two_tabs()
-  for target in ["Cancel Arabic, Today at 12 pm", "Cancel the visit"] { second.click(target) }
+  click_each(second, ["Cancel Arabic, Today at 12 pm", "Cancel the visit"])
   book(second, "Tagalog")
   theirs = second.stored(:local, "desk")
   expect first.has_text(css("main"), out_of_date) and not first.has_text(css("main"), "storage")
@@ -68,7 +68,7 @@ test "if no other tab has saved, it prints its own visits, and its next booking 
   expect stored_desk(first).bookings.size == 8 and first.count(css("main [role=alert]")) == 0
 
   // It has nothing unsaved now, so it follows the other tab again.
-  for target in ["Cancel Arabic, Today at 12 pm", "Cancel the visit"] { second.click(target) }
+  click_each(second, ["Cancel Arabic, Today at 12 pm", "Cancel the visit"])
   first.click("Schedule")
   expect printed(first).lines.size == 5 and not first.has_text(css("main"), out_of_date)
 }
@@ -108,7 +108,7 @@ test "a tab that's out of date changes no record in any way, even if it wasn't t
   tab.press("escape")
   theirs = saved_elsewhere()
   tab.store(:local, "desk", theirs, is_heard: each(true, false))
-  for target in clicks { tab.click(target) }
+  click_each(tab, clicks)
 
   expect tab.has_text(css("main"), out_of_date) and tab.stored(:local, "desk") == theirs
   expect downloaded_backup(tab) == own
