@@ -134,6 +134,24 @@ pub fn with_desk(desk: Desk, browser: Str = "tab") -> BrowserTab {
   tab
 }
 
+// Has another tab do some work on the saved records, and returns what it saved. If `tab` doesn't
+// hear of that, it's as if both acted at once. With `from_the_sample`, it's as if a backup were
+// restored, in which the newest ids may mean other records than they do in `tab`.
+pub fn another_tab_saves(
+  tab: BrowserTab,
+  work: fn(BrowserTab),
+  is_heard: Bool,
+  from_the_sample: Bool = false,
+) -> ignorable Text? {
+  other = open_blank_tab(browser: "other")
+  if not from_the_sample { other.store(:local, "desk", tab.stored(:local, "desk")) }
+  other.visit("/")
+  work(other)
+  theirs = other.stored(:local, "desk")
+  tab.store(:local, "desk", theirs, is_heard: is_heard)
+  theirs
+}
+
 // The time of the visit that's offered, if there is one.
 pub fn offered(tab: BrowserTab) -> List<Text> { tab.texts(css(".found h2")) }
 

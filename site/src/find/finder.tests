@@ -1,5 +1,5 @@
 import test_tabs { BrowserTab, css, open_blank_tab, open_tab, wait }
-import ../steps { ask, offered }
+import ../steps { another_tab_saves, ask, offered }
 
 with test_tabs
 
@@ -140,9 +140,7 @@ test "only the first six offers are listed, and the page says how many there are
 
 test "two tabs can't book the same time, even if one hasn't heard from the other" {
   tab = open_tab("/")
-  elsewhere = open_tab("/", browser: "other")
-  elsewhere.click("Book this time")
-  tab.store(:local, "desk", elsewhere.stored(:local, "desk"), is_heard: false)
+  another_tab_saves(tab, other => other.click("Book this time"), is_heard: false)
   expect offered(tab) == ["Today at 1 pm"]
 
   tab.click("Book this time")

@@ -2,8 +2,8 @@
 import test_tabs { BrowserTab, css, open_tab, role, wait }
 import ../state/clock { DeviceClock }
 import ../steps {
-  JumpingClock, ask, click_each, go_to_recruit, offered, ranking, stored_desk, visits_and_unmet,
-  with_amina, with_anas_visit_lost,
+  JumpingClock, another_tab_saves, ask, click_each, go_to_recruit, offered, ranking, stored_desk,
+  visits_and_unmet, with_amina, with_anas_visit_lost,
 }
 
 with test_tabs, DeviceClock = JumpingClock {}
@@ -64,21 +64,18 @@ test "a request that another tab has booked is refused, until another request is
   expect visits_and_unmet(second) == (7, 9)
 }
 
-test "so it is if this tab hasn't heard of that" {
-  tab = searching_again_for_ana()
-  elsewhere = searching_again_in_a_copy(tab)
-  elsewhere.type("From", "Thu, Mar 4")
-  elsewhere.click("Book this time")
-  tab.store(:local, "desk", elsewhere.stored(:local, "desk"), is_heard: false)
-  expect not tab.has_text(css(".answer"), off_the_list)
-  expect_refusals(tab, (6, 9))
+fn book_ana_on_thursday(tab: BrowserTab) {
+  go_to_recruit(tab)
+  tab.click("Search again: Spanish, Today")
+  tab.type("From", "Thu, Mar 4")
+  tab.click("Book this time")
 }
 
-fn searching_again_in_a_copy(tab: BrowserTab) -> BrowserTab {
-  elsewhere = steps.with_desk(stored_desk(tab), browser: "other")
-  go_to_recruit(elsewhere)
-  elsewhere.click("Search again: Spanish, Today")
-  elsewhere
+test "so it is if this tab hasn't heard of that" {
+  tab = searching_again_for_ana()
+  another_tab_saves(tab, book_ana_on_thursday, is_heard: false)
+  expect not tab.has_text(css(".answer"), off_the_list)
+  expect_refusals(tab, (6, 9))
 }
 
 test "and so is one that was removed" {

@@ -1,7 +1,8 @@
 import test_tabs { BrowserTab, css, open_tab, wait }
 import ../rules/ticks
 import ../steps {
-  JumpingClock, ask, asking_the_three, click_each, column, offered, stored_desk, visits_and_unmet,
+  JumpingClock, another_tab_saves, ask, asking_the_three, click_each, column, offered, stored_desk,
+  visits_and_unmet,
 }
 import ../state/clock { DeviceClock }
 
@@ -208,6 +209,7 @@ test "a visit isn't moved to a time that passed while the device slept" {
 type Meddling = cancel | move | edit_helper | take_the_time
 
 fn meddle(tab: BrowserTab, how: Meddling) {
+  tab.click("Schedule")
   match how {
     :cancel => click_each(tab, ["Cancel Dari, Today at 10 am", "Cancel the visit"])
     :move => click_each(tab, [move_at_ten, "Evenings", "Move to this time"])
@@ -233,18 +235,15 @@ test "a move is refused with the reason if another tab got there first, even unh
   tab.click(move_at_ten)
   tab.type("From", "Thu, Mar 4")
 
-  elsewhere = steps.with_desk(stored_desk(tab), browser: "other")
-  elsewhere.click("Schedule")
-  meddle(elsewhere, how)
-  theirs = elsewhere.stored(:local, "desk")
   has_lapsed = how != :take_the_time
-  tab.store(:local, "desk", theirs, is_heard: each(false, has_lapsed))
+  theirs = another_tab_saves(tab, other => meddle(other, how), is_heard: each(false, has_lapsed))
+  their_visits = stored_desk(tab).bookings.size
   tab.click("Move to this time")
   expect tab.has_text(css(".toasts"), reason) and tab.stored(:local, "desk") == theirs
   expect tab.has_text(css(".moving p"), reason) == has_lapsed
 
   // A second press can only move the visit, and never books another.
   tab.click("Move to this time")
-  expect stored_desk(tab).bookings.size == stored_desk(elsewhere).bookings.size
+  expect stored_desk(tab).bookings.size == their_visits
   expect (tab.stored(:local, "desk") == theirs) == has_lapsed
 }

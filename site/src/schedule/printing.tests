@@ -7,8 +7,8 @@ import ../rules/requests { Request }
 import ../rules/ticks { tick_at }
 import ../sample/branch
 import ../steps {
-  JumpingClock, Paper, ask, asking_the_three, click_each, on_paper, printed, stored_desk,
-  three_helpers, with_desk,
+  JumpingClock, Paper, another_tab_saves, ask, asking_the_three, click_each, on_paper, printed,
+  stored_desk, three_helpers, with_desk,
 }
 import ../state/clock { DeviceClock }
 
@@ -230,11 +230,8 @@ test "a sheet has what's booked when it's printed, even if the tab slept through
   is_by_button = each(true, false)
   expect printed(tab).lines == [amina_at_ten, the_relay]
 
-  elsewhere = with_desk(stored_desk(tab), browser: "other")
-  click_each(elsewhere, ["Schedule", "Cancel Dari, Wed, Mar 3 at 6:30 pm", "Cancel the visit"])
-
-  theirs = elsewhere.stored(:local, "desk")
-  tab.store(:local, "desk", theirs, is_heard: false)
+  cancelling: [Str] = ["Schedule", "Cancel Dari, Wed, Mar 3 at 6:30 pm", "Cancel the visit"]
+  theirs = another_tab_saves(tab, other => click_each(other, cancelling), is_heard: false)
   DeviceClock.jump(24h + 7m)
   expect (if is_by_button { printed(tab) } else { on_paper(tab) }) == Paper {
     heading: ["Visits on Wed, Mar 3, 2027", "Printed on Tue, Mar 2, 2027 at 9:07 am"],

@@ -1,23 +1,19 @@
 // Several tabs at work on the same records.
 import test_tabs { BrowserTab, css, open_tab }
-import ../steps { ask, click_each, column, pick_language, stored_desk }
+import ../steps { another_tab_saves, ask, click_each, column, pick_language, stored_desk }
 
 with test_tabs
-
-// Gives `tab` the records that `other` saved in its own browser, without telling it. That's how
-// things stand when both act at once.
-fn save_unheard(tab: BrowserTab, other: BrowserTab) {
-  tab.store(:local, "desk", other.stored(:local, "desk"), is_heard: false)
-}
 
 test "a confidential visit can't be booked just as another tab withdraws an approval" {
   tab = open_tab("/")
   tab.click("A confidential matter")
-  other = open_tab("/#helpers", browser: "other")
-  other.click("Edit Margaret Okafor")
-  other.click("Approved for confidential requests")
-  other.click("Save")
-  save_unheard(tab, other)
+  withdrawal: [Str] = [
+    "Helpers",
+    "Edit Margaret Okafor",
+    "Approved for confidential requests",
+    "Save",
+  ]
+  another_tab_saves(tab, other => click_each(other, withdrawal), is_heard: false)
 
   tab.click("Book this time")
   expect tab.is_visible("Not enough helpers are approved") and stored_desk(tab).bookings.size == 6
@@ -27,9 +23,7 @@ test "an edit releases a visit that another tab has just booked" {
   tab = open_tab("/#helpers")
   tab.click("Edit Selam Tesfay")
   tab.click("Add time away")
-  other = open_tab("/", browser: "other")
-  other.click("Book this time")
-  save_unheard(tab, other)
+  another_tab_saves(tab, other => other.click("Book this time"), is_heard: false)
 
   tab.click("Save")
   expect tab.has_text(css(".toasts"), "1 visit needs a new time.")
@@ -39,20 +33,15 @@ test "an edit releases a visit that another tab has just booked" {
 test "a cancellation keeps a visit that another tab has just booked" {
   tab = open_tab("/#schedule")
   tab.click("Cancel Arabic, Today at 12 pm")
-  other = open_tab("/", browser: "other")
-  other.click("Book this time")
-  save_unheard(tab, other)
+  another_tab_saves(tab, other => other.click("Book this time"), is_heard: false)
 
   tab.click("Cancel the visit")
   expect column(tab, 4)[..3] == ["Lucía Ferreira", "Selam Tesfay and Omar Haddad", "Mei-Ling Chan"]
 }
 
-// Both sets of records are the sample's, but the id after its last means something else in each.
-fn sample_backup_with(clicks: [Str]) -> Text? {
-  other = open_tab("/", browser: "other")
-  click_each(other, clicks)
-  other.stored(:local, "desk")
-}
+fn record_tamil(tab: BrowserTab) { click_each(tab, ["A letter in Tamil", "Record as unmet"]) }
+
+fn book_urdu(tab: BrowserTab) { click_each(tab, ["Hindi for Urdu", "Book this time"]) }
 
 test "a reopened request doesn't replace another that a restored backup has under its id" {
   tab = open_tab("/")
@@ -60,7 +49,7 @@ test "a reopened request doesn't replace another that a restored backup has unde
   tab.click("Record as unmet")
   tab.click("Recruit")
   tab.click("Search again: Korean, Today")
-  tab.store(:local, "desk", sample_backup_with(["A letter in Tamil", "Record as unmet"]))
+  another_tab_saves(tab, record_tamil, is_heard: true, from_the_sample: true)
 
   tab.click("Record as unmet")
   expect stored_desk(tab).unmet.size == 10 and tab.has_text(css(".toasts"), "no longer on the list")
@@ -72,7 +61,7 @@ test "a cancellation doesn't take another visit that a restored backup has under
   tab.click("Book this time")
   tab.click("Schedule")
   tab.click("Cancel Tigrinya, Today at 1 pm")
-  tab.store(:local, "desk", sample_backup_with(["Hindi for Urdu", "Book this time"]))
+  another_tab_saves(tab, book_urdu, is_heard: true, from_the_sample: true)
 
   tab.click("Cancel the visit")
   expect stored_desk(tab).bookings.size == 7
@@ -92,7 +81,7 @@ test "a language's form doesn't undo a change that another tab made to it" {
 }
 
 fn add_helper(tab: BrowserTab, name: Str) {
-  tab.click("Add a helper")
+  click_each(tab, ["Helpers", "Add a helper"])
   tab.type("Name", name)
   pick_language(tab, "Add a language", "Greek")
   tab.type("Speaking Greek", "Speaking: fluent")
@@ -103,9 +92,7 @@ test "removing a helper doesn't remove another that a restored backup has under 
   tab = open_tab("/#helpers")
   add_helper(tab, "Ana")
   tab.click("Edit Ana")
-  other = open_tab("/#helpers", browser: "other")
-  add_helper(other, "Nikos")
-  tab.store(:local, "desk", other.stored(:local, "desk"))
+  another_tab_saves(tab, other => add_helper(other, "Nikos"), is_heard: true, from_the_sample: true)
 
   tab.click("Remove helper")
   tab.click("Remove")
@@ -120,8 +107,7 @@ test "a tab that hasn't heard of a restore doesn't erase another visitor's reque
   tab.click("Recruit")
   is_reopened = each(false, true)
   if is_reopened { tab.click("Search again: Korean, Today") }
-  backup = sample_backup_with(["A letter in Tamil", "Record as unmet"])
-  tab.store(:local, "desk", backup, is_heard: false)
+  another_tab_saves(tab, record_tamil, is_heard: false, from_the_sample: true)
 
   tab.click(if is_reopened { "Record as unmet" } else { "Remove Korean, Today" })
   expect stored_desk(tab).unmet.count((_, it) => it.request.mode == :reading) == 4
@@ -133,8 +119,7 @@ test "nor another visitor's booking" {
   tab.click("Book this time")
   tab.click("Schedule")
   tab.click("Cancel Tigrinya, Today at 1 pm")
-  backup = sample_backup_with(["Hindi for Urdu", "Book this time"])
-  tab.store(:local, "desk", backup, is_heard: false)
+  another_tab_saves(tab, book_urdu, is_heard: false, from_the_sample: true)
 
   tab.click("Cancel the visit")
   expect stored_desk(tab).bookings.size == 7

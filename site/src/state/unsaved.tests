@@ -2,7 +2,10 @@
 import json
 import test_tabs { BrowserTab, css, open_tab }
 import ../rules/ticks { time_of }
-import ../steps { ask, click_each, downloaded_backup, on_paper, printed, restore_file, stored_desk }
+import ../steps {
+  another_tab_saves, ask, click_each, downloaded_backup, on_paper, printed, restore_file,
+  stored_desk,
+}
 import ./store { Saved }
 
 with test_tabs
@@ -73,12 +76,7 @@ test "if no other tab has saved, it prints its own visits, and its next booking 
   expect printed(first).lines.size == 5 and not first.has_text(css("main"), out_of_date)
 }
 
-// What another tab would save, which is the sample with one more visit.
-fn saved_elsewhere() -> Text? {
-  other = open_tab("/", browser: "other")
-  other.click("Book this time")
-  other.stored(:local, "desk")
-}
+fn book_the_example(tab: BrowserTab) { tab.click("Book this time") }
 
 // Nothing has been saved yet, and the removal isn't either.
 fn with_unsaved_removal() -> BrowserTab {
@@ -106,8 +104,7 @@ test "a tab that's out of date changes no record in any way, even if it wasn't t
   tab = with_unsaved_removal()
   own = downloaded_backup(tab)
   tab.press("escape")
-  theirs = saved_elsewhere()
-  tab.store(:local, "desk", theirs, is_heard: each(true, false))
+  theirs = another_tab_saves(tab, book_the_example, is_heard: each(true, false))
   click_each(tab, clicks)
 
   expect tab.has_text(css("main"), out_of_date) and tab.stored(:local, "desk") == theirs
@@ -117,8 +114,7 @@ test "a tab that's out of date changes no record in any way, even if it wasn't t
 test "nor does it restore a backup, even if the other tab saves while it's asking" {
   tab = with_unsaved_removal()
   restore_file(tab, downloaded_backup(tab))
-  theirs = saved_elsewhere()
-  tab.store(:local, "desk", theirs, is_heard: each(true, false))
+  theirs = another_tab_saves(tab, book_the_example, is_heard: each(true, false))
   tab.click("Erase and continue")
   expect tab.has_text(css(".toasts"), "Nothing was changed")
     and tab.stored(:local, "desk") == theirs
@@ -129,8 +125,13 @@ test "it prints no sheet, by the button or by the browser, whatever the other ta
   tab = with_unsaved_removal()
   tab.click("Schedule")
   expect printed(tab).lines.size == 4
-  theirs = if each(true, false) { saved_elsewhere() } else { some("damaged") }
-  tab.store(:local, "desk", theirs, is_heard: each(true, false))
+  is_heard = each(true, false)
+  if each(true, false) {
+    another_tab_saves(tab, book_the_example, is_heard: is_heard)
+  } else {
+    tab.store(:local, "desk", "damaged", is_heard: is_heard)
+  }
+
   if each(false, true) { tab.click("Print this day") }
   tab.set_printing(true)
   expect not tab.is_visible(css(".day-sheet")) and tab.has_text(css("main"), out_of_date)
