@@ -2,6 +2,7 @@ import test_tabs { BrowserTab, css, open_tab, role }
 import ../steps {
   ask, click_each, downloaded_backup, offered, restore_file, stored_desk, with_amina,
 }
+import ../ways { Way, remove_a_request }
 
 with test_tabs
 
@@ -63,8 +64,8 @@ test "records that can't be read are owned up to" {
 
 const damaged = `{"desk":{"directory":`
 
-fn with_damaged_records(address: Str) -> BrowserTab {
-  tab = open_tab(address)
+fn with_damaged_records() -> BrowserTab {
+  tab = open_tab("/")
   tab.store(:local, "desk", damaged)
   tab.reload()
   tab
@@ -77,7 +78,7 @@ fn expect_refusal(tab: BrowserTab) {
 }
 
 test "booking doesn't save the sample over records that can't be read" {
-  tab = with_damaged_records("/")
+  tab = with_damaged_records()
   tab.click("Book this time")
   expect_refusal(tab)
   expect tab.count(css(".booked")) == 0
@@ -90,30 +91,28 @@ test "nor does a tab that hasn't yet heard that they can't be read" {
   expect_refusal(tab)
 }
 
-test "nor does any other change" {
+test "no change of any kind saves the sample over records that can't be read" {
   set_time_limit(120s)
-  tab = with_damaged_records("/")
-  (address, clicks) = each(
-    ("/", ["A letter in Tamil", "Record as unmet"][..]),
-    ("/#schedule", ["Cancel Arabic, Today at 12 pm", "Cancel the visit"][..]),
-    ("/#helpers", ["Edit Joy Santos", "Housing", "Save"][..]),
-    ("/#languages", ["Edit Greek", "Remove language"][..]),
-    ("/#languages", ["Remove Hindi for Urdu, speaking"][..]),
-    ("/#recruit", ["Remove Tamil, Sat, Feb 20"][..]),
-  )
-  tab.visit(address)
-  click_each(tab, clicks)
+  way = each(Way.all.filter(it => not it.replaces_all))
+  tab = open_tab("/")
+  remove_a_request(tab)
+  tab.store(:local, "desk", damaged)
+
+  // A reload takes Undo away.
+  if way != :undo { tab.reload() }
+  way.begin(tab)
+  way.finish(tab)
   expect_refusal(tab)
   expect not tab.screen().contains("Recorded as unmet") and not tab.is_visible("Undo")
 }
 
 test "a backup of records that can't be read has those records, and not the sample" {
-  expect downloaded_backup(with_damaged_records("/")) == damaged
+  expect downloaded_backup(with_damaged_records()) == damaged
 }
 
 test "records that can't be read are replaced only once that's agreed to" {
   backup = downloaded_backup(open_tab("/", browser: "old"))
-  tab = with_damaged_records("/")
+  tab = with_damaged_records()
   restore_file(tab, backup)
   expect tab.has_text(css("dialog"), "This erases the saved records that couldn’t be read.")
   tab.click("Cancel")
@@ -195,7 +194,6 @@ type Condition = sound | cut_short | from_a_newer_page
 
 test "once the records are erased, in any way and any condition, nothing of them is kept" {
   set_time_limit(120s)
-  backup = downloaded_backup(open_tab("/", browser: "old"))
   tab = open_tab("/")
   tab.type("Visitor’s name or a note", "Mr. Berhane")
   tab.click("Book this time")
@@ -210,30 +208,20 @@ test "once the records are erased, in any way and any condition, nothing of them
   tab.click("Record as unmet")
   expect is_kept_anywhere(tab, "Mr. Berhane")
 
-  tab.click("Records and backups")
-  match each("Start an empty directory", "Load the sample branch", "Restore a backup") {
-    "Restore a backup" => restore_file(tab, backup)
-    button => tab.click(button)
-  }
-
-  tab.click("Erase and continue")
+  way = each(Way.all.filter(it => it.replaces_all))
+  way.begin(tab)
+  way.finish(tab)
   expect not is_kept_anywhere(tab, "Mr. Berhane")
 }
 
 test "while any change is unsaved, and only then, the page says so and asks before a reload" {
   set_time_limit(120s)
-  (address, clicks) = each(
-    ("/", ["Book this time"][..]),
-    ("/", ["A letter in Tamil", "Record as unmet"][..]),
-    ("/", ["Start your own directory", "Erase and continue"][..]),
-    ("/#schedule", ["Cancel Arabic, Today at 12 pm", "Cancel the visit"][..]),
-    ("/#helpers", ["Edit Joy Santos", "Housing", "Save"][..]),
-    ("/#recruit", ["Remove Tamil, Sat, Feb 20"][..]),
-  )
-  is_full = each(true, false)
-  tab = open_tab(address)
+  (way, is_full) = (each(Way.all), each(true, false))
+  tab = open_tab("/")
+  if way is :undo | :load_sample { remove_a_request(tab) }
   tab.set_storage_full(is_full)
-  click_each(tab, clicks)
+  way.begin(tab)
+  way.finish(tab)
 
   expect tab.has_text(css("main"), "Your latest changes aren’t saved") == is_full
   tab.reload()

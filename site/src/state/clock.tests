@@ -1,9 +1,14 @@
 // A device whose date jumps ahead.
-import test_tabs { BrowserTab, css, open_tab, wait }
+import json
+import test_tabs { BrowserTab, css, open_blank_tab, open_tab, wait }
+import ../rules/fixtures { monday }
+import ../sample/branch { sample_desk }
 import ../steps {
   JumpingClock, ask, click_each, column, downloaded_backup, offered, printed, reopened_after,
   restore_file, stored_desk, visits_and_unmet, with_amina,
 }
+import ../ways { Way, remove_a_request }
+import ./store { Saved }
 
 with test_tabs, DeviceClock = JumpingClock {}
 
@@ -68,36 +73,30 @@ test "older records, and a backup just restored, count as open today" {
   expect tab.is_visible(confirm)
 }
 
+// The page is opened five weeks early, so that the sample's visits are to come by either date. The
+// visit that's booked then would be erased on the later one.
 test "until the date is confirmed nothing is changed, even by a tab that hasn't seen it jump" {
   set_time_limit(120s)
-  backup = downloaded_backup(open_tab("/", browser: "old"))
-  tab = open_tab("/")
+  DeviceClock.jump(24h * -35)
+  tab = open_blank_tab()
+  tab.store(:local, "desk", json.encode(Saved { desk: sample_desk(monday), is_sample: true }))
+  tab.visit("/")
   tab.click("Book this time")
+
+  // The page reads its clock on the minute, which has to come while Undo is still showing.
+  wait(55s)
+  remove_a_request(tab)
   saved = tab.stored(:local, "desk")
-  is_seen = each(true, false)
+  (way, is_seen) = (each(Way.all), each(true, false))
   if is_seen {
     DeviceClock.jump(24h * 35)
-    wait(1m)
+    wait(5s)
+    expect tab.count(css(".date-question")) == 1
   }
 
-  menu = "Records and backups"
-  (screen, clicks) = each(
-    ("Find help", ["A relay through Arabic", "Book this time"][..]),
-    ("Find help", ["A letter in Tamil", "Record as unmet"][..]),
-    ("Helpers", ["Edit Omar Haddad", "Housing", "Save"][..]),
-    ("Languages", ["Edit Greek", "Remove language"][..]),
-    ("Languages", ["Remove Hindi for Urdu, speaking"][..]),
-    ("Recruit", ["Remove Tamil, Sat, Feb 20"][..]),
-    ("Recruit", [menu, "Start an empty directory", "Erase and continue"][..]),
-    ("Recruit", [menu, "Load the sample branch", "Erase and continue"][..]),
-    ("Recruit", [menu, "Restore a backup", "Erase and continue"][..]),
-  )
-  tab.click(screen)
-  for i, target in clicks {
-    if i == clicks.size - 1 and not is_seen { DeviceClock.jump(24h * 35) }
-    if target == "Restore a backup" { restore_file(tab, backup) } else { tab.click(target) }
-  }
-
+  way.begin(tab)
+  if not is_seen { DeviceClock.jump(24h * 35) }
+  way.finish(tab)
   expect tab.stored(:local, "desk") == saved
   expect tab.count(css(".date-question")) == 1
   if is_seen { expect tab.has_text(css("body"), "Nothing was changed") }

@@ -6,6 +6,7 @@ import ../steps {
   another_tab_saves, ask, click_each, downloaded_backup, on_paper, printed, restore_file,
   stored_desk,
 }
+import ../ways { Way, remove_a_request }
 import ./store { Saved }
 
 with test_tabs
@@ -80,42 +81,39 @@ fn book_the_example(tab: BrowserTab) { tab.click("Book this time") }
 
 // Nothing has been saved yet, and the removal isn't either.
 fn with_unsaved_removal() -> BrowserTab {
-  tab = open_tab("/#recruit")
+  tab = open_tab("/")
   tab.set_storage_full(true)
-  tab.click("Remove Tamil, Sat, Feb 20")
+  remove_a_request(tab)
   tab.set_storage_full(false)
   tab
 }
 
 test "a tab that's out of date changes no record in any way, even if it wasn't told" {
   set_time_limit(180s)
-  clicks = each(
-    ["Find help", "Book this time"][..],
-    ["Find help", "A letter in Tamil", "Record as unmet"][..],
-    ["Schedule", "Move Cantonese, Today at 2 pm", "Basic", "Move to this time"][..],
-    ["Schedule", "Cancel Arabic, Today at 12 pm", "Cancel the visit"][..],
-    ["Helpers", "Edit Joy Santos", "Housing", "Save", "Cancel", "Discard"][..],
-    ["Languages", "Remove Hindi for Urdu, speaking"][..],
-    ["Remove Rohingya, Fri, Feb 26"][..],
-    ["Undo"][..],
-    ["Records and backups", "Start an empty directory"][..],
-    ["Records and backups", "Load the sample branch"][..],
-  )
+  way = each(Way.all)
   tab = with_unsaved_removal()
   own = downloaded_backup(tab)
   tab.press("escape")
   theirs = another_tab_saves(tab, book_the_example, is_heard: each(true, false))
-  click_each(tab, clicks)
+  way.begin(tab)
+
+  // The question that comes before the records are replaced isn't even asked.
+  if way.replaces_all { expect tab.count(css("dialog")) == 0 } else { way.finish(tab) }
+  expect tab.has_text(css("body"), "Nothing was changed")
+  if way == :edit_helper { click_each(tab, ["Cancel", "Discard"]) }
+  if way == :remove_language { tab.click("Close") }
 
   expect tab.has_text(css("main"), out_of_date) and tab.stored(:local, "desk") == theirs
   expect downloaded_backup(tab) == own
 }
 
-test "nor does it restore a backup, even if the other tab saves while it's asking" {
+test "the records aren't replaced if a tab goes out of date while it's asking" {
+  set_time_limit(120s)
+  way = each(Way.all.filter(it => it.replaces_all))
   tab = with_unsaved_removal()
-  restore_file(tab, downloaded_backup(tab))
+  way.begin(tab)
   theirs = another_tab_saves(tab, book_the_example, is_heard: each(true, false))
-  tab.click("Erase and continue")
+  way.finish(tab)
   expect tab.has_text(css(".toasts"), "Nothing was changed")
     and tab.stored(:local, "desk") == theirs
 }
