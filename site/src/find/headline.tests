@@ -46,7 +46,7 @@ test "the headline and the answer agree that days which have passed come before 
   expect tab.texts(css(".answer h2")) == headline(tab)
 }
 
-test "it stays in view without covering the field in use, and leads to the answer" {
+test "the headline stays in view without covering the field in use, and leads to the answer" {
   tab = on_a_phone()
   click_each(tab, ["Evenings", "Weekends"])
   bar = tab.bounding_box(css(".shell > header"))

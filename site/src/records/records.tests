@@ -84,7 +84,7 @@ test "booking doesn't save the sample over records that can't be read" {
   expect tab.count(css(".booked")) == 0
 }
 
-test "nor does a tab that hasn't yet heard that they can't be read" {
+test "a tab doesn't save over unreadable records that it hasn't yet heard of" {
   tab = open_tab("/")
   tab.store(:local, "desk", damaged, is_heard: false)
   tab.click("Book this time")
@@ -261,7 +261,7 @@ test "a backup that names a language which it doesn't list is refused, with the 
   expect tab.has_text(css(".toasts"), "The backup was restored.")
 }
 
-test "such records still open if they're in the browser, and nobody gains the next language" {
+test "saved records that name an unlisted language still open, and nobody gains the next one" {
   tab = with_amina()
   tab.store(:local, "desk", with_unlisted_language(tab.stored(:local, "desk") else ""))
   tab.reload()

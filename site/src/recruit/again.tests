@@ -26,7 +26,7 @@ test "a request that's removed and brought back during Search again is booked on
   expect visits_and_unmet(tab) == (6, 9) and tab.count(css(".to-tell")) == 0
 }
 
-test "or is counted once" {
+test "a request that's removed and brought back during Search again is counted once" {
   tab = open_tab("/#recruit")
   click_each(tab, [
     "Search again: Rohingya, Fri, Feb 26",
@@ -71,14 +71,14 @@ fn book_ana_on_thursday(tab: BrowserTab) {
   tab.click("Book this time")
 }
 
-test "so it is if this tab hasn't heard of that" {
+test "a request that another tab has booked is refused, even if this tab hasn't heard of that" {
   tab = searching_again_for_ana()
   another_tab_saves(tab, book_ana_on_thursday, is_heard: false)
   expect not tab.has_text(css(".answer"), off_the_list)
   expect_refusals(tab, (6, 9))
 }
 
-test "and so is one that was removed" {
+test "a request that's removed during Search again is refused" {
   tab = searching_again_for_ana()
   go_to_recruit(tab)
   click_each(tab, ["Remove Spanish, Today", "Find help"])

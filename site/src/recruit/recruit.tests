@@ -194,7 +194,7 @@ test "a request that found its helper booked still counts once those visits are 
   expect tab.texts(css(".standing"))[0] == "Nobody is free in time"
 }
 
-test "and when it's an edit that erases them" {
+test "a request that found its helper booked still counts once an edit erases those visits" {
   tab = reopened_after(with_crowded_out_request(), 1, "/#helpers")
   click_each(tab, ["Edit Farah Ahmadi", "Health services", "Save"])
   expect not stored_desk(tab).bookings.any((_, it) => it.request.length == 8)
@@ -274,7 +274,7 @@ test "Search again asks before it shows a covered request, and declining changes
   expect tab.screen().contains("Eviction")
 }
 
-test "it doesn't ask about a request that's already revealed" {
+test "Search again doesn't ask about a request that's already revealed" {
   tab = with_two_legal_requests()
   tab.click("Show confidential details")
   tab.click("Search again: Dari, Tomorrow")
@@ -312,7 +312,7 @@ fn rows_about(tab: BrowserTab, kind: Str) -> List<(Text, Text)> {
   List.filled_by(skills.size, i => (skills[i], counts[i])).filter(it => it.0.starts_with(kind))
 }
 
-test "while it's covered, a confidential request shows only in the languages" (asked: FewAsked) {
+test "a covered request adds only to the ranking's languages" (asked: FewAsked) {
   set_time_limit(180s)
   tab = recruit_for(asked, "all")
   open = asked.filter(it => not it.is_confidential)
@@ -358,7 +358,7 @@ test "a request that lacked two skills counts for both after the visit in its wa
   }
 }
 
-test "and after an edit erases that visit" {
+test "a request that lacked two skills counts for both after an edit erases the visit in its way" {
   tab = reopened_after(with_both_skills_lacking(), 1, "/#helpers")
   tab.click("Edit Amina")
   tab.type("Speaking Dari", "Speaking: basic")
@@ -366,7 +366,7 @@ test "and after an edit erases that visit" {
   expect stored_desk(tab).bookings.is_empty() and ranking(tab) == kurdish_and_housing
 }
 
-test "and after its removal is undone, though visits were erased in between" {
+test "Undo brings back both of a request's counts, though visits were erased in between" {
   with_both_skills_lacking().close()
 
   // It's five seconds before the visit is due to be erased, or a day after that.

@@ -2,7 +2,8 @@ import ../rules/fixtures { asking_in, monday, stretch }
 import ../rules/hours
 import ../rules/ticks { Weekday }
 
-// The ticket that asked for hours counted these, at 9 am on a Monday.
+// This asks for every language and topic at 9 am on a Monday. The total changes only if the sample
+// does, or the way that the search keeps to a visitor's hours.
 test "174 pairs of language and topic can be met this week from 6 pm or on the weekend" {
   desk = sample_desk(monday)
   after_six = [stretch(Weekday.all, 18.0, 24.0), hours.weekends]

@@ -44,7 +44,7 @@ test "a visit's own time is free for its move alone, until it's moved in one ste
   expect offered(other) == ["Today at 10 am"]
 }
 
-test "any field can be changed, and the page then gives the old and new times and helpers" {
+test "a move can change any field, and the page gives the old and new times and helpers" {
   tab = with_visit_at_ten()
   tab.click(move_at_ten)
   tab.click("Evenings")
@@ -64,7 +64,7 @@ test "any field can be changed, and the page then gives the old and new times an
   expect tab.count(css(".bar[aria-label='Both free, 6:30 pm to 8 pm']")) == 1
 }
 
-test "the suggestions count the visit's own time as free too" {
+test "Wait longer and Any time count the time of the visit that's being moved as free" {
   tab = asking_the_three()
   tab.type("From", "Tomorrow")
   click_each(tab, ["Book this time", "Schedule", "Move Dari, Tomorrow at 10 am"])

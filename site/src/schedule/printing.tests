@@ -249,7 +249,7 @@ test "a day that passed while the device slept isn't printed, and the next press
   expect printed(tab).heading[0] == "Visits on Tue, Mar 2, 2027"
 }
 
-test "nor does the browser's Print give yesterday's sheet, whether the device slept or not" {
+test "the browser's Print doesn't give yesterday's sheet, whether the device slept or not" {
   set_time_limit(120s)
   tab = open_tab("/#schedule")
   expect printed(tab).lines.size == 4
@@ -345,7 +345,7 @@ test "with Show confidential details on, the browser's Print gives one line" {
   expect by_the_browser(tab) == page
 }
 
-test "so it does on Find help with Confidential on, but not on the other screens" {
+test "with Confidential on, the browser's Print gives one line on Find help alone" {
   tab = open_tab("/")
   expect by_the_browser(tab).contains("Who can help?")
   tab.click("A confidential matter")
@@ -354,7 +354,7 @@ test "so it does on Find help with Confidential on, but not on the other screens
   expect by_the_browser(tab).contains("Visits to come")
 }
 
-test "Print this day still gives the sheet, and after any key it's the one line again" {
+test "with details shown, Print this day gives the sheet, and any key brings back the one line" {
   tab = open_tab("/#schedule")
   tab.click("Show confidential details")
   expect printed(tab).lines.size == 4 and not by_the_browser(tab).contains(withheld)

@@ -37,7 +37,7 @@ test "a date over four weeks ahead is asked about, and erases nothing if it's pu
   expect tab.texts(css("tbody strong")) == ["Tomorrow at 10 am"] and column(tab, 4) == ["Amina"]
 }
 
-test "once it's confirmed, old visits are erased, and no tab asks again" {
+test "once a doubtful date is confirmed, old visits are erased, and no tab asks again" {
   tab = reopened_after(with_visit_tomorrow(), 31, "/#schedule")
   other = open_tab("/")
   tab.click(confirm)
@@ -47,7 +47,7 @@ test "once it's confirmed, old visits are erased, and no tab asks again" {
   expect not tab.is_visible(confirm)
 }
 
-test "it asks from the 29th day after the page was last open" {
+test "the date is asked about from the 29th day after the page was last open" {
   days = each(28, 29)
   expect reopened_after(with_visit_tomorrow(), days, "/#schedule").is_visible(confirm)
     == (days == 29)
@@ -102,7 +102,7 @@ test "until the date is confirmed nothing is changed, even by a tab that hasn't 
   if is_seen { expect tab.has_text(css("body"), "Nothing was changed") }
 }
 
-test "nor is a visit moved, though it's still to come by either date" {
+test "no visit is moved while the date is in doubt, though it's to come by either date" {
   tab = with_amina([:friday])
   ask(tab, "Dari", "Housing")
   tab.type("From", "Sun, Mar 28")

@@ -82,7 +82,7 @@ test "a request isn't recorded if its days passed while the device slept" {
   expect stored_desk(tab).unmet.is_empty() and says_days_have_passed(tab)
 }
 
-test "nor if the last of its hours did" {
+test "a request isn't recorded if the last of its hours passed while the device slept" {
   tab = with_amina([:wednesday])
   ask(tab, "Dari", "Housing")
   add_hours(tab, [:monday], "9 am", "10 am")
@@ -142,7 +142,7 @@ test "Move doesn't carry the clock's time to another day, but keeps a time that'
   expect tab.texts(css(".chain .person strong")) == ["Visitor", "Oksana Melnyk"]
 }
 
-test "nor the time that the visit was first asked for" {
+test "Move doesn't carry the time that was first asked for to another day" {
   tab = open_tab("/#schedule")
   tab.click("Move Cantonese, Today at 2 pm")
   expect days_shown(tab)[1] == "2 pm" and offered(tab) == ["Today at 2 pm"]
@@ -151,7 +151,7 @@ test "nor the time that the visit was first asked for" {
   expect tab.texts(css(".chain .person strong")) == ["Visitor", "Mei-Ling Chan"]
 }
 
-test "nor does Search again" {
+test "Search again doesn't carry the clock's time to another day" {
   tab = open_tab("/")
   DeviceClock.jump(8h + 10m)
   tab.click("New request")

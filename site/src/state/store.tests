@@ -114,7 +114,7 @@ test "a tab that hasn't heard of a restore doesn't erase another visitor's reque
   expect not tab.is_visible("Undo")
 }
 
-test "nor another visitor's booking" {
+test "a tab that hasn't heard of a restore doesn't cancel another visitor's booking" {
   tab = open_tab("/")
   tab.click("Book this time")
   tab.click("Schedule")

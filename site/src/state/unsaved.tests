@@ -31,7 +31,7 @@ fn two_tabs() -> (BrowserTab, BrowserTab) {
   (first, second)
 }
 
-test "once another tab has saved, it says to reload, and prints and books nothing until then" {
+test "a tab that's out of date says to reload, and prints and books nothing until then" {
   set_time_limit(180s)
   (first, second) = two_tabs()
   click_each(second, ["Cancel Arabic, Today at 12 pm", "Cancel the visit"])
@@ -62,7 +62,7 @@ test "once another tab has saved, it says to reload, and prints and books nothin
   ]
 }
 
-test "if no other tab has saved, it prints its own visits, and its next booking saves both" {
+test "until another tab saves, an unsaved visit is printed, and is saved with the next booking" {
   set_time_limit(120s)
   (first, second) = two_tabs()
   second.click("Print this day")
@@ -118,7 +118,7 @@ test "the records aren't replaced if a tab goes out of date while it's asking" {
     and tab.stored(:local, "desk") == theirs
 }
 
-test "it prints no sheet, by the button or by the browser, whatever the other tab saved" {
+test "a tab that's out of date prints no sheet, by the button or by the browser" {
   set_time_limit(180s)
   tab = with_unsaved_removal()
   tab.click("Schedule")
