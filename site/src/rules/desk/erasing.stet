@@ -13,13 +13,7 @@ pub fn Desk.forget_visits_before(edit self, cutoff: Tick) {
       }
   }
 
-  // Whoever was free for an unmet request, or wasn't, is the same as before.
-  claim every _, it in @unmet {
-    every team: Team, start: Tick {
-      wanted = Booking { request: it.request, team, start }
-      brief.all_are_free(self, wanted) == brief.all_are_free(old self, wanted)
-    }
-  }
+  claim @has_the_same_free_times(old self)
 
   // So no count in the ranking changes, on that day or any later one.
   claim every _, it in @unmet {
@@ -40,28 +34,7 @@ pub fn Desk.forget_visits_before(edit self, cutoff: Tick) {
   })
 
   @bookings.retain((_, booking) => booking.end() > cutoff)
-
-  // No time is newly taken, and none on an unmet request's days is freed.
-  prove every wanted: Booking { not (old self).is_clear_for(wanted) or @is_clear_for(wanted) }
-
-  prove every _, it in @unmet {
-    every team: Team, start: Tick {
-      wanted = Booking { request: it.request, team, start }
-      if brief.visitor_can_come(it.request, start) and @is_clear_for(wanted) {
-        (old self).is_clear_for(wanted)
-      }
-    }
-  }
-
-  prove every wanted: Booking {
-    brief.all_are_free(self, wanted)
-        == (brief.all_can_come(@directory, wanted) and @is_clear_for(wanted))
-      and brief.all_are_free(old self, wanted)
-        == (brief.all_can_come(@directory, wanted) and (old self).is_clear_for(wanted))
-  } by {
-    are_free_if_clear(self, wanted)
-    are_free_if_clear(old self, wanted)
-  }
+  proof erasing_changes_no_free_time(old self, self)
 }
 
 // For when a request's removal is undone. `earlier` is the desk as it was before the removal, and
@@ -84,6 +57,61 @@ pub fn Desk.recall_times(edit self, request: Request, earlier: Desk, cutoff: Tic
 }
 
 // The rest of this file says what the code above has to mean. It's used only in claims.
+
+// Whoever was free for an unmet request, or wasn't, is the same as before.
+spec fn Desk.has_the_same_free_times(self, was: Desk) -> Bool {
+  every _, it in @unmet {
+    every team: Team, start: Tick {
+      wanted = Booking { request: it.request, team, start }
+      brief.all_are_free(self, wanted) == brief.all_are_free(was, wanted)
+    }
+  }
+}
+
+proof fn erasing_changes_no_free_time(was: Desk, tidied: Desk) {
+  require identical(tidied.directory, was.directory)
+
+  // Every time that's taken was taken before.
+  require every id, visit in tidied.bookings { was.bookings.get(id) == visit }
+  require every time in tidied.busy_times {
+    was.busy_times.has(time) or any _, visit in was.bookings { visit.busy_time() == time }
+  }
+
+  // Every time that was taken on the days of an unmet request still is.
+  require every _, it in tidied.unmet {
+    (every time in was.busy_times {
+      not time.is_during(it.request) or tidied.busy_times.has(time)
+    })
+      and every id, visit in was.bookings {
+        not visit.busy_time().is_during(it.request)
+          or tidied.bookings.get(id) == visit
+          or tidied.busy_times.has(visit.busy_time())
+      }
+  }
+
+  claim tidied.has_the_same_free_times(was)
+
+  prove every wanted: Booking { not was.is_clear_for(wanted) or tidied.is_clear_for(wanted) }
+
+  prove every _, it in tidied.unmet {
+    every team: Team, start: Tick {
+      wanted = Booking { request: it.request, team, start }
+      if brief.visitor_can_come(it.request, start) and tidied.is_clear_for(wanted) {
+        was.is_clear_for(wanted)
+      }
+    }
+  }
+
+  prove every wanted: Booking {
+    brief.all_are_free(tidied, wanted)
+        == (brief.all_can_come(was.directory, wanted) and tidied.is_clear_for(wanted))
+      and brief.all_are_free(was, wanted)
+        == (brief.all_can_come(was.directory, wanted) and was.is_clear_for(wanted))
+  } by {
+    are_free_if_clear(tidied, wanted)
+    are_free_if_clear(was, wanted)
+  }
+}
 
 spec fn Desk.is_clear_for(self, wanted: Booking) -> Bool {
   (every _, it in @bookings { not it.clashes_with(wanted) })
