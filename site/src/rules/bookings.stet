@@ -10,9 +10,14 @@ pub data Booking { request: Request, team: Team, start: Tick }
 pub fn Booking.end(self) -> Tick { @start + @request.length }
 
 pub fn Booking.clashes_with(self, other: Booking) -> Bool {
-  @start < other.end()
-    and other.start < @end()
-    and (@team.includes(other.team.interpreter()) or @team.includes(other.team.adviser()))
+  other.needs_any_of(@team, @start, @end())
+}
+
+// Whether this visit takes up someone in the team, at some time from start to end.
+fn Booking.needs_any_of(self, team: Team, start: Tick, end: Tick) -> Bool {
+  start < @end()
+    and @start < end
+    and (team.includes(@team.interpreter()) or team.includes(@team.adviser()))
 }
 
 // Whether the visitor and everyone in the team can be there from start to end.
@@ -43,11 +48,7 @@ pub data BusyTime { team: Team, start: Tick, end: Tick }
 
 pub fn Booking.busy_time(self) -> BusyTime { BusyTime { team: @team, start: @start, end: @end() } }
 
-pub fn BusyTime.blocks(self, booking: Booking) -> Bool {
-  @start < booking.end()
-    and booking.start < @end
-    and (@team.includes(booking.team.interpreter()) or @team.includes(booking.team.adviser()))
-}
+pub fn BusyTime.blocks(self, booking: Booking) -> Bool { booking.needs_any_of(@team, @start, @end) }
 
 pub fn BusyTime.is_during(self, request: Request) -> Bool {
   @start < request.closes() and request.opens() < @end
