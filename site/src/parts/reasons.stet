@@ -15,7 +15,7 @@ pub fn gap(listed: Directory, request: Request, which: Gap) -> Text {
     :common_language => "No shared language to relay through"
     :level => "Nobody reaches a rating of {request.needs.label}"
     :approval => "Not enough helpers are approved"
-    :hours => "Nobody is free in time"
+    :nobody_free => "Nobody is free in time"
     :visitor_hours => "Nobody can help in the visitor’s hours"
   }
 }

@@ -2,7 +2,7 @@
 import ../rules/bookings { Booking }
 import ../rules/day_plan { Span }
 import ../rules/helpers { HelperId }
-import ../rules/originals { Visit }
+import ../rules/originals { VisitAsSeen }
 import ../rules/ticks { day_of, tick_at, tick_minutes, ticks_per_hour, time_of }
 import ../state/clock
 import ../state/store
@@ -20,9 +20,14 @@ table Kind | label: Str {
 fn percent(length: Int, whole: Span) -> F64 { F64(length) * 100.0 / F64(whole.to - whole.from) }
 
 // `proposed` is a visit that's being offered, and is drawn on every row. It would replace `moving`.
-pub view Timeline(day: Int, ids: List<HelperId>, proposed: Booking? = none, moving: Visit? = none) {
+pub view Timeline(
+  day: Int,
+  ids: List<HelperId>,
+  proposed: Booking? = none,
+  moving: VisitAsSeen? = none,
+) {
   live visitor_spans = proposed.map(it => day_plan.visitor_spans(it.request.hours, day)) else []
-  live whole = day_plan.hours_shown(store.desk, ids, day, visitor: @visitor_spans)
+  live whole = day_plan.span_shown(store.desk, ids, day, visitor: @visitor_spans)
 
   <figure
     class="timeline"

@@ -28,7 +28,7 @@ test "a backup with a wrong number is refused, or can be shown and tidied" (whic
     _ = on_the_wall(review.unmet.request.opens())
   }
 
-  _ = day_plan.hours_shown(desk, day_plan.on_duty(desk, monday), monday)
+  _ = day_plan.span_shown(desk, day_plan.on_duty(desk, monday), monday)
   desk.forget_visits_before(tick_at(monday + 7, 0))
   expect json.try_decode<Saved>(json.encode(Saved { desk, is_sample: false })) is not none
 }

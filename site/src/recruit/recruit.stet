@@ -57,8 +57,8 @@ fn remarks(need: Need) -> Text {
     said.push("{need.confidential} confidential, so needs approval")
   }
 
-  if need.for_hours > 0 {
-    said.push("{need.for_hours} where only more hours were needed")
+  if need.for_time > 0 {
+    said.push("{need.for_time} where only more hours were needed")
   }
 
   said.join(" · ")

@@ -9,7 +9,7 @@ import ../parts/privacy { Details, DetailsCell, RevealSwitch }
 import ../parts/reasons
 import ../parts/refusals
 import ../parts/words
-import ../rules/originals { Seen }
+import ../rules/originals { UnmetAsSeen }
 import ../rules/recruiting { Review }
 import ../rules/ticks { on_the_wall }
 import ../state/clock
@@ -50,7 +50,9 @@ fn rows(reviews: [Review], is_revealed: Bool) -> List<Row> {
   })
 }
 
-fn as_seen(review: Review) -> Seen { Seen { id: review.id, request: review.unmet.request } }
+fn as_seen(review: Review) -> UnmetAsSeen {
+  UnmetAsSeen { id: review.id, request: review.unmet.request }
+}
 
 fn search_again(review: Review, is_revealed: Bool) {
   if not await privacy.may_open(review.unmet.request, is_revealed, "Searching again") { return }

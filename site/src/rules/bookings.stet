@@ -21,7 +21,7 @@ fn Booking.needs_any_of(self, team: Team, start: Tick, end: Tick) -> Bool {
 }
 
 // Whether the visitor and everyone in the team can be there from start to end.
-pub fn Booking.fits_hours(self, listed: Directory) -> Bool {
+pub fn Booking.suits_everyone(self, listed: Directory) -> Bool {
   @request.suits(@start)
     and @is_worked_by(listed, @team.interpreter())
     and @is_worked_by(listed, @team.adviser())
@@ -35,7 +35,7 @@ fn Booking.is_worked_by(self, listed: Directory, id: HelperId) -> Bool {
 pub fn Booking.is_sound(self, listed: Directory) -> Bool {
   claim result == brief.is_allowed(listed, self)
 
-  listed.chain(@request, @team) is not none and @fits_hours(listed)
+  listed.chain(@request, @team) is not none and @suits_everyone(listed)
 }
 
 // Whether this visit is still to be kept, and a revised directory wouldn't allow it.

@@ -1,4 +1,4 @@
-// One day's hours and visits, as the stretches of time that a timeline draws.
+// One day's shifts and visits, as the stretches of time that a timeline draws.
 import ./bookings { Booking }
 import ./desk { Desk }
 import ./directory { Team }
@@ -65,7 +65,7 @@ pub fn on_duty(desk: Desk, day: Int) -> List<HelperId> {
 
 // The whole hours that take in these helpers' shifts, and never less than 9 to 5. They reach only a
 // little way into each of the visitor's spans, since one can last all day.
-pub fn hours_shown(desk: Desk, ids: [HelperId], day: Int, visitor: [Span] = []) -> Span {
+pub fn span_shown(desk: Desk, ids: [HelperId], day: Int, visitor: [Span] = []) -> Span {
   var first_hour = 9, last_hour = 17
   for id in ids {
     for span in duty_spans(desk.directory.helpers.get(id) else continue, day) {

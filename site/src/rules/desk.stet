@@ -4,7 +4,7 @@ import ./bookings { Booking, BusyTime }
 import ./brief
 import ./directory { Directory, Team }
 import ./helpers { HelperId }
-import ./originals { Lapse, Original, Seen, Visit }
+import ./originals { Lapse, Original, UnmetAsSeen, VisitAsSeen }
 import ./recruiting { Skill, counts_for }
 import ./requests { Request }
 import ./ticks { Tick }

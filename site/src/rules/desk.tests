@@ -69,10 +69,10 @@ test "a visit that's over doesn't become unmet" {
 const at_nine = tick_at(monday, 36)
 
 // The adviser has the relay from noon, and another visit from 1 pm.
-fn with_two_visits() -> (Desk, Visit) {
+fn with_two_visits() -> (Desk, VisitAsSeen) {
   var desk = pair_desk()
   expect desk.book(relay_at(48)) and desk.book(alone_at(52))
-  (desk, Visit { id: RequestId(1), booking: relay_at(48) })
+  (desk, VisitAsSeen { id: RequestId(1), booking: relay_at(48) })
 }
 
 test "a visit can move onto its own time, but not onto another's or out of its helpers' hours" {
@@ -102,7 +102,7 @@ test "a removed request is put back under its own id, but never over another rec
   unmet = Unmet { request: asking_in(tigrinya), lost_start: at_nine }
   expect desk.record_unmet(unmet) and desk.book(alone_at(52))
   before = copy desk
-  expect desk.dismiss(Seen { id: RequestId(1), request: unmet.request })
+  expect desk.dismiss(UnmetAsSeen { id: RequestId(1), request: unmet.request })
   expect not desk.put_back(RequestId(2), unmet) and not desk.put_back(RequestId(3), unmet)
   expect desk.put_back(RequestId(1), unmet) and not desk.put_back(RequestId(1), unmet)
   expect desk == before
@@ -110,7 +110,7 @@ test "a removed request is put back under its own id, but never over another rec
 
 test "an unmet request that has left the list is neither booked nor recorded again" {
   var desk = pair_desk()
-  seen = Seen { id: RequestId(1), request: asking_in(tigrinya) }
+  seen = UnmetAsSeen { id: RequestId(1), request: asking_in(tigrinya) }
   expect desk.record_unmet(Unmet { request: seen.request })
   expect not desk.book_again(seen, relay_at(47)) and desk.book_again(seen, relay_at(48))
   expect desk.book_again(seen, alone_at(52)) fails Lapse.off_the_list

@@ -17,7 +17,7 @@ pub type Gap =
   | common_language
   | level
   | approval
-  | hours  // The helpers' hours, whatever the visitor's are.
+  | nobody_free  // On the visitor's days, whatever their hours are.
   | visitor_hours
 
 fn able_teams(listed: Directory, request: Request) -> List<Team> {
@@ -53,7 +53,7 @@ pub fn gap(desk: Desk, request: Request) -> Gap {
   if not is_any_team_able(listed, Request { ..open, needs: :basic }) { return :common_language }
   if not is_any_team_able(listed, open) { return :level }
   if not is_any_team_able(listed, request) { return :approval }
-  if at_any_time(desk, request) is none { :hours } else { :visitor_hours }
+  if at_any_time(desk, request) is none { :nobody_free } else { :visitor_hours }
 }
 
 fn is_any_team_able(listed: Directory, request: Request) -> Bool {
@@ -79,7 +79,7 @@ spec fn is_true_gap(desk: Desk, request: Request, which: Gap) -> Bool {
       has_language and has_topic and not has_team(listed, Request { ..open, needs: :basic })
     :level => has_team(listed, Request { ..open, needs: :basic }) and not has_team(listed, open)
     :approval => has_team(listed, open) and not has_team(listed, request)
-    :hours => has_team(listed, request)
+    :nobody_free => has_team(listed, request)
     :visitor_hours => is_possible_but_for_hours(desk, request)
   }
 }

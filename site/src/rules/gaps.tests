@@ -22,7 +22,7 @@ test "each gap is told from the others" {
   expect gap_with([interpreter, person([speaks(english)], [:housing])]) == :common_language
   expect gap_with([interpreter, person([speaks(arabic, :basic)], [:housing])]) == :level
   expect gap_with([interpreter, Helper { ..adviser, is_approved: false }]) == :approval
-  expect gap_with([interpreter, adviser]) == :hours
+  expect gap_with([interpreter, adviser]) == :nobody_free
 }
 
 test "each near miss has its own obstacle, and others aren't mentioned" {
@@ -84,15 +84,15 @@ test "waiting is suggested even if the only visit runs past midnight" {
 test "the visitor's hours are the reason only if there would be an offer without them" {
   evening = Request { ..asking_in(tigrinya), hours: [stretch([:monday, :tuesday], 17.0, 20.0)] }
   expect gap(weekly_desk(), evening) == :visitor_hours
-  expect gap(weekly_desk(), Request { ..evening, first_day: monday + 1 }) == :hours
+  expect gap(weekly_desk(), Request { ..evening, first_day: monday + 1 }) == :nobody_free
   expect gap(weekly_desk(), Request { ..evening, topic: :legal }) == :topic
 }
 
 test "hours that are too short, on other days or already past leave no room" {
   request = Request { ..asking_in(tigrinya), hours: [stretch([:monday], 17.0, 17.5)] }
-  expect gap(weekly_desk(), Request { ..request, not_before: 68 }) == :hours
+  expect gap(weekly_desk(), Request { ..request, not_before: 68 }) == :nobody_free
   expect gap(weekly_desk(), Request { ..request, not_before: 69 }) == :no_room
   expect gap(weekly_desk(), Request { ..request, length: 3 }) == :no_room
   expect gap(weekly_desk(), Request { ..request, first_day: monday + 1, days: 6 }) == :no_room
-  expect gap(weekly_desk(), Request { ..request, not_before: 95, hours: [] }) == :hours
+  expect gap(weekly_desk(), Request { ..request, not_before: 95, hours: [] }) == :nobody_free
 }

@@ -57,7 +57,7 @@ pub type Problem =
 pub fn form_for(person: Helper) -> HelperForm {
   claim result.name == person.name and result.role == person.role
   claim result.is_approved == person.is_approved and result.topics == person.topics
-  claim result.has_hours_of(person)
+  claim result.has_shifts_and_absences_of(person)
 
   // The form shows no ability that the record lacks, and each that it has at its best level.
   claim every it: Ability { not result.lists(it) or person.abilities.has(it) }
@@ -145,7 +145,7 @@ pub fn HelperForm.finished(self) -> Helper {
     every ability: Ability { result.abilities.has(ability) == @lists(ability) }
   }
 
-  claim if succeeds { @has_hours_of(result) }
+  claim if succeeds { @has_shifts_and_absences_of(result) }
 
   name = Name.of(unicode.trim(@name)) else fail Problem.no_name
   if @languages.is_empty() { fail Problem.no_languages }
@@ -196,7 +196,7 @@ spec fn HelperForm.lists(self, ability: Ability) -> Bool {
   }
 }
 
-spec fn HelperForm.has_hours_of(self, person: Helper) -> Bool {
+spec fn HelperForm.has_shifts_and_absences_of(self, person: Helper) -> Bool {
   @shifts.size == person.shifts.size
     and @absences.size == person.absences.size
     and (every i, it in person.shifts {

@@ -1,4 +1,4 @@
-// A member of staff or a volunteer, with their abilities, topics and hours.
+// A member of staff or a volunteer, with their abilities, topics and shifts.
 import ./languages { Ability, LanguageId, Level, Mode, Name }
 import ./ticks { Day, Tick, TimeOfDay, Weekday, day_of, ticks_per_day, time_of, weekday_of }
 
@@ -21,7 +21,7 @@ pub table Topic | label: Str {
   school        | "Children and school"
 }
 
-// Hours that repeat every week.
+// A time at work that repeats every week.
 pub data Shift { weekday: Weekday, from: TimeOfDay, to: TimeOfDay } where from < to
 
 // Days off, including the first and the last.

@@ -1,4 +1,5 @@
-// The times of the week at which a visitor can come.
+// The times of the week at which a visitor can come. In the rules, "hours" are always these, and a
+// helper has shifts and absences.
 import ./brief
 import ./ticks {
   Tick, TimeOfDay, Weekday, day_of, ticks_per_day, ticks_per_hour, time_of, weekday_of,

@@ -4,15 +4,13 @@ import ./desk { Desk, RequestId }
 import ./requests { Request }
 import ./ticks { Tick }
 
-// A request as the supervisor saw it. Its id alone won't do, since after a restore in another tab,
+// A record as the supervisor saw it. Its id alone won't do, since after a restore in another tab,
 // that may be some other visitor's.
-pub data Seen { id: RequestId, request: Request }
-
-// A booking as the supervisor saw it.
-pub data Visit { id: RequestId, booking: Booking }
+pub data VisitAsSeen { id: RequestId, booking: Booking }
+pub data UnmetAsSeen { id: RequestId, request: Request }
 
 // Move opens a visit, and Search again opens an unmet request.
-pub type Original = visit(Visit) | unmet(Seen)
+pub type Original = visit(VisitAsSeen) | unmet(UnmetAsSeen)
 
 pub fn Original.request(self) -> Request {
   claim match self {

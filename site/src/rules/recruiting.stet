@@ -113,7 +113,7 @@ pub data Need {
   as_substitute: Size,  // How many of them are in another language, which this one stands in for.
   stands_in_for: List<LanguageId>,  // Those languages, once each.
   confidential: Size,
-  for_hours: Size,  // How many could have been met if the present helpers had been free.
+  for_time: Size,  // How many could have been met if the present helpers had been free.
 }
 
 // `left_out` is how many requests would add to a topic if confidential details were shown.
@@ -215,8 +215,8 @@ fn need_for(reviewed: [Review], skill: Skill) -> Need {
     ),
     stands_in_for: stood_in_for(reviewed, skill),
     confidential: reviewed.count(it => it.wants.has(skill) and it.unmet.request.is_confidential),
-    for_hours: reviewed.count(
-      it => it.wants.has(skill) and it.outlook is :short(:hours | :visitor_hours)
+    for_time: reviewed.count(
+      it => it.wants.has(skill) and it.outlook is :short(:nobody_free | :visitor_hours)
     ),
   }
 }

@@ -67,7 +67,7 @@ test "helpers who aren't approved, or aren't in, don't count as having the skill
 test "a request that can now be met stops counting, and is never bookable in the past" {
   desk = with_unmet(directory_of([adviser()]), [asking_in(arabic)])
   expect reviews(desk, tick_at(monday, 41))[0].outlook == :bookable(tick_at(monday, 41))
-  expect reviews(desk, tick_at(monday, 80))[0].outlook == :short(:hours)
+  expect reviews(desk, tick_at(monday, 80))[0].outlook == :short(:nobody_free)
   expect reviews(desk, tick_at(monday + 1, 0))[0].outlook == :covered
   expect needs(reviews(desk, tick_at(monday, 41))).is_empty()
 }
@@ -85,5 +85,5 @@ test "a visit that an edit erased was still in the way of a booking that falls t
   away = Helper { ..without_jobs, absences: [Absence { first: monday + 7, last: monday + 7 }] }
   for edited in [without_jobs, away] { desk.revise(directory_of([edited]), tick_at(monday + 1, 0)) }
   expect desk.bookings.is_empty()
-  expect reviews(desk, tick_at(monday + 8, 0)).map(it => it.outlook) == [:short(:hours)]
+  expect reviews(desk, tick_at(monday + 8, 0)).map(it => it.outlook) == [:short(:nobody_free)]
 }

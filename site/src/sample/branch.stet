@@ -1,4 +1,4 @@
-// The sample branch's recent and coming visits, dated from the day that it's opened.
+// The sample branch's recent requests, dated from the day that it's opened.
 import ../rules/desk { Desk, Unmet }
 import ../rules/helpers { Topic }
 import ../rules/languages { Mode }
@@ -7,7 +7,8 @@ import ../rules/search
 import ../rules/ticks { Day, ticks_per_hour }
 import ./people
 
-data Visit {
+// A request as it's easiest to write one.
+data Sketch {
   language: Str,
   mode: Mode = :speaking,
   topic: Topic,
@@ -17,33 +18,33 @@ data Visit {
   note: Str = "",
 }
 
-fn visits() -> List<Visit> {
+fn sketches() -> List<Sketch> {
   [
-    Visit { language: "Rohingya", topic: :settlement, day: -19, note: "Family of five" },
-    Visit { language: "Tamil", mode: :reading, topic: :forms, day: -17, note: "Pension letter" },
-    Visit { language: "Rohingya", topic: :school, day: -15 },
-    Visit { language: "Tibetan", topic: :jobs, day: -12 },
-    Visit { language: "Chittagonian", topic: :housing, day: -10 },
-    Visit { language: "Tamil", mode: :reading, topic: :housing, day: -9, note: "Lease renewal" },
-    Visit { language: "Tamil", topic: :legal, day: -8, is_confidential: true, note: "Mrs. K." },
-    Visit { language: "Rohingya", topic: :health, day: -3 },
-    Visit { language: "Urdu", mode: :reading, topic: :forms, day: -1, note: "Citizenship form" },
-    Visit {
+    Sketch { language: "Rohingya", topic: :settlement, day: -19, note: "Family of five" },
+    Sketch { language: "Tamil", mode: :reading, topic: :forms, day: -17, note: "Pension letter" },
+    Sketch { language: "Rohingya", topic: :school, day: -15 },
+    Sketch { language: "Tibetan", topic: :jobs, day: -12 },
+    Sketch { language: "Chittagonian", topic: :housing, day: -10 },
+    Sketch { language: "Tamil", mode: :reading, topic: :housing, day: -9, note: "Lease renewal" },
+    Sketch { language: "Tamil", topic: :legal, day: -8, is_confidential: true, note: "Mrs. K." },
+    Sketch { language: "Rohingya", topic: :health, day: -3 },
+    Sketch { language: "Urdu", mode: :reading, topic: :forms, day: -1, note: "Citizenship form" },
+    Sketch {
       language: "Spanish",
       topic: :school,
       day: 0,
       hour: 10,
       note: "Ana, school registration",
     },
-    Visit {
+    Sketch {
       language: "Cantonese",
       topic: :computers,
       day: 0,
       hour: 14,
       note: "Mr. Wong, new tablet",
     },
-    Visit { language: "Arabic", topic: :forms, day: 0, hour: 12, note: "Health card renewal" },
-    Visit {
+    Sketch { language: "Arabic", topic: :forms, day: 0, hour: 12, note: "Health card renewal" },
+    Sketch {
       language: "Somali",
       topic: :health,
       day: 0,
@@ -51,26 +52,26 @@ fn visits() -> List<Visit> {
       is_confidential: true,
       note: "Amina",
     },
-    Visit { language: "Gujarati", topic: :jobs, day: 0, hour: 15, note: "Résumé review" },
-    Visit { language: "LSQ", mode: :signing, topic: :jobs, day: 1, note: "Marc, job application" },
+    Sketch { language: "Gujarati", topic: :jobs, day: 0, hour: 15, note: "Résumé review" },
+    Sketch { language: "LSQ", mode: :signing, topic: :jobs, day: 1, note: "Marc, job application" },
   ]
 }
 
-// Each visit goes through the real search, and is booked or goes unmet as it would have.
+// Each request goes through the real search, and is booked or goes unmet as it would have.
 pub fn sample_desk(today: Day) -> Desk {
   var desk = Desk(people.sample_directory())
-  for visit in visits() {
+  for sketch in sketches() {
     request = Request {
-      language: people.id_of(desk.directory, visit.language),
-      mode: visit.mode,
-      topic: visit.topic,
+      language: people.id_of(desk.directory, sketch.language),
+      mode: sketch.mode,
+      topic: sketch.topic,
       needs: :good,
-      is_confidential: visit.is_confidential,
+      is_confidential: sketch.is_confidential,
       length: 4,
-      first_day: today + visit.day,
-      not_before: visit.hour * ticks_per_hour,
+      first_day: today + sketch.day,
+      not_before: sketch.hour * ticks_per_hour,
       days: 7,
-      note: visit.note,
+      note: sketch.note,
     }
 
     if search.offers(desk, request).first() is some(offer) {

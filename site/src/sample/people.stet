@@ -14,7 +14,7 @@ data Sketch {
   reads: Str = "",
   signs: Str = "",
   topics: List<Topic> = [],
-  hours: Str,
+  shifts: Str,
 }
 
 fn sketches() -> List<Sketch> {
@@ -25,7 +25,7 @@ fn sketches() -> List<Sketch> {
       is_approved: true,
       signs: "LSQ, ASL good",
       reads: "French, English good",
-      hours: "Tue 13-17, Thu 16-20, Sat 12-16",
+      shifts: "Tue 13-17, Thu 16-20, Sat 12-16",
     },
     Sketch {
       name: "Daniel Roy",
@@ -35,7 +35,7 @@ fn sketches() -> List<Sketch> {
       reads: "English, French",
       signs: "ASL",
       topics: [:library, :computers, :jobs, :health],
-      hours: "Tue 9-17, Wed 9-17, Thu 12-20, Fri 9-17, Sat 9-17",
+      shifts: "Tue 9-17, Wed 9-17, Thu 12-20, Fri 9-17, Sat 9-17",
     },
     Sketch {
       name: "Farah Ahmadi",
@@ -44,7 +44,7 @@ fn sketches() -> List<Sketch> {
       speaks: "Farsi, Turkish good, English good",
       reads: "Farsi, English good",
       topics: [:health, :school],
-      hours: "Mon 13-17, Thu 10-14, Sun 12-17",
+      shifts: "Mon 13-17, Thu 10-14, Sun 12-17",
     },
     Sketch {
       name: "Hodan Warsame",
@@ -53,7 +53,7 @@ fn sketches() -> List<Sketch> {
       speaks: "Somali, Swahili good, English good",
       reads: "Somali",
       topics: [:school],
-      hours: "Tue 16-20, Fri 10-14, Sat 13-17",
+      shifts: "Tue 16-20, Fri 10-14, Sat 13-17",
     },
     Sketch {
       name: "Joy Santos",
@@ -62,7 +62,7 @@ fn sketches() -> List<Sketch> {
       speaks: "Tagalog, Ilocano, English",
       reads: "Tagalog, English",
       topics: [:library, :forms, :jobs],
-      hours: "Mon 9-17, Wed 12-20, Fri 9-17, Sun 12-17",
+      shifts: "Mon 9-17, Wed 12-20, Fri 9-17, Sun 12-17",
     },
     Sketch {
       name: "Lucía Ferreira",
@@ -71,7 +71,7 @@ fn sketches() -> List<Sketch> {
       speaks: "Spanish, Portuguese good, English",
       reads: "Spanish, Portuguese, English",
       topics: [:settlement, :forms, :health, :school],
-      hours: "Mon 9-17, Tue 12-20, Thu 9-17, Sat 9-17",
+      shifts: "Mon 9-17, Tue 12-20, Thu 9-17, Sat 9-17",
     },
     Sketch {
       name: "Margaret Okafor",
@@ -80,7 +80,7 @@ fn sketches() -> List<Sketch> {
       speaks: "English, Yoruba, French good",
       reads: "English, French good",
       topics: [:library, :forms, :housing, :legal],
-      hours: "Mon 9-17, Tue 9-17, Wed 9-17, Thu 9-17, Fri 9-17",
+      shifts: "Mon 9-17, Tue 9-17, Wed 9-17, Thu 9-17, Fri 9-17",
     },
     Sketch {
       name: "Mei-Ling Chan",
@@ -89,7 +89,7 @@ fn sketches() -> List<Sketch> {
       speaks: "Cantonese, Mandarin good, English",
       reads: "Cantonese, English",
       topics: [:library, :computers, :settlement],
-      hours: "Mon 12-20, Tue 9-17, Wed 9-17, Fri 9-17, Sun 12-17",
+      shifts: "Mon 12-20, Tue 9-17, Wed 9-17, Fri 9-17, Sun 12-17",
     },
     Sketch {
       name: "Oksana Melnyk",
@@ -98,7 +98,7 @@ fn sketches() -> List<Sketch> {
       speaks: "Ukrainian, Russian, Polish good, English basic",
       reads: "Ukrainian, Russian",
       topics: [:settlement],
-      hours: "Wed 10-14, Sat 9-13",
+      shifts: "Wed 10-14, Sat 9-13",
     },
     Sketch {
       name: "Omar Haddad",
@@ -107,7 +107,7 @@ fn sketches() -> List<Sketch> {
       speaks: "Arabic, English, French good",
       reads: "Arabic, English",
       topics: [:library, :settlement, :forms, :housing],
-      hours: "Mon 12-20, Tue 9-17, Wed 12-20, Thu 9-17, Sat 11-17",
+      shifts: "Mon 12-20, Tue 9-17, Wed 12-20, Thu 9-17, Sat 11-17",
     },
     Sketch {
       name: "Piotr Nowak",
@@ -116,7 +116,7 @@ fn sketches() -> List<Sketch> {
       speaks: "Polish, English",
       reads: "Polish, English",
       topics: [:computers, :jobs, :housing],
-      hours: "Wed 13-18, Sun 12-16",
+      shifts: "Wed 13-18, Sun 12-16",
     },
     Sketch {
       name: "Priya Sivakumar",
@@ -125,7 +125,7 @@ fn sketches() -> List<Sketch> {
       speaks: "Tamil, English",
       reads: "English",
       topics: [:library, :computers, :jobs],
-      hours: "Mon 15-19, Thu 15-19, Sat 10-14",
+      shifts: "Mon 15-19, Thu 15-19, Sat 10-14",
     },
     Sketch {
       name: "Rohan Mehta",
@@ -134,7 +134,7 @@ fn sketches() -> List<Sketch> {
       speaks: "Hindi, Gujarati, Punjabi basic, English",
       reads: "Hindi, English",
       topics: [:library, :computers, :jobs],
-      hours: "Mon 9-17, Tue 12-20, Thu 12-20, Fri 9-17, Sat 9-17",
+      shifts: "Mon 9-17, Tue 12-20, Thu 12-20, Fri 9-17, Sat 9-17",
     },
     Sketch {
       name: "Selam Tesfay",
@@ -142,7 +142,7 @@ fn sketches() -> List<Sketch> {
       is_approved: true,
       speaks: "Tigrinya, Amharic good, Arabic good, English basic",
       reads: "Tigrinya, Amharic good",
-      hours: "Mon 10-14, Wed 15-19, Sat 9-14",
+      shifts: "Mon 10-14, Wed 15-19, Sat 9-14",
     },
   ]
 }
@@ -185,7 +185,7 @@ fn helper_from(listed: Directory, sketch: Sketch) -> Helper {
       + abilities_from(listed, sketch.reads, :reading)
       + abilities_from(listed, sketch.signs, :signing),
     topics: sketch.topics,
-    shifts: items(sketch.hours)
+    shifts: items(sketch.shifts)
       .map(it => shift_from(it) else panic("a sample shift is misspelled")),
   }
 }
@@ -200,8 +200,8 @@ fn abilities_from(listed: Directory, text: Str, mode: Mode) -> List<Ability> {
 
 // Reads a shift such as "Tue 13-17".
 fn shift_from(text: Str) -> Shift? {
-  (day, some(hours)) = text.cut(' ') else return none
-  (from, some(to)) = hours.cut('-') else return none
+  (day, some(times)) = text.cut(' ') else return none
+  (from, some(to)) = times.cut('-') else return none
   Shift {
     weekday: try Weekday.all.first_where(it => it.short == day),
     from: (try from.to_int()) * ticks_per_hour,

@@ -11,7 +11,7 @@ import ../parts/words
 import ../rules/desk { Desk, RequestId }
 import ../rules/hours { Stretch }
 import ../rules/languages { Level, Mode }
-import ../rules/originals { Visit }
+import ../rules/originals { VisitAsSeen }
 import ../rules/ticks { Tick, on_the_wall }
 import ../state/clock
 import ../state/desk_changes
@@ -73,7 +73,7 @@ fn cancel(row: Row) {
 
 fn move(row: Row, is_revealed: Bool) {
   id = RequestId(row.id)
-  visit = Visit { id, booking: store.desk.bookings[id] }
+  visit = VisitAsSeen { id, booking: store.desk.bookings[id] }
   if not await privacy.may_open(visit.booking.request, is_revealed, "Moving the visit") { return }
   form.reopen(:visit(visit))
   router.push("#find")

@@ -2,7 +2,7 @@
 import ../rules/bookings { Booking }
 import ../rules/changes { Change }
 import ../rules/desk { Desk, RequestId, Unmet }
-import ../rules/originals { Seen, Visit }
+import ../rules/originals { UnmetAsSeen, VisitAsSeen }
 import ../rules/refusal { Refusal }
 import ../rules/requests { Request }
 import ../rules/ticks { Now, Tick, tick_at }
@@ -22,11 +22,11 @@ fn change_desk<R: Owned, E>(make_change: pure fn(edit Desk, Now) -> R fails E) -
 // Whatever replaces an original fails with a Lapse if that has lapsed.
 pub fn book(booking: Booking) -> Bool { change_desk((newest, _) => newest.book(booking)) }
 
-pub fn book_again(seen: Seen, booking: Booking) -> Bool {
+pub fn book_again(seen: UnmetAsSeen, booking: Booking) -> Bool {
   change_desk((newest, _) => newest.book_again(seen, booking))
 }
 
-pub fn move(visit: Visit, booking: Booking) -> Bool {
+pub fn move(visit: VisitAsSeen, booking: Booking) -> Bool {
   change_desk((newest, now) => newest.move(visit, booking, now.tick()))
 }
 
@@ -36,7 +36,7 @@ pub fn record_unmet(request: Request) {
   }
 }
 
-pub fn record_again(seen: Seen, request: Request) {
+pub fn record_again(seen: UnmetAsSeen, request: Request) {
   if not change_desk((newest, _) => newest.record_again(seen, request)) {
     fail Refusal.language_gone
   }
@@ -54,7 +54,7 @@ pub fn put_back(id: RequestId, unmet: Unmet, earlier: Desk) {
   })
 }
 
-pub fn dismiss(seen: Seen) {
+pub fn dismiss(seen: UnmetAsSeen) {
   if not change_desk((newest, _) => newest.dismiss(seen)) { fail Refusal.already_gone }
 }
 

@@ -10,7 +10,7 @@ import ../rules/draft { Draft, draft_from }
 import ../rules/gaps { Gap }
 import ../rules/hours { Flaw, Stretch }
 import ../rules/languages { Language, LanguageId }
-import ../rules/originals { Lapse, Original, Visit }
+import ../rules/originals { Lapse, Original, VisitAsSeen }
 import ../rules/refusal { Refusal }
 import ../rules/requests { Request }
 import ../rules/search { Offer }
@@ -35,7 +35,7 @@ live request = @draft.request(clock.now)
 pub var original: Original? = none
 
 pub live lapse: Lapse? = @original?.lapse(store.desk, clock.now.tick())
-pub live moving: Visit? = if @original is some(:visit(seen)) { seen } else { none }
+pub live moving: VisitAsSeen? = if @original is some(:visit(seen)) { seen } else { none }
 
 // The desk as this request's search and suggestions see it.
 pub live desk: Desk = if @moving is some(visit) { store.desk.without(visit) } else { store.desk }

@@ -11,7 +11,7 @@ pub fn Desk.is_free(self, id: HelperId, tick: Tick) -> Bool {
 pub fn Desk.has_room_for(self, booking: Booking) -> Bool {
   claim result == brief.all_are_free(self, booking)
 
-  booking.fits_hours(@directory)
+  booking.suits_everyone(@directory)
     and not @bookings.any((_, other) => other.clashes_with(booking))
     and not @busy_times.any(it => it.blocks(booking))
 }

@@ -1,7 +1,9 @@
 // Recording and removing unmet requests.
 part of desk
 
-pub fn Desk.is_unmet(self, seen: Seen) -> Bool { @unmet.get(seen.id)?.request == seen.request }
+pub fn Desk.is_unmet(self, seen: UnmetAsSeen) -> Bool {
+  @unmet.get(seen.id)?.request == seen.request
+}
 
 // Returns false if the request's language has been removed, or can no longer be used in that way.
 pub fn Desk.record_unmet(edit self, unmet: Unmet) -> Bool {
@@ -28,7 +30,7 @@ pub fn Desk.record_unmet(edit self, unmet: Unmet) -> Bool {
 
 // Records a request in place of an unmet one, whose reminder it takes over. Fails with a Lapse if
 // that has left the list, and returns false as `record_unmet` does.
-pub fn Desk.record_again(edit self, seen: Seen, request: Request) -> Bool {
+pub fn Desk.record_again(edit self, seen: UnmetAsSeen, request: Request) -> Bool {
   claim succeeds == (old self).is_meant(seen.id, seen)
   claim if succeeds {
     result == brief.is_listed_for(old @directory, request.language, request.mode)
@@ -57,7 +59,7 @@ pub fn Desk.record_again(edit self, seen: Seen, request: Request) -> Bool {
 }
 
 // Returns false if the request is no longer there.
-pub fn Desk.dismiss(edit self, seen: Seen) -> Bool {
+pub fn Desk.dismiss(edit self, seen: UnmetAsSeen) -> Bool {
   claim result == (old self).is_meant(seen.id, seen)
   claim identical(self, Desk { ..old self, unmet: @unmet })
   claim every id: RequestId {
@@ -91,7 +93,7 @@ pub fn Desk.put_back(edit self, id: RequestId, unmet: Unmet) -> Bool {
 // The rest of this file says what the code above has to mean. It's used only in claims.
 
 // Whether the unmet request with this id is the very one that the supervisor saw.
-spec fn Desk.is_meant(self, id: RequestId, seen: Seen) -> Bool {
+spec fn Desk.is_meant(self, id: RequestId, seen: UnmetAsSeen) -> Bool {
   seen.id == id and @unmet.get(id) is some(there) and there.request == seen.request
 }
 

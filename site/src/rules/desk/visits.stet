@@ -17,7 +17,7 @@ pub fn Desk.book(edit self, booking: Booking) -> Bool {
 
 // Books a visit in place of an unmet request. Fails with a Lapse if that has left the list, and
 // returns false if the booking can't be made.
-pub fn Desk.book_again(edit self, seen: Seen, booking: Booking) -> Bool {
+pub fn Desk.book_again(edit self, seen: UnmetAsSeen, booking: Booking) -> Bool {
   claim succeeds == (old self).is_meant(seen.id, seen)
   claim if succeeds { result == brief.is_possible(old self, booking) }
   claim (succeeds and result) or identical(self, old self)
@@ -38,7 +38,7 @@ pub fn Desk.book_again(edit self, seen: Seen, booking: Booking) -> Bool {
 
 // Fails with a Lapse if the visit can't be moved, and returns false if the new booking can't be
 // made. The visit keeps its id, so that another tab that's moving it can tell that it has changed.
-pub fn Desk.move(edit self, visit: Visit, booking: Booking, now: Tick) -> Bool {
+pub fn Desk.move(edit self, visit: VisitAsSeen, booking: Booking, now: Tick) -> Bool {
   claim succeeds
     == ((old @bookings).get(visit.id) == visit.booking
       and visit.booking.start + visit.booking.request.length > now)
@@ -68,7 +68,7 @@ pub fn Desk.move(edit self, visit: Visit, booking: Booking, now: Tick) -> Bool {
 }
 
 // The desk that a move searches, on which the visit's own time is free.
-pub fn Desk.without(self, visit: Visit) -> Desk {
+pub fn Desk.without(self, visit: VisitAsSeen) -> Desk {
   claim identical(result, Desk { ..self, bookings: result.bookings })
   claim every id: RequestId {
     result.bookings.get(id)
