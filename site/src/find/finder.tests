@@ -1,5 +1,5 @@
 import test_tabs { BrowserTab, css, open_blank_tab, open_tab, wait }
-import ../steps { another_tab_saves, ask, offered }
+import ../steps { another_tab_saves, ask, column, offered }
 
 with test_tabs
 
@@ -14,6 +14,22 @@ test "the sample opens on a relay, at the first time that both helpers are free"
   expect people(tab) == ["Visitor", "Selam Tesfay", "Omar Haddad"]
   expect links(tab) == ["Tigrinya", "Fluent", "Arabic", "Good", "weakest link"]
   expect tab.texts(css(".rating")) == ["Rated Good"]
+}
+
+test "the example in README.md runs as shown, on any day and at any hour" {
+  (day, hour) = (each(0..7), each(0h, 5h, 14h))
+  wait(24h * day + hour)
+  tab = open_tab("/")
+  tab.click("New request")
+  ask(tab, "Tigrinya", "Housing")
+  expect people(tab) == ["Visitor", "Selam Tesfay", "Omar Haddad"] and links(tab).has("Arabic")
+  start = offered(tab)[0]
+  if day == 0 and hour == 0h { expect start == "Today at 1 pm" }
+
+  tab.click("Book this time")
+  expect tab.texts(css(".booked h2")) == ["Booked: {start}"]
+  tab.click("Schedule")
+  expect column(tab, 4).has("Selam Tesfay and Omar Haddad")
 }
 
 test "accepting a lower rating can bring a relay forward" {
