@@ -102,6 +102,7 @@ proof fn erasing_changes_no_free_time(was: Desk, tidied: Desk) {
     }
   }
 
+  // On both desks, a team is free just when it's at work and nothing is in the way.
   prove every wanted: Booking {
     brief.all_are_free(tidied, wanted)
         == (brief.all_can_come(was.directory, wanted) and tidied.is_clear_for(wanted))
