@@ -132,7 +132,8 @@ pub fn book(booking: Booking) {
   // The clock can be hours behind for the first minute after the device wakes.
   clock.catch_up()
 
-  // If a visit ended meanwhile, so did the time that it was offered, but that's the lesser news.
+  // The desk refuses any original that has lapsed. A move is checked here too, since a visit that
+  // has just ended would otherwise be refused only because the offered time has passed.
   if @moving is not none and @lapse is some(lapse) { return refusals.show_lapse(lapse) }
   if booking.start < clock.now.next_tick() {
     toasts.show("That time has passed. Please check the new answer.", kind: :warning)
